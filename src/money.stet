@@ -1,0 +1,24 @@
+// Exact money. Arithmetic on amounts from a case fails with TooLarge, and never wraps or panics.
+
+pub type Money = Decimal(2)
+pub type Amount = Money where it >= 0, "can't be negative"
+
+pub data TooLarge {}
+
+TooLarge is Shown {
+  fn text(self) -> Text { "the figures are too large to calculate exactly" }
+}
+
+pub fn add(a: Amount, b: Amount) -> Amount {
+  claim if succeeds { result.units == a.units + b.units }
+
+  a.checked_add(b) else fail TooLarge {}
+}
+
+pub fn total<T>(items: [T], amount_of: pure fn(T) -> Amount) -> Amount {
+  claim if succeeds { result.units == items.sum(item => amount_of(item).units) }
+
+  var sum: Amount = 0
+  for item in items { sum = add(sum, amount_of(item)) }
+  sum
+}
