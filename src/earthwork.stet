@@ -1,7 +1,7 @@
 // What the earth from a pit is worth.
 import ./money { Amount, TooLarge }
 
-type Length = Decimal(3)
+pub type Length = Decimal(3)
 pub type Metres = Length where it >= 0, "can't be negative"
 
 // Nine places hold the product of three lengths, so a volume is never rounded.
