@@ -1,0 +1,31 @@
+// The reasons for refusing a case. Each is something that only the people who hold the records can
+// put right, and where a guess would move someone's money.
+import time { Date }
+import ./records { CrewId, PitId, WorkerId }
+
+pub type Problem =
+  | repeated_worker(WorkerId)
+  | repeated_crew(CrewId)
+  | unknown_worker(WorkerId)
+  | unknown_crew(CrewId)
+  | ends_before_it_starts(CrewId)
+  | unfinished_crew(CrewId)
+  | outside_crew_dates(CrewId, WorkerId, Date)
+  | future_payment(WorkerId, Date)
+
+Problem is Shown {
+  fn text(self) -> Text {
+    match self {
+      :repeated_worker(id) => "two workers have the id {id}"
+      :repeated_crew(id) => "two crews have the id {id}"
+      :unknown_worker(id) => "worker {id} isn't in the list of workers"
+      :unknown_crew(id) => "crew {id} isn't in the list of crews"
+      :ends_before_it_starts(id) => "crew {id}'s last day is before its first"
+      :unfinished_crew(id) => "crew {id}'s last day is after the date of the statement"
+      :outside_crew_dates(crew, worker, date) =>
+        "worker {worker} is marked on {date}, which isn't one of crew {crew}'s days"
+      :future_payment(worker, date) =>
+        "the payment to worker {worker} on {date} is after the date of the statement"
+    }
+  }
+}

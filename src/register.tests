@@ -1,0 +1,64 @@
+import ./records { FalseName, Pit }
+import ./samples { march, pond }
+
+test "a consistent case has a register" { expect Register(pond()).name_of("W3") == "Chandra" }
+
+test "ids have to be unique" {
+  case = pond()
+  expect Register(Case {
+    ..case,
+    workers: case.workers + [case.workers[1]],
+  }) fails :repeated_worker("W2")
+
+  expect Register(Case { ..case, crews: case.crews + [case.crews[0]] }) fails :repeated_crew(
+    "north"
+  )
+}
+
+test "a record or a finding can't name an unknown worker" {
+  var case = pond()
+  match each(0..4) {
+    0 => case.attendance[0].worker = "w1"
+    1 => case.payments[0].worker = "w1"
+    2 => case.findings.push(:false_name(FalseName { worker: "w1" }))
+    else => case.findings.push(:attendance(Mark { ..case.attendance[0], worker: "w1" }))
+  }
+
+  expect Register(case) fails :unknown_worker("w1")
+}
+
+test "a record or a finding can't name an unknown crew" {
+  var case = pond()
+  match each(0..6) {
+    0 => case.attendance[0].crew = "east"
+    1 => case.payments[0].crew = "east"
+    2 => case.pits[0].crew = "east"
+    3 => case.findings.push(:false_name(FalseName { worker: "W1", crew: "east" }))
+    4 => case.findings.push(:missed_pit(Pit { ..case.pits[0], id: "P3", crew: "east" }))
+    else => case.findings.push(:attendance(Mark { ..case.attendance[0], crew: "east" }))
+  }
+
+  expect Register(case) fails :unknown_crew("east")
+}
+
+test "attendance has to be within its crew's dates" {
+  var case = pond()
+  mark = Mark { crew: "north", worker: "W1", date: march(each(1, 5)), presence: :absent }
+  if each(true, false) { case.attendance.push(mark) } else { case.findings.push(:attendance(mark)) }
+  expect Register(case) fails :outside_crew_dates("north", "W1", _)
+}
+
+test "work and payments can be on the date of the statement, but not after it" {
+  _ = Register(Case { ..pond(), as_of: march(16) })
+  expect Register(Case { ..pond(), as_of: march(15) }) fails :future_payment("W1", _)
+  _ = Register(Case { ..pond(), as_of: march(4), payments: [] })
+  expect Register(Case { ..pond(), as_of: march(3), payments: [] }) fails :unfinished_crew("north")
+}
+
+test "a crew can work for one day, but can't end before it starts" {
+  var case = pond()
+  case.crews.push(Crew { id: "east", first_day: march(9), last_day: march(9) })
+  _ = Register(case)
+  case.crews[2].last_day = march(8)
+  expect Register(case) fails :ends_before_it_starts("east")
+}
