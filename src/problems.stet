@@ -6,8 +6,11 @@ import ./records { CrewId, PitId, WorkerId }
 pub type Problem =
   | repeated_worker(WorkerId)
   | repeated_crew(CrewId)
+  | repeated_pit(PitId)
   | unknown_worker(WorkerId)
   | unknown_crew(CrewId)
+  | unknown_pit(PitId)
+  | unknown_soil(PitId, Text)
   | ends_before_it_starts(CrewId)
   | unfinished_crew(CrewId)
   | outside_crew_dates(CrewId, WorkerId, Date)
@@ -18,8 +21,11 @@ Problem is Shown {
     match self {
       :repeated_worker(id) => "two workers have the id {id}"
       :repeated_crew(id) => "two crews have the id {id}"
+      :repeated_pit(id) => "two pits have the id {id}"
       :unknown_worker(id) => "worker {id} isn't in the list of workers"
       :unknown_crew(id) => "crew {id} isn't in the list of crews"
+      :unknown_pit(id) => "pit {id} isn't in the list of pits, or in an earlier finding"
+      :unknown_soil(pit, soil) => "the schedule has no rate for pit {pit}'s soil, {soil}"
       :ends_before_it_starts(id) => "crew {id}'s last day is before its first"
       :unfinished_crew(id) => "crew {id}'s last day is after the date of the statement"
       :outside_crew_dates(crew, worker, date) =>
