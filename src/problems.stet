@@ -15,6 +15,10 @@ pub type Problem =
   | unfinished_crew(CrewId)
   | outside_crew_dates(CrewId, WorkerId, Date)
   | future_payment(WorkerId, Date)
+  | double_booked(List<DoubleBooking>)
+
+// A worker whose marks on one date, in these crews, come to more than a day.
+pub data DoubleBooking { worker: WorkerId, date: Date, crews: List<CrewId> }
 
 Problem is Shown {
   fn text(self) -> Text {
@@ -32,6 +36,17 @@ Problem is Shown {
         "worker {worker} is marked on {date}, which isn't one of crew {crew}'s days"
       :future_payment(worker, date) =>
         "the payment to worker {worker} on {date} is after the date of the statement"
+      :double_booked(bookings) => {
+        lines = bookings.map(booking => "\n  {booking}").join("")
+        "these workers have more than one day on a date, so a finding must correct each:{lines}"
+      }
     }
+  }
+}
+
+DoubleBooking is Shown {
+  fn text(self) -> Text {
+    crews = @crews.map(crew => "crew {crew}").join(" and ")
+    "worker {@worker} on {@date}, in {crews}"
   }
 }

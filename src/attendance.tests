@@ -1,0 +1,59 @@
+import ./records { FalseName, Presence }
+import ./samples { march }
+
+fn mark(crew: CrewId, worker: WorkerId, day: Int, presence: Presence = :full) -> Mark {
+  Mark { crew, worker, date: march(day), presence }
+}
+
+test "a finding adds, shortens or strikes out a day, and the last one stands" {
+  recorded = [mark("A", "W1", 2), mark("A", "W1", 3), mark("A", "W2", 2)]
+  findings: List<Finding> = [
+    :attendance(mark("A", "W1", 2, :absent)),
+    :attendance(mark("A", "W1", 3, :absent)),
+    :attendance(mark("A", "W1", 3, :half)),
+    :attendance(mark("A", "W3", 2)),
+  ]
+  expect credited(recorded, findings)
+    == [mark("A", "W2", 2), mark("A", "W1", 3, :half), mark("A", "W3", 2)]
+}
+
+test "a false name is struck from one crew or from all, whatever the other findings say" {
+  recorded = [mark("A", "W1", 2), mark("B", "W1", 3)]
+  expect credited(recorded, [:false_name(FalseName { worker: "W1", crew: "A" })]) == [recorded[1]]
+  expect credited(recorded, [:false_name(FalseName { worker: "W1" }), :attendance(recorded[0])])
+    .is_empty()
+}
+
+test "a day can be split between two crews" {
+  recorded = [mark("A", "W1", 2, :half), mark("B", "W1", 2, :half)]
+  expect credited(recorded, []) == recorded
+}
+
+test "more than a day on one date is refused, in one crew or in several" {
+  other = mark(each("A", "B"), "W1", 2, each(:half, :full))
+  expect credited([mark("A", "W1", 2), other], []) fails :double_booked([
+    DoubleBooking { worker: "W1", date: march(2), crews: ["A", other.crew] },
+  ])
+}
+
+test "a finding can't create a double booking" {
+  expect credited([mark("A", "W1", 2)], [:attendance(mark("B", "W1", 2))]) fails :double_booked(_)
+}
+
+test "a finding settles a double booking" {
+  twice = [mark("A", "W1", 2), mark("A", "W1", 2)]
+  expect credited(twice, [:attendance(twice[0])]) == [twice[0]]
+
+  apart = [mark("A", "W1", 2), mark("B", "W1", 2)]
+  expect credited(apart, [:attendance(mark("A", "W1", 2, :absent))]) == [apart[1]]
+  expect credited(apart, [:false_name(FalseName { worker: "W1" })]).is_empty()
+}
+
+test "every double booking is listed" {
+  marks = [mark("A", "W1", 2), mark("B", "W1", 2), mark("A", "W2", 3), mark("A", "W2", 3)]
+  expect "{Problem.double_booked(double_bookings(marks))}" == """
+    these workers have more than one day on a date, so a finding must correct each:
+      worker W1 on 2026-03-02, in crew A and crew B
+      worker W2 on 2026-03-03, in crew A and crew A
+    """
+}
