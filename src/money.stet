@@ -22,3 +22,16 @@ pub fn total<T>(items: [T], amount_of: pure fn(T) -> Amount) -> Amount {
   for item in items { sum = add(sum, amount_of(item)) }
   sum
 }
+
+pub fn times(amount: Amount, count: Size) -> Amount {
+  claim if succeeds { result.units == amount.units * count }
+
+  Money.units(amount.units.checked_mul(count) else fail TooLarge {})
+}
+
+// Returns how far `a` is above `b`, or 0 if it isn't.
+pub fn excess(a: Amount, b: Amount) -> Amount {
+  claim result.units == max(0, a.units - b.units)
+
+  if a > b { a - b } else { 0 }
+}

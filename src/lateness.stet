@@ -1,0 +1,114 @@
+// Compensation for wages that were, or still are, late.
+import time { Date }
+import ./money { Amount, Money, TooLarge }
+import ./records { Payment, Percent }
+
+// The terms on which one crew's wages are paid.
+pub data Terms { last_day: Date, days_to_pay: Size, percent_per_day: Percent, as_of: Date }
+
+// How late a payment on this date is.
+pub fn Terms.days_late(self, date: Date) -> Size {
+  max(0, time.days_between(@last_day, date) - @days_to_pay)
+}
+
+// What was still unpaid of the wage once it was `days` late, in paise.
+pub spec fn unpaid_after(wage: Amount, payments: [Payment], terms: Terms, days: Int) -> Int {
+  paid = payments.sum(payment => if terms.days_late(payment.date) <= days {
+    payment.wages.units
+  } else {
+    0
+  })
+
+  max(0, wage.units - paid)
+}
+
+// What was unpaid on each of the first `days` late days, added up.
+pub spec fn unpaid_over(wage: Amount, payments: [Payment], terms: Terms, days: Int) -> Int {
+  if days <= 0 { return 0 }
+  unpaid_over(wage, payments, terms, days - 1) + unpaid_after(wage, payments, terms, days - 1)
+}
+
+// Returns the daily percentage of what was unpaid on each late day, rounded once to the nearest
+// paisa. It isn't compounded.
+pub fn compensation(wage: Amount, payments: [Payment], terms: Terms) -> Amount {
+  require payments.all(payment => payment.date <= terms.as_of)
+  spec exact =
+    unpaid_over(wage, payments, terms, terms.days_late(terms.as_of)) * terms.percent_per_day.units
+  claim if succeeds { -500_000 < result.units * 1_000_000 - exact <= 500_000 }
+
+  // A Percent counts ten-thousandths of one percent.
+  money_days(wage, payments, terms).mul_div(terms.percent_per_day.units, 1_000_000, :half_up)
+    else fail TooLarge {}
+}
+
+// What's unpaid only changes at a payment, so this steps from one payment to the next.
+fn money_days(wage: Amount, payments: [Payment], terms: Terms) -> Amount {
+  require payments.all(payment => payment.date <= terms.as_of)
+  claim if succeeds {
+    result.units == unpaid_over(wage, payments, terms, terms.days_late(terms.as_of))
+  }
+
+  in_order = payments.sorted_by(payment => terms.days_late(payment.date))
+  var total: Amount = 0, unpaid = wage, counted: Size = 0
+  for at, payment in in_order {
+    invariant total.units == unpaid_over(wage, payments, terms, counted)
+    invariant unpaid.units == max(0, wage.units - in_order[..at].sum(each => each.wages.units))
+    invariant counted == if at == 0 { 0 } else { terms.days_late(in_order[at - 1].date) }
+
+    days = terms.days_late(payment.date)
+    proof between_payments(wage, payments, in_order, terms, at, counted, days)
+    total = money.add(total, money.times(unpaid, days - counted))
+    unpaid = money.excess(unpaid, payment.wages)
+    counted = days
+  }
+
+  days = terms.days_late(terms.as_of)
+  proof between_payments(wage, payments, in_order, terms, in_order.size, counted, days)
+  money.add(total, money.times(unpaid, days - counted))
+}
+
+// From day `from` to day `to`, just the first `made` payments count, so each day adds the same.
+proof fn between_payments(
+  wage: Amount,
+  payments: [Payment],
+  in_order: [Payment],
+  terms: Terms,
+  made: Int,
+  from: Int,
+  to: Int,
+) {
+  require is_permutation(payments, in_order), 0 <= made <= in_order.size, 0 <= from <= to
+  require every payment in in_order[..made] { terms.days_late(payment.date) <= from }
+  require every payment in in_order[made..] { terms.days_late(payment.date) >= to }
+  claim unpaid_over(wage, payments, terms, to)
+    == unpaid_over(wage, payments, terms, from)
+      + (to - from) * max(0, wage.units - in_order[..made].sum(each => each.wages.units))
+
+  if from < to {
+    between_payments(wage, payments, in_order, terms, made, from, to - 1)
+    permutation_sum(payments, in_order, payment => if terms.days_late(payment.date) <= to - 1 {
+      payment.wages.units
+    } else {
+      0
+    })
+
+    sum_join(
+      in_order[..made],
+      in_order[made..],
+      payment => if terms.days_late(payment.date) <= to - 1 { payment.wages.units } else { 0 },
+    )
+    sum_same(
+      in_order[..made],
+      payment => if terms.days_late(payment.date) <= to - 1 { payment.wages.units } else { 0 },
+      each => each.wages.units,
+    )
+    sum_bounds(
+      in_order[made..],
+      payment => if terms.days_late(payment.date) <= to - 1 { payment.wages.units } else { 0 },
+      0,
+      0,
+    )
+    prove unpaid_after(wage, payments, terms, to - 1)
+      == max(0, wage.units - in_order[..made].sum(each => each.wages.units))
+  }
+}

@@ -1,0 +1,42 @@
+import ./samples { march }
+
+// Wages are due on 19 March, and each late day earns 0.05%.
+fn terms(as_of: Int) -> Terms {
+  Terms { last_day: march(4), days_to_pay: 15, percent_per_day: 0.05, as_of: march(as_of) }
+}
+
+fn paid(day: Int, wages: Amount) -> Payment {
+  Payment { crew: "A", worker: "W1", date: march(day), wages }
+}
+
+test "compensation starts on the day after wages are due" {
+  expect compensation(1000, [], terms(each(4, 19))) == 0
+  expect compensation(1000, [], terms(20)) == 0.50
+  expect compensation(1000, [], terms(119)) == 50
+}
+
+test "only what was unpaid earns it" {
+  expect compensation(1000, [paid(each(1, 19), each(1000, 1500))], terms(119)) == 0
+  expect compensation(1000, [paid(19, 600)], terms(119)) == 20
+}
+
+test "a late payment stops it, but doesn't wipe it out" {
+  expect compensation(1000, [paid(29, each(1000, 1500))], terms(119)) == 5
+  expect compensation(1000, [paid(119, 1000)], terms(119)) == 50
+}
+
+test "payments can be listed in any order" {
+  // 1,000 for 10 days, 400 for 10 and 100 for 80.
+  expect compensation(1000, [paid(39, 300), paid(29, 600)], terms(119)) == 11
+}
+
+test "it's rounded once, and half a paisa goes to the worker" {
+  expect compensation(1, [], terms(28)) == 0
+  expect compensation(1, [], terms(29)) == 0.01
+}
+
+test "far dates and long terms are handled, and a total that doesn't fit is refused" {
+  expect compensation(1000, [], terms(2_000_019)) == 1_000_000
+  expect compensation(1000, [], Terms { ..terms(119), days_to_pay: 1 << 50 }) == 0
+  expect compensation(Money.units(Int.max_value()), [], terms(21)) fails TooLarge {}
+}
