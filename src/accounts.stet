@@ -1,0 +1,68 @@
+// One genuine worker's wage in one crew, set against what they were paid there.
+import ./lateness { Terms }
+import ./money { Amount }
+import ./records { Payment, WorkerId }
+import ./sharing
+
+pub data Account {
+  worker: WorkerId,
+  half_days: Size,
+  share: Amount,
+  top_up: Amount,
+  wage: Amount,  // The share and the top-up.
+  paid: Amount,  // Wages alone, without compensation.
+  arrears: Amount,
+  compensation: Amount,  // What's still owed of it.
+  overpaid: Amount,
+}
+
+// Whether the account rests on just these payments, and paying or recovering what it says leaves
+// the worker with exactly their wage.
+pub spec fn is_balanced(account: Account, payments: [Payment]) -> Bool {
+  account.paid.units == payments.sum(payment => payment.wages.units)
+    and account.paid.units + account.arrears.units - account.overpaid.units == account.wage.units
+    and (account.arrears == 0 or account.overpaid == 0)
+}
+
+// Whether the wage is the share or the minimum for the days, whichever is more.
+pub spec fn is_topped_up(account: Account, minimum_daily_wage: Amount) -> Bool {
+  twice_minimum = minimum_daily_wage.units * account.half_days
+  account.wage.units == account.share.units + account.top_up.units
+    and 2 * account.wage.units >= twice_minimum
+    and (account.top_up == 0 or 2 * (account.wage.units - 1) < twice_minimum)
+}
+
+// Takes the worker's own payments. Compensation that they've had already counts toward what they've
+// earned of it, and is never taken back.
+pub fn Account.new(
+  take worker: WorkerId,
+  half_days: Size,
+  share: Amount,
+  payments: [Payment],
+  minimum_daily_wage: Amount,
+  terms: Terms,
+) -> Account {
+  require payments.all(payment => payment.date <= terms.as_of)
+  claim if succeeds {
+    result.worker == old worker and result.half_days == half_days and result.share == share
+  }
+
+  claim if succeeds {
+    is_balanced(result, payments) and is_topped_up(result, minimum_daily_wage)
+  }
+
+  wage = sharing.wage(share, half_days, minimum_daily_wage)
+  paid = money.total(payments, payment => payment.wages)
+  compensation_paid = money.total(payments, payment => payment.compensation)
+  Account {
+    worker,
+    half_days,
+    share,
+    top_up: money.excess(wage, share),
+    wage,
+    paid,
+    arrears: money.excess(wage, paid),
+    compensation: money.excess(lateness.compensation(wage, payments, terms), compensation_paid),
+    overpaid: money.excess(paid, wage),
+  }
+}

@@ -1,0 +1,35 @@
+import ./samples { march }
+
+fn paid(day: Int, wages: Amount, compensation: Amount = 0) -> Payment {
+  Payment { crew: "A", worker: "W1", date: march(day), wages, compensation }
+}
+
+// Three days at a minimum of 250, due on 19 March, in a statement made 100 days after that.
+fn account(share: Amount, payments: [Payment]) -> Account {
+  terms = Terms { last_day: march(4), days_to_pay: 15, percent_per_day: 0.05, as_of: march(119) }
+  Account("W1", 6, share, payments, 250, terms)
+}
+
+test "an underpaid worker has arrears, with compensation" {
+  expect account(1000, [paid(10, 400), paid(12, 200)])
+    is Account { top_up: 0, wage: 1000, paid: 600, arrears: 400, compensation: 20, overpaid: 0, .. }
+}
+
+test "a top-up is part of the wage, and earns compensation like the rest" {
+  expect account(600, [paid(10, 600)])
+    is Account { top_up: 150, wage: 750, arrears: 150, compensation: 7.50, .. }
+}
+
+test "recovery never takes a worker below the minimum wage" {
+  expect account(600, [paid(10, 900)]) is Account { arrears: 0, compensation: 0, overpaid: 150, .. }
+}
+
+test "paying what a statement says leaves nothing owed either way" {
+  expect account(1000, [paid(10, 600), paid(119, 400, compensation: 20)])
+    is Account { arrears: 0, compensation: 0, overpaid: 0, .. }
+}
+
+test "compensation that was paid isn't wages, and isn't taken back" {
+  expect account(1000, [paid(10, 600, compensation: 90)])
+    is Account { arrears: 400, compensation: 0, overpaid: 0, .. }
+}
