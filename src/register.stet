@@ -3,7 +3,7 @@
 import ./problems { Problem }
 import ./records { Case, Crew, CrewId, Mark, WorkerId }
 
-pub type Register { names: Map<WorkerId, Text>, crews: Map<CrewId, Crew> }
+pub type Register { pub readonly names: Map<WorkerId, Text>, crews: Map<CrewId, Crew> }
 
 // Fails at the first thing in the case that's inconsistent.
 pub fn Register.new(case: Case) -> Register {
@@ -23,10 +23,6 @@ pub fn Register.new(case: Case) -> Register {
   register.check_records(case)
   register.check_findings(case)
   register
-}
-
-pub fn Register.name_of(self, worker: WorkerId) -> Str {
-  @names.get(worker) else fail Problem.unknown_worker(worker)
 }
 
 fn Register.check_records(self, case: Case) {

@@ -1,7 +1,7 @@
 import ./records { FalseName, Pit }
 import ./samples { march, pond }
 
-test "a consistent case has a register" { expect Register(pond()).name_of("W3") == "Chandra" }
+test "a consistent case has a register" { expect Register(pond()).names.get("W3") == "Chandra" }
 
 test "ids have to be unique" {
   case = pond()

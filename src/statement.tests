@@ -1,0 +1,72 @@
+import ./accounts { Account }
+import ./money { Money, TooLarge }
+import ./records { FalseName, Payment }
+import ./samples { march, pond }
+
+test "the pond, as worked by hand" {
+  statement = Statement(pond())
+
+  // North: 30 cubic metres at 160, over 8 days. South: 14.4 at 110, over 6.5 days.
+  expect statement.crews.map(pay => pay.earnings) == [4800, 1584]
+  expect statement.crews[0].accounts.map(account => account.wage) == [1800, 1800, 1200]
+  expect statement.crews[1].accounts.map(account => account.share) == [243.69, 731.08, 609.23]
+  expect statement.crews[1].accounts.map(account => account.wage) == [250, 750, 625]
+  expect statement.totals
+    == Totals { arrears: 2400, compensation: 120, overpaid: 355, paid_to_false_names: 900 }
+}
+
+test "with no findings, the pond's payments were right" {
+  expect Statement(Case { ..pond(), findings: [] }).totals
+    == Totals { arrears: 0, compensation: 0, overpaid: 0, paid_to_false_names: 0 }
+}
+
+test "arrears in one crew aren't set off against an overpayment in another" {
+  crews = Statement(pond()).crews
+  expect crews[0].accounts[2] is Account { worker: "W3", arrears: 600, .. }
+  expect crews[1].accounts[0] is Account { worker: "W3", overpaid: 80, .. }
+}
+
+test "however much a false name was paid, no genuine worker's account changes" {
+  var case = pond()
+  case.payments.push(Payment {
+    crew: each("north", "south"),
+    worker: "W9",
+    date: march(20),
+    wages: 50_000,
+    compensation: 7,
+  })
+
+  statement = Statement(case)
+  expect statement.crews.map(pay => pay.accounts)
+    == Statement(pond()).crews.map(pay => pay.accounts)
+  expect statement.totals.paid_to_false_names == 50_907
+}
+
+test "someone whose name was misused in one crew repays nothing, and is still paid in their own" {
+  var case = pond()
+  case.findings.push(:false_name(FalseName { worker: "W3", crew: "south" }))
+  statement = Statement(case)
+  expect statement.crews[0].accounts[2] is Account { worker: "W3", arrears: 600, .. }
+  expect statement.crews[1].accounts.all(account => account.worker != "W3")
+  expect statement.totals.paid_to_false_names == 1230
+}
+
+test "a case with nothing in it has an empty statement" {
+  case = Case {
+    ..pond(),
+    workers: [],
+    crews: [],
+    pits: [],
+    attendance: [],
+    payments: [],
+    findings: [],
+  }
+
+  expect Statement(case).crews.is_empty()
+}
+
+test "totals that don't fit are refused" {
+  var case = pond()
+  for edit payment in case.payments { payment.wages = Money.units(1 << 62) }
+  expect Statement(case) fails TooLarge {}
+}
