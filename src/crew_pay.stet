@@ -13,6 +13,8 @@ pub data CrewPay {
   pits: List<ValuedPit>,
   // The value of the pits, or 0 if no genuine worker attended.
   earnings: Amount,
+  // How late the crew's arrears are on the date of the statement.
+  days_late: Size,
   // One for each genuine worker who attended or was paid, in order of id.
   accounts: List<Account>,
   // These are in no account.
@@ -61,7 +63,14 @@ pub fn CrewPay.new(
   }
 
   false_payments = payments.filter(payment => false_names.has(crew.id, payment.worker))
-  CrewPay { crew, pits: copy pits, earnings, accounts, false_payments }
+  CrewPay {
+    crew,
+    pits: copy pits,
+    earnings,
+    days_late: terms.days_late(as_of),
+    accounts,
+    false_payments,
+  }
 }
 
 // They're sorted so that the order of the records can't decide who gets an odd paisa.

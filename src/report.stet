@@ -1,0 +1,130 @@
+// A statement as plain text, to be read out at the meeting.
+import printf
+import unicode
+import ./crew_pay { CrewPay }
+import ./money
+import ./records { WorkerId }
+import ./statement { Statement }
+
+type Row = List<Text>
+
+pub fn render(statement: Statement) -> Text {
+  var sections: List<Text> = ["Wages as corrected on {statement.as_of}\n"]
+  for pay in statement.crews { sections.push(crew_section(statement, pay)) }
+  sections.push(arrears_section(statement))
+  sections.push(overpaid_section(statement))
+  sections.push(false_names_section(statement))
+  sections.join("\n")
+}
+
+fn crew_section(statement: Statement, pay: CrewPay) -> Text {
+  id = printf.replace_control_chars(Str(pay.crew.id))
+  title = "CREW {id}, {pay.crew.first_day} to {pay.crew.last_day}"
+  earnings = if pay.accounts.any(account => account.half_days > 0) {
+    "Earnings: {pay.earnings}"
+  } else {
+    "Earnings: none, as no genuine worker attended"
+  }
+
+  "{title}\n{pits_table(pay)}{earnings}\n{wages_table(statement, pay)}"
+}
+
+fn pits_table(pay: CrewPay) -> Text {
+  var rows = List<Row>()
+  for valued in pay.pits {
+    pit = valued.pit
+    size = [pit.length, pit.width, pit.depth].map(side => side.text().without_trailing_zeros())
+    volume = valued.volume.text().without_trailing_zeros()
+    rows.push(["{pit.id}", pit.soil, size.join(" x "), volume, "{valued.rate}", "{valued.value}"])
+  }
+
+  if rows.is_empty() { return "" }
+  aligned(["Pit", "Soil", "Metres"], ["Cubic metres", "Rate", "Value"], rows)
+}
+
+fn wages_table(statement: Statement, pay: CrewPay) -> Text {
+  var rows = List<Row>()
+  for account in pay.accounts {
+    amounts = [account.share, account.top_up, account.wage, account.paid].map(each => each.text())
+    rows.push([label(statement, account.worker), days(account.half_days)] + amounts)
+  }
+
+  if rows.is_empty() { return "" }
+  aligned(["Worker"], ["Days", "Share", "Top-up", "Wage", "Paid"], rows)
+}
+
+fn arrears_section(statement: Statement) -> Text {
+  var rows = List<Row>()
+  for pay in statement.crews {
+    for account in pay.accounts {
+      owed = money.add(account.arrears, account.compensation)
+      if owed == 0 { continue }
+
+      // Compensation alone is for payments that were late, each by its own number of days.
+      days_late = if account.arrears > 0 { "{pay.days_late}" } else { "" }
+      amounts = [account.arrears, account.compensation, owed].map(each => each.text())
+      rows.push([label(statement, account.worker), "{pay.crew.id}", days_late] + amounts)
+    }
+  }
+
+  totals = statement.totals
+  owed = money.add(totals.arrears, totals.compensation)
+  list(
+    "ARREARS TO PAY",
+    ["Worker", "Crew"],
+    ["Days late", "Arrears", "Compensation", "Total"],
+    rows,
+    ["Total", "", "", "{totals.arrears}", "{totals.compensation}", "{owed}"],
+  )
+}
+
+fn overpaid_section(statement: Statement) -> Text {
+  var rows = List<Row>()
+  for pay in statement.crews {
+    for account in pay.accounts {
+      if account.overpaid == 0 { continue }
+      rows.push([label(statement, account.worker), "{pay.crew.id}", "{account.overpaid}"])
+    }
+  }
+
+  total: Row = ["Total", "", "{statement.totals.overpaid}"]
+  list("TO RECOVER FROM WORKERS WHO WERE OVERPAID", ["Worker", "Crew"], ["Amount"], rows, total)
+}
+
+fn false_names_section(statement: Statement) -> Text {
+  var rows = List<Row>()
+  for pay in statement.crews {
+    for payment in pay.false_payments {
+      amount = money.add(payment.wages, payment.compensation)
+      rows.push([label(statement, payment.worker), "{pay.crew.id}", "{payment.date}", "{amount}"])
+    }
+  }
+
+  list(
+    "TO RECOVER FROM WHOEVER DREW PAY IN A FALSE NAME, AND NOT FROM THE WORKERS",
+    ["Name used", "Crew", "Paid on"],
+    ["Amount"],
+    rows,
+    ["Total", "", "", "{statement.totals.paid_to_false_names}"],
+  )
+}
+
+fn list(title: Str, text_columns: Row, number_columns: Row, rows: List<Row>, total: Row) -> Text {
+  if rows.is_empty() { return "{title}\nNone\n" }
+  "{title}\n{aligned(text_columns, number_columns, rows + [total])}"
+}
+
+fn aligned(text_columns: Row, number_columns: Row, rows: List<Row>) -> Text {
+  alignments = List.filled(text_columns.size, unicode.Align.left)
+    + List.filled(number_columns.size, unicode.Align.right)
+  unicode.format_table([text_columns + number_columns] + rows, alignments)
+}
+
+fn label(statement: Statement, worker: WorkerId) -> Text {
+  name = statement.names.get(worker) else panic("a statement names all of its workers")
+  "{worker} {name}"
+}
+
+fn days(half_days: Size) -> Text {
+  if half_days % 2 == 0 { "{half_days / 2}" } else { "{half_days / 2}.5" }
+}
