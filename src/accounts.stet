@@ -32,6 +32,13 @@ pub spec fn is_topped_up(account: Account, minimum_daily_wage: Amount) -> Bool {
     and (account.top_up == 0 or 2 * (account.wage.units - 1) < twice_minimum)
 }
 
+// Whether the compensation is what the late days earned, to the nearest paisa, less what was paid.
+pub spec fn is_compensated(account: Account, payments: [Payment], terms: Terms) -> Bool {
+  unpaid = lateness.unpaid_over(account.wage, payments, terms, terms.days_late(terms.as_of))
+  earned = (unpaid * terms.percent_per_day.units + 500_000).floor_div(1_000_000)
+  account.compensation.units == max(0, earned - payments.sum(payment => payment.compensation.units))
+}
+
 // Takes the worker's own payments. Compensation that they've had already counts toward what they've
 // earned of it, and is never taken back.
 pub fn Account.new(
@@ -50,6 +57,8 @@ pub fn Account.new(
   claim if succeeds {
     is_balanced(result, payments) and is_topped_up(result, minimum_daily_wage)
   }
+
+  claim if succeeds { is_compensated(result, payments, terms) }
 
   wage = sharing.wage(share, half_days, minimum_daily_wage)
   paid = money.total(payments, payment => payment.wages)

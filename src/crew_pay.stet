@@ -1,6 +1,6 @@
 // One crew's earnings, shared again among its genuine workers.
 import time { Date }
-import ./accounts { Account, is_balanced, is_topped_up }
+import ./accounts { Account, is_balanced, is_compensated, is_topped_up }
 import ./false_names { FalseNames }
 import ./lateness { Terms }
 import ./money { Amount }
@@ -25,6 +25,36 @@ pub spec fn half_days_of(marks: [Mark], worker: WorkerId) -> Int {
   marks.filter(mark => mark.worker == worker).sum(mark => mark.presence.half_days)
 }
 
+// Whether the shares add up to the earnings, and follow the days attended.
+pub spec fn is_shared_out(pay: CrewPay) -> Bool {
+  crew_half_days = pay.accounts.sum(account => account.half_days)
+  pay.accounts.sum(account => account.share.units) == pay.earnings.units
+    and pay.earnings.units
+      == (if crew_half_days > 0 { pay.pits.sum(pit => pit.value.units) } else { 0 })
+    and (crew_half_days == 0 or every account in pay.accounts {
+      sharing.is_fair(account.share.units, pay.earnings.units, account.half_days, crew_half_days)
+    })
+}
+
+pub spec fn has_account(pay: CrewPay, worker: WorkerId) -> Bool {
+  any account in pay.accounts { account.worker == worker }
+}
+
+// Whether the account follows from this worker's own marks and payments, among the crew's.
+pub spec fn is_settled(
+  account: Account,
+  marks: [Mark],
+  payments: [Payment],
+  minimum_daily_wage: Amount,
+  terms: Terms,
+) -> Bool {
+  own_payments = payments.filter(payment => payment.worker == account.worker)
+  account.half_days == half_days_of(marks, account.worker)
+    and is_topped_up(account, minimum_daily_wage)
+    and is_balanced(account, own_payments)
+    and is_compensated(account, own_payments, terms)
+}
+
 // Takes the crew's own pits, credited marks and payments.
 pub fn CrewPay.new(
   crew: Crew,
@@ -36,6 +66,40 @@ pub fn CrewPay.new(
   as_of: Date,
 ) -> CrewPay {
   require payments.all(payment => payment.date <= as_of)
+  claim if succeeds {
+    result.crew == crew
+      and is_shared_out(result)
+      and result.accounts.all_distinct(account => account.worker)
+  }
+
+  claim if succeeds {
+    every account in result.accounts {
+      not false_names.has(crew.id, account.worker)
+        and is_settled(
+          account,
+          marks,
+          payments,
+          schedule.minimum_daily_wage,
+          Terms(crew, schedule, as_of),
+        )
+    }
+  }
+
+  claim if succeeds {
+    every mark in marks {
+      false_names.has(crew.id, mark.worker) or has_account(result, mark.worker)
+    }
+  }
+
+  claim if succeeds {
+    every payment in payments {
+      if false_names.has(crew.id, payment.worker) {
+        result.false_payments.has(payment)
+      } else {
+        has_account(result, payment.worker)
+      }
+    }
+  }
 
   marks_by_worker = marks.group_by(mark => mark.worker)
   payments_by_worker = payments.group_by(payment => payment.worker)
@@ -47,19 +111,30 @@ pub fn CrewPay.new(
   earnings: Amount = if is_attended { money.total(pits, pit => pit.value) } else { 0 }
   shares = sharing.shares(earnings, half_days)
 
-  terms = Terms {
-    last_day: crew.last_day,
-    days_to_pay: schedule.days_to_pay,
-    percent_per_day: schedule.compensation_percent_per_day,
-    as_of,
-  }
-
+  terms = Terms(crew, schedule, as_of)
   var accounts = List<Account>()
   for at, worker in workers {
+    invariant accounts.size == at
+    invariant every i, account in accounts {
+      account.worker == workers[i]
+        and account.half_days == half_days[i]
+        and account.share == shares[i]
+    }
+
+    invariant every account in accounts {
+      is_settled(account, marks, payments, schedule.minimum_daily_wage, terms)
+    }
+
+    invariant accounts.sum(account => account.share.units) == shares[..at].sum(share => share.units)
+    invariant accounts.sum(account => account.half_days) == half_days[..at].sum()
+
     own_payments = group(payments_by_worker, worker)
-    accounts.push(
+    prove identical(own_payments, payments.filter(payment => payment.worker == worker))
+    prove half_days[at] == half_days_of(marks, worker)
+    account =
       Account(worker, half_days[at], shares[at], own_payments, schedule.minimum_daily_wage, terms)
-    )
+    prove is_settled(account, marks, payments, schedule.minimum_daily_wage, terms)
+    accounts.push(account)
   }
 
   false_payments = payments.filter(payment => false_names.has(crew.id, payment.worker))
@@ -75,6 +150,10 @@ pub fn CrewPay.new(
 
 // They're sorted so that the order of the records can't decide who gets an odd paisa.
 fn members(marks: [Mark], payments: [Payment]) -> List<WorkerId> {
+  claim every mark in marks { result.has(mark.worker) }
+  claim every payment in payments { result.has(payment.worker) }
+  claim result.all_distinct(worker => worker)
+
   Set.of(marks.map(mark => mark.worker) + payments.map(payment => payment.worker)).keys().sorted()
 }
 

@@ -1,10 +1,19 @@
 // Compensation for wages that were, or still are, late.
 import time { Date }
 import ./money { Amount, Money, TooLarge }
-import ./records { Payment, Percent }
+import ./records { Crew, Payment, Percent, Schedule }
 
 // The terms on which one crew's wages are paid.
 pub data Terms { last_day: Date, days_to_pay: Size, percent_per_day: Percent, as_of: Date }
+
+pub fn Terms.new(crew: Crew, schedule: Schedule, as_of: Date) -> Terms {
+  Terms {
+    last_day: crew.last_day,
+    days_to_pay: schedule.days_to_pay,
+    percent_per_day: schedule.compensation_percent_per_day,
+    as_of,
+  }
+}
 
 // How late a payment on this date is.
 pub fn Terms.days_late(self, date: Date) -> Size {

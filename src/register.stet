@@ -7,6 +7,8 @@ pub type Register { pub readonly names: Map<WorkerId, Text>, crews: Map<CrewId, 
 
 // Fails at the first thing in the case that's inconsistent.
 pub fn Register.new(case: Case) -> Register {
+  claim if succeeds { case.crews.all_distinct(crew => crew.id) }
+
   var register = Register { names: Map(), crews: Map() }
   for worker in case.workers {
     if register.names.has(worker.id) { fail Problem.repeated_worker(worker.id) }

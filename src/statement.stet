@@ -1,8 +1,9 @@
 // The library's entry point: `Statement.new(case)` recalculates a whole case.
 import time { Date }
 import ./attendance
-import ./crew_pay { CrewPay, group }
-import ./false_names { FalseNames }
+import ./crew_pay { CrewPay, group, has_account, is_settled, is_shared_out }
+import ./false_names { FalseNames, is_false }
+import ./lateness { Terms }
 import ./money { Amount }
 import ./pits
 import ./records { Case, Mark, WorkerId }
@@ -26,8 +27,58 @@ pub data Totals {
   paid_to_false_names: Amount,
 }
 
+// Whether each account is a genuine worker's, and rests only on what that worker was credited and
+// paid in this crew.
+spec fn has_genuine_accounts(pay: CrewPay, case: Case, credited: [Mark]) -> Bool {
+  marks = credited.filter(mark => mark.crew == pay.crew.id)
+  payments = case.payments.filter(payment => payment.crew == pay.crew.id)
+  terms = Terms(pay.crew, case.schedule, case.as_of)
+  every account in pay.accounts {
+    not is_false(case.findings, pay.crew.id, account.worker)
+      and is_settled(account, marks, payments, case.schedule.minimum_daily_wage, terms)
+  }
+}
+
+// Whether each of the crew's credited days and payments is accounted for, and nobody is listed
+// twice.
+spec fn leaves_nobody_out(pay: CrewPay, case: Case, credited: [Mark]) -> Bool {
+  pay.accounts.all_distinct(account => account.worker)
+    and every mark in credited { mark.crew != pay.crew.id or has_account(pay, mark.worker) }
+    and every payment in case.payments {
+      if payment.crew == pay.crew.id {
+        if is_false(case.findings, payment.crew, payment.worker) {
+          pay.false_payments.has(payment)
+        } else {
+          has_account(pay, payment.worker)
+        }
+      }
+    }
+}
+
 // Fails with a Problem if the case is inconsistent, or with TooLarge.
 pub fn Statement.new(case: Case) -> Statement {
+  claim if succeeds {
+    result.crews.map(pay => pay.crew) == case.crews and case.crews.all_distinct(crew => crew.id)
+  }
+
+  claim if succeeds {
+    every pay in result.crews { is_shared_out(pay) }
+  }
+
+  claim if succeeds {
+    every worker: WorkerId, date: Date {
+      attendance.half_days_on(result.attendance, worker, date) <= 2
+    }
+  }
+
+  claim if succeeds {
+    every pay in result.crews { has_genuine_accounts(pay, case, result.attendance) }
+  }
+
+  claim if succeeds {
+    every pay in result.crews { leaves_nobody_out(pay, case, result.attendance) }
+  }
+
   register = Register(case)
   valued_pits = pits.corrected(case.pits, case.findings).map(pit => pits.valued(pit, case.schedule))
   marks = attendance.credited(case.attendance, case.findings)
@@ -37,18 +88,23 @@ pub fn Statement.new(case: Case) -> Statement {
   marks_by_crew = marks.group_by(mark => mark.crew)
   payments_by_crew = case.payments.group_by(payment => payment.crew)
   var crews = List<CrewPay>()
-  for crew in case.crews {
-    crews.push(
-      CrewPay(
-        crew,
-        group(pits_by_crew, crew.id),
-        group(marks_by_crew, crew.id),
-        group(payments_by_crew, crew.id),
-        false_names,
-        case.schedule,
-        case.as_of,
-      )
+  for at, crew in case.crews {
+    invariant crews.map(pay => pay.crew) == case.crews[..at]
+    invariant every pay in crews { is_shared_out(pay) }
+    invariant every pay in crews { has_genuine_accounts(pay, case, marks) }
+    invariant every pay in crews { leaves_nobody_out(pay, case, marks) }
+
+    crew_pits = group(pits_by_crew, crew.id)
+    crew_marks = group(marks_by_crew, crew.id)
+    crew_payments = group(payments_by_crew, crew.id)
+    prove identical(crew_marks, marks.filter(mark => mark.crew == crew.id))
+    prove identical(crew_payments, case.payments.filter(payment => payment.crew == crew.id))
+    pay = CrewPay(
+      crew, crew_pits, crew_marks, crew_payments, false_names, case.schedule, case.as_of,
     )
+    prove has_genuine_accounts(pay, case, marks)
+    prove leaves_nobody_out(pay, case, marks)
+    crews.push(pay)
   }
 
   totals = Totals(crews)
