@@ -1,0 +1,56 @@
+#!/usr/bin/env python3
+"""Runs the built program on a district's worth of records, as many crews and as one huge crew.
+
+Each worker digs 12 cubic metres in 6 days, and was paid 1,320 for it as soft soil. The meeting finds
+that the soil was hard, and that one name in ten is false.
+"""
+import json
+import os
+import subprocess
+import sys
+
+WORKERS = int(sys.argv[1]) if len(sys.argv) > 1 else 50_000
+
+
+def district(crew_size):
+    case = {
+        "as_of": "2026-06-30",
+        "schedule": {
+            "soil_rates": {"soft": 110, "hard": 162},
+            "minimum_daily_wage": 200,
+            "days_to_pay": 15,
+            "compensation_percent_per_day": 0.05,
+        },
+        "crews": [
+            {"id": f"C{n}", "first_day": "2026-03-02", "last_day": "2026-03-07"}
+            for n in range(WORKERS // crew_size)
+        ],
+        "workers": [], "pits": [], "attendance": [], "payments": [], "findings": [],
+    }
+    for n in range(WORKERS):
+        crew, worker, pit = f"C{n // crew_size}", f"W{n}", f"P{n}"
+        case["workers"].append({"id": worker, "name": "आशा"})
+        case["pits"].append({"id": pit, "crew": crew, "length": 4, "width": 3, "depth": 1, "soil": "soft"})
+        for day in range(2, 8):
+            case["attendance"].append({"crew": crew, "worker": worker, "date": f"2026-03-0{day}"})
+        case["payments"].append({"crew": crew, "worker": worker, "date": "2026-03-16", "wages": 1320})
+        case["findings"].append({"type": "soil", "pit": pit, "soil": "hard"})
+        if n % 10 == 0:
+            case["findings"].append({"type": "false_name", "worker": worker})
+    return case
+
+
+for crew_size in (10, WORKERS):
+    with open("case.json", "w") as file:
+        json.dump(district(crew_size), file)
+    run = subprocess.run([os.environ["PROGRAM"], "case.json"], stdout=subprocess.PIPE, check=True)
+    statement = run.stdout.decode()
+
+    # Nine workers share ten pits of 1,944, so each is 840 short, and 100 days late.
+    genuine = WORKERS // 10 * 9
+    totals = [line.split()[1:] for line in statement.splitlines() if line.startswith("Total ")]
+    assert totals == [
+        [f"{genuine * 840}.00", f"{genuine * 42}.00", f"{genuine * 882}.00"],
+        [f"{(WORKERS - genuine) * 1320}.00"],
+    ], totals
+    assert "WHO WERE OVERPAID\nNone\n" in statement
