@@ -22,3 +22,24 @@ SPEC.md leaves these open. Each says what the program does until someone decides
 4. My share follows my days, to the paisa, and I never get less than the minimum wage for them.
 5. What I was paid, plus my arrears, less what I must give back, is exactly my wage.
 6. Every day that my wage is late earns compensation.
+
+## Other rules
+- A case has one schedule. Work done under different rates goes in separate cases, and double days
+  are only found within a case.
+- Each pit's value is rounded to the nearest paisa, so that the printed values add up to the
+  earnings. Compensation is rounded once for each worker in each crew. Halves round up.
+- Odd paise go to the shares that rounding cut the most, and in a tie to the id that sorts first.
+- The minimum wage applies to a worker's days in each crew, and is rounded up to the paisa.
+- Arrears are late from the crew's original due date, and not from the meeting.
+- Compensation isn't compounded. Once paid to a genuine worker, it's never taken back. Paid to a
+  false name, it's recovered with the wages.
+- No interest is charged on money to recover. A case has no record of refunds, so lower the payment
+  once money has come back.
+- A genuine worker who was paid for days they didn't work is listed as overpaid. If someone else drew
+  that pay, the finding to use is a false name in that crew.
+- A false name stays false, whatever attendance findings come before or after it.
+- Two half days on one date are allowed, in one crew or in two.
+- Ids and soil types have to match exactly, including their case.
+- A case is refused if it has an unknown field, a negative figure, a repeated or unknown id, a pit
+  whose corrected soil has no rate, a crew that ends before it starts, attendance outside its crew's
+  dates, or work or a payment after the date of the statement.
