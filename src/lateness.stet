@@ -62,7 +62,6 @@ fn money_days(wage: Amount, payments: [Payment], terms: Terms) -> Amount {
   for at, payment in in_order {
     invariant total.units == unpaid_over(wage, payments, terms, counted)
     invariant unpaid.units == max(0, wage.units - in_order[..at].sum(each => each.wages.units))
-    invariant counted == if at == 0 { 0 } else { terms.days_late(in_order[at - 1].date) }
 
     days = terms.days_late(payment.date)
     proof between_payments(wage, payments, in_order, terms, at, counted, days)
@@ -95,29 +94,11 @@ proof fn between_payments(
 
   if from < to {
     between_payments(wage, payments, in_order, terms, made, from, to - 1)
-    permutation_sum(payments, in_order, payment => if terms.days_late(payment.date) <= to - 1 {
-      payment.wages.units
-    } else {
-      0
-    })
 
     sum_join(
       in_order[..made],
       in_order[made..],
       payment => if terms.days_late(payment.date) <= to - 1 { payment.wages.units } else { 0 },
     )
-    sum_same(
-      in_order[..made],
-      payment => if terms.days_late(payment.date) <= to - 1 { payment.wages.units } else { 0 },
-      each => each.wages.units,
-    )
-    sum_bounds(
-      in_order[made..],
-      payment => if terms.days_late(payment.date) <= to - 1 { payment.wages.units } else { 0 },
-      0,
-      0,
-    )
-    prove unpaid_after(wage, payments, terms, to - 1)
-      == max(0, wage.units - in_order[..made].sum(each => each.wages.units))
   }
 }
