@@ -2,7 +2,7 @@
 import time { Date }
 import ./accounts { Account, is_balanced, is_compensated, is_topped_up }
 import ./false_names { FalseNames }
-import ./lateness { Terms }
+import ./lateness { Terms, scheduled_terms }
 import ./money { Amount }
 import ./pits { ValuedPit }
 import ./records { Crew, Mark, Payment, Schedule, WorkerId }
@@ -73,6 +73,10 @@ pub fn CrewPay.new(
   }
 
   claim if succeeds {
+    result.days_late == scheduled_terms(crew, schedule, as_of).days_late(as_of)
+  }
+
+  claim if succeeds {
     every account in result.accounts {
       not false_names.has(crew.id, account.worker)
         and is_settled(
@@ -80,7 +84,7 @@ pub fn CrewPay.new(
           marks,
           payments,
           schedule.minimum_daily_wage,
-          Terms(crew, schedule, as_of),
+          scheduled_terms(crew, schedule, as_of),
         )
     }
   }

@@ -6,7 +6,20 @@ import ./records { Crew, Payment, Percent, Schedule }
 // The terms on which one crew's wages are paid.
 pub data Terms { last_day: Date, days_to_pay: Size, percent_per_day: Percent, as_of: Date }
 
+// The terms that a case sets. Claims use this, and not Terms.new, so that a slip there can't change
+// both the code and its claims.
+pub spec fn scheduled_terms(crew: Crew, schedule: Schedule, as_of: Date) -> Terms {
+  Terms {
+    last_day: crew.last_day,
+    days_to_pay: schedule.days_to_pay,
+    percent_per_day: schedule.compensation_percent_per_day,
+    as_of,
+  }
+}
+
 pub fn Terms.new(crew: Crew, schedule: Schedule, as_of: Date) -> Terms {
+  claim result == scheduled_terms(crew, schedule, as_of)
+
   Terms {
     last_day: crew.last_day,
     days_to_pay: schedule.days_to_pay,
@@ -17,6 +30,9 @@ pub fn Terms.new(crew: Crew, schedule: Schedule, as_of: Date) -> Terms {
 
 // How late a payment on this date is.
 pub fn Terms.days_late(self, date: Date) -> Size {
+  spec due = @last_day.day_number() + @days_to_pay
+  claim result == max(0, date.day_number() - due)
+
   max(0, time.days_between(@last_day, date) - @days_to_pay)
 }
 

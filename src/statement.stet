@@ -3,7 +3,7 @@ import time { Date }
 import ./attendance
 import ./crew_pay { CrewPay, group, has_account, is_settled, is_shared_out }
 import ./false_names { FalseNames, is_false }
-import ./lateness { Terms }
+import ./lateness { scheduled_terms }
 import ./money { Amount }
 import ./pits
 import ./records { Case, Mark, WorkerId }
@@ -32,11 +32,17 @@ pub data Totals {
 spec fn has_genuine_accounts(pay: CrewPay, case: Case, credited: [Mark]) -> Bool {
   marks = credited.filter(mark => mark.crew == pay.crew.id)
   payments = case.payments.filter(payment => payment.crew == pay.crew.id)
-  terms = Terms(pay.crew, case.schedule, case.as_of)
+  terms = scheduled_terms(pay.crew, case.schedule, case.as_of)
   every account in pay.accounts {
     not is_false(case.findings, pay.crew.id, account.worker)
       and is_settled(account, marks, payments, case.schedule.minimum_daily_wage, terms)
   }
+}
+
+// Whether the crew's days late run from its own due date to the date of the statement.
+spec fn counts_days_late(pay: CrewPay, case: Case) -> Bool {
+  due = pay.crew.last_day.day_number() + case.schedule.days_to_pay
+  pay.days_late == max(0, case.as_of.day_number() - due)
 }
 
 // Whether each of the crew's credited days and payments is accounted for, and nobody is listed
@@ -79,6 +85,10 @@ pub fn Statement.new(case: Case) -> Statement {
     every pay in result.crews { leaves_nobody_out(pay, case, result.attendance) }
   }
 
+  claim if succeeds {
+    result.as_of == case.as_of and every pay in result.crews { counts_days_late(pay, case) }
+  }
+
   register = Register(case)
   valued_pits = pits.corrected(case.pits, case.findings).map(pit => pits.valued(pit, case.schedule))
   marks = attendance.credited(case.attendance, case.findings)
@@ -93,6 +103,7 @@ pub fn Statement.new(case: Case) -> Statement {
     invariant every pay in crews { is_shared_out(pay) }
     invariant every pay in crews { has_genuine_accounts(pay, case, marks) }
     invariant every pay in crews { leaves_nobody_out(pay, case, marks) }
+    invariant every pay in crews { counts_days_late(pay, case) }
 
     crew_pits = group(pits_by_crew, crew.id)
     crew_marks = group(marks_by_crew, crew.id)

@@ -20,6 +20,17 @@ test "with no findings, the pond's payments were right" {
     == Totals { arrears: 0, compensation: 0, overpaid: 0, paid_to_false_names: 0 }
 }
 
+test "compensation follows the schedule's percentage and days to pay" {
+  var case = pond()
+  case.schedule.compensation_percent_per_day = 0.125
+  case.schedule.days_to_pay = 35
+
+  // 900 was due on 8 April, which is 80 days before the statement.
+  north = Statement(case).crews[0]
+  expect north.days_late == 80
+  expect north.accounts[0] is Account { arrears: 900, compensation: 90, .. }
+}
+
 test "arrears in one crew aren't set off against an overpayment in another" {
   crews = Statement(pond()).crews
   expect crews[0].accounts[2] is Account { worker: "W3", arrears: 600, .. }
