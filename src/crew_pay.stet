@@ -97,12 +97,12 @@ pub fn CrewPay.new(
 
   claim if succeeds {
     every payment in payments {
-      if false_names.has(crew.id, payment.worker) {
-        result.false_payments.has(payment)
-      } else {
-        has_account(result, payment.worker)
-      }
+      false_names.has(crew.id, payment.worker) or has_account(result, payment.worker)
     }
+  }
+
+  claim if succeeds {
+    result.false_payments == payments.filter(payment => false_names.has(crew.id, payment.worker))
   }
 
   marks_by_worker = marks.group_by(mark => mark.worker)

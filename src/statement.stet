@@ -52,13 +52,28 @@ spec fn leaves_nobody_out(pay: CrewPay, case: Case, credited: [Mark]) -> Bool {
     and every mark in credited { mark.crew != pay.crew.id or has_account(pay, mark.worker) }
     and every payment in case.payments {
       if payment.crew == pay.crew.id {
-        if is_false(case.findings, payment.crew, payment.worker) {
-          pay.false_payments.has(payment)
-        } else {
-          has_account(pay, payment.worker)
-        }
+        is_false(case.findings, payment.crew, payment.worker) or has_account(pay, payment.worker)
       }
     }
+}
+
+// Whether the crew lists each of its payments to a false name, as often as it was made, and no
+// other payment.
+spec fn lists_false_payments(pay: CrewPay, case: Case) -> Bool {
+  payments = case.payments.filter(payment => payment.crew == pay.crew.id)
+  pay.false_payments
+    == payments.filter(payment => is_false(case.findings, pay.crew.id, payment.worker))
+}
+
+// Whether each total is the sum of that figure over all the crews.
+spec fn adds_up(totals: Totals, crews: [CrewPay]) -> Bool {
+  accounts = crews.flat_map(pay => pay.accounts)
+  false_payments = crews.flat_map(pay => pay.false_payments)
+  totals.arrears.units == accounts.sum(account => account.arrears.units)
+    and totals.compensation.units == accounts.sum(account => account.compensation.units)
+    and totals.overpaid.units == accounts.sum(account => account.overpaid.units)
+    and totals.paid_to_false_names.units
+      == false_payments.sum(payment => payment.wages.units + payment.compensation.units)
 }
 
 // Fails with a Problem if the case is inconsistent, or with TooLarge.
@@ -89,6 +104,12 @@ pub fn Statement.new(case: Case) -> Statement {
     result.as_of == case.as_of and every pay in result.crews { counts_days_late(pay, case) }
   }
 
+  claim if succeeds {
+    every pay in result.crews { lists_false_payments(pay, case) }
+  }
+
+  claim if succeeds { adds_up(result.totals, result.crews) }
+
   register = Register(case)
   valued_pits = pits.corrected(case.pits, case.findings).map(pit => pits.valued(pit, case.schedule))
   marks = attendance.credited(case.attendance, case.findings)
@@ -104,6 +125,7 @@ pub fn Statement.new(case: Case) -> Statement {
     invariant every pay in crews { has_genuine_accounts(pay, case, marks) }
     invariant every pay in crews { leaves_nobody_out(pay, case, marks) }
     invariant every pay in crews { counts_days_late(pay, case) }
+    invariant every pay in crews { lists_false_payments(pay, case) }
 
     crew_pits = group(pits_by_crew, crew.id)
     crew_marks = group(marks_by_crew, crew.id)
@@ -115,6 +137,7 @@ pub fn Statement.new(case: Case) -> Statement {
     )
     prove has_genuine_accounts(pay, case, marks)
     prove leaves_nobody_out(pay, case, marks)
+    prove lists_false_payments(pay, case)
     crews.push(pay)
   }
 
@@ -123,6 +146,8 @@ pub fn Statement.new(case: Case) -> Statement {
 }
 
 fn Totals.new(crews: [CrewPay]) -> Totals {
+  claim if succeeds { adds_up(result, crews) }
+
   accounts = crews.flat_map(pay => pay.accounts)
   false_payments = crews.flat_map(pay => pay.false_payments)
   Totals {

@@ -53,6 +53,15 @@ test "however much a false name was paid, no genuine worker's account changes" {
   expect statement.totals.paid_to_false_names == 50_907
 }
 
+test "two identical payments to a false name are both listed, and nobody else's is" {
+  var case = pond()
+  payment = case.payments[3]
+  case.payments.push(payment)
+  statement = Statement(case)
+  expect statement.crews.map(pay => pay.false_payments) == [[payment, payment], []]
+  expect statement.totals.paid_to_false_names == 1800
+}
+
 test "someone whose name was misused in one crew repays nothing, and is still paid in their own" {
   var case = pond()
   case.findings.push(:false_name(FalseName { worker: "W3", crew: "south" }))
