@@ -4,15 +4,37 @@ import ./false_names { FalseNames, is_false }
 import ./problems { DoubleBooking, Problem }
 import ./records { CrewId, Finding, Mark, WorkerId }
 
+// What an attendance finding is about.
+type Slot = (CrewId, WorkerId, Date)
+
+spec fn slot_of(mark: Mark) -> Slot { (mark.crew, mark.worker, mark.date) }
+
 pub spec fn half_days_on(marks: [Mark], worker: WorkerId, date: Date) -> Int {
   marks
     .filter(mark => (mark.worker, mark.date) == (worker, date))
     .sum(mark => mark.presence.half_days)
 }
 
+// The attendance list, as someone would correct it by hand: each finding in turn crosses out every
+// line for its crew, worker and date, and is written in their place.
+pub spec fn amended(recorded: [Mark], findings: [Finding]) -> [Mark] {
+  last = findings.last() else return recorded
+  before = amended(recorded, findings[..findings.size - 1])
+  :attendance(found) = last else return before
+  before.filter(mark => slot_of(mark) != slot_of(found)) + [found]
+}
+
+// The lines of the amended list that say that a genuine worker was present.
+pub spec fn genuine_marks(recorded: [Mark], findings: [Finding]) -> [Mark] {
+  amended(recorded, findings)
+    .filter(mark => mark.presence is not :absent and not is_false(findings, mark.crew, mark.worker))
+}
+
 // Returns the marks of genuine workers who were present. Fails if anyone is left with more than a
 // day on one date.
 pub fn credited(recorded: [Mark], findings: [Finding]) -> List<Mark> {
+  claim if succeeds { is_permutation(result, genuine_marks(recorded, findings)) }
+
   claim if succeeds {
     every mark in result { not is_false(findings, mark.crew, mark.worker) }
   }
@@ -30,9 +52,26 @@ pub fn credited(recorded: [Mark], findings: [Finding]) -> List<Mark> {
 }
 
 fn corrected(recorded: [Mark], findings: [Finding]) -> List<Mark> {
-  var found = Map<(CrewId, WorkerId, Date), Mark>()
-  for finding in findings {
+  claim is_permutation(result, amended(recorded, findings))
+
+  var found = Map<Slot, Mark>()
+  for at, finding in findings {
+    invariant every slot: Slot { found.get(slot) == last_found(findings[..at], slot) }
+
     if finding is :attendance(mark) { found[(mark.crew, mark.worker, mark.date)] = mark }
+  }
+
+  prove every slot, mark in found { slot == slot_of(mark) }
+  prove every mark: Mark {
+    amended(recorded, findings).count_of(mark)
+      == if found.has(slot_of(mark)) {
+        found.values().count_of(mark)
+      } else {
+        recorded.count_of(mark)
+      }
+  } by {
+    count_in_amended(recorded, findings, mark)
+    count_in_values(found, mark)
   }
 
   recorded.filter(mark => not found.has((mark.crew, mark.worker, mark.date))) + found.values()
@@ -63,4 +102,30 @@ fn double_bookings(marks: [Mark]) -> List<DoubleBooking> {
   }
 
   bookings
+}
+
+spec fn last_found(findings: [Finding], slot: Slot) -> Mark? {
+  claim if result is some(mark) { slot_of(mark) == slot }
+
+  last = findings.last() else return none
+  if last is :attendance(mark) and slot_of(mark) == slot { return mark }
+  last_found(findings[..findings.size - 1], slot)
+}
+
+// Where there are findings, the last one is the only line left. Elsewhere the records stand.
+proof fn count_in_amended(recorded: [Mark], findings: [Finding], mark: Mark) {
+  claim amended(recorded, findings).count_of(mark) == match last_found(findings, slot_of(mark)) {
+    some(found) => if found == mark { 1 } else { 0 }
+    none => recorded.count_of(mark)
+  }
+
+  if findings.size > 0 {
+    count_in_amended(recorded, findings[..findings.size - 1], mark)
+  }
+}
+
+// A mark can only be kept under its own slot, so it's there at most once.
+proof fn count_in_values(found: Map<Slot, Mark>, mark: Mark) {
+  require every slot, each in found { slot == slot_of(each) }
+  claim found.values().count_of(mark) == if found.get(slot_of(mark)) == mark { 1 } else { 0 }
 }

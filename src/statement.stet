@@ -87,6 +87,10 @@ pub fn Statement.new(case: Case) -> Statement {
   }
 
   claim if succeeds {
+    is_permutation(result.attendance, attendance.genuine_marks(case.attendance, case.findings))
+  }
+
+  claim if succeeds {
     every worker: WorkerId, date: Date {
       attendance.half_days_on(result.attendance, worker, date) <= 2
     }
