@@ -68,6 +68,7 @@ pub fn CrewPay.new(
   require payments.all(payment => payment.date <= as_of)
   claim if succeeds {
     result.crew == crew
+      and result.pits == pits
       and is_shared_out(result)
       and result.accounts.all_distinct(account => account.worker)
   }

@@ -6,12 +6,53 @@ import ./records { Finding, Pit, PitId, Schedule }
 
 pub data ValuedPit { pit: Pit, volume: CubicMetres, rate: Amount, value: Amount }
 
+// What one finding makes of one pit.
+spec fn amended_pit(pit: Pit, finding: Finding) -> Pit {
+  match finding {
+    :measurement(found) if found.pit == pit.id => Pit {
+      ..pit,
+      length: found.length else pit.length,
+      width: found.width else pit.width,
+      depth: found.depth else pit.depth,
+    }
+    :soil(found) if found.pit == pit.id => Pit { ..pit, soil: found.soil }
+    else => pit
+  }
+}
+
+// The list of pits, as someone would correct it by hand, one finding after another.
+pub spec fn amended(recorded: [Pit], findings: [Finding]) -> [Pit] {
+  last = findings.last() else return recorded
+  before = amended(recorded, findings[..findings.size - 1])
+  if last is :missed_pit(pit) { before + [pit] } else { before.map(pit => amended_pit(pit, last)) }
+}
+
+// Whether the value is the pit's exact volume at its own soil's rate, to the nearest paisa.
+pub spec fn is_valued(valued: ValuedPit, schedule: Schedule) -> Bool {
+  pit = valued.pit
+  exact = valued.volume.units * valued.rate.units
+  schedule.soil_rates.get(pit.soil) == valued.rate
+    and valued.volume.units == pit.length.units * pit.width.units * pit.depth.units
+    and -500_000_000 < valued.value.units * 1_000_000_000 - exact <= 500_000_000
+}
+
 // Returns the recorded pits and then the missed ones, with the findings applied in order.
 pub fn corrected(recorded: [Pit], findings: [Finding]) -> List<Pit> {
-  var pits = Map<PitId, Pit>()
-  for pit in recorded { add(edit pits, pit) }
+  claim if succeeds { result == amended(recorded, findings) }
+  claim if succeeds { result.all_distinct(pit => pit.id) }
 
-  for finding in findings {
+  var pits = Map<PitId, Pit>()
+  for at, pit in recorded {
+    invariant every id, each in pits { id == each.id }
+    invariant pits.values() == recorded[..at]
+
+    add(edit pits, pit)
+  }
+
+  for at, finding in findings {
+    invariant every id, each in pits { id == each.id }
+    invariant pits.values() == amended(recorded, findings[..at])
+
     match finding {
       :missed_pit(pit) => add(edit pits, pit)
       :measurement(found) => {
@@ -37,6 +78,8 @@ fn add(edit pits: Map<PitId, Pit>, take pit: Pit) {
 }
 
 pub fn valued(pit: Pit, schedule: Schedule) -> ValuedPit {
+  claim if succeeds { result.pit == pit and is_valued(result, schedule) }
+
   rate = schedule.soil_rates.get(pit.soil) else fail Problem.unknown_soil(pit.id, pit.soil)
   volume = earthwork.volume(pit.length, pit.width, pit.depth)
   ValuedPit { pit, volume, rate, value: earthwork.value(volume, rate) }

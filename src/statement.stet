@@ -27,6 +27,13 @@ pub data Totals {
   paid_to_false_names: Amount,
 }
 
+// Whether the crew has just its own pits, as the meeting found them, at the schedule's rates.
+spec fn has_its_pits(pay: CrewPay, case: Case) -> Bool {
+  pay.pits.map(valued => valued.pit)
+      == pits.amended(case.pits, case.findings).filter(pit => pit.crew == pay.crew.id)
+    and every valued in pay.pits { pits.is_valued(valued, case.schedule) }
+}
+
 // Whether each account is a genuine worker's, and rests only on what that worker was credited and
 // paid in this crew.
 spec fn has_genuine_accounts(pay: CrewPay, case: Case, credited: [Mark]) -> Bool {
@@ -83,6 +90,10 @@ pub fn Statement.new(case: Case) -> Statement {
   }
 
   claim if succeeds {
+    every pay in result.crews { has_its_pits(pay, case) }
+  }
+
+  claim if succeeds {
     every pay in result.crews { is_shared_out(pay) }
   }
 
@@ -119,12 +130,16 @@ pub fn Statement.new(case: Case) -> Statement {
   marks = attendance.credited(case.attendance, case.findings)
   false_names = FalseNames(case.findings)
 
+  prove valued_pits.map(valued => valued.pit) == pits.amended(case.pits, case.findings)
+  prove every valued in valued_pits { pits.is_valued(valued, case.schedule) }
+
   pits_by_crew = valued_pits.group_by(valued => valued.pit.crew)
   marks_by_crew = marks.group_by(mark => mark.crew)
   payments_by_crew = case.payments.group_by(payment => payment.crew)
   var crews = List<CrewPay>()
   for at, crew in case.crews {
     invariant crews.map(pay => pay.crew) == case.crews[..at]
+    invariant every pay in crews { has_its_pits(pay, case) }
     invariant every pay in crews { is_shared_out(pay) }
     invariant every pay in crews { has_genuine_accounts(pay, case, marks) }
     invariant every pay in crews { leaves_nobody_out(pay, case, marks) }
@@ -139,6 +154,8 @@ pub fn Statement.new(case: Case) -> Statement {
     pay = CrewPay(
       crew, crew_pits, crew_marks, crew_payments, false_names, case.schedule, case.as_of,
     )
+    prove identical(crew_pits, valued_pits.filter(valued => valued.pit.crew == crew.id))
+    prove has_its_pits(pay, case)
     prove has_genuine_accounts(pay, case, marks)
     prove leaves_nobody_out(pay, case, marks)
     prove lists_false_payments(pay, case)
