@@ -1,33 +1,102 @@
 // The workers and crews of a case, and the check that its records and findings refer to them
 // properly. A mistyped id would otherwise make one person look unpaid and another overpaid.
 import ./problems { Problem }
-import ./records { Case, Crew, CrewId, Mark, WorkerId }
+import ./records { Case, Crew, CrewId, Finding, Mark, WorkerId }
 
 pub type Register { pub readonly names: Map<WorkerId, Text>, crews: Map<CrewId, Crew> }
 
+pub spec fn lists_worker(case: Case, id: WorkerId) -> Bool {
+  any worker in case.workers { worker.id == id }
+}
+
+pub spec fn lists_crew(case: Case, id: CrewId) -> Bool {
+  any crew in case.crews { crew.id == id }
+}
+
+spec fn is_proper_mark(case: Case, mark: Mark) -> Bool {
+  lists_worker(case, mark.worker) and any crew in case.crews {
+    crew.id == mark.crew and crew.first_day <= mark.date <= crew.last_day
+  }
+}
+
+spec fn is_proper_finding(case: Case, finding: Finding) -> Bool {
+  match finding {
+    :measurement(_) | :soil(_) => true
+    :missed_pit(pit) => lists_crew(case, pit.crew)
+    :attendance(mark) => is_proper_mark(case, mark)
+    :false_name(name) => lists_worker(case, name.worker)
+      and if name.crew is some(crew) { lists_crew(case, crew) }
+  }
+}
+
+spec fn has_proper_records(case: Case) -> Bool {
+  every pit in case.pits { lists_crew(case, pit.crew) }
+    and every mark in case.attendance { is_proper_mark(case, mark) }
+    and every payment in case.payments {
+      lists_crew(case, payment.crew)
+        and lists_worker(case, payment.worker)
+        and payment.date <= case.as_of
+    }
+}
+
+// Whether each worker and crew is listed once, all that's named is listed, and the dates are in
+// order.
+pub spec fn is_consistent(case: Case) -> Bool {
+  case.workers.all_distinct(worker => worker.id)
+    and case.crews.all_distinct(crew => crew.id)
+    and every crew in case.crews { crew.first_day <= crew.last_day <= case.as_of }
+    and has_proper_records(case)
+    and every finding in case.findings { is_proper_finding(case, finding) }
+}
+
+spec fn Register.is_of(self, case: Case) -> Bool {
+  every id: WorkerId { @names.has(id) == lists_worker(case, id) }
+    and every crew in case.crews { @crews.get(crew.id) == crew }
+    and every id, crew in @crews { crew.id == id and case.crews.has(crew) }
+}
+
 // Fails at the first thing in the case that's inconsistent.
 pub fn Register.new(case: Case) -> Register {
-  claim if succeeds { case.crews.all_distinct(crew => crew.id) }
+  claim succeeds == is_consistent(case)
+  claim if succeeds {
+    every worker in case.workers { result.names.get(worker.id) == worker.name }
+  }
 
   var register = Register { names: Map(), crews: Map() }
-  for worker in case.workers {
+  for at, worker in case.workers {
+    invariant case.workers[..at].all_distinct(each => each.id)
+    invariant every each in case.workers[..at] { register.names.get(each.id) == each.name }
+    invariant every id, _ in register.names {
+      any each in case.workers[..at] { each.id == id }
+    }
+
     if register.names.has(worker.id) { fail Problem.repeated_worker(worker.id) }
     register.names[worker.id] = worker.name
   }
 
-  for crew in case.crews {
+  for at, crew in case.crews {
+    invariant case.crews[..at].all_distinct(each => each.id)
+    invariant every each in case.crews[..at] {
+      register.crews.get(each.id) == each and each.first_day <= each.last_day <= case.as_of
+    }
+
+    invariant every id, each in register.crews { each.id == id and case.crews[..at].has(each) }
+
     if register.crews.has(crew.id) { fail Problem.repeated_crew(crew.id) }
     if crew.last_day < crew.first_day { fail Problem.ends_before_it_starts(crew.id) }
     if crew.last_day > case.as_of { fail Problem.unfinished_crew(crew.id) }
     register.crews[crew.id] = crew
   }
 
+  prove register.is_of(case)
   register.check_records(case)
   register.check_findings(case)
   register
 }
 
 fn Register.check_records(self, case: Case) {
+  claim if @is_of(case) { succeeds == has_proper_records(case) }
+
   for pit in case.pits { @check_crew(pit.crew) }
   for mark in case.attendance { @check_mark(mark) }
   for payment in case.payments {
@@ -38,6 +107,10 @@ fn Register.check_records(self, case: Case) {
 }
 
 fn Register.check_findings(self, case: Case) {
+  claim if @is_of(case) {
+    succeeds == every finding in case.findings { is_proper_finding(case, finding) }
+  }
+
   for finding in case.findings {
     match finding {
       :measurement(_) | :soil(_) => {}  // Pits are looked up as they're corrected.

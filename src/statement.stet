@@ -125,6 +125,10 @@ pub fn Statement.new(case: Case) -> Statement {
 
   claim if succeeds { adds_up(result.totals, result.crews) }
 
+  claim if succeeds {
+    every worker in case.workers { result.names.get(worker.id) == worker.name }
+  }
+
   register = Register(case)
   valued_pits = pits.corrected(case.pits, case.findings).map(pit => pits.valued(pit, case.schedule))
   marks = attendance.credited(case.attendance, case.findings)
