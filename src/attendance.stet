@@ -30,9 +30,14 @@ pub spec fn genuine_marks(recorded: [Mark], findings: [Finding]) -> [Mark] {
     .filter(mark => mark.presence is not :absent and not is_false(findings, mark.crew, mark.worker))
 }
 
+pub spec fn has_no_double_day(marks: [Mark]) -> Bool {
+  every worker: WorkerId, date: Date { half_days_on(marks, worker, date) <= 2 }
+}
+
 // Returns the marks of genuine workers who were present. Fails if anyone is left with more than a
 // day on one date.
 pub fn credited(recorded: [Mark], findings: [Finding]) -> List<Mark> {
+  claim succeeds == has_no_double_day(genuine_marks(recorded, findings))
   claim if succeeds { is_permutation(result, genuine_marks(recorded, findings)) }
 
   claim if succeeds {
@@ -46,7 +51,17 @@ pub fn credited(recorded: [Mark], findings: [Finding]) -> List<Mark> {
   false_names = FalseNames(findings)
   marks = corrected(recorded, findings)
     .filter(mark => mark.presence is not :absent and not false_names.has(mark.crew, mark.worker))
+  spec genuine = genuine_marks(recorded, findings)
+  prove is_permutation(marks, genuine)
+  prove every worker: WorkerId, date: Date {
+    half_days_on(marks, worker, date) == half_days_on(genuine, worker, date)
+  }
+
   bookings = double_bookings(marks)
+  prove if bookings.size > 0 {
+    half_days_on(genuine, bookings[0].worker, bookings[0].date) > 2
+  }
+
   if not bookings.is_empty() { fail Problem.double_booked(bookings) }
   marks
 }

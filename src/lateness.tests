@@ -39,4 +39,8 @@ test "far dates and long terms are handled, and a total that doesn't fit is refu
   expect compensation(1000, [], terms(2_000_019)) == 1_000_000
   expect compensation(1000, [], Terms { ..terms(119), days_to_pay: 1 << 50 }) == 0
   expect compensation(Money.units(Int.max_value()), [], terms(21)) fails TooLarge {}
+  expect compensation(Money.units(Int.max_value()), [], Terms {
+    ..terms(20),
+    percent_per_day: 101,
+  }) fails TooLarge {}
 }

@@ -1,6 +1,6 @@
 // The pits as the meeting found them, and what each is worth.
 import ./earthwork { CubicMetres }
-import ./money { Amount }
+import ./money { Amount, TooLarge }
 import ./problems { Problem }
 import ./records { Finding, Pit, PitId, Schedule }
 
@@ -27,6 +27,26 @@ pub spec fn amended(recorded: [Pit], findings: [Finding]) -> [Pit] {
   if last is :missed_pit(pit) { before + [pit] } else { before.map(pit => amended_pit(pit, last)) }
 }
 
+spec fn lists(pits: [Pit], id: PitId) -> Bool {
+  any pit in pits { pit.id == id }
+}
+
+// Whether a missed pit is new, and any other finding about a pit names one that's listed.
+spec fn fits(finding: Finding, pits: [Pit]) -> Bool {
+  match finding {
+    :missed_pit(pit) => not lists(pits, pit.id)
+    :measurement(found) => lists(pits, found.pit)
+    :soil(found) => lists(pits, found.pit)
+    :attendance(_) | :false_name(_) => true
+  }
+}
+
+// Whether no pit is recorded twice, and each finding fits the list as it stood by then.
+pub spec fn can_amend(recorded: [Pit], findings: [Finding]) -> Bool {
+  recorded.all_distinct(pit => pit.id)
+    and every at, finding in findings { fits(finding, amended(recorded, findings[..at])) }
+}
+
 // Whether the value is the pit's exact volume at its own soil's rate, to the nearest paisa.
 pub spec fn is_valued(valued: ValuedPit, schedule: Schedule) -> Bool {
   pit = valued.pit
@@ -38,6 +58,7 @@ pub spec fn is_valued(valued: ValuedPit, schedule: Schedule) -> Bool {
 
 // Returns the recorded pits and then the missed ones, with the findings applied in order.
 pub fn corrected(recorded: [Pit], findings: [Finding]) -> List<Pit> {
+  claim succeeds == can_amend(recorded, findings)
   claim if succeeds { result == amended(recorded, findings) }
   claim if succeeds { result.all_distinct(pit => pit.id) }
 
@@ -49,10 +70,13 @@ pub fn corrected(recorded: [Pit], findings: [Finding]) -> List<Pit> {
     add(edit pits, pit)
   }
 
+  prove recorded.all_distinct(pit => pit.id)
   for at, finding in findings {
     invariant every id, each in pits { id == each.id }
     invariant pits.values() == amended(recorded, findings[..at])
+    invariant every i in 0..at { fits(findings[i], amended(recorded, findings[..i])) }
 
+    prove every id: PitId { pits.has(id) == lists(amended(recorded, findings[..at]), id) }
     match finding {
       :missed_pit(pit) => add(edit pits, pit)
       :measurement(found) => {
@@ -79,6 +103,7 @@ fn add(edit pits: Map<PitId, Pit>, take pit: Pit) {
 
 pub fn valued(pit: Pit, schedule: Schedule) -> ValuedPit {
   claim if succeeds { result.pit == pit and is_valued(result, schedule) }
+  claim if schedule.soil_rates.has(pit.soil) { succeeds or fails TooLarge }
 
   rate = schedule.soil_rates.get(pit.soil) else fail Problem.unknown_soil(pit.id, pit.soil)
   volume = earthwork.volume(pit.length, pit.width, pit.depth)

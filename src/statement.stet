@@ -4,10 +4,10 @@ import ./attendance
 import ./crew_pay { CrewPay, group, has_account, is_settled, is_shared_out }
 import ./false_names { FalseNames, is_false }
 import ./lateness { scheduled_terms }
-import ./money { Amount }
+import ./money { Amount, TooLarge }
 import ./pits
 import ./records { Case, Mark, WorkerId }
-import ./register { Register }
+import ./register { Register, is_consistent }
 
 pub data Statement {
   as_of: Date,
@@ -25,6 +25,16 @@ pub data Totals {
   compensation: Amount,
   overpaid: Amount,
   paid_to_false_names: Amount,
+}
+
+// Whether the case has none of the faults that it could be refused for.
+spec fn is_sound(case: Case) -> Bool {
+  is_consistent(case)
+    and pits.can_amend(case.pits, case.findings)
+    and every pit in pits.amended(case.pits, case.findings) {
+      case.schedule.soil_rates.has(pit.soil)
+    }
+    and attendance.has_no_double_day(attendance.genuine_marks(case.attendance, case.findings))
 }
 
 // Whether the crew has just its own pits, as the meeting found them, at the schedule's rates.
@@ -85,6 +95,8 @@ spec fn adds_up(totals: Totals, crews: [CrewPay]) -> Bool {
 
 // Fails with a Problem if the case is inconsistent, or with TooLarge.
 pub fn Statement.new(case: Case) -> Statement {
+  claim if is_sound(case) { succeeds or fails TooLarge } else { fails }
+
   claim if succeeds {
     result.crews.map(pay => pay.crew) == case.crews and case.crews.all_distinct(crew => crew.id)
   }

@@ -90,3 +90,12 @@ test "totals that don't fit are refused" {
   for edit payment in case.payments { payment.wages = Money.units(1 << 62) }
   expect Statement(case) fails TooLarge {}
 }
+
+test "figures far beyond any village's still fit" {
+  var case = Case { ..pond(), as_of: march(36_519) }
+  case.pits[0] = records.Pit { ..case.pits[0], length: 1000, width: 1000, depth: 100 }
+
+  // Asha has 3 of the 8 days, and her arrears are 36,500 days late.
+  expect Statement(case).crews[0].accounts[0]
+    is Account { wage: 6_000_000_000, arrears: 5_999_999_100, compensation: 109_499_983_575, .. }
+}
