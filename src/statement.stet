@@ -6,8 +6,8 @@ import ./false_names { FalseNames, is_false }
 import ./lateness { scheduled_terms }
 import ./money { Amount, TooLarge }
 import ./pits
-import ./records { Case, Mark, WorkerId }
-import ./register { Register, is_consistent }
+import ./records { Case, Finding, Mark, WorkerId }
+import ./register { Register, is_consistent, lists_crew }
 
 pub data Statement {
   as_of: Date,
@@ -60,6 +60,22 @@ spec fn has_genuine_accounts(pay: CrewPay, case: Case, credited: [Mark]) -> Bool
 spec fn counts_days_late(pay: CrewPay, case: Case) -> Bool {
   due = pay.crew.last_day.day_number() + case.schedule.days_to_pay
   pay.days_late == max(0, case.as_of.day_number() - due)
+}
+
+// Whether no worker is asked for money that wasn't paid in their own name, or is left with less
+// than their share or the minimum wage. This says what would hurt, and uses none of the rules
+// above.
+spec fn wrongs_no_worker(pay: CrewPay, case: Case) -> Bool {
+  every account in pay.accounts {
+    received = case.payments
+      .filter(payment => payment.crew == pay.crew.id)
+      .filter(payment => payment.worker == account.worker)
+      .sum(payment => payment.wages.units)
+    kept = received + account.arrears.units - account.overpaid.units
+    account.overpaid.units <= received
+      and kept >= account.share.units
+      and 2 * kept >= case.schedule.minimum_daily_wage.units * account.half_days
+  }
 }
 
 // Whether each of the crew's credited days and payments is accounted for, and nobody is listed
@@ -124,6 +140,10 @@ pub fn Statement.new(case: Case) -> Statement {
   }
 
   claim if succeeds {
+    every pay in result.crews { wrongs_no_worker(pay, case) }
+  }
+
+  claim if succeeds {
     every pay in result.crews { leaves_nobody_out(pay, case, result.attendance) }
   }
 
@@ -158,6 +178,7 @@ pub fn Statement.new(case: Case) -> Statement {
     invariant every pay in crews { has_its_pits(pay, case) }
     invariant every pay in crews { is_shared_out(pay) }
     invariant every pay in crews { has_genuine_accounts(pay, case, marks) }
+    invariant every pay in crews { wrongs_no_worker(pay, case) }
     invariant every pay in crews { leaves_nobody_out(pay, case, marks) }
     invariant every pay in crews { counts_days_late(pay, case) }
     invariant every pay in crews { lists_false_payments(pay, case) }
@@ -173,6 +194,7 @@ pub fn Statement.new(case: Case) -> Statement {
     prove identical(crew_pits, valued_pits.filter(valued => valued.pit.crew == crew.id))
     prove has_its_pits(pay, case)
     prove has_genuine_accounts(pay, case, marks)
+    prove wrongs_no_worker(pay, case)
     prove leaves_nobody_out(pay, case, marks)
     prove lists_false_payments(pay, case)
     crews.push(pay)
@@ -196,4 +218,26 @@ fn Totals.new(crews: [CrewPay]) -> Totals {
       money.total(false_payments, payment => payment.compensation),
     ),
   }
+}
+
+// No pit, day or payment can drop out of a statement by belonging to none of its crews.
+pub proof fn everything_has_a_crew(case: Case) {
+  require is_consistent(case)
+  claim every pit in pits.amended(case.pits, case.findings) { lists_crew(case, pit.crew) }
+  claim every mark in attendance.amended(case.attendance, case.findings) {
+    lists_crew(case, mark.crew)
+  }
+
+  claim every payment in case.payments { lists_crew(case, payment.crew) }
+
+  findings_keep_to_crews(case, case.findings)
+}
+
+proof fn findings_keep_to_crews(case: Case, findings: [Finding]) {
+  require is_consistent(case)
+  require every finding in findings { case.findings.has(finding) }
+  claim every pit in pits.amended(case.pits, findings) { lists_crew(case, pit.crew) }
+  claim every mark in attendance.amended(case.attendance, findings) { lists_crew(case, mark.crew) }
+
+  if findings.size > 0 { findings_keep_to_crews(case, findings[..findings.size - 1]) }
 }
