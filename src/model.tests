@@ -1,11 +1,12 @@
 // Compares the library with a slow, plain model on small generated villages. The model counts in
 // paise and day by day, and calls none of the library's calculations.
+import time { Date }
 import ./earthwork { Length }
 import ./money { Money }
 import ./problems { Problem }
 import ./records {
-  Case, CrewId, FalseName, Finding, Mark, Measurement, Payment, Pit, PitId, Presence, SoilType,
-  WorkerId,
+  Case, Crew, CrewId, FalseName, Fraction, Mark, Measurement, Payment, Pit, PitId, Presence,
+  Schedule, SoilType, WorkerId,
 }
 import ./samples { march, pond }
 import ./statement { Statement }
@@ -28,6 +29,21 @@ type WorkDay = Int where 2 <= it <= 4
 type PayDay = Int where 1 <= it <= 60
 type Paise = Int where 0 <= it <= 200_000
 type Millimetres = Int where 0 <= it <= 3_000
+type Days = Int where 0 <= it <= 45
+type Raise = Int where -10_000 <= it <= 10_000
+
+// How the village's schedule and dates differ from the pond's. Small values keep it near the pond,
+// where some shares fall below the minimum wage and others don't.
+data Setting {
+  soft_raise: Raise,
+  hard_raise: Raise,
+  minimum_raise: Raise,
+  days_to_pay: Days,
+  percent_units: u16,
+  north_ends_later: Days,
+  south_ends_later: Days,
+  statement_later: Days,
+}
 
 // Where the records put one worker on one date.
 table Booking   | north: Presence | south: Presence {
@@ -40,23 +56,45 @@ table Booking   | north: Presence | south: Presence {
 
 type Event =
   | paid(Gang, Who, PayDay, wages: Paise, compensation: u8)
-  | remeasured(Gang, depth: Millimetres)
+  | paid_again
+  | remeasured(Gang, length: Millimetres?, width: Millimetres?, depth: Millimetres?)
   | reclassified(Gang, Soil)
   | missed(Gang, depth: Millimetres)
   | marked(Gang, Who, WorkDay, Presence)
+  | entered_twice(Gang, Who, WorkDay)
   | exposed(Who, Gang?)
 
-fn village(bookings: [Booking; 12], events: [Event]) -> Case {
-  var case = Case { ..pond(), as_of: march(60), attendance: [], payments: [], findings: [] }
-  case.schedule.minimum_daily_wage = 250.01
-  for at, booking in bookings {
+data Village { setting: Setting, bookings: [Booking; 12], events: List<Event> }
+
+fn case_without_records(setting: Setting) -> Case {
+  schedule = Schedule {
+    soil_rates: Map.of_pairs([
+      ("soft", Money.units(11_000 + setting.soft_raise)),
+      ("hard", Money.units(16_000 + setting.hard_raise)),
+    ]),
+    minimum_daily_wage: Money.units(25_001 + setting.minimum_raise),
+    days_to_pay: setting.days_to_pay,
+    compensation_percent_per_day: Fraction.units(setting.percent_units),
+  }
+
+  crews: List<Crew> = [
+    Crew { id: "north", first_day: march(2), last_day: march(4 + setting.north_ends_later) },
+    Crew { id: "south", first_day: march(1), last_day: march(4 + setting.south_ends_later) },
+  ]
+  as_of = march(60 + setting.statement_later)
+  Case { ..pond(), as_of, schedule, crews, attendance: [], payments: [], findings: [] }
+}
+
+fn Village.case(self) -> Case {
+  var case = case_without_records(@setting)
+  for at, booking in @bookings {
     worker = Who.all[at % 4].id
     date = march(2 + at / 4)
     case.attendance.push(Mark { crew: "north", worker, date, presence: booking.north })
     case.attendance.push(Mark { crew: "south", worker, date, presence: booking.south })
   }
 
-  for at, event in events {
+  for at, event in @events {
     match event {
       :paid(gang, who, day, wages, compensation) => case.payments.push(Payment {
         crew: gang.id,
@@ -65,8 +103,13 @@ fn village(bookings: [Booking; 12], events: [Event]) -> Case {
         wages: Money.units(wages),
         compensation: Money.units(compensation),
       })
-      :remeasured(gang, depth) =>
-        case.findings.push(:measurement(Measurement { pit: gang.pit, depth: Length.units(depth) }))
+      :paid_again => if case.payments.last() is some(payment) { case.payments.push(payment) }
+      :remeasured(gang, length, width, depth) => case.findings.push(:measurement(Measurement {
+        pit: gang.pit,
+        length: length.map(size => Length.units(size)),
+        width: width.map(size => Length.units(size)),
+        depth: depth.map(size => Length.units(size)),
+      }))
       :reclassified(gang, soil) =>
         case.findings.push(:soil(SoilType { pit: gang.pit, soil: soil.name }))
       :missed(gang, depth) => case.findings.push(:missed_pit(Pit {
@@ -83,6 +126,12 @@ fn village(bookings: [Booking; 12], events: [Event]) -> Case {
         date: march(day),
         presence,
       }))
+      :entered_twice(gang, who, day) => case.attendance.push(Mark {
+        crew: gang.id,
+        worker: who.id,
+        date: march(day),
+        presence: :half,
+      })
       :exposed(who, gang) =>
         case.findings.push(:false_name(FalseName { worker: who.id, crew: gang?.id }))
     }
@@ -96,38 +145,48 @@ fn is_struck(case: Case, gang: Gang, who: Who) -> Bool {
     or case.findings.has(:false_name(FalseName { worker: who.id, crew: gang.id }))
 }
 
-fn halves_on(case: Case, gang: Gang, who: Who, day: Int) -> Int {
-  if is_struck(case, gang, who) { return 0 }
-  var presence = Presence.absent
-  for mark in case.attendance
-      + case.findings.filter_map(f => if f is :attendance(m) { m } else { none }) {
-    if (mark.crew, mark.worker, mark.date) == (gang.id, who.id, march(day)) {
-      presence = mark.presence
-    }
-  }
-
-  match presence {
-    :absent => 0
-    :half => 1
-    :full => 2
-  }
+table halves_in(presence: Presence) -> Int {
+  :absent => 0
+  :half   => 1
+  :full   => 2
 }
 
-fn dug_value(case: Case, gang: Gang) -> Int {
-  var total = 0
-  for pit in case.pits + case.findings.filter_map(f => if f is :missed_pit(p) { p } else { none }) {
-    if pit.crew != gang.id { continue }
-    var depth = pit.depth, soil = pit.soil
-    for finding in case.findings {
-      if finding is :measurement(found) and found.pit == pit.id { depth = found.depth else depth }
-      if finding is :soil(found) and found.pit == pit.id { soil = found.soil }
+fn halves_on(case: Case, gang: Gang, who: Who, day: Int) -> Int {
+  if is_struck(case, gang, who) { return 0 }
+  slot = (gang.id, who.id, march(day))
+  var halves = case.attendance
+    .filter(mark => (mark.crew, mark.worker, mark.date) == slot)
+    .sum(mark => halves_in(mark.presence))
+  for finding in case.findings {
+    if finding is :attendance(mark) and (mark.crew, mark.worker, mark.date) == slot {
+      halves = halves_in(mark.presence)
     }
-
-    rate = if soil == "soft" { 11_000 } else { 16_000 }
-    total += (pit.length.units * pit.width.units * depth.units * rate + 500_000_000) / 1_000_000_000
   }
 
-  total
+  halves
+}
+
+fn dug(case: Case, gang: Gang) -> List<Pit> {
+  missed = case.findings.filter_map(f => if f is :missed_pit(p) { p } else { none })
+  var pits = (case.pits + missed).filter(pit => pit.crew == gang.id)
+  for edit pit in pits {
+    for finding in case.findings {
+      if finding is :soil(found) and found.pit == pit.id { pit.soil = found.soil }
+      if finding is :measurement(found) and found.pit == pit.id {
+        if found.length is some(length) { pit.length = length }
+        if found.width is some(width) { pit.width = width }
+        if found.depth is some(depth) { pit.depth = depth }
+      }
+    }
+  }
+
+  pits
+}
+
+fn cubic_millimetres(pit: Pit) -> Int { pit.length.units * pit.width.units * pit.depth.units }
+
+fn worth(case: Case, pit: Pit) -> Int {
+  (cubic_millimetres(pit) * case.schedule.soil_rates[pit.soil].units + 500_000_000) / 1_000_000_000
 }
 
 // Rounds each share down, and hands out the odd paise one at a time.
@@ -143,14 +202,19 @@ fn shared_out(earnings: Int, halves: [Int]) -> List<Int> {
   shares
 }
 
-// The crews end on 4 March, so the 20th is the first late day.
-fn earned_compensation(wage: Int, payments: [Payment]) -> Int {
+// The dates after the crew's wages were due, up to the date of the statement.
+fn late_dates(case: Case, gang: Gang) -> List<Date> {
+  from_last_day = case.crews[Int(gang)].last_day.through(case.as_of)
+  copy from_last_day[min(from_last_day.size, 1 + case.schedule.days_to_pay)..]
+}
+
+fn earned_compensation(case: Case, gang: Gang, wage: Int, payments: [Payment]) -> Int {
   var paise_days = 0
-  for day in 20..=60 {
-    paise_days += max(0, wage - payments.filter(p => p.date < march(day)).sum(p => p.wages.units))
+  for date in late_dates(case, gang) {
+    paise_days += max(0, wage - payments.filter(p => p.date < date).sum(p => p.wages.units))
   }
 
-  (paise_days * 5 + 5_000) / 10_000
+  (paise_days * case.schedule.compensation_percent_per_day.units + 500_000) / 1_000_000
 }
 
 data Figures {
@@ -165,12 +229,12 @@ data Figures {
 
 fn expected_accounts(case: Case, gang: Gang) -> List<Figures> {
   halves = Who.all.map(who => [2, 3, 4].sum(day => halves_on(case, gang, who, day)))
-  shares = shared_out(dug_value(case, gang), halves)
+  shares = shared_out(dug(case, gang).sum(pit => worth(case, pit)), halves)
   var accounts = List<Figures>()
   for at, who in Who.all {
     payments = case.payments.filter(p => p.crew == gang.id and p.worker == who.id)
     if is_struck(case, gang, who) or (halves[at] == 0 and payments.is_empty()) { continue }
-    wage = max(shares[at], (25_001 * halves[at] + 1) / 2)
+    wage = max(shares[at], (case.schedule.minimum_daily_wage.units * halves[at] + 1) / 2)
     paid = payments.sum(p => p.wages.units)
     accounts.push(Figures {
       worker: who.id,
@@ -180,7 +244,7 @@ fn expected_accounts(case: Case, gang: Gang) -> List<Figures> {
       arrears: max(0, wage - paid),
       compensation: max(
         0,
-        earned_compensation(wage, payments) - payments.sum(p => p.compensation.units),
+        earned_compensation(case, gang, wage, payments) - payments.sum(p => p.compensation.units),
       ),
       overpaid: max(0, paid - wage),
     })
@@ -189,28 +253,39 @@ fn expected_accounts(case: Case, gang: Gang) -> List<Figures> {
   accounts
 }
 
-fn is_double_booked(case: Case) -> Bool {
-  Who.all.any(
-    who => [2, 3, 4].any(day => Gang.all.sum(gang => halves_on(case, gang, who, day)) > 2)
-  )
-}
-
-fn expected_from_false_names(case: Case) -> Int {
-  var total = 0
-  for gang in Gang.all {
-    for who in Who.all.filter(each => is_struck(case, gang, each)) {
-      payments = case.payments.filter(p => p.crew == gang.id and p.worker == who.id)
-      total += payments.sum(p => p.wages.units + p.compensation.units)
+fn double_days(case: Case) -> List<(WorkerId, Date)> {
+  var found = List<(WorkerId, Date)>()
+  for who in Who.all {
+    for day in 2..=4 {
+      if Gang.all.sum(gang => halves_on(case, gang, who, day)) > 2 {
+        found.push((who.id, march(day)))
+      }
     }
   }
 
-  total
+  found
 }
 
-test "a statement matches the model" (bookings: [Booking; 12], events: List<Event>) {
-  case = village(bookings, events)
+fn is_double_booked(case: Case) -> Bool { not double_days(case).is_empty() }
+
+fn false_payments(case: Case, gang: Gang) -> List<Payment> {
+  struck = Who.all.filter(who => is_struck(case, gang, who)).map(who => who.id)
+  case.payments.filter(p => p.crew == gang.id and struck.has(p.worker))
+}
+
+fn expected_from_false_names(case: Case) -> Int {
+  Gang.all.sum(gang => false_payments(case, gang).sum(p => p.wages.units + p.compensation.units))
+}
+
+test "a statement matches the model" (village: Village) {
+  case = village.case()
   if is_double_booked(case) {
     expect Statement(case) fails Problem.double_booked(_)
+    _ = Statement(case) catch Problem.double_booked(bookings) {
+      expect bookings.map(each => (each.worker, each.date)).sorted() == double_days(case)
+      return
+    }
+
     return
   }
 
@@ -226,6 +301,13 @@ test "a statement matches the model" (bookings: [Booking; 12], events: List<Even
     overpaid: account.overpaid.units,
   }))
 
+  for gang in Gang.all {
+    pay = statement.crews[Int(gang)]
+    expect pay.pits.map(valued => valued.pit) == dug(case, gang)
+    expect pay.days_late == late_dates(case, gang).size
+    expect pay.false_payments == false_payments(case, gang)
+  }
+
   everyone = expected[0] + expected[1]
   totals = statement.totals
   expect totals.arrears.units == everyone.sum(each => each.arrears)
@@ -234,11 +316,8 @@ test "a statement matches the model" (bookings: [Booking; 12], events: List<Even
   expect totals.paid_to_false_names.units == expected_from_false_names(case)
 }
 
-test "the order of the records changes nobody's money" (
-  bookings: [Booking; 12],
-  events: List<Event>,
-) {
-  case = village(bookings, events)
+test "the order of the records changes nobody's money" (village: Village) {
+  case = village.case()
   if is_double_booked(case) { return }
   reordered = Case {
     ..case,
@@ -252,11 +331,8 @@ test "the order of the records changes nobody's money" (
     == Statement(case).crews.map(pay => pay.accounts)
 }
 
-test "once a statement is paid, nothing more is ever owed" (
-  bookings: [Booking; 12],
-  events: List<Event>,
-) {
-  var case = village(bookings, events)
+test "once a statement is paid, nothing more is ever owed" (village: Village) {
+  var case = village.case()
   if is_double_booked(case) { return }
   first = Statement(case)
   for pay in first.crews {
@@ -273,4 +349,13 @@ test "once a statement is paid, nothing more is ever owed" (
 
   case.as_of = march(500)
   expect Statement(case).totals == statement.Totals { ..first.totals, arrears: 0, compensation: 0 }
+}
+
+test "what was paid against false names changes no worker's account" (village: Village) {
+  case = village.case()
+  if is_double_booked(case) { return }
+  stolen = Gang.all.flat_map(gang => false_payments(case, gang))
+  honest = Case { ..case, payments: case.payments.filter(payment => not stolen.has(payment)) }
+  expect Statement(honest).crews.map(pay => pay.accounts)
+    == Statement(case).crews.map(pay => pay.accounts)
 }
