@@ -8,6 +8,7 @@ import ./records {
   Case, Crew, CrewId, FalseName, Fraction, Mark, Measurement, Payment, Pit, PitId, Presence,
   Schedule, SoilType, WorkerId,
 }
+import ./report
 import ./samples { march, pond }
 import ./statement { Statement }
 
@@ -222,6 +223,7 @@ data Figures {
   halves: Int,
   share: Int,
   wage: Int,
+  paid: Int,
   arrears: Int,
   compensation: Int,
   overpaid: Int,
@@ -241,6 +243,7 @@ fn expected_accounts(case: Case, gang: Gang) -> List<Figures> {
       halves: halves[at],
       share: shares[at],
       wage,
+      paid,
       arrears: max(0, wage - paid),
       compensation: max(
         0,
@@ -277,6 +280,98 @@ fn expected_from_false_names(case: Case) -> Int {
   Gang.all.sum(gang => false_payments(case, gang).sum(p => p.wages.units + p.compensation.units))
 }
 
+fn rupees(paise: Int) -> Text { "{paise / 100}.{(paise % 100).zero_pad(2)}" }
+
+// Writes a number that has this many decimal places, without any zeros at its end.
+fn shortest(units: Int, places: Size) -> Text {
+  one = Int(10).pow(places)
+  "{units / one}.{(units % one).zero_pad(places)}".without_trailing_zeros()
+}
+
+fn named(case: Case, id: WorkerId) -> Text {
+  worker = case.workers.first_where(each => each.id == id) else panic("the pond lists everyone")
+  "{id} {worker.name}"
+}
+
+fn expected_working(case: Case, gang: Gang) -> List<Text> {
+  crew = case.crews[Int(gang)]
+  pits = dug(case, gang)
+  var lines: List<Text> = [
+    "CREW {crew.id}, {crew.first_day} to {crew.last_day}",
+    "Pit Soil Metres Cubic metres Rate Value",
+  ]
+  for pit in pits {
+    size = [pit.length, pit.width, pit.depth].map(side => shortest(side.units, 3)).join(" x ")
+    volume = shortest(cubic_millimetres(pit), 9)
+    rate = rupees(case.schedule.soil_rates[pit.soil].units)
+    lines.push("{pit.id} {pit.soil} {size} {volume} {rate} {rupees(worth(case, pit))}")
+  }
+
+  accounts = expected_accounts(case, gang)
+  lines.push(
+    if accounts.all(each => each.halves == 0) {
+      "Earnings: none, as no genuine worker attended"
+    } else {
+      "Earnings: {rupees(pits.sum(pit => worth(case, pit)))}"
+    }
+  )
+
+  if not accounts.is_empty() { lines.push("Worker Days Share Top-up Wage Paid") }
+  for each in accounts {
+    amounts = [each.share, each.wage - each.share, each.wage, each.paid].map(rupees).join(" ")
+    lines.push("{named(case, each.worker)} {shortest(5 * each.halves, 1)} {amounts}")
+  }
+
+  lines
+}
+
+// A line of one of the three lists: its words, and then amounts that are totalled.
+data Entry { words: Text, amounts: List<Int> }
+
+// Each total is the sum of the lines above it, so a line can't leave out what its total counts.
+fn expected_list(title: Text, heading: Text, entries: [Entry]) -> List<Text> {
+  first = entries.first() else return [title, "None"]
+  totals = List.filled_by(first.amounts.size, at => entries.sum(entry => entry.amounts[at]))
+  var lines: List<Text> = [title, heading]
+  for entry in entries + [Entry { words: "Total", amounts: totals }] {
+    lines.push("{entry.words} {entry.amounts.map(rupees).join(" ")}")
+  }
+
+  lines
+}
+
+fn expected_lists(case: Case) -> List<Text> {
+  var owed = List<Entry>(), overpaid = List<Entry>(), stolen = List<Entry>()
+  for gang in Gang.all {
+    for each in expected_accounts(case, gang) {
+      words = "{named(case, each.worker)} {gang.id}"
+      amounts: List<Int> = [each.arrears, each.compensation, each.arrears + each.compensation]
+      if each.arrears > 0 {
+        owed.push(Entry { words: "{words} {late_dates(case, gang).size}", amounts })
+      } else if each.compensation > 0 {
+        owed.push(Entry { words, amounts })
+      }
+
+      if each.overpaid > 0 { overpaid.push(Entry { words, amounts: [each.overpaid] }) }
+    }
+
+    for payment in false_payments(case, gang) {
+      stolen.push(Entry {
+        words: "{named(case, payment.worker)} {gang.id} {payment.date}",
+        amounts: [payment.wages.units + payment.compensation.units],
+      })
+    }
+  }
+
+  expected_list("ARREARS TO PAY", "Worker Crew Days late Arrears Compensation Total", owed)
+    + expected_list("TO RECOVER FROM WORKERS WHO WERE OVERPAID", "Worker Crew Amount", overpaid)
+    + expected_list(
+      "TO RECOVER FROM WHOEVER DREW PAY IN A FALSE NAME, AND NOT FROM THE WORKERS",
+      "Name used Crew Paid on Amount",
+      stolen,
+    )
+}
+
 test "a statement matches the model" (village: Village) {
   case = village.case()
   if is_double_booked(case) {
@@ -296,6 +391,7 @@ test "a statement matches the model" (village: Village) {
     halves: account.half_days,
     share: account.share.units,
     wage: account.wage.units,
+    paid: account.paid.units,
     arrears: account.arrears.units,
     compensation: account.compensation.units,
     overpaid: account.overpaid.units,
@@ -314,6 +410,15 @@ test "a statement matches the model" (village: Village) {
   expect totals.compensation.units == everyone.sum(each => each.compensation)
   expect totals.overpaid.units == everyone.sum(each => each.overpaid)
   expect totals.paid_to_false_names.units == expected_from_false_names(case)
+}
+
+test "every printed line matches the model, apart from its spacing" (village: Village) {
+  case = village.case()
+  if is_double_booked(case) { return }
+  printed = report.render(Statement(case)).lines().filter(line => not line.is_empty())
+  title: List<Text> = ["Wages as corrected on {case.as_of}"]
+  expect printed.map(line => line.words().list().join(" "))
+    == title + Gang.all.flat_map(gang => expected_working(case, gang)) + expected_lists(case)
 }
 
 test "the order of the records changes nobody's money" (village: Village) {

@@ -1,4 +1,4 @@
-import ./records { Case, FalseName }
+import ./records { Case, FalseName, Payment }
 import ./samples { march, pond }
 
 test "a list with nothing in it says so" {
@@ -22,6 +22,36 @@ test "someone who was paid in full, but late, is listed for compensation" {
     Worker   Crew   Days late  Arrears  Compensation  Total
     W1 Asha  north                0.00          4.50   4.50
     Total                         0.00          4.50   4.50
+    """)
+}
+
+test "each line of arrears shows its own crew's days late" {
+  var case = Case { ..pond(), findings: [] }
+  case.crews[1].last_day = march(34)
+  case.payments.retain(payment => payment.worker != "W3")
+  expect render(Statement(case)).contains("""
+    Worker      Crew   Days late  Arrears  Compensation   Total
+    W3 Chandra  north        100   600.00         30.00  630.00
+    W3 Chandra  south         70   330.00         11.55  341.55
+    Total                          930.00         41.55  971.55
+    """)
+}
+
+test "a false name's line includes the compensation that was paid to it" {
+  var case = pond()
+  case.payments.push(Payment {
+    crew: "south",
+    worker: "W9",
+    date: march(20),
+    wages: 100,
+    compensation: 7.25,
+  })
+
+  expect render(Statement(case)).contains("""
+    Name used  Crew   Paid on      Amount
+    W9 Gopal   north  2026-03-16   900.00
+    W9 Gopal   south  2026-03-20   107.25
+    Total                         1007.25
     """)
 }
 
