@@ -43,6 +43,13 @@ test "a file that can't be read exits with 2" with scenarios {
   })
 }
 
+test "an unknown option exits with 2" with scenarios {
+  with_tool(() => {
+    expect run_command("--x")
+      == CommandResult { exit_code: 2, stderr: "remeasure: unknown option --x (see --help)\n" }
+  })
+}
+
 test "a damaged case is refused or recalculated, and never panics" (position: u16, new_byte: u8?) {
   var source = copy pond_json
   index = Int(position) % source.size

@@ -18,3 +18,30 @@ test "a misspelled field, a negative figure, a part of a paisa or a bad date is 
   expect pond_with("660", "660.001") fails json.Error { path: "payments[6].wages", .. }
   expect pond_with("06-27", "06-31") fails json.Error { path: "as_of", .. }
 }
+
+test "no figure in the schedule can be negative" {
+  expect pond_with("110", "-0.01") fails json.Error { .. }
+  expect pond_with("250", "-0.01") fails json.Error { path: "schedule.minimum_daily_wage", .. }
+  expect pond_with(": 15", ": -1") fails json.Error { path: "schedule.days_to_pay", .. }
+  expect pond_with("0.05", "-0.0001") fails json.Error {
+    path: "schedule.compensation_percent_per_day",
+    ..,
+  }
+}
+
+test "a rate or a wage that's given twice is refused, since either could be the one that's meant" {
+  expect pond_with(`"soft": 110`, `"soft": 110, "soft": 1`) fails json.Error { .. }
+  expect pond_with(`"wages": 660`, `"wages": 660, "wages": 1`) fails json.Error {
+    path: "payments[6].wages",
+    ..,
+  }
+}
+
+test "a missed pit, a name that's false in one crew, and paid compensation are read" {
+  pit = `"id": "P3", "crew": "south", "length": 1, "width": 2, "depth": 3, "soil": "hard"`
+  expect pond_with(`"false_name", "worker": "W9"`, `"missed_pit", ` + pit).findings[2]
+    == :missed_pit(Pit { id: "P3", crew: "south", length: 1, width: 2, depth: 3, soil: "hard" })
+  expect pond_with(`"worker": "W9"}`, `"worker": "W9", "crew": "north"}`).findings[2]
+    == :false_name(FalseName { worker: "W9", crew: "north" })
+  expect pond_with("660", `660, "compensation": 4.5`).payments[6].compensation == 4.50
+}
