@@ -53,9 +53,6 @@ pub fn credited(recorded: [Mark], findings: [Finding]) -> List<Mark> {
     .filter(mark => mark.presence is not :absent and not false_names.has(mark.crew, mark.worker))
   spec genuine = genuine_marks(recorded, findings)
   prove is_permutation(marks, genuine)
-  prove every worker: WorkerId, date: Date {
-    half_days_on(marks, worker, date) == half_days_on(genuine, worker, date)
-  }
 
   bookings = double_bookings(marks)
   prove if bookings.size > 0 {

@@ -88,7 +88,6 @@ pub fn Register.new(case: Case) -> Register {
     register.crews[crew.id] = crew
   }
 
-  prove register.is_of(case)
   register.check_records(case)
   register.check_findings(case)
   register

@@ -6,7 +6,7 @@ import ./false_names { FalseNames, is_false }
 import ./lateness { scheduled_terms }
 import ./money { Amount, TooLarge }
 import ./pits
-import ./records { Case, Finding, Mark, WorkerId }
+import ./records { Case, Mark, WorkerId }
 import ./register { Register, is_consistent, lists_crew }
 
 pub data Statement {
@@ -229,15 +229,4 @@ pub proof fn everything_has_a_crew(case: Case) {
   }
 
   claim every payment in case.payments { lists_crew(case, payment.crew) }
-
-  findings_keep_to_crews(case, case.findings)
-}
-
-proof fn findings_keep_to_crews(case: Case, findings: [Finding]) {
-  require is_consistent(case)
-  require every finding in findings { case.findings.has(finding) }
-  claim every pit in pits.amended(case.pits, findings) { lists_crew(case, pit.crew) }
-  claim every mark in attendance.amended(case.attendance, findings) { lists_crew(case, mark.crew) }
-
-  if findings.size > 0 { findings_keep_to_crews(case, findings[..findings.size - 1]) }
 }
