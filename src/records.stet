@@ -49,6 +49,11 @@ pub table Presence | half_days: Size {
   full             | 2
 }
 
+// The other claims count attendance by this table, so it has a claim of its own.
+claim Presence.absent.half_days == 0
+  and Presence.half.half_days == 1
+  and Presence.full.half_days == 2
+
 // A line of the attendance list.
 pub data Mark { crew: CrewId, worker: WorkerId, date: Date, presence: Presence = :full }
 
