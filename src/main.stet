@@ -1,4 +1,8 @@
 // The command that drives the library: it reads a case, and prints its statement.
+
+// This covers the library too, so no case can make an index, a sum or a `require` fail.
+must only panic explicitly
+
 import cli
 import io
 import json
@@ -20,7 +24,8 @@ fn main() -> u8 {
 
   text = report.render(Statement(Case.from_json(source))) catch e {
     place = if e is json.Error { offset: some(offset), .. } {
-      "line {source[..offset].count(byte => byte == '\n') + 1}: "
+      before = source.slice(0, offset) else panic("an error's offset is within the source")
+      "line {before.count(byte => byte == '\n') + 1}: "
     } else {
       ""
     }

@@ -36,6 +36,13 @@ test "a case that's refused prints only the reason" with scenarios {
   })
 }
 
+test "a case that's empty or cut short is refused at its last line" with scenarios {
+  with_tool(() => {
+    expect run_on("") == refused("line 1: must be JSON, but is empty")
+    expect run_on("\{\n") == refused("line 2: must be JSON, but ends too soon")
+  })
+}
+
 test "a file that can't be read exits with 2" with scenarios {
   with_tool(() => {
     expect run_command("x")
