@@ -68,29 +68,64 @@ if a figure won't fit in 64 bits. `report.render` turns a statement into the com
 
 ## What's proved
 
-These hold of every `Statement` that the library returns:
+The proofs start at a `Case` and stop at the `Statement` that the library returns. They cover every
+case, and are the claims on `Statement.new` in src/statement.stet.
 
-- A crew's shares add up exactly to its earnings, before any top-up. Each is less than a paisa from
-  its exact fraction by days attended.
-- Nobody is credited with more than one day on a date, over all crews, and each worker's days are
-  just those that were credited.
-- A false name has no account in a crew that it was struck from. A genuine worker's account counts
-  only the payments made in their own name in that crew, so nothing paid to a false name is recovered
-  from them.
-- A wage is the share or the minimum wage for the days, whichever is more.
+**From the records and findings**
+
+- Each crew has just its own pits, recorded or missed, with the findings applied in order. Each is
+  valued at its exact volume and its soil's rate in the schedule, to the nearest paisa.
+- The credited attendance is just the recorded list as the findings amend it, without absences and
+  false names. Each worker's days in a crew are just those that were credited there.
+- Nobody is credited with more than one day on a date, over all crews.
+- Every crew is listed once, and every pit, day and payment belongs to one of them. In each, every
+  genuine worker who was credited or paid has exactly one account.
+
+**Wages**
+
+- A crew earns the value of its pits, or nothing if no genuine worker attended. Its shares add up
+  exactly to that, before any top-up. Each is less than a paisa from its exact fraction by days.
+- A wage is the share or the schedule's minimum wage for the days, whichever is more.
 - What was paid, plus arrears, less what's to be recovered, is exactly the wage. No account has both
   arrears and money to recover.
-- Compensation is the daily percentage of what was unpaid on each late day, to the nearest paisa,
-  less any that was already paid. Counting the days from the dates is only tested.
-- In each listed crew, every genuine worker who was credited or paid has exactly one account, and
-  every payment to a false name is listed for recovery.
+- Compensation is the schedule's daily percentage of what was unpaid on each late day, to the nearest
+  paisa, less any that was already paid. Late days are counted from the dates: they start once the
+  schedule's days to pay have passed since that crew's last day.
+
+**Money to recover**
+
+- A false name has no account in a crew that it was struck from. A genuine worker's account counts
+  only the payments made in their own name in that crew, so nothing paid to a false name is recovered
+  from them. Nobody is asked for more than they were paid, or left with less than their share or the
+  minimum wage.
+- A crew's list of false payments has each payment to a false name, as often as it was made, and no
+  other payment.
+- The four totals are the sums of the accounts and of those lists.
+
+**Refusals**
+
+- A case is refused if it has a repeated or unknown id, a soil with no rate, one of the faults in its
+  dates that NOTES.md lists, or someone left with more than a day on a date. Any other `Case` can
+  only be refused with `TooLarge`.
+- No case makes the program's own code overflow or index out of range, even in printing.
+
+## What's checked at run time
+
+The proofs are about calls that return. The program stops with a panic if one of these assumptions
+is false, and no case is known that does that:
+
+- Splitting a crew's earnings gives shares, none of them negative (src/sharing.stet).
+- A statement has the name of each worker that it prints (src/report.stet).
+- The position of a JSON error is within the file (src/main.stet).
 
 ## What's only tested
 
-- Applying the findings to pits and attendance, and valuing each crew's pits at the right rates.
-- Which cases are refused, and that all others are accepted.
-- Who gets an odd paisa, the totals, and that only false names' payments are in their list.
-- Reading the JSON, and printing the statement.
+- Reading the JSON, which includes refusing an unknown field or a negative figure.
+- Printing the statement, and the command's exit codes.
+- Which reason a refusal gives, and that it lists every day that's booked twice.
+- That `TooLarge` is kept for figures that really are too large.
+- Who gets an odd paisa, and that the order of the records makes no difference.
 
-Whole statements are compared with a plain model on generated villages, and a script runs the built
-program on 50,000 workers. [NOTES.md](NOTES.md) has the open questions and the smaller rules.
+Whole statements, and every line that's printed for them, are compared with a plain model on
+generated villages, whose schedules and crews' dates vary. A script runs the built program on 50,000
+workers. [NOTES.md](NOTES.md) has the open questions and the smaller rules.
