@@ -36,6 +36,15 @@ test "a case that's refused prints only the reason" with scenarios {
   })
 }
 
+test "an id or a soil type can't add a line to a refusal, or hide the rest of it" with scenarios {
+  with_tool(() => {
+    expect run_on(pond_json.replace(`"worker": "W9"}`, `"worker": "W8\n  worker W1"}`))
+      == refused("worker W8\u{FFFD}  worker W1 isn't in the list of workers")
+    expect run_on(pond_json.replace(`"hard"}`, `"\u001b[8mrock"}`))
+      == refused("the schedule has no rate for pit P1's soil, \u{FFFD}[8mrock")
+  })
+}
+
 test "a case that's empty or cut short is refused at its last line" with scenarios {
   with_tool(() => {
     expect run_on("") == refused("line 1: must be JSON, but is empty")
