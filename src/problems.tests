@@ -18,3 +18,9 @@ expect message(:outside_crew_dates("A", "W1", march(9)))
 
 expect message(:future_payment("W1", march(9)))
   == "the payment to worker W1 on 2026-03-09 is after the date of the statement"
+
+test "any refusal is one line of plain text, and one more for each double day" (problem: Problem) {
+  lines = message(problem).split('\n').list()
+  expect lines.size == if problem is :double_booked(bookings) { 1 + bookings.size } else { 1 }
+  expect lines.all(line => line.char_list().all(char => not char.is_unsafe_to_print()))
+}
