@@ -1,5 +1,6 @@
 // The reasons for refusing a case. Each is something that only the people who hold the records can
 // put right, and where a guess would move someone's money.
+import printf
 import time { Date }
 import ./records { CrewId, PitId, WorkerId }
 
@@ -20,33 +21,38 @@ pub type Problem =
 // A worker whose marks on one date, in these crews, come to more than a day.
 pub data DoubleBooking { worker: WorkerId, date: Date, crews: List<CrewId> }
 
+// Ids and soil types come from the case, so they mustn't add a line or send a code to the terminal.
 Problem is Shown {
   fn text(self) -> Text {
-    match self {
-      :repeated_worker(id) => "two workers have the id {id}"
-      :repeated_crew(id) => "two crews have the id {id}"
-      :repeated_pit(id) => "two pits have the id {id}"
-      :unknown_worker(id) => "worker {id} isn't in the list of workers"
-      :unknown_crew(id) => "crew {id} isn't in the list of crews"
-      :unknown_pit(id) => "pit {id} isn't in the list of pits, or in an earlier finding"
-      :unknown_soil(pit, soil) => "the schedule has no rate for pit {pit}'s soil, {soil}"
-      :ends_before_it_starts(id) => "crew {id}'s last day is before its first"
-      :unfinished_crew(id) => "crew {id}'s last day is after the date of the statement"
-      :outside_crew_dates(crew, worker, date) =>
-        "worker {worker} is marked on {date}, which isn't one of crew {crew}'s days"
-      :future_payment(worker, date) =>
-        "the payment to worker {worker} on {date} is after the date of the statement"
-      :double_booked(bookings) => {
-        lines = bookings.map(booking => "\n  {booking}").join("")
-        "these workers have more than one day on a date, so a finding must correct each:{lines}"
-      }
-    }
+    reason = printf.replace_control_chars(@reason())
+    :double_booked(bookings) = self else return reason
+    reason + bookings.map(booking => "\n  {booking}").join("")
+  }
+}
+
+fn Problem.reason(self) -> Text {
+  match self {
+    :repeated_worker(id) => "two workers have the id {id}"
+    :repeated_crew(id) => "two crews have the id {id}"
+    :repeated_pit(id) => "two pits have the id {id}"
+    :unknown_worker(id) => "worker {id} isn't in the list of workers"
+    :unknown_crew(id) => "crew {id} isn't in the list of crews"
+    :unknown_pit(id) => "pit {id} isn't in the list of pits, or in an earlier finding"
+    :unknown_soil(pit, soil) => "the schedule has no rate for pit {pit}'s soil, {soil}"
+    :ends_before_it_starts(id) => "crew {id}'s last day is before its first"
+    :unfinished_crew(id) => "crew {id}'s last day is after the date of the statement"
+    :outside_crew_dates(crew, worker, date) =>
+      "worker {worker} is marked on {date}, which isn't one of crew {crew}'s days"
+    :future_payment(worker, date) =>
+      "the payment to worker {worker} on {date} is after the date of the statement"
+    :double_booked(_) =>
+      "these workers have more than one day on a date, so a finding must correct each:"
   }
 }
 
 DoubleBooking is Shown {
   fn text(self) -> Text {
     crews = @crews.map(crew => "crew {crew}").join(" and ")
-    "worker {@worker} on {@date}, in {crews}"
+    printf.replace_control_chars("worker {@worker} on {@date}, in {crews}")
   }
 }
