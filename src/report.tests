@@ -61,3 +61,11 @@ test "a name or an id can't forge a line of the statement" {
   case.crews.push(records.Crew { ..case.crews[0], id: "east\nFORGED" })
   expect not render(Statement(case)).contains("\nFORGED")
 }
+
+test "a page of text that's pasted into one name leaves the other lines readable" {
+  var case = pond()
+  case.workers[0].name = "Asha ".repeat(400) + "Devi"
+  printed = render(Statement(case))
+  expect printed.contains("\nW2 Bhanu    north        100   900.00         45.00   945.00\n")
+  expect printed.contains("\nW1 {case.workers[0].name}  north  100  900.00  45.00  945.00\n")
+}
