@@ -1,5 +1,5 @@
 import ./records { Case, FalseName, Payment }
-import ./samples { march, pond }
+import ./samples { march, pond, pond_json }
 
 test "a list with nothing in it says so" {
   expect render(Statement(Case { ..pond(), findings: [] })).count("\nNone\n") == 3
@@ -68,4 +68,17 @@ test "a page of text that's pasted into one name leaves the other lines readable
   printed = render(Statement(case))
   expect printed.contains("\nW2 Bhanu    north        100   900.00         45.00   945.00\n")
   expect printed.contains("\nW1 {case.workers[0].name}  north  100  900.00  45.00  945.00\n")
+}
+
+type Stretch = Int where 1 <= it <= 2_000
+
+test "a name, an id or a soil type of any length loses no word, and keeps other lines short" (
+  stretch: Stretch,
+) {
+  word = each("Asha", "Gopal", "W3", "north", "P1", "hard")
+  tail = "~".repeat(stretch)
+  printed = render(Statement(Case.from_json(pond_json.replace(word, word + tail))))
+  expect printed.words().list()
+    == render(Statement(pond())).replace(word, word + tail).words().list()
+  expect printed.lines().filter(line => not line.contains(tail)).all(line => line.size <= 200)
 }
