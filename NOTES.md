@@ -40,6 +40,8 @@ SPEC.md leaves these open. Each says what the program does until someone decides
 - A false name stays false, whatever attendance findings come before or after it.
 - Two half days on one date are allowed, in one crew or in two.
 - Ids and soil types have to match exactly, including their case.
+- A name, an id or a soil type is printed in full, with � for each control character, in refusals
+  too. A row with a cell of over 100 characters isn't lined up with the rest of its table.
 - A case is refused if it has an unknown or repeated field, a negative figure, a repeated or unknown
   id, a pit whose corrected soil has no rate, a crew that ends before it starts, attendance outside
   its crew's dates, or work or a payment after the date of the statement.

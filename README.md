@@ -116,6 +116,7 @@ is false, and no case is known that does that:
 
 - Splitting a crew's earnings gives shares, none of them negative (src/sharing.stet).
 - A statement has the name of each worker that it prints (src/report.stet).
+- A table has one line for each of its rows (src/report.stet).
 - The position of a JSON error is within the file (src/main.stet).
 
 ## What's only tested

@@ -8,6 +8,9 @@ import ./statement { Statement }
 
 type Row = List<Text>
 
+// A cell with more characters than this is too long to set the width of its column.
+const widest_cell = 100
+
 pub fn render(statement: Statement) -> Text {
   var sections: List<Text> = ["Wages as corrected on {statement.as_of}\n"]
   for pay in statement.crews { sections.push(crew_section(statement, pay)) }
@@ -114,11 +117,23 @@ fn list(title: Str, text_columns: Row, number_columns: Row, rows: List<Row>, tot
   "{title}\n{aligned(text_columns, number_columns, rows + [total])}"
 }
 
+// A row with a very long cell is printed in full, but out of line, so that it stretches no other.
 fn aligned(text_columns: Row, number_columns: Row, rows: List<Row>) -> Text {
   alignments = List.filled(text_columns.size, unicode.Align.left)
     + List.filled(number_columns.size, unicode.Align.right)
-  unicode.format_table([text_columns + number_columns] + rows, alignments)
+  all_rows = [text_columns + number_columns] + rows
+  in_line = all_rows.map(row => if is_too_wide(row) { Row() } else { row })
+
+  var text = ""
+  for at, line in unicode.format_table(in_line, alignments).lines() {
+    row = all_rows.get(at) else panic("a table has one line for each row")
+    text.add(if is_too_wide(row) { unicode.format_table([row], alignments) } else { "{line}\n" })
+  }
+
+  text
 }
+
+fn is_too_wide(row: Row) -> Bool { row.any(cell => cell.char_count() > widest_cell) }
 
 fn label(statement: Statement, worker: WorkerId) -> Text {
   name = statement.names.get(worker) else panic("a statement names all of its workers")
