@@ -49,12 +49,12 @@ in metres with up to three, and dates are written as 2026-03-02. Fields in brack
 
 ## Using the library
 
-The library uses no files and no clock. Build a `Case` (src/records.stet) or read one from JSON, and
-pass it to `Statement`. From a module in src/:
+The library uses no files and no clock. Add it to your project with `stet add DIR village/remeasure`,
+where DIR is this folder. [remeasure.stet](remeasure.stet) lists all that it offers. Build a `Case`
+or read one from JSON, and pass it to `Statement`:
 
 ```stet
-import ./records { Case }
-import ./statement { Statement }
+import village/remeasure { Case, Statement }
 
 fn print_arrears(source: [u8]) {
   for pay in Statement(Case.from_json(source)).crews {
@@ -63,8 +63,8 @@ fn print_arrears(source: [u8]) {
 }
 ```
 
-`Statement` fails with a `problems.Problem` if the case is inconsistent, and with `money.TooLarge`
-if a figure won't fit in 64 bits. `report.render` turns a statement into the command's text.
+`Statement` fails with a `Problem` if the case is inconsistent, and with `TooLarge`
+if a figure won't fit in 64 bits. `render` turns a statement into the command's text.
 
 ## What's proved
 

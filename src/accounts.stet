@@ -41,7 +41,7 @@ pub spec fn is_compensated(account: Account, payments: [Payment], terms: Terms) 
 
 // Takes the worker's own payments. Compensation that they've had already counts toward what they've
 // earned of it, and is never taken back.
-pub fn Account.new(
+internal fn Account.new(
   take worker: WorkerId,
   half_days: Size,
   share: Amount,

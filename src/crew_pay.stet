@@ -56,7 +56,7 @@ pub spec fn is_settled(
 }
 
 // Takes the crew's own pits, credited marks and payments.
-pub fn CrewPay.new(
+internal fn CrewPay.new(
   crew: Crew,
   pits: [ValuedPit],
   marks: [Mark],

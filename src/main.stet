@@ -1,14 +1,11 @@
 // The command that drives the library: it reads a case, and prints its statement.
 
-// This covers the library too, so no case can make an index, a sum or a `require` fail.
 must only panic explicitly
 
 import cli
 import io
 import json
-import ./records { Case }
-import ./report
-import ./statement { Statement }
+import remeasure { Case, Statement }
 
 // Recalculates wages on village works after an open meeting. Reads the case, in JSON, from FILE or
 // from standard input.
@@ -22,7 +19,7 @@ fn main() -> u8 {
     return io.report(2, "remeasure: {e}")
   }
 
-  text = report.render(Statement(Case.from_json(source))) catch e {
+  text = remeasure.render(Statement(Case.from_json(source))) catch e {
     place = if e is json.Error { offset: some(offset), .. } {
       before = source.slice(0, offset) else panic("an error's offset is within the source")
       "line {before.count(byte => byte == '\n') + 1}: "

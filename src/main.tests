@@ -70,5 +70,5 @@ test "a damaged case is refused or recalculated, and never panics" (position: u1
   var source = copy pond_json
   index = Int(position) % source.size
   if new_byte is some(byte) { source[index] = byte } else { source.truncate(index) }
-  _ = report.render(Statement(Case.from_json(source))) catch _ { "" }
+  _ = remeasure.render(Statement(Case.from_json(source))) catch _ { "" }
 }

@@ -89,4 +89,4 @@ pub data SoilType { pit: PitId, soil: Text }
 pub data FalseName { worker: WorkerId, crew: CrewId? = none }
 
 // An unknown field is refused, since a misspelled one would silently drop a correction.
-pub fn Case.from_json(source: [u8]) -> Case { json.decode_strict<Case>(source) }
+pub fn Case.from_json(source: [u8]) -> Case fails json.Error { json.decode_strict<Case>(source) }

@@ -6,6 +6,7 @@ import ./false_names { FalseNames, is_false }
 import ./lateness { scheduled_terms }
 import ./money { Amount, TooLarge }
 import ./pits
+import ./problems { Problem }
 import ./records { Case, Mark, WorkerId }
 import ./register { Register, is_consistent, lists_crew }
 
@@ -110,7 +111,7 @@ spec fn adds_up(totals: Totals, crews: [CrewPay]) -> Bool {
 }
 
 // Fails with a Problem if the case is inconsistent, or with TooLarge.
-pub fn Statement.new(case: Case) -> Statement {
+pub fn Statement.new(case: Case) -> Statement fails Problem | TooLarge {
   claim if is_sound(case) { succeeds or fails TooLarge } else { fails }
 
   claim if succeeds {

@@ -1,0 +1,58 @@
+// Corrects wages on village public works after an open meeting. Build a Case or read one with
+// `Case.from_json`, recalculate it with `Statement(case)`, and print that with `render`.
+
+pub module
+
+// This covers the modules below, so no case can make an index, a sum or a `require` fail.
+must only panic explicitly
+
+import ./src/accounts
+import ./src/crew_pay
+import ./src/earthwork
+import ./src/money
+import ./src/pits
+import ./src/problems
+import ./src/records
+import ./src/report
+import ./src/statement
+
+// What goes in.
+pub type Case = records.Case
+pub type Schedule = records.Schedule
+pub type Worker = records.Worker
+pub type Crew = records.Crew
+pub type Pit = records.Pit
+pub type Mark = records.Mark
+pub type Presence = records.Presence
+pub type Payment = records.Payment
+pub type Finding = records.Finding
+pub type Measurement = records.Measurement
+pub type SoilType = records.SoilType
+pub type FalseName = records.FalseName
+
+// What comes out.
+pub type Statement = statement.Statement
+pub type CrewPay = crew_pay.CrewPay
+pub type ValuedPit = pits.ValuedPit
+pub type Account = accounts.Account
+pub type Totals = statement.Totals
+
+// Why a case is refused.
+pub type Problem = problems.Problem
+pub type DoubleBooking = problems.DoubleBooking
+pub type TooLarge = money.TooLarge
+
+// Ids and figures.
+pub type WorkerId = records.WorkerId
+pub type CrewId = records.CrewId
+pub type PitId = records.PitId
+pub type Money = money.Money
+pub type Amount = money.Amount
+pub type Length = earthwork.Length
+pub type Metres = earthwork.Metres
+pub type CubicMetres = earthwork.CubicMetres
+pub type Fraction = records.Fraction
+pub type Percent = records.Percent
+
+// Returns a statement as plain text, to be read out at the meeting.
+pub fn render(corrected: Statement) -> Text fails TooLarge { report.render(corrected) }
