@@ -107,6 +107,8 @@ case, and are the claims on `Statement.new` in src/statement.stet.
 - A case is refused if it has a repeated or unknown id, a soil with no rate, one of the faults in its
   dates that NOTES.md lists, or someone left with more than a day on a date. Any other `Case` can
   only be refused with `TooLarge`.
+- Each sum or product that can raise `TooLarge` does so just when it won't fit in 64 bits. That
+  includes figures on the way, such as a pit's area, or the unpaid wages added up over the late days.
 - No case makes the program's own code overflow or index out of range, even in printing.
 
 ## What's checked at run time
@@ -124,7 +126,8 @@ is false, and no case is known that does that:
 - Reading the JSON, which includes refusing an unknown field or a negative figure.
 - Printing the statement, and the command's exit codes.
 - Which reason a refusal gives, and that it lists every day that's booked twice.
-- That `TooLarge` is kept for figures that really are too large.
+- That a case of ordinary size never comes to a figure that's too large. The claim on
+  `Statement.new` would allow `TooLarge` for any case.
 - Who gets an odd paisa, and that the order of the records makes no difference.
 
 Whole statements, and every line that's printed for them, are compared with a plain model on

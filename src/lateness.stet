@@ -57,9 +57,10 @@ pub spec fn unpaid_over(wage: Amount, payments: [Payment], terms: Terms, days: I
 // paisa. It isn't compounded.
 pub fn compensation(wage: Amount, payments: [Payment], terms: Terms) -> Amount {
   require payments.all(payment => payment.date <= terms.as_of)
-  spec exact =
-    unpaid_over(wage, payments, terms, terms.days_late(terms.as_of)) * terms.percent_per_day.units
+  spec unpaid = unpaid_over(wage, payments, terms, terms.days_late(terms.as_of))
+  spec exact = unpaid * terms.percent_per_day.units
   claim if succeeds { -500_000 < result.units * 1_000_000 - exact <= 500_000 }
+  claim fails == (max(unpaid, (exact + 500_000) / 1_000_000) > Int.max_value())
 
   // A Percent counts ten-thousandths of one percent.
   money_days(wage, payments, terms).mul_div(terms.percent_per_day.units, 1_000_000, :half_up)
@@ -72,6 +73,9 @@ fn money_days(wage: Amount, payments: [Payment], terms: Terms) -> Amount {
   claim if succeeds {
     result.units == unpaid_over(wage, payments, terms, terms.days_late(terms.as_of))
   }
+
+  claim fails
+    == (unpaid_over(wage, payments, terms, terms.days_late(terms.as_of)) > Int.max_value())
 
   in_order = payments.sorted_by(payment => terms.days_late(payment.date))
   var total: Amount = 0, unpaid = wage, counted: Size = 0

@@ -11,12 +11,14 @@ TooLarge is Shown {
 
 pub fn add(a: Amount, b: Amount) -> Amount {
   claim if succeeds { result.units == a.units + b.units }
+  claim fails == (a.units + b.units > Int.max_value())
 
   a.checked_add(b) else fail TooLarge {}
 }
 
 pub fn total<T>(items: [T], amount_of: pure fn(T) -> Amount) -> Amount {
   claim if succeeds { result.units == items.sum(item => amount_of(item).units) }
+  claim fails == (items.sum(item => amount_of(item).units) > Int.max_value())
 
   var sum: Amount = 0
   for item in items { sum = add(sum, amount_of(item)) }
@@ -25,6 +27,7 @@ pub fn total<T>(items: [T], amount_of: pure fn(T) -> Amount) -> Amount {
 
 pub fn times(amount: Amount, count: Size) -> Amount {
   claim if succeeds { result.units == amount.units * count }
+  claim fails == (amount.units * count > Int.max_value())
 
   Money.units(amount.units.checked_mul(count) else fail TooLarge {})
 }

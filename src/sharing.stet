@@ -30,6 +30,7 @@ pub fn wage(share: Amount, half_days: Size, minimum_daily_wage: Amount) -> Amoun
   spec twice_minimum = minimum_daily_wage.units * half_days
   claim if succeeds { result >= share and 2 * result.units >= twice_minimum }
   claim if succeeds { result == share or 2 * (result.units - 1) < twice_minimum }
+  claim fails == (twice_minimum > 2 * Int.max_value())
 
   minimum = minimum_daily_wage.mul_div(half_days, 2, :up) else fail TooLarge {}
   max(share, minimum)
