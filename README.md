@@ -79,7 +79,7 @@ case, and are the claims on `Statement.new` in src/statement.stet.
   false names. Each worker's days in a crew are just those that were credited there.
 - Nobody is credited with more than one day on a date, over all crews.
 - Every crew is listed once, and every pit, day and payment belongs to one of them. In each, every
-  genuine worker who was credited or paid has exactly one account.
+  genuine worker who was credited or paid has exactly one account, and nobody else has one.
 
 **Wages**
 
@@ -116,7 +116,6 @@ case, and are the claims on `Statement.new` in src/statement.stet.
 The proofs are about calls that return. The program stops with a panic if one of these assumptions
 is false, and no case is known that does that:
 
-- Splitting a crew's earnings gives shares, none of them negative (src/sharing.stet).
 - A statement has the name of each worker that it prints (src/report.stet).
 - A table has one line for each of its rows (src/report.stet).
 - The position of a JSON error is within the file (src/main.stet).

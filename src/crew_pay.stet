@@ -40,6 +40,11 @@ pub spec fn has_account(pay: CrewPay, worker: WorkerId) -> Bool {
   any account in pay.accounts { account.worker == worker }
 }
 
+pub spec fn is_member(worker: WorkerId, marks: [Mark], payments: [Payment]) -> Bool {
+  (any mark in marks { mark.worker == worker })
+    or any payment in payments { payment.worker == worker }
+}
+
 // Whether the account follows from this worker's own marks and payments, among the crew's.
 pub spec fn is_settled(
   account: Account,
@@ -103,6 +108,10 @@ internal fn CrewPay.new(
   }
 
   claim if succeeds {
+    every account in result.accounts { is_member(account.worker, marks, payments) }
+  }
+
+  claim if succeeds {
     result.false_payments == payments.filter(payment => false_names.has(crew.id, payment.worker))
   }
 
@@ -157,6 +166,7 @@ internal fn CrewPay.new(
 fn members(marks: [Mark], payments: [Payment]) -> List<WorkerId> {
   claim every mark in marks { result.has(mark.worker) }
   claim every payment in payments { result.has(payment.worker) }
+  claim every worker in result { is_member(worker, marks, payments) }
   claim result.all_distinct(worker => worker)
 
   Set.of(marks.map(mark => mark.worker) + payments.map(payment => payment.worker)).keys().sorted()

@@ -20,8 +20,8 @@ pub fn shares(earnings: Amount, half_days: [Int]) -> List<Amount> {
   }
 
   if earnings == 0 { return List.filled(half_days.size, 0) }
-  split = earnings.split_by_weights(half_days) else panic("someone attended")
-  split.map(share => Amount.of(share) else panic("a share of an amount isn't negative"))
+  split = earnings.split_by_weights(half_days) else never
+  split.map(share => Amount.of(share) else never)
 }
 
 // Returns the share, topped up to the minimum wage if it falls short. The minimum is rounded up, so

@@ -1,7 +1,7 @@
 // The library's entry point: `Statement.new(case)` recalculates a whole case.
 import time { Date }
 import ./attendance
-import ./crew_pay { CrewPay, group, has_account, is_settled, is_shared_out }
+import ./crew_pay { CrewPay, group, has_account, is_member, is_settled, is_shared_out }
 import ./false_names { FalseNames, is_false }
 import ./lateness { scheduled_terms }
 import ./money { Amount, TooLarge }
@@ -45,14 +45,15 @@ spec fn has_its_pits(pay: CrewPay, case: Case) -> Bool {
     and every valued in pay.pits { pits.is_valued(valued, case.schedule) }
 }
 
-// Whether each account is a genuine worker's, and rests only on what that worker was credited and
-// paid in this crew.
+// Whether each account belongs to a genuine worker who was credited or paid in this crew, and rests
+// only on those days and payments.
 spec fn has_genuine_accounts(pay: CrewPay, case: Case, credited: [Mark]) -> Bool {
   marks = credited.filter(mark => mark.crew == pay.crew.id)
   payments = case.payments.filter(payment => payment.crew == pay.crew.id)
   terms = scheduled_terms(pay.crew, case.schedule, case.as_of)
   every account in pay.accounts {
     not is_false(case.findings, pay.crew.id, account.worker)
+      and is_member(account.worker, marks, payments)
       and is_settled(account, marks, payments, case.schedule.minimum_daily_wage, terms)
   }
 }
