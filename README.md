@@ -109,14 +109,14 @@ case, and are the claims on `Statement.new` in src/statement.stet.
   only be refused with `TooLarge`.
 - Each sum or product that can raise `TooLarge` does so just when it won't fit in 64 bits. That
   includes figures on the way, such as a pit's area, or the unpaid wages added up over the late days.
-- No case makes the program's own code overflow or index out of range, even in printing.
+- No case makes the program's own code overflow or index out of range, even in printing. Only
+  the library can make or change a `Statement`, and it has the name of everyone that it lists.
 
 ## What's checked at run time
 
 The proofs are about calls that return. The program stops with a panic if one of these assumptions
 is false, and no case is known that does that:
 
-- A statement has the name of each worker that it prints (src/report.stet).
 - A table has one line for each of its rows (src/report.stet).
 - The position of a JSON error is within the file (src/main.stet).
 

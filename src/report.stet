@@ -21,6 +21,8 @@ pub fn render(statement: Statement) -> Text {
 }
 
 fn crew_section(statement: Statement, pay: CrewPay) -> Text {
+  proved require statement.crews.has(pay)
+
   id = printf.replace_control_chars(Str(pay.crew.id))
   title = "CREW {id}, {pay.crew.first_day} to {pay.crew.last_day}"
   earnings = if pay.accounts.any(account => account.half_days > 0) {
@@ -46,6 +48,8 @@ fn pits_table(pay: CrewPay) -> Text {
 }
 
 fn wages_table(statement: Statement, pay: CrewPay) -> Text {
+  proved require statement.crews.has(pay)
+
   var rows = List<Row>()
   for account in pay.accounts {
     amounts = [account.share, account.top_up, account.wage, account.paid].map(each => each.text())
@@ -136,8 +140,9 @@ fn aligned(text_columns: Row, number_columns: Row, rows: List<Row>) -> Text {
 fn is_too_wide(row: Row) -> Bool { row.any(cell => cell.char_count() > widest_cell) }
 
 fn label(statement: Statement, worker: WorkerId) -> Text {
-  name = statement.names.get(worker) else panic("a statement names all of its workers")
-  "{worker} {name}"
+  proved require statement.names.has(worker)
+
+  "{worker} {statement.names[worker]}"
 }
 
 fn days(half_days: Size) -> Text {

@@ -8,16 +8,23 @@ import ./money { Amount, TooLarge }
 import ./pits
 import ./problems { Problem }
 import ./records { Case, Mark, WorkerId }
-import ./register { Register, is_consistent, lists_crew }
+import ./register { Register, is_consistent, lists_crew, lists_worker }
 
-pub data Statement {
-  as_of: Date,
-  names: Map<WorkerId, Text>,
+// Only `Statement.new` can make one, so what's printed is what was proved.
+pub type Statement {
+  pub readonly as_of: Date,
+  pub readonly names: Map<WorkerId, Text>,
   // The attendance that was credited.
-  attendance: List<Mark>,
+  pub readonly attendance: List<Mark>,
   // In the order of the case's crews.
-  crews: List<CrewPay>,
-  totals: Totals,
+  pub readonly crews: List<CrewPay>,
+  pub readonly totals: Totals,
+}
+  claim every pay in @crews { names_everyone(pay, @names) }
+
+spec fn names_everyone(pay: CrewPay, names: Map<WorkerId, Text>) -> Bool {
+  every account in pay.accounts { names.has(account.worker) }
+    and every payment in pay.false_payments { names.has(payment.worker) }
 }
 
 // What's owed is never set off against what's to be recovered.
@@ -168,6 +175,9 @@ pub fn Statement.new(case: Case) -> Statement fails Problem | TooLarge {
   marks = attendance.credited(case.attendance, case.findings)
   false_names = FalseNames(case.findings)
 
+  proof credits_listed_workers(case)
+  prove every mark in marks { register.names.has(mark.worker) }
+  prove every payment in case.payments { register.names.has(payment.worker) }
   prove valued_pits.map(valued => valued.pit) == pits.amended(case.pits, case.findings)
   prove every valued in valued_pits { pits.is_valued(valued, case.schedule) }
 
@@ -184,6 +194,7 @@ pub fn Statement.new(case: Case) -> Statement fails Problem | TooLarge {
     invariant every pay in crews { leaves_nobody_out(pay, case, marks) }
     invariant every pay in crews { counts_days_late(pay, case) }
     invariant every pay in crews { lists_false_payments(pay, case) }
+    invariant every pay in crews { names_everyone(pay, register.names) }
 
     crew_pits = group(pits_by_crew, crew.id)
     crew_marks = group(marks_by_crew, crew.id)
@@ -199,6 +210,7 @@ pub fn Statement.new(case: Case) -> Statement fails Problem | TooLarge {
     prove wrongs_no_worker(pay, case)
     prove leaves_nobody_out(pay, case, marks)
     prove lists_false_payments(pay, case)
+    prove names_everyone(pay, register.names)
     crews.push(pay)
   }
 
@@ -231,4 +243,11 @@ pub proof fn everything_has_a_crew(case: Case) {
   }
 
   claim every payment in case.payments { lists_crew(case, payment.crew) }
+}
+
+proof fn credits_listed_workers(case: Case) {
+  require is_consistent(case)
+  claim every mark in attendance.amended(case.attendance, case.findings) {
+    lists_worker(case, mark.worker)
+  }
 }
