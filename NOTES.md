@@ -14,6 +14,18 @@ SPEC.md leaves these open. Each says what the program does until someone decides
   statement still shows the value of its pits, so that the meeting can ask who dug them.
 - **Do wages that were paid, but late, earn compensation too?** Yes. Otherwise paying the arrears on
   the eve of the statement would wipe out the compensation.
+- **What if only some of a worker's days in a crew are false, and someone else drew the pay?** No
+  finding says that. Striking out those days asks the worker to repay money that they never had, and
+  a false name in that crew takes away their real days too. A false name for given dates and
+  payments would settle it. Until then, move the false days and their pay to a separate id, and mark
+  that id as false.
+- **May a payment be dated before its crew's first day?** Yes, as an advance that was on time. So a
+  mistyped year silently loses the compensation for a late payment. It could be refused instead.
+- **May the meeting strike out a day that's outside its crew's dates?** No. The case is refused until
+  the records are corrected, even if the name is false. The dates could be checked after the
+  findings instead.
+- **Is a measurement that gives no dimension a mistake?** It's accepted and changes nothing, and a
+  dimension of `null` counts as left out. It could be refused, as a misspelled field is.
 
 ## Rules that must always hold
 1. A crew's shares add up exactly to its earnings, before any minimum wage top-up.
@@ -36,9 +48,10 @@ SPEC.md leaves these open. Each says what the program does until someone decides
 - No interest is charged on money to recover. A case has no record of refunds, so lower the payment
   once money has come back.
 - A genuine worker who was paid for days they didn't work is listed as overpaid. If someone else drew
-  that pay, the finding to use is a false name in that crew.
+  that pay and they never worked there, the finding to use is a false name in that crew.
 - A false name stays false, whatever attendance findings come before or after it.
-- Two half days on one date are allowed, in one crew or in two.
+- Two half days on one date are allowed, in one crew or in two. Recorded lines add up, so a half day
+  that's entered twice is a full day, and only a finding of absence cancels a recorded day.
 - Ids and soil types have to match exactly, including their case.
 - A name, an id or a soil type is printed in full, with � for each control character, in refusals
   too. A row with a cell of over 100 characters isn't lined up with the rest of its table.

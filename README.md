@@ -77,7 +77,8 @@ case, and are the claims on `Statement.new` in src/statement.stet.
   valued at its exact volume and its soil's rate in the schedule, to the nearest paisa.
 - The credited attendance is just the recorded list as the findings amend it, without absences and
   false names. Each worker's days in a crew are just those that were credited there.
-- Nobody is credited with more than one day on a date, over all crews.
+- No worker's id is credited with more than one day on a date, over all crews. One person who is
+  listed under two ids counts as two workers, until the meeting finds one of them false.
 - Every crew is listed once, and every pit, day and payment belongs to one of them. In each, every
   genuine worker who was credited or paid has exactly one account, and nobody else has one.
 
@@ -123,7 +124,7 @@ is false, and no case is known that does that:
 ## What's only tested
 
 - Reading the JSON, which includes refusing an unknown field or a negative figure.
-- Printing the statement, and the command's exit codes.
+- Printing the statement or a refusal, and the command's exit codes.
 - Which reason a refusal gives, and that it lists every day that's booked twice.
 - That a case of ordinary size never comes to a figure that's too large. The claim on
   `Statement.new` would allow `TooLarge` for any case.
@@ -131,4 +132,5 @@ is false, and no case is known that does that:
 
 Whole statements, and every line that's printed for them, are compared with a plain model on
 generated villages, whose schedules and crews' dates vary. A script runs the built program on 50,000
-workers. [NOTES.md](NOTES.md) has the open questions and the smaller rules.
+workers, and another runs the example above in a new project. [NOTES.md](NOTES.md) has the open
+questions and the smaller rules.
