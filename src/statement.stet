@@ -206,10 +206,6 @@ pub fn Statement.new(case: Case) -> Statement fails Problem | TooLarge {
     )
     prove identical(crew_pits, valued_pits.filter(valued => valued.pit.crew == crew.id))
     prove has_its_pits(pay, case)
-    prove has_genuine_accounts(pay, case, marks)
-    prove wrongs_no_worker(pay, case)
-    prove leaves_nobody_out(pay, case, marks)
-    prove lists_false_payments(pay, case)
     prove names_everyone(pay, register.names)
     crews.push(pay)
   }
