@@ -63,13 +63,13 @@ fn print_arrears(source: [u8]) {
 }
 ```
 
-`Statement` fails with a `Problem` if the case is inconsistent, and with `TooLarge`
-if a figure won't fit in 64 bits. `render` turns a statement into the command's text.
+`Statement` fails with a `Problem` if the case is inconsistent, and with `TooLarge` if a figure won't
+fit in 64 bits. `render` turns a statement into the command's text.
 
 ## What's proved
 
 The proofs start at a `Case` and stop at the `Statement` that the library returns. They cover every
-case, and are the claims on `Statement.new` in src/statement.stet.
+case, and most are claims on `Statement.new` in src/statement.stet.
 
 **From the records and findings**
 
