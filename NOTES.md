@@ -3,17 +3,6 @@
 ## Open questions for the owner
 SPEC.md leaves these open. Each says what the program does until someone decides otherwise.
 
-- **Who settles a day that's booked twice?** If the findings leave someone with more than one day on
-  a date, the case is refused and every such date is listed. Picking a crew would move other
-  people's wages on a guess, so the meeting has to say where the person was.
-- **May an overpayment be set off against arrears?** No. Someone who is owed money in one crew and
-  was overpaid in another appears in both lists, in full.
-- **Who repays money paid against a false name?** It's listed under that name, apart from the
-  workers. Finding who drew it is left to the authorities.
-- **What does a crew with no genuine worker earn?** Nothing, since there's nobody to share it. The
-  statement still shows the value of its pits, so that the meeting can ask who dug them.
-- **Do wages that were paid, but late, earn compensation too?** Yes. Otherwise paying the arrears on
-  the eve of the statement would wipe out the compensation.
 - **What if only some of a worker's days in a crew are false, and someone else drew the pay?** No
   finding says that. Striking out those days asks the worker to repay money that they never had, and
   a false name in that crew takes away their real days too. A false name for given dates and
@@ -36,6 +25,14 @@ SPEC.md leaves these open. Each says what the program does until someone decides
 6. Every day that my wage is late earns compensation.
 
 ## Other rules
+- If the findings leave someone with more than one day on a date, the case is refused and every such
+  date is listed. The meeting has to say where the person was.
+- An overpayment is never set off against arrears. Someone who is owed money in one crew and was
+  overpaid in another appears in both lists, in full.
+- Money paid against a false name is listed under that name, apart from the workers. Finding who drew
+  it is left to the authorities.
+- A crew with no genuine worker earns nothing. The statement still shows the value of its pits.
+- Wages that were paid, but late, earn compensation too.
 - A case has one schedule. Work done under different rates goes in separate cases, and double days
   are only found within a case.
 - Each pit's value is rounded to the nearest paisa, so that the printed values add up to the
