@@ -12,6 +12,25 @@ fn refused(message: Str) -> CommandResult {
   CommandResult { exit_code: 1, stderr: "remeasure: {message}\n" }
 }
 
+// The pond, with more findings after its own.
+fn pond_and(findings: [Text]) -> List<u8> {
+  last = `"presence": "half"}`
+  pond_json.replace(last, "{last}, {findings.join(", ")}")
+}
+
+fn absent(crew: Str, worker: Str, date: Str) -> Text {
+  """
+    \{"type": "attendance", "crew": "{crew}", "worker": "{worker}", "date": "{date}",
+    "presence": "absent"}
+    """
+}
+
+fn not_received(crew: Str, worker: Str, amounts: Str, date: Str = "2026-03-16") -> Text {
+  """
+    \{"type": "not_received", "crew": "{crew}", "worker": "{worker}", "date": "{date}", {amounts}}
+    """
+}
+
 test "the pond's statement is printed, from a file or from standard input" with scenarios {
   with_tool(() => {
     scenarios.write_file("pond.json", pond_json)
@@ -33,6 +52,96 @@ test "a case that's refused prints only the reason" with scenarios {
         these workers have more than one day on a date, so a finding must correct each:
           worker W1 on 2026-03-04, in crew north and crew south
         """)
+  })
+}
+
+test "a worker doesn't repay what someone else drew for her padded day" with scenarios {
+  with_tool(() => {
+    run = run_on(pond_and([
+      absent("south", "W4", "2026-03-04"),
+      not_received("south", "W4", `"wages": 330`),
+    ]))
+    expect run.stderr == "" and run.exit_code == 0
+    expect run.stdout.cut_text("Earnings: 1584.00\n").1 == """
+      Worker      Days   Share  Top-up    Wage    Paid
+      W3 Chandra     1  288.00    0.00  288.00  330.00
+      W4 Devi        2  576.00    0.00  576.00  660.00
+      W5 Eshwar    2.5  720.00    0.00  720.00  660.00
+
+      ARREARS TO PAY
+      Worker      Crew   Days late  Arrears  Compensation    Total
+      W1 Asha     north        100   900.00         45.00   945.00
+      W2 Bhanu    north        100   900.00         45.00   945.00
+      W3 Chandra  north        100   600.00         30.00   630.00
+      W5 Eshwar   south        100    60.00          3.00    63.00
+      Total                         2460.00        123.00  2583.00
+
+      TO RECOVER FROM WORKERS WHO WERE OVERPAID
+      Worker      Crew   Amount
+      W3 Chandra  south   42.00
+      W4 Devi     south   84.00
+      Total              126.00
+
+      TO RECOVER FROM WHOEVER DREW PAY IN A FALSE NAME, AND NOT FROM THE WORKERS
+      Name used  Crew   Paid on      Amount
+      W9 Gopal   north  2026-03-16   900.00
+      W4 Devi    south  2026-03-16   330.00
+      Total                         1230.00
+
+      """
+  })
+}
+
+test "wages that someone else drew are still owed, with compensation" with scenarios {
+  with_tool(() => {
+    run = run_on(pond_and([not_received("north", "W1", `"wages": 900`)]))
+    expect run.stderr == "" and run.exit_code == 0
+    expect run.stdout.contains("\nW1 Asha        3  1800.00    0.00  1800.00    0.00\n")
+    expect run.stdout.cut_text("ARREARS TO PAY\n").1 == """
+      Worker      Crew   Days late  Arrears  Compensation    Total
+      W1 Asha     north        100  1800.00         90.00  1890.00
+      W2 Bhanu    north        100   900.00         45.00   945.00
+      W3 Chandra  north        100   600.00         30.00   630.00
+      Total                         3300.00        165.00  3465.00
+
+      TO RECOVER FROM WORKERS WHO WERE OVERPAID
+      Worker      Crew   Amount
+      W3 Chandra  south   80.00
+      W4 Devi     south  240.00
+      W5 Eshwar   south   35.00
+      Total              355.00
+
+      TO RECOVER FROM WHOEVER DREW PAY IN A FALSE NAME, AND NOT FROM THE WORKERS
+      Name used  Crew   Paid on      Amount
+      W9 Gopal   north  2026-03-16   900.00
+      W1 Asha    north  2026-03-16   900.00
+      Total                         1800.00
+
+      """
+  })
+}
+
+test "pay not received adds no row once it's withdrawn, or if the name is false" with scenarios {
+  with_tool(() => {
+    source = pond_and([
+      not_received("north", "W1", `"wages": 900`),
+      not_received("north", "W1", `"wages": 0`),
+      not_received("north", "W9", `"wages": 300`),
+    ])
+    expect run_on(source) == CommandResult { stdout: pond_statement }
+  })
+}
+
+test "pay not received is refused unless that much was recorded on its date" with scenarios {
+  with_tool(() => {
+    for amounts in [`"wages": 900.01`, `"wages": 0, "compensation": 0.01`] {
+      expect run_on(pond_and([not_received("north", "W1", amounts)])) == refused(
+        "a finding says that someone else drew more than crew north paid to worker W1 on 2026-03-16"
+      )
+    }
+
+    expect run_on(pond_and([not_received("north", "W1", `"wages": 900`, "2026-03-17")]))
+      == refused("crew north has no payment to worker W1 on 2026-03-17 for a finding to correct")
   })
 }
 
