@@ -2,10 +2,7 @@
 import time { Date }
 import ./false_names { FalseNames, is_false }
 import ./problems { DoubleBooking, Problem }
-import ./records { CrewId, Finding, Mark, WorkerId }
-
-// What an attendance finding is about.
-type Slot = (CrewId, WorkerId, Date)
+import ./records { Finding, Mark, Slot, WorkerId }
 
 spec fn slot_of(mark: Mark) -> Slot { (mark.crew, mark.worker, mark.date) }
 

@@ -1,4 +1,4 @@
-import ./records { FalseName, Presence }
+import ./records { CrewId, FalseName, Presence }
 import ./samples { march }
 
 fn mark(crew: CrewId, worker: WorkerId, day: Int, presence: Presence = :full) -> Mark {

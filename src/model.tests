@@ -55,9 +55,13 @@ table Booking   | north: Presence | south: Presence {
   split         | :half           | :half
 }
 
+// How much of what was paid on one date someone else drew.
+type Thirds = Int where 0 <= it <= 3
+
 type Event =
   | paid(Gang, Who, PayDay, wages: Paise, compensation: u8)
   | paid_again
+  | intercepted(payment: u8, wages: Thirds, compensation: Thirds)
   | remeasured(Gang, length: Millimetres?, width: Millimetres?, depth: Millimetres?)
   | reclassified(Gang, Soil)
   | missed(Gang, depth: Millimetres)
@@ -105,6 +109,14 @@ fn Village.case(self) -> Case {
         compensation: Money.units(compensation),
       })
       :paid_again => if case.payments.last() is some(payment) { case.payments.push(payment) }
+      :intercepted(which, wages, compensation) => if not case.payments.is_empty() {
+        whole = paid_that_day(case, case.payments[Int(which) % case.payments.size])
+        case.findings.push(:not_received(Payment {
+          ..whole,
+          wages: Money.units(whole.wages.units * wages / 3),
+          compensation: Money.units(whole.compensation.units * compensation / 3),
+        }))
+      }
       :remeasured(gang, length, width, depth) => case.findings.push(:measurement(Measurement {
         pit: gang.pit,
         length: length.map(size => Length.units(size)),
@@ -139,6 +151,33 @@ fn Village.case(self) -> Case {
   }
 
   case
+}
+
+fn is_same_day(a: Payment, b: Payment) -> Bool {
+  a.crew == b.crew and a.worker == b.worker and a.date == b.date
+}
+
+// All that's recorded for this payment's crew, worker and date, as one payment.
+fn paid_that_day(case: Case, payment: Payment) -> Payment {
+  same_day = case.payments.filter(p => is_same_day(p, payment))
+  Payment {
+    ..payment,
+    wages: Money.units(same_day.sum(p => p.wages.units)),
+    compensation: Money.units(same_day.sum(p => p.compensation.units)),
+  }
+}
+
+// What the meeting last said that someone else drew of this worker's pay, in order of date.
+fn drawn_by_others(case: Case, gang: Gang, who: Who) -> List<Payment> {
+  var drawn = List<Payment>()
+  for finding in case.findings {
+    if finding is :not_received(found) and found.crew == gang.id and found.worker == who.id {
+      drawn.retain(p => p.date != found.date)
+      drawn.push(found)
+    }
+  }
+
+  drawn.sorted_by(p => p.date)
 }
 
 fn is_struck(case: Case, gang: Gang, who: Who) -> Bool {
@@ -209,10 +248,17 @@ fn late_dates(case: Case, gang: Gang) -> List<Date> {
   copy from_last_day[min(from_last_day.size, 1 + case.schedule.days_to_pay)..]
 }
 
-fn earned_compensation(case: Case, gang: Gang, wage: Int, payments: [Payment]) -> Int {
+fn earned_compensation(
+  case: Case,
+  gang: Gang,
+  wage: Int,
+  payments: [Payment],
+  drawn: [Payment],
+) -> Int {
   var paise_days = 0
   for date in late_dates(case, gang) {
-    paise_days += max(0, wage - payments.filter(p => p.date < date).sum(p => p.wages.units))
+    recorded = payments.filter(p => p.date < date).sum(p => p.wages.units)
+    paise_days += max(0, wage - recorded + drawn.filter(p => p.date < date).sum(p => p.wages.units))
   }
 
   (paise_days * case.schedule.compensation_percent_per_day.units + 500_000) / 1_000_000
@@ -237,7 +283,9 @@ fn expected_accounts(case: Case, gang: Gang) -> List<Figures> {
     payments = case.payments.filter(p => p.crew == gang.id and p.worker == who.id)
     if is_struck(case, gang, who) or (halves[at] == 0 and payments.is_empty()) { continue }
     wage = max(shares[at], (case.schedule.minimum_daily_wage.units * halves[at] + 1) / 2)
-    paid = payments.sum(p => p.wages.units)
+    drawn = drawn_by_others(case, gang, who)
+    paid = payments.sum(p => p.wages.units) - drawn.sum(p => p.wages.units)
+    compensated = payments.sum(p => p.compensation.units) - drawn.sum(p => p.compensation.units)
     accounts.push(Figures {
       worker: who.id,
       halves: halves[at],
@@ -245,10 +293,7 @@ fn expected_accounts(case: Case, gang: Gang) -> List<Figures> {
       wage,
       paid,
       arrears: max(0, wage - paid),
-      compensation: max(
-        0,
-        earned_compensation(case, gang, wage, payments) - payments.sum(p => p.compensation.units),
-      ),
+      compensation: max(0, earned_compensation(case, gang, wage, payments, drawn) - compensated),
       overpaid: max(0, paid - wage),
     })
   }
@@ -271,9 +316,15 @@ fn double_days(case: Case) -> List<(WorkerId, Date)> {
 
 fn is_double_booked(case: Case) -> Bool { not double_days(case).is_empty() }
 
-fn false_payments(case: Case, gang: Gang) -> List<Payment> {
+fn paid_to_struck_names(case: Case, gang: Gang) -> List<Payment> {
   struck = Who.all.filter(who => is_struck(case, gang, who)).map(who => who.id)
   case.payments.filter(p => p.crew == gang.id and struck.has(p.worker))
+}
+
+fn false_payments(case: Case, gang: Gang) -> List<Payment> {
+  genuine = Who.all.filter(who => not is_struck(case, gang, who))
+  drawn = genuine.flat_map(who => drawn_by_others(case, gang, who))
+  paid_to_struck_names(case, gang) + drawn.filter(p => p.wages.units + p.compensation.units > 0)
 }
 
 fn expected_from_false_names(case: Case) -> Int {
@@ -459,8 +510,16 @@ test "once a statement is paid, nothing more is ever owed" (village: Village) {
 test "what was paid against false names changes no worker's account" (village: Village) {
   case = village.case()
   if is_double_booked(case) { return }
-  stolen = Gang.all.flat_map(gang => false_payments(case, gang))
-  honest = Case { ..case, payments: case.payments.filter(payment => not stolen.has(payment)) }
+  stolen = Gang.all.flat_map(gang => paid_to_struck_names(case, gang))
+  honest = Case {
+    ..case,
+    payments: case.payments.filter(payment => not stolen.has(payment)),
+    // These would be refused, with no payment left to correct.
+    findings: case.findings.filter(finding => {
+      not (finding is :not_received(found) and stolen.any(p => is_same_day(p, found)))
+    }),
+  }
+
   expect Statement(honest).crews.map(pay => pay.accounts)
     == Statement(case).crews.map(pay => pay.accounts)
 }

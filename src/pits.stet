@@ -37,7 +37,7 @@ spec fn fits(finding: Finding, pits: [Pit]) -> Bool {
     :missed_pit(pit) => not lists(pits, pit.id)
     :measurement(found) => lists(pits, found.pit)
     :soil(found) => lists(pits, found.pit)
-    :attendance(_) | :false_name(_) => true
+    :attendance(_) | :false_name(_) | :not_received(_) => true
   }
 }
 
@@ -89,7 +89,7 @@ pub fn corrected(recorded: [Pit], findings: [Finding]) -> List<Pit> {
         edit pit = pits.get(found.pit) else fail Problem.unknown_pit(found.pit)
         pit.soil = found.soil
       }
-      :attendance(_) | :false_name(_) => {}
+      :attendance(_) | :false_name(_) | :not_received(_) => {}
     }
   }
 

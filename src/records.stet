@@ -65,12 +65,17 @@ pub data Payment {
   compensation: Amount = 0,
 }
 
+// What a finding about attendance or a payment is about.
+pub type Slot = (CrewId, WorkerId, Date)
+
 pub type Finding =
   | measurement(Measurement)
   | soil(SoilType)
   | missed_pit(Pit)
   | attendance(Mark)  // This replaces every mark for its crew, worker and date.
   | false_name(FalseName)
+  // Someone else drew this much of all that's recorded as paid for its crew, worker and date.
+  | not_received(Payment)
 
 pub Finding is Json { tag = :member("type") }
 

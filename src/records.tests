@@ -37,6 +37,16 @@ test "a rate or a wage that's given twice is refused, since either could be the 
   }
 }
 
+test "pay not received has wages, may have compensation, and has no negative figure" {
+  fields = `"not_received", "crew": "north", "date": "2026-03-16", `
+  found = Payment { crew: "north", worker: "W9", date: march(16), wages: 3 }
+  expect pond_with(`"false_name",`, fields + `"wages": 3,`).findings[2] == :not_received(found)
+  expect pond_with(`"false_name",`, fields + `"wages": 3, "compensation": 1,`).findings[2]
+    == :not_received(Payment { ..found, compensation: 1 })
+  amounts = each(`"compensation": 1,`, `"wages": -3,`, `"wages": 3, "compensation": -1,`)
+  expect pond_with(`"false_name",`, fields + amounts) fails json.Error { .. }
+}
+
 test "a missed pit, a name that's false in one crew, and paid compensation are read" {
   pit = `"id": "P3", "crew": "south", "length": 1, "width": 2, "depth": 3, "soil": "hard"`
   expect pond_with(`"false_name", "worker": "W9"`, `"missed_pit", ` + pit).findings[2]

@@ -26,6 +26,7 @@ spec fn is_proper_finding(case: Case, finding: Finding) -> Bool {
     :attendance(mark) => is_proper_mark(case, mark)
     :false_name(name) => lists_worker(case, name.worker)
       and if name.crew is some(crew) { lists_crew(case, crew) }
+    :not_received(found) => lists_crew(case, found.crew) and lists_worker(case, found.worker)
   }
 }
 
@@ -118,6 +119,10 @@ fn Register.check_findings(self, case: Case) {
       :false_name(name) => {
         @check_worker(name.worker)
         if name.crew is some(crew) { @check_crew(crew) }
+      }
+      :not_received(found) => {
+        @check_crew(found.crew)
+        @check_worker(found.worker)
       }
     }
   }

@@ -5,9 +5,10 @@ import ./crew_pay { CrewPay, group, has_account, is_member, is_settled, is_share
 import ./false_names { FalseNames, is_false }
 import ./lateness { scheduled_terms }
 import ./money { Amount, TooLarge }
+import ./payments { standing }
 import ./pits
 import ./problems { Problem }
-import ./records { Case, Mark, WorkerId }
+import ./records { Case, CrewId, Mark, Payment, WorkerId }
 import ./register { Register, is_consistent, lists_crew, lists_worker }
 
 // Only `Statement.new` can make one, so what's printed is what was proved.
@@ -71,20 +72,26 @@ spec fn counts_days_late(pay: CrewPay, case: Case) -> Bool {
   pay.days_late == max(0, case.as_of.day_number() - due)
 }
 
-// Whether no worker is asked for money that wasn't paid in their own name, or is left with less
-// than their share or the minimum wage. This says what would hurt, and uses none of the rules
-// above.
+// Whether no worker is counted as paid, or asked for, money that wasn't paid in their own name or
+// that someone else drew, and none is left with less than their share or the minimum wage. This
+// says what would hurt, and uses none of the rules above.
 spec fn wrongs_no_worker(pay: CrewPay, case: Case) -> Bool {
   every account in pay.accounts {
-    received = case.payments
-      .filter(payment => payment.crew == pay.crew.id)
-      .filter(payment => payment.worker == account.worker)
-      .sum(payment => payment.wages.units)
+    received = wages_of(case.payments, pay.crew.id, account.worker)
+      - wages_of(standing(case.findings), pay.crew.id, account.worker)
     kept = received + account.arrears.units - account.overpaid.units
-    account.overpaid.units <= received
+    account.paid.units == received
+      and account.overpaid.units <= received
       and kept >= account.share.units
       and 2 * kept >= case.schedule.minimum_daily_wage.units * account.half_days
   }
+}
+
+spec fn wages_of(payments: [Payment], crew: CrewId, worker: WorkerId) -> Int {
+  payments
+    .filter(payment => payment.crew == crew)
+    .filter(payment => payment.worker == worker)
+    .sum(payment => payment.wages.units)
 }
 
 // Whether each of the crew's credited days and payments is accounted for, and nobody is listed
