@@ -3,11 +3,6 @@
 ## Open questions for the owner
 SPEC.md leaves these open. Each says what the program does until someone decides otherwise.
 
-- **What if only some of a worker's days in a crew are false, and someone else drew the pay?** No
-  finding says that. Striking out those days asks the worker to repay money that they never had, and
-  a false name in that crew takes away their real days too. A false name for given dates and
-  payments would settle it. Until then, move the false days and their pay to a separate id, and mark
-  that id as false.
 - **May a payment be dated before its crew's first day?** Yes, as an advance that was on time. So a
   mistyped year silently loses the compensation for a late payment. It could be refused instead.
 - **May the meeting strike out a day that's outside its crew's dates?** No. The case is refused until
@@ -23,6 +18,10 @@ SPEC.md leaves these open. Each says what the program does until someone decides
 4. My share follows my days, to the paisa, and I never get less than the minimum wage for them.
 5. What I was paid, plus my arrears, less what I must give back, is exactly my wage.
 6. Every day that my wage is late earns compensation.
+7. Money that the meeting found someone else drew is never recovered from a genuine worker, nor
+   counted as paid to one.
+8. Every paisa of wages recorded as paid is counted exactly once: in a worker's Paid, or in the false
+   names' list.
 
 ## Other rules
 - If the findings leave someone with more than one day on a date, the case is refused and every such
@@ -44,8 +43,16 @@ SPEC.md leaves these open. Each says what the program does until someone decides
   false name, it's recovered with the wages.
 - No interest is charged on money to recover. A case has no record of refunds, so lower the payment
   once money has come back.
-- A genuine worker who was paid for days they didn't work is listed as overpaid. If someone else drew
-  that pay and they never worked there, the finding to use is a false name in that crew.
+- A genuine worker who was paid for days they didn't work is listed as overpaid, unless a
+  `not_received` finding says that someone else drew that pay. They keep their row, even with no days
+  and nothing paid.
+- A `not_received` finding gets one row in the false names' list, for its wages plus compensation.
+  These rows follow their crew's other rows, in order of worker's id and then date. One for nothing
+  at all gets no row, which is how to withdraw an earlier one. Nor does one whose name is false in
+  that crew, since those payments are listed whole.
+- A case is refused if a `not_received` finding that stands has no payment for its crew, worker and
+  date, or gives more wages or more compensation than was recorded there. That holds even if it's
+  for nothing, or its name is false. One that a later finding replaces needn't fit the payments.
 - A false name stays false, whatever attendance findings come before or after it.
 - Two half days on one date are allowed, in one crew or in two. Recorded lines add up, so a half day
   that's entered twice is a full day, and only a finding of absence cancels a recorded day.

@@ -46,6 +46,7 @@ in metres with up to three, and dates are written as 2026-03-02. Fields in brack
 | `missed_pit` | As in `pits` | Adds a pit that wasn't measured. |
 | `attendance` | As in `attendance` | Replaces all that's recorded for that crew, worker and date. |
 | `false_name` | `worker`, [`crew`] | Strikes the name from that crew, or from every crew. |
+| `not_received` | As in `payments` | Says that someone else drew this much of all that's recorded as paid for that crew, worker and date. It counts as never paid to the worker, and goes on the false names' list. Days don't change. |
 
 ## Using the library
 
@@ -79,8 +80,11 @@ case, and most are claims on `Statement.new` in src/statement.stet.
   false names. Each worker's days in a crew are just those that were credited there.
 - No worker's id is credited with more than one day on a date, over all crews. One person who is
   listed under two ids counts as two workers, until the meeting finds one of them false.
+- What a genuine worker received in a crew on a date is the wages and compensation recorded there,
+  less what the last `not_received` finding for it says that someone else drew.
 - Every crew is listed once, and every pit, day and payment belongs to one of them. In each, every
-  genuine worker who was credited or paid has exactly one account, and nobody else has one.
+  genuine worker who was credited or recorded as paid has exactly one account, and nobody else has
+  one.
 
 **Wages**
 
@@ -96,18 +100,21 @@ case, and most are claims on `Statement.new` in src/statement.stet.
 **Money to recover**
 
 - A false name has no account in a crew that it was struck from. A genuine worker's account counts
-  only the payments made in their own name in that crew, so nothing paid to a false name is recovered
-  from them. Nobody is asked for more than they were paid, or left with less than their share or the
-  minimum wage.
-- A crew's list of false payments has each payment to a false name, as often as it was made, and no
-  other payment.
+  only what they received in their own name in that crew, so nothing that was paid to a false name,
+  or that someone else drew, is counted as paid to them or recovered from them. Nobody is asked for
+  more than they received, or left with less than their share or the minimum wage.
+- A crew's list of false payments has each payment to a false name, as often as it was made. Then it
+  has each `not_received` finding that stands, unless it's for nothing or the name is false there.
+  It has nothing else.
+- A crew's Paid column and the wages on that list add up exactly to the wages recorded as paid in it.
 - The four totals are the sums of the accounts and of those lists.
 
 **Refusals**
 
 - A case is refused if it has a repeated or unknown id, a soil with no rate, one of the faults in its
-  dates that NOTES.md lists, or someone left with more than a day on a date. Any other `Case` can
-  only be refused with `TooLarge`.
+  dates that NOTES.md lists, someone left with more than a day on a date, or a `not_received` finding
+  that stands and has no payment or gives more than was recorded. Any other `Case` can only be
+  refused with `TooLarge`.
 - Each sum or product that can raise `TooLarge` does so just when it won't fit in 64 bits. That
   includes figures on the way, such as a pit's area, or the unpaid wages added up over the late days.
 - No case makes the program's own code overflow or index out of range, even in printing. Only
@@ -128,6 +135,7 @@ is false, and no case is known that does that:
 - Which reason a refusal gives, and that it lists every day that's booked twice.
 - That a case of ordinary size never comes to a figure that's too large. The claim on
   `Statement.new` would allow `TooLarge` for any case.
+- That the rows for pay not received are in order of id and date.
 - Who gets an odd paisa, and that the order of the records makes no difference.
 
 Whole statements, and every line that's printed for them, are compared with a plain model on

@@ -1,7 +1,6 @@
 // One crew's earnings, shared again among its genuine workers.
 import time { Date }
 import ./accounts { Account, is_balanced, is_compensated, is_topped_up }
-import ./false_names { FalseNames }
 import ./lateness { Terms, scheduled_terms }
 import ./money { Amount }
 import ./pits { ValuedPit }
@@ -17,7 +16,8 @@ pub data CrewPay {
   days_late: Size,
   // One for each genuine worker who attended or was paid, in order of id.
   accounts: List<Account>,
-  // These are in no account.
+  // The payments to false names, and then what others drew in genuine workers' names, in order of
+  // id and date. These are in no account.
   false_payments: List<Payment>,
 }
 
@@ -60,13 +60,13 @@ pub spec fn is_settled(
     and is_compensated(account, own_payments, terms)
 }
 
-// Takes the crew's own pits, credited marks and payments.
+// Takes the crew's own pits, credited marks, received payments and payments in false names.
 internal fn CrewPay.new(
   crew: Crew,
   pits: [ValuedPit],
   marks: [Mark],
   payments: [Payment],
-  false_names: FalseNames,
+  false_payments: [Payment],
   schedule: Schedule,
   as_of: Date,
 ) -> CrewPay {
@@ -74,6 +74,7 @@ internal fn CrewPay.new(
   claim if succeeds {
     result.crew == crew
       and result.pits == pits
+      and result.false_payments == false_payments
       and is_shared_out(result)
       and result.accounts.all_distinct(account => account.worker)
   }
@@ -84,27 +85,22 @@ internal fn CrewPay.new(
 
   claim if succeeds {
     every account in result.accounts {
-      not false_names.has(crew.id, account.worker)
-        and is_settled(
-          account,
-          marks,
-          payments,
-          schedule.minimum_daily_wage,
-          scheduled_terms(crew, schedule, as_of),
-        )
+      is_settled(
+        account,
+        marks,
+        payments,
+        schedule.minimum_daily_wage,
+        scheduled_terms(crew, schedule, as_of),
+      )
     }
   }
 
   claim if succeeds {
-    every mark in marks {
-      false_names.has(crew.id, mark.worker) or has_account(result, mark.worker)
-    }
+    every mark in marks { has_account(result, mark.worker) }
   }
 
   claim if succeeds {
-    every payment in payments {
-      false_names.has(crew.id, payment.worker) or has_account(result, payment.worker)
-    }
+    every payment in payments { has_account(result, payment.worker) }
   }
 
   claim if succeeds {
@@ -112,12 +108,13 @@ internal fn CrewPay.new(
   }
 
   claim if succeeds {
-    result.false_payments == payments.filter(payment => false_names.has(crew.id, payment.worker))
+    result.accounts.sum(account => account.paid.units)
+      == payments.sum(payment => payment.wages.units)
   }
 
   marks_by_worker = marks.group_by(mark => mark.worker)
   payments_by_worker = payments.group_by(payment => payment.worker)
-  workers = members(marks, payments).filter(worker => not false_names.has(crew.id, worker))
+  workers = members(marks, payments)
   half_days =
     workers.map(worker => group(marks_by_worker, worker).sum(mark => mark.presence.half_days))
 
@@ -151,14 +148,14 @@ internal fn CrewPay.new(
     accounts.push(account)
   }
 
-  false_payments = payments.filter(payment => false_names.has(crew.id, payment.worker))
+  proof paid_adds_up(accounts, payments)
   CrewPay {
     crew,
     pits: copy pits,
     earnings,
     days_late: terms.days_late(as_of),
     accounts,
-    false_payments,
+    false_payments: copy false_payments,
   }
 }
 
@@ -175,4 +172,27 @@ fn members(marks: [Mark], payments: [Payment]) -> List<WorkerId> {
 // Returns one of the groups that `group_by` made, which has none for a key with no items.
 pub fn group<K: Key, T>(groups: Map<K, List<T>>, key: K) -> [T] {
   if groups.get(key) is some(items) { items } else { [] }
+}
+
+// Each payment is in just one account.
+proof fn paid_adds_up(accounts: [Account], payments: [Payment]) {
+  require accounts.all_distinct(account => account.worker)
+  require every account in accounts {
+    account.paid.units == payments
+      .filter(payment => payment.worker == account.worker)
+      .sum(payment => payment.wages.units)
+  }
+
+  claim accounts.sum(account => account.paid.units)
+    == payments.sum(payment => if any account in accounts { account.worker == payment.worker } {
+      payment.wages.units
+    } else {
+      0
+    })
+
+  if accounts.last() is some(last) {
+    before = accounts[..accounts.size - 1]
+    paid_adds_up(before, payments)
+    filter_sum(payments, payment => payment.worker == last.worker, payment => payment.wages.units)
+  }
 }

@@ -1,4 +1,5 @@
-import ./records { FalseName, Pit }
+import ./payments { in_false_names, received }
+import ./records { FalseName, Finding, Pit }
 import ./samples { march, pond }
 
 fn day(worker: WorkerId, date: Int) -> Mark { Mark { crew: "north", worker, date: march(date) } }
@@ -12,8 +13,10 @@ fn pay(marks: [Mark], payments: [Payment]) -> CrewPay {
   case = pond()
   pit = Pit { id: "P1", crew: "north", length: 5, width: 1, depth: 1, soil: "soft" }
   dug = [pit, Pit { ..pit, id: "P2" }].map(each => pits.valued(each, case.schedule))
-  false_names = FalseNames([:false_name(FalseName { worker: "W9" })])
-  CrewPay(case.crews[0], dug, marks, payments, false_names, case.schedule, case.as_of)
+  findings: List<Finding> = [:false_name(FalseName { worker: "W9" })]
+  kept = received(payments, findings)
+  stolen = in_false_names(payments, findings)
+  CrewPay(case.crews[0], dug, marks, kept, stolen, case.schedule, case.as_of)
 }
 
 test "the pits' value is shared by days, and a tie for an odd paisa goes to the first id" {

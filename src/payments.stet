@@ -1,14 +1,222 @@
 // Who had the money that's recorded as paid, once the meeting's findings are applied.
-import ./records { Finding, Payment, Slot }
+part payment_sums
+
+import ./crew_pay { group }
+import ./false_names { FalseNames, is_false }
+import ./money { TooLarge }
+import ./problems { Problem }
+import ./records { CrewId, Finding, Payment, Slot, WorkerId }
 
 spec fn slot_of(payment: Payment) -> Slot { (payment.crew, payment.worker, payment.date) }
 
 // The findings of pay not received that stand, as someone would list them by hand: each is written
 // over any earlier one for its crew, worker and date.
 pub spec fn standing(findings: [Finding]) -> [Payment] {
+  claim result.all_distinct(found => slot_of(found))
+  claim every found in result {
+    any finding in findings { finding is :not_received(each) and each == found }
+  }
+
   last = findings.last() else return []
   before = standing(findings[..findings.size - 1])
   :not_received(found) = last else return before
   if every each in before { slot_of(each) != slot_of(found) } { return before + [found] }
   before.map(each => if slot_of(each) == slot_of(found) { found } else { each })
+}
+
+spec fn at_slot(payments: [Payment], slot: Slot) -> [Payment] {
+  payments.filter(payment => slot_of(payment) == slot)
+}
+
+// The wages in the payments for one crew, worker and date, in paise.
+spec fn wages_at(payments: [Payment], slot: Slot) -> Int {
+  at_slot(payments, slot).sum(payment => payment.wages.units)
+}
+
+spec fn compensation_at(payments: [Payment], slot: Slot) -> Int {
+  at_slot(payments, slot).sum(payment => payment.compensation.units)
+}
+
+spec fn has_slot(payments: [Payment], slot: Slot) -> Bool {
+  any payment in payments { slot_of(payment) == slot }
+}
+
+// Whether the finding is about a recorded payment, and gives no more than was recorded.
+spec fn fits(found: Payment, recorded: [Payment]) -> Bool {
+  has_slot(recorded, slot_of(found))
+    and found.wages.units <= wages_at(recorded, slot_of(found))
+    and found.compensation.units <= compensation_at(recorded, slot_of(found))
+}
+
+pub spec fn can_amend(recorded: [Payment], findings: [Finding]) -> Bool {
+  opaque
+  every found in standing(findings) { fits(found, recorded) }
+}
+
+// Whether these are the genuine workers' payments, each date's less what someone else drew of it.
+pub spec fn is_received(payments: [Payment], recorded: [Payment], findings: [Finding]) -> Bool {
+  opaque
+  drawn = standing(findings)
+  every payment in payments {
+    not is_false(findings, payment.crew, payment.worker) and has_slot(recorded, slot_of(payment))
+  }
+    and every payment in recorded {
+      is_false(findings, payment.crew, payment.worker) or has_slot(payments, slot_of(payment))
+    }
+    and every slot: Slot {
+      if not is_false(findings, slot.0, slot.1) {
+        wages_at(payments, slot) == wages_at(recorded, slot) - wages_at(drawn, slot)
+          and compensation_at(payments, slot)
+            == compensation_at(recorded, slot) - compensation_at(drawn, slot)
+      }
+    }
+}
+
+spec fn to_false_names(recorded: [Payment], findings: [Finding]) -> [Payment] {
+  recorded.filter(payment => is_false(findings, payment.crew, payment.worker))
+}
+
+spec fn drawn_from_workers(findings: [Finding]) -> [Payment] {
+  standing(findings)
+    .filter(found => not is_false(findings, found.crew, found.worker))
+    .filter(found => found.wages.units + found.compensation.units > 0)
+}
+
+pub spec fn of_crew(payments: [Payment], crew: CrewId) -> [Payment] {
+  payments.filter(payment => payment.crew == crew)
+}
+
+// Whether the list has each of the crew's payments to a false name, as often as it was made, then
+// each sum that someone else drew in the name of one of its genuine workers, and nothing else.
+pub spec fn is_false_list(
+  list: [Payment],
+  crew: CrewId,
+  recorded: [Payment],
+  findings: [Finding],
+) -> Bool {
+  opaque
+  whole = of_crew(to_false_names(recorded, findings), crew)
+  list.size >= whole.size
+    and list[..whole.size] == whole
+    and is_permutation(list[whole.size..], of_crew(drawn_from_workers(findings), crew))
+}
+
+// Returns what the genuine workers received. Where a finding stands, the payments on its date
+// become one, of what's left, even if that's nothing.
+pub fn received(recorded: [Payment], findings: [Finding]) -> List<Payment> {
+  claim if can_amend(recorded, findings) { succeeds or fails TooLarge } else { fails }
+  claim if succeeds { is_received(result, recorded, findings) }
+
+  false_names = FalseNames(findings)
+  drawn = drawn_by_others(findings)
+  by_slot = recorded.group_by(payment => (payment.crew, payment.worker, payment.date))
+  var kept = recorded.filter(payment => not drawn.has((payment.crew, payment.worker, payment.date)))
+  spec all = standing(findings)
+  prove every slot: Slot { drawn.has(slot) == has_slot(all, slot) }
+  prove every slot: Slot {
+    identical(at_slot(kept, slot), if drawn.has(slot) { [] } else { at_slot(recorded, slot) })
+  } by {
+    filter_by_slot(recorded, each => not drawn.has(each), slot)
+  }
+
+  for at, found in drawn.values() {
+    invariant every each in all[..at] { fits(each, recorded) }
+    invariant every payment in kept { has_slot(recorded, slot_of(payment)) }
+    invariant every payment in recorded {
+      has_slot(all[at..], slot_of(payment)) or has_slot(kept, slot_of(payment))
+    }
+
+    invariant every slot: Slot {
+      wages_at(kept, slot) + wages_at(all[..at], slot)
+        == if has_slot(all[at..], slot) { 0 } else { wages_at(recorded, slot) }
+    }
+
+    invariant every slot: Slot {
+      compensation_at(kept, slot) + compensation_at(all[..at], slot)
+        == if has_slot(all[at..], slot) { 0 } else { compensation_at(recorded, slot) }
+    }
+
+    same_day = group(by_slot, (found.crew, found.worker, found.date))
+    prove identical(
+      same_day,
+      recorded.filter(
+        payment => (payment.crew, payment.worker, payment.date)
+          == (found.crew, found.worker, found.date)
+      ),
+    )
+    prove identical(same_day, at_slot(recorded, slot_of(found)))
+    prove same_day.is_empty() == not has_slot(recorded, slot_of(found))
+    prove found == all[at]
+    prove not has_slot(all[at + 1..], slot_of(found))
+    kept.push(remainder(same_day, found))
+  }
+
+  genuine = kept.filter(payment => not false_names.has(payment.crew, payment.worker))
+  prove every slot: Slot {
+    if not is_false(findings, slot.0, slot.1) {
+      identical(at_slot(genuine, slot), at_slot(kept, slot))
+    }
+  } by {
+    filter_by_slot(kept, each => not false_names.has(each.0, each.1), slot)
+  }
+
+  genuine
+}
+
+// Returns each payment to a false name, and then what others drew in genuine workers' names, in
+// order of id and date.
+pub fn in_false_names(recorded: [Payment], findings: [Finding]) -> List<Payment> {
+  claim every crew: CrewId {
+    is_false_list(of_crew(result, crew), crew, recorded, findings)
+  }
+
+  claim every payment in result { recorded.has(payment) or standing(findings).has(payment) }
+
+  false_names = FalseNames(findings)
+  whole = recorded.filter(payment => false_names.has(payment.crew, payment.worker))
+  drawn = drawn_by_others(findings)
+    .values()
+    .filter(found => not false_names.has(found.crew, found.worker))
+    .filter(found => found.wages > 0 or found.compensation > 0)
+    .sorted_by(found => (found.worker, found.date))
+  prove identical(whole, to_false_names(recorded, findings))
+  prove is_permutation(drawn, drawn_from_workers(findings))
+  prove every crew: CrewId {
+    is_false_list(of_crew(whole + drawn, crew), crew, recorded, findings)
+  } by {
+    filter_join(whole, drawn, payment => payment.crew == crew)
+    permutation_filter(drawn, drawn_from_workers(findings), payment => payment.crew == crew)
+  }
+
+  whole + drawn
+}
+
+fn drawn_by_others(findings: [Finding]) -> Map<Slot, Payment> {
+  claim result.values() == standing(findings)
+  claim every slot, found in result { slot == slot_of(found) }
+
+  var drawn = Map<Slot, Payment>()
+  for at, finding in findings {
+    invariant every slot, found in drawn { slot == slot_of(found) }
+    invariant drawn.values() == standing(findings[..at])
+
+    if finding is :not_received(found) { drawn[(found.crew, found.worker, found.date)] = found }
+  }
+
+  drawn
+}
+
+// Takes the payments for the finding's crew, worker and date.
+fn remainder(same_day: [Payment], found: Payment) -> Payment {
+  if same_day.is_empty() {
+    fail Problem.unknown_payment(found.crew, found.worker, found.date)
+  }
+
+  wages = money.total(same_day, payment => payment.wages)
+  compensation = money.total(same_day, payment => payment.compensation)
+  if found.wages > wages or found.compensation > compensation {
+    fail Problem.more_than_paid(found.crew, found.worker, found.date)
+  }
+
+  Payment { ..found, wages: wages - found.wages, compensation: compensation - found.compensation }
 }

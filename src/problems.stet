@@ -16,6 +16,8 @@ pub type Problem =
   | unfinished_crew(CrewId)
   | outside_crew_dates(CrewId, WorkerId, Date)
   | future_payment(WorkerId, Date)
+  | unknown_payment(CrewId, WorkerId, Date)
+  | more_than_paid(CrewId, WorkerId, Date)
   | double_booked(List<DoubleBooking>)
 
 // A worker whose marks on one date, in these crews, come to more than a day.
@@ -45,6 +47,9 @@ fn Problem.reason(self) -> Text {
       "worker {worker} is marked on {date}, which isn't one of crew {crew}'s days"
     :future_payment(worker, date) =>
       "the payment to worker {worker} on {date} is after the date of the statement"
+    :unknown_payment(crew, worker, date) =>
+      "crew {crew} has no payment to worker {worker} on {date} for a finding to correct"
+    :more_than_paid(crew, worker, date) => "a finding says that someone else drew more than crew {crew} paid to worker {worker} on {date}"
     :double_booked(_) =>
       "these workers have more than one day on a date, so a finding must correct each:"
   }

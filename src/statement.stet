@@ -2,13 +2,13 @@
 import time { Date }
 import ./attendance
 import ./crew_pay { CrewPay, group, has_account, is_member, is_settled, is_shared_out }
-import ./false_names { FalseNames, is_false }
+import ./false_names { is_false }
 import ./lateness { scheduled_terms }
 import ./money { Amount, TooLarge }
-import ./payments { standing }
+import ./payments { is_false_list, is_received, of_crew, standing, wages_of }
 import ./pits
 import ./problems { Problem }
-import ./records { Case, CrewId, Mark, Payment, WorkerId }
+import ./records { Case, Mark, Payment, WorkerId }
 import ./register { Register, is_consistent, lists_crew, lists_worker }
 
 // Only `Statement.new` can make one, so what's printed is what was proved.
@@ -17,6 +17,8 @@ pub type Statement {
   pub readonly names: Map<WorkerId, Text>,
   // The attendance that was credited.
   pub readonly attendance: List<Mark>,
+  // What the genuine workers received.
+  pub readonly payments: List<Payment>,
   // In the order of the case's crews.
   pub readonly crews: List<CrewPay>,
   pub readonly totals: Totals,
@@ -44,6 +46,7 @@ spec fn is_sound(case: Case) -> Bool {
       case.schedule.soil_rates.has(pit.soil)
     }
     and attendance.has_no_double_day(attendance.genuine_marks(case.attendance, case.findings))
+    and payments.can_amend(case.payments, case.findings)
 }
 
 // Whether the crew has just its own pits, as the meeting found them, at the schedule's rates.
@@ -55,14 +58,19 @@ spec fn has_its_pits(pay: CrewPay, case: Case) -> Bool {
 
 // Whether each account belongs to a genuine worker who was credited or paid in this crew, and rests
 // only on those days and payments.
-spec fn has_genuine_accounts(pay: CrewPay, case: Case, credited: [Mark]) -> Bool {
+spec fn has_genuine_accounts(
+  pay: CrewPay,
+  case: Case,
+  credited: [Mark],
+  received: [Payment],
+) -> Bool {
   marks = credited.filter(mark => mark.crew == pay.crew.id)
-  payments = case.payments.filter(payment => payment.crew == pay.crew.id)
+  crew_payments = of_crew(received, pay.crew.id)
   terms = scheduled_terms(pay.crew, case.schedule, case.as_of)
   every account in pay.accounts {
     not is_false(case.findings, pay.crew.id, account.worker)
-      and is_member(account.worker, marks, payments)
-      and is_settled(account, marks, payments, case.schedule.minimum_daily_wage, terms)
+      and is_member(account.worker, marks, crew_payments)
+      and is_settled(account, marks, crew_payments, case.schedule.minimum_daily_wage, terms)
   }
 }
 
@@ -87,11 +95,11 @@ spec fn wrongs_no_worker(pay: CrewPay, case: Case) -> Bool {
   }
 }
 
-spec fn wages_of(payments: [Payment], crew: CrewId, worker: WorkerId) -> Int {
-  payments
-    .filter(payment => payment.crew == crew)
-    .filter(payment => payment.worker == worker)
-    .sum(payment => payment.wages.units)
+// Whether every paisa of the crew's recorded wages is counted exactly once.
+spec fn counts_wages_once(pay: CrewPay, case: Case) -> Bool {
+  pay.accounts.sum(account => account.paid.units)
+      + pay.false_payments.sum(payment => payment.wages.units)
+    == of_crew(case.payments, pay.crew.id).sum(payment => payment.wages.units)
 }
 
 // Whether each of the crew's credited days and payments is accounted for, and nobody is listed
@@ -104,14 +112,6 @@ spec fn leaves_nobody_out(pay: CrewPay, case: Case, credited: [Mark]) -> Bool {
         is_false(case.findings, payment.crew, payment.worker) or has_account(pay, payment.worker)
       }
     }
-}
-
-// Whether the crew lists each of its payments to a false name, as often as it was made, and no
-// other payment.
-spec fn lists_false_payments(pay: CrewPay, case: Case) -> Bool {
-  payments = case.payments.filter(payment => payment.crew == pay.crew.id)
-  pay.false_payments
-    == payments.filter(payment => is_false(case.findings, pay.crew.id, payment.worker))
 }
 
 // Whether each total is the sum of that figure over all the crews.
@@ -151,8 +151,12 @@ pub fn Statement.new(case: Case) -> Statement fails Problem | TooLarge {
     }
   }
 
+  claim if succeeds { is_received(result.payments, case.payments, case.findings) }
+
   claim if succeeds {
-    every pay in result.crews { has_genuine_accounts(pay, case, result.attendance) }
+    every pay in result.crews {
+      has_genuine_accounts(pay, case, result.attendance, result.payments)
+    }
   }
 
   claim if succeeds {
@@ -168,7 +172,13 @@ pub fn Statement.new(case: Case) -> Statement fails Problem | TooLarge {
   }
 
   claim if succeeds {
-    every pay in result.crews { lists_false_payments(pay, case) }
+    every pay in result.crews {
+      is_false_list(pay.false_payments, pay.crew.id, case.payments, case.findings)
+    }
+  }
+
+  claim if succeeds {
+    every pay in result.crews { counts_wages_once(pay, case) }
   }
 
   claim if succeeds { adds_up(result.totals, result.crews) }
@@ -180,45 +190,68 @@ pub fn Statement.new(case: Case) -> Statement fails Problem | TooLarge {
   register = Register(case)
   valued_pits = pits.corrected(case.pits, case.findings).map(pit => pits.valued(pit, case.schedule))
   marks = attendance.credited(case.attendance, case.findings)
-  false_names = FalseNames(case.findings)
+  received = payments.received(case.payments, case.findings)
+  false_payments = payments.in_false_names(case.payments, case.findings)
 
   proof credits_listed_workers(case)
   prove every mark in marks { register.names.has(mark.worker) }
-  prove every payment in case.payments { register.names.has(payment.worker) }
+  proof pays_listed_workers(case, received)
+  prove every payment in received { register.names.has(payment.worker) }
+  prove every payment in false_payments { register.names.has(payment.worker) }
+  prove every payment in received { payment.date <= case.as_of }
   prove valued_pits.map(valued => valued.pit) == pits.amended(case.pits, case.findings)
   prove every valued in valued_pits { pits.is_valued(valued, case.schedule) }
 
   pits_by_crew = valued_pits.group_by(valued => valued.pit.crew)
   marks_by_crew = marks.group_by(mark => mark.crew)
-  payments_by_crew = case.payments.group_by(payment => payment.crew)
+  payments_by_crew = received.group_by(payment => payment.crew)
+  false_payments_by_crew = false_payments.group_by(payment => payment.crew)
   var crews = List<CrewPay>()
   for at, crew in case.crews {
     invariant crews.map(pay => pay.crew) == case.crews[..at]
     invariant every pay in crews { has_its_pits(pay, case) }
     invariant every pay in crews { is_shared_out(pay) }
-    invariant every pay in crews { has_genuine_accounts(pay, case, marks) }
+    invariant every pay in crews { has_genuine_accounts(pay, case, marks, received) }
     invariant every pay in crews { wrongs_no_worker(pay, case) }
     invariant every pay in crews { leaves_nobody_out(pay, case, marks) }
     invariant every pay in crews { counts_days_late(pay, case) }
-    invariant every pay in crews { lists_false_payments(pay, case) }
+    invariant every pay in crews {
+      is_false_list(pay.false_payments, pay.crew.id, case.payments, case.findings)
+    }
+
+    invariant every pay in crews { counts_wages_once(pay, case) }
     invariant every pay in crews { names_everyone(pay, register.names) }
 
     crew_pits = group(pits_by_crew, crew.id)
     crew_marks = group(marks_by_crew, crew.id)
     crew_payments = group(payments_by_crew, crew.id)
-    prove identical(crew_marks, marks.filter(mark => mark.crew == crew.id))
-    prove identical(crew_payments, case.payments.filter(payment => payment.crew == crew.id))
-    pay = CrewPay(
-      crew, crew_pits, crew_marks, crew_payments, false_names, case.schedule, case.as_of,
-    )
+    crew_false_payments = group(false_payments_by_crew, crew.id)
     prove identical(crew_pits, valued_pits.filter(valued => valued.pit.crew == crew.id))
+    prove identical(crew_marks, marks.filter(mark => mark.crew == crew.id))
+    prove identical(crew_payments, of_crew(received, crew.id))
+    prove identical(crew_false_payments, of_crew(false_payments, crew.id))
+    prove every payment in crew_false_payments { register.names.has(payment.worker) }
+    pay = CrewPay(
+      crew, crew_pits, crew_marks, crew_payments, crew_false_payments, case.schedule, case.as_of,
+    )
+    proof filter_pits(valued_pits, crew.id)
     prove has_its_pits(pay, case)
     prove names_everyone(pay, register.names)
+    prove is_false_list(pay.false_payments, crew.id, case.payments, case.findings)
+    prove has_genuine_accounts(pay, case, marks, received)
+    proof follows_the_records(pay, case, marks, received)
     crews.push(pay)
   }
 
   totals = Totals(crews)
-  Statement { as_of: case.as_of, names: register.names, attendance: marks, crews, totals }
+  Statement {
+    as_of: case.as_of,
+    names: register.names,
+    attendance: marks,
+    payments: received,
+    crews,
+    totals,
+  }
 }
 
 fn Totals.new(crews: [CrewPay]) -> Totals {
@@ -252,5 +285,45 @@ proof fn credits_listed_workers(case: Case) {
   require is_consistent(case)
   claim every mark in attendance.amended(case.attendance, case.findings) {
     lists_worker(case, mark.worker)
+  }
+}
+
+proof fn filter_pits(all: [pits.ValuedPit], crew: records.CrewId) {
+  claim all.filter(valued => valued.pit.crew == crew).map(valued => valued.pit)
+    == all.map(valued => valued.pit).filter(pit => pit.crew == crew)
+}
+
+proof fn pays_listed_workers(case: Case, received: [Payment]) {
+  require is_consistent(case), is_received(received, case.payments, case.findings)
+  claim every payment in received {
+    lists_worker(case, payment.worker) and payment.date <= case.as_of
+  }
+
+  claim every payment in case.payments { lists_worker(case, payment.worker) }
+  claim every found in standing(case.findings) { lists_worker(case, found.worker) }
+}
+
+// Accounts that rest on what was received square with the recorded payments and the findings.
+proof fn follows_the_records(pay: CrewPay, case: Case, credited: [Mark], received: [Payment]) {
+  require is_received(received, case.payments, case.findings)
+  require is_false_list(pay.false_payments, pay.crew.id, case.payments, case.findings)
+  require has_genuine_accounts(pay, case, credited, received)
+  require every payment in of_crew(received, pay.crew.id) { has_account(pay, payment.worker) }
+  require pay.accounts.sum(account => account.paid.units)
+    == of_crew(received, pay.crew.id).sum(payment => payment.wages.units)
+  claim wrongs_no_worker(pay, case) and counts_wages_once(pay, case)
+  claim every payment in case.payments {
+    if payment.crew == pay.crew.id {
+      is_false(case.findings, payment.crew, payment.worker) or has_account(pay, payment.worker)
+    }
+  }
+
+  payments.counted_once(received, pay.false_payments, case.payments, case.findings, pay.crew.id)
+  prove every account in pay.accounts {
+    account.paid.units
+      == wages_of(case.payments, pay.crew.id, account.worker)
+        - wages_of(standing(case.findings), pay.crew.id, account.worker)
+  } by {
+    payments.received_in_all(received, case.payments, case.findings, pay.crew.id, account.worker)
   }
 }

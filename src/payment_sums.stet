@@ -1,0 +1,116 @@
+// Lemmas that carry what's known of each crew, worker and date over to a worker's or a crew's sums.
+part of payments
+
+// A filter that looks only at the slot keeps all of a slot's payments, or none of them.
+proof fn filter_by_slot(payments: [Payment], keep: fn(Slot) -> Bool, slot: Slot) {
+  claim identical(
+    at_slot(payments.filter(payment => keep(slot_of(payment))), slot),
+    if keep(slot) { at_slot(payments, slot) } else { [] },
+  )
+
+  if payments.size > 0 { filter_by_slot(payments[..payments.size - 1], keep, slot) }
+}
+
+spec fn wages_where(payments: [Payment], keep: fn(Slot) -> Bool) -> Int {
+  payments.sum(payment => if keep(slot_of(payment)) { payment.wages.units } else { 0 })
+}
+
+pub spec fn wages_of(payments: [Payment], crew: CrewId, worker: WorkerId) -> Int {
+  of_crew(payments, crew)
+    .filter(payment => payment.worker == worker)
+    .sum(payment => payment.wages.units)
+}
+
+// What holds for each of a worker's dates holds for all of them together.
+pub proof fn received_in_all(
+  payments: [Payment],
+  recorded: [Payment],
+  findings: [Finding],
+  crew: CrewId,
+  worker: WorkerId,
+) {
+  require is_received(payments, recorded, findings), not is_false(findings, crew, worker)
+  claim wages_of(payments, crew, worker)
+    == wages_of(recorded, crew, worker) - wages_of(standing(findings), crew, worker)
+
+  sum_by_slots(payments + standing(findings), recorded, slot => slot.0 == crew and slot.1 == worker)
+  wages_of_by_slots(payments, crew, worker)
+  wages_of_by_slots(recorded, crew, worker)
+  wages_of_by_slots(standing(findings), crew, worker)
+}
+
+// A crew's recorded wages were either received, or are on its list of false payments.
+pub proof fn counted_once(
+  payments: [Payment],
+  list: [Payment],
+  recorded: [Payment],
+  findings: [Finding],
+  crew: CrewId,
+) {
+  require is_received(payments, recorded, findings), is_false_list(list, crew, recorded, findings)
+  claim of_crew(payments, crew).sum(payment => payment.wages.units)
+      + list.sum(payment => payment.wages.units)
+    == of_crew(recorded, crew).sum(payment => payment.wages.units)
+
+  sum_by_slots(
+    payments + standing(findings),
+    recorded,
+    slot => slot.0 == crew and not is_false(findings, crew, slot.1),
+  )
+  whole = of_crew(to_false_names(recorded, findings), crew)
+  drawn = of_crew(drawn_from_workers(findings), crew)
+  sum_join(list[..whole.size], list[whole.size..], payment => payment.wages.units)
+  permutation_sum(list[whole.size..], drawn, payment => payment.wages.units)
+  prove of_crew(payments, crew).sum(payment => payment.wages.units)
+    == wages_where(payments, slot => slot.0 == crew and not is_false(findings, crew, slot.1))
+  prove drawn.sum(payment => payment.wages.units) == wages_where(
+    standing(findings),
+    slot => slot.0 == crew and not is_false(findings, crew, slot.1),
+  )
+  prove of_crew(recorded, crew).sum(payment => payment.wages.units)
+    == whole.sum(payment => payment.wages.units)
+      + wages_where(recorded, slot => slot.0 == crew and not is_false(findings, crew, slot.1))
+}
+
+// Two lists with the same wages in each of some slots have the same wages in all of those slots.
+proof fn sum_by_slots(a: [Payment], b: [Payment], keep: fn(Slot) -> Bool) {
+  require every slot: Slot {
+    if keep(slot) { wages_at(a, slot) == wages_at(b, slot) }
+  }
+
+  claim wages_where(a, keep) == wages_where(b, keep)
+  decreases a.size + b.size
+
+  if a.size + b.size > 0 {
+    first = slot_of(if a.size > 0 { a[0] } else { b[0] })
+    rest_of_a = a.filter(payment => slot_of(payment) != first)
+    rest_of_b = b.filter(payment => slot_of(payment) != first)
+    prove every slot: Slot {
+      if keep(slot) { wages_at(rest_of_a, slot) == wages_at(rest_of_b, slot) }
+    } by {
+      filter_by_slot(a, each => each != first, slot)
+      filter_by_slot(b, each => each != first, slot)
+    }
+
+    sum_by_slots(rest_of_a, rest_of_b, keep)
+    without_slot(a, keep, first)
+    without_slot(b, keep, first)
+  }
+}
+
+proof fn without_slot(payments: [Payment], keep: fn(Slot) -> Bool, slot: Slot) {
+  claim wages_where(payments, keep)
+    == wages_where(payments.filter(payment => slot_of(payment) != slot), keep)
+      + if keep(slot) { wages_at(payments, slot) } else { 0 }
+
+  if payments.size > 0 { without_slot(payments[..payments.size - 1], keep, slot) }
+}
+
+proof fn wages_of_by_slots(payments: [Payment], crew: CrewId, worker: WorkerId) {
+  claim wages_of(payments, crew, worker)
+    == wages_where(payments, slot => slot.0 == crew and slot.1 == worker)
+
+  if payments.size > 0 {
+    wages_of_by_slots(payments[..payments.size - 1], crew, worker)
+  }
+}
