@@ -145,6 +145,19 @@ test "pay not received is refused unless that much was recorded on its date" wit
   })
 }
 
+test "a payment is refused before its crew's first day, and accepted on it" with scenarios {
+  with_tool(() => {
+    payment = `"W1", "date": "2026-03-16"`
+    for date in ["2025-06-16", "2026-03-01"] {
+      expect run_on(pond_json.replace(payment, payment.replace("2026-03-16", date)))
+        == refused("the payment to worker W1 on {date} is before crew north's first day")
+    }
+
+    expect run_on(pond_json.replace(payment, payment.replace("03-16", "03-02")))
+      == CommandResult { stdout: pond_statement }
+  })
+}
+
 test "an id or a soil type can't add a line to a refusal, or hide the rest of it" with scenarios {
   with_tool(() => {
     expect run_on(pond_json.replace(`"worker": "W9"}`, `"worker": "W8\n  worker W1"}`))
