@@ -34,9 +34,9 @@ spec fn has_proper_records(case: Case) -> Bool {
   every pit in case.pits { lists_crew(case, pit.crew) }
     and every mark in case.attendance { is_proper_mark(case, mark) }
     and every payment in case.payments {
-      lists_crew(case, payment.crew)
-        and lists_worker(case, payment.worker)
-        and payment.date <= case.as_of
+      lists_worker(case, payment.worker) and any crew in case.crews {
+        crew.id == payment.crew and crew.first_day <= payment.date <= case.as_of
+      }
     }
 }
 
