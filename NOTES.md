@@ -3,8 +3,6 @@
 ## Open questions for the owner
 SPEC.md leaves these open. Each says what the program does until someone decides otherwise.
 
-- **May a payment be dated before its crew's first day?** Yes, as an advance that was on time. So a
-  mistyped year silently loses the compensation for a late payment. It could be refused instead.
 - **May the meeting strike out a day that's outside its crew's dates?** No. The case is refused until
   the records are corrected, even if the name is false. The dates could be checked after the
   findings instead.
@@ -61,4 +59,5 @@ SPEC.md leaves these open. Each says what the program does until someone decides
   too. A row with a cell of over 100 characters isn't lined up with the rest of its table.
 - A case is refused if it has an unknown or repeated field, a negative figure, a repeated or unknown
   id, a pit whose corrected soil has no rate, a crew that ends before it starts, attendance outside
-  its crew's dates, or work or a payment after the date of the statement.
+  its crew's dates, a payment before its crew's first day, or work or a payment after the date
+  of the statement.

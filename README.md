@@ -36,7 +36,7 @@ in metres with up to three, and dates are written as 2026-03-02. Fields in brack
 | `crews` | `id`, `first_day`, `last_day`. A crew is one spell of work that's measured and paid as a whole. |
 | `pits` | `id`, `crew`, `length`, `width`, `depth`, `soil` |
 | `attendance` | `crew`, `worker`, `date`, [`presence`: `full`, which is the default, `half` or `absent`] |
-| `payments` | `crew`, `worker`, `date`, `wages`, [`compensation`] |
+| `payments` | `crew`, `worker`, `date`, `wages`, [`compensation`]. A date before the crew's first day is refused, so enter an advance on the first day. |
 | `findings` | A `type`, with the fields below. A later finding replaces an earlier one on the same point. |
 
 | `type` | Fields | What it does |

@@ -104,7 +104,8 @@ fn Village.case(self) -> Case {
       :paid(gang, who, day, wages, compensation) => case.payments.push(Payment {
         crew: gang.id,
         worker: who.id,
-        date: march(day),
+        // An advance goes on the first day.
+        date: max(march(day), case.crews[Int(gang)].first_day),
         wages: Money.units(wages),
         compensation: Money.units(compensation),
       })

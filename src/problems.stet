@@ -15,6 +15,7 @@ pub type Problem =
   | ends_before_it_starts(CrewId)
   | unfinished_crew(CrewId)
   | outside_crew_dates(CrewId, WorkerId, Date)
+  | early_payment(CrewId, WorkerId, Date)
   | future_payment(WorkerId, Date)
   | unknown_payment(CrewId, WorkerId, Date)
   | more_than_paid(CrewId, WorkerId, Date)
@@ -45,6 +46,8 @@ fn Problem.reason(self) -> Text {
     :unfinished_crew(id) => "crew {id}'s last day is after the date of the statement"
     :outside_crew_dates(crew, worker, date) =>
       "worker {worker} is marked on {date}, which isn't one of crew {crew}'s days"
+    :early_payment(crew, worker, date) =>
+      "the payment to worker {worker} on {date} is before crew {crew}'s first day"
     :future_payment(worker, date) =>
       "the payment to worker {worker} on {date} is after the date of the statement"
     :unknown_payment(crew, worker, date) =>

@@ -100,8 +100,12 @@ fn Register.check_records(self, case: Case) {
   for pit in case.pits { @check_crew(pit.crew) }
   for mark in case.attendance { @check_mark(mark) }
   for payment in case.payments {
-    @check_crew(payment.crew)
+    crew = @crews.get(payment.crew) else fail Problem.unknown_crew(payment.crew)
     @check_worker(payment.worker)
+    if payment.date < crew.first_day {
+      fail Problem.early_payment(payment.crew, payment.worker, payment.date)
+    }
+
     if payment.date > case.as_of { fail Problem.future_payment(payment.worker, payment.date) }
   }
 }

@@ -57,6 +57,18 @@ test "work and payments can be on the date of the statement, but not after it" {
   expect Register(Case { ..pond(), as_of: march(3), payments: [] }) fails :unfinished_crew("north")
 }
 
+test "a payment can't be before its own crew's first day, even to a false name" {
+  var case = pond()
+  case.crews[1].first_day = march(1)
+  edit payment = case.payments[each(0..7)]
+  payment.date = march(1)
+  if payment.crew == "south" {
+    _ = Register(case)
+  } else {
+    expect Register(case) fails :early_payment("north", _, _)
+  }
+}
+
 test "a crew can work for one day, but can't end before it starts" {
   var case = pond()
   case.crews.push(Crew { id: "east", first_day: march(9), last_day: march(9) })
