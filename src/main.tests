@@ -158,6 +158,18 @@ test "a payment is refused before its crew's first day, and accepted on it" with
   })
 }
 
+test "a measurement with no dimension is refused" with scenarios {
+  with_tool(() => {
+    for ending in ["}", `, "depth": null}`] {
+      expect run_on(pond_and([`{"type": "measurement", "pit": "P1"` + ending]))
+        == refused("a measurement of pit P1 gives no length, width or depth")
+    }
+
+    expect run_on(pond_json.replace("0.8", `0.8, "width": null`))
+      == CommandResult { stdout: pond_statement }
+  })
+}
+
 test "an id or a soil type can't add a line to a refusal, or hide the rest of it" with scenarios {
   with_tool(() => {
     expect run_on(pond_json.replace(`"worker": "W9"}`, `"worker": "W8\n  worker W1"}`))
