@@ -31,11 +31,13 @@ spec fn lists(pits: [Pit], id: PitId) -> Bool {
   any pit in pits { pit.id == id }
 }
 
-// Whether a missed pit is new, and any other finding about a pit names one that's listed.
+// Whether a missed pit is new, any other finding about a pit names one that's listed, and a
+// measurement measures something.
 spec fn fits(finding: Finding, pits: [Pit]) -> Bool {
   match finding {
     :missed_pit(pit) => not lists(pits, pit.id)
     :measurement(found) => lists(pits, found.pit)
+      and (found.length is not none or found.width is not none or found.depth is not none)
     :soil(found) => lists(pits, found.pit)
     :attendance(_) | :false_name(_) | :not_received(_) => true
   }
