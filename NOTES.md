@@ -6,8 +6,6 @@ SPEC.md leaves these open. Each says what the program does until someone decides
 - **May the meeting strike out a day that's outside its crew's dates?** No. The case is refused until
   the records are corrected, even if the name is false. The dates could be checked after the
   findings instead.
-- **Is a measurement that gives no dimension a mistake?** It's accepted and changes nothing, and a
-  dimension of `null` counts as left out. It could be refused, as a misspelled field is.
 
 ## Rules that must always hold
 1. A crew's shares add up exactly to its earnings, before any minimum wage top-up.
@@ -54,6 +52,7 @@ SPEC.md leaves these open. Each says what the program does until someone decides
 - A false name stays false, whatever attendance findings come before or after it.
 - Two half days on one date are allowed, in one crew or in two. Recorded lines add up, so a half day
   that's entered twice is a full day, and only a finding of absence cancels a recorded day.
+- A measurement with no dimension is refused. A dimension of `null` counts as left out.
 - Ids and soil types have to match exactly, including their case.
 - A name, an id or a soil type is printed in full, with � for each control character, in refusals
   too. A row with a cell of over 100 characters isn't lined up with the rest of its table.

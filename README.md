@@ -41,7 +41,7 @@ in metres with up to three, and dates are written as 2026-03-02. Fields in brack
 
 | `type` | Fields | What it does |
 |-|-|-|
-| `measurement` | `pit`, [`length`], [`width`], [`depth`] | Corrects a pit's size. A pit that was never dug has depth 0. |
+| `measurement` | `pit`, [`length`], [`width`], [`depth`] | Corrects a pit's size, and has to give at least one dimension. A pit that was never dug has depth 0. |
 | `soil` | `pit`, `soil` | Corrects a pit's soil type. |
 | `missed_pit` | As in `pits` | Adds a pit that wasn't measured. |
 | `attendance` | As in `attendance` | Replaces all that's recorded for that crew, worker and date. |
@@ -111,10 +111,10 @@ case, and most are claims on `Statement.new` in src/statement.stet.
 
 **Refusals**
 
-- A case is refused if it has a repeated or unknown id, a soil with no rate, one of the faults in its
-  dates that NOTES.md lists, someone left with more than a day on a date, or a `not_received` finding
-  that stands and has no payment or gives more than was recorded. Any other `Case` can only be
-  refused with `TooLarge`.
+- A case is refused if it has a repeated or unknown id, a soil with no rate, a measurement with no
+  dimension, one of the faults in its dates that NOTES.md lists, someone left with more than a day on
+  a date, or a `not_received` finding that stands and has no payment or gives more than was recorded.
+  Any other `Case` can only be refused with `TooLarge`.
 - Each sum or product that can raise `TooLarge` does so just when it won't fit in 64 bits. That
   includes figures on the way, such as a pit's area, or the unpaid wages added up over the late days.
 - No case makes the program's own code overflow or index out of range, even in printing. Only

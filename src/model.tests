@@ -118,6 +118,7 @@ fn Village.case(self) -> Case {
           compensation: Money.units(whole.compensation.units * compensation / 3),
         }))
       }
+      :remeasured(_, none, none, none) => {}  // This would be refused.
       :remeasured(gang, length, width, depth) => case.findings.push(:measurement(Measurement {
         pit: gang.pit,
         length: length.map(size => Length.units(size)),

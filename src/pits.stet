@@ -83,6 +83,10 @@ pub fn corrected(recorded: [Pit], findings: [Finding]) -> List<Pit> {
       :missed_pit(pit) => add(edit pits, pit)
       :measurement(found) => {
         edit pit = pits.get(found.pit) else fail Problem.unknown_pit(found.pit)
+        if found.length is none and found.width is none and found.depth is none {
+          fail Problem.empty_measurement(found.pit)
+        }
+
         pit.length = found.length else pit.length
         pit.width = found.width else pit.width
         pit.depth = found.depth else pit.depth

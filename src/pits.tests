@@ -31,6 +31,22 @@ test "a finding about an unknown pit is refused" {
   expect corrected([pit("A")], [:soil(SoilType { pit: "B", soil: "hard" })]) fails :unknown_pit("B")
 }
 
+test "a measurement needs a dimension, even if a later one has some, and 0 is one" {
+  found = Measurement {
+    pit: "A",
+    length: each(none, 0),
+    width: each(none, 0),
+    depth: each(none, 0),
+  }
+
+  findings: List<Finding> = [:measurement(found), :measurement(Measurement { pit: "A", depth: 2 })]
+  if found == (Measurement { pit: "A" }) {
+    expect corrected([pit("A")], findings) fails :empty_measurement("A")
+  } else {
+    expect corrected([pit("A")], findings)[0].depth == 2
+  }
+}
+
 test "a pit is valued at its soil's rate" {
   schedule = pond().schedule
   expect valued(pit("A"), schedule)

@@ -12,6 +12,7 @@ pub type Problem =
   | unknown_crew(CrewId)
   | unknown_pit(PitId)
   | unknown_soil(PitId, Text)
+  | empty_measurement(PitId)
   | ends_before_it_starts(CrewId)
   | unfinished_crew(CrewId)
   | outside_crew_dates(CrewId, WorkerId, Date)
@@ -42,6 +43,7 @@ fn Problem.reason(self) -> Text {
     :unknown_crew(id) => "crew {id} isn't in the list of crews"
     :unknown_pit(id) => "pit {id} isn't in the list of pits, or in an earlier finding"
     :unknown_soil(pit, soil) => "the schedule has no rate for pit {pit}'s soil, {soil}"
+    :empty_measurement(pit) => "a measurement of pit {pit} gives no length, width or depth"
     :ends_before_it_starts(id) => "crew {id}'s last day is before its first"
     :unfinished_crew(id) => "crew {id}'s last day is after the date of the statement"
     :outside_crew_dates(crew, worker, date) =>

@@ -79,7 +79,7 @@ pub type Finding =
 
 pub Finding is Json { tag = :member("type") }
 
-// A dimension that's left out stays as it was.
+// A dimension that's left out stays as it was, but at least one has to be given.
 pub data Measurement {
   pit: PitId,
   length: Metres? = none,
