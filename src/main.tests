@@ -170,6 +170,30 @@ test "a measurement with no dimension is refused" with scenarios {
   })
 }
 
+// Adds a line to a case's attendance, on the day after north's work ended.
+fn with_extra_day(source: [u8], worker: Str) -> List<u8> {
+  line = """
+    \{"crew": "north", "worker": "{worker}", "date": "2026-03-05"},
+    """
+  source.replace(`"attendance": [`, `"attendance": [` + line)
+}
+
+test "a day after the work ended can be struck out, by an absence or a false name" with scenarios {
+  with_tool(() => {
+    source = pond_and([absent("north", "W1", "2026-03-05")])
+    expect run_on(with_extra_day(with_extra_day(source, "W1"), "W9"))
+      == CommandResult { stdout: pond_statement }
+  })
+}
+
+test "such a day is refused if it's left in, and so is an absence with no line" with scenarios {
+  with_tool(() => {
+    refusal = refused("worker W1 is marked on 2026-03-05, which isn't one of crew north's days")
+    expect run_on(with_extra_day(pond_json, "W1")) == refusal
+    expect run_on(pond_and([absent("north", "W1", "2026-03-05")])) == refusal
+  })
+}
+
 test "an id or a soil type can't add a line to a refusal, or hide the rest of it" with scenarios {
   with_tool(() => {
     expect run_on(pond_json.replace(`"worker": "W9"}`, `"worker": "W8\n  worker W1"}`))
