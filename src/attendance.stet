@@ -4,7 +4,7 @@ import ./false_names { FalseNames, is_false }
 import ./problems { DoubleBooking, Problem }
 import ./records { Finding, Mark, Slot, WorkerId }
 
-spec fn slot_of(mark: Mark) -> Slot { (mark.crew, mark.worker, mark.date) }
+pub spec fn slot_of(mark: Mark) -> Slot { (mark.crew, mark.worker, mark.date) }
 
 pub spec fn half_days_on(marks: [Mark], worker: WorkerId, date: Date) -> Int {
   marks

@@ -67,6 +67,7 @@ type Event =
   | missed(Gang, depth: Millimetres)
   | marked(Gang, Who, WorkDay, Presence)
   | entered_twice(Gang, Who, WorkDay)
+  | padded(Gang, Who, is_after: Bool, gap: Days, Presence)
   | exposed(Who, Gang?)
 
 data Village { setting: Setting, bookings: [Booking; 12], events: List<Event> }
@@ -147,6 +148,23 @@ fn Village.case(self) -> Case {
         date: march(day),
         presence: :half,
       })
+      // A line outside the crew's dates, which the meeting strikes unless the name is already
+      // false.
+      :padded(gang, who, is_after, gap, presence) => {
+        crew = case.crews[Int(gang)]
+        outside = if is_after {
+          crew.last_day.plus_days(1 + gap)
+        } else {
+          crew.first_day.plus_days(-1 - gap)
+        }
+
+        date = outside else panic("that's a date")
+        line = Mark { crew: gang.id, worker: who.id, date, presence }
+        case.attendance.push(line)
+        if not is_struck(case, gang, who) {
+          case.findings.push(:attendance(Mark { ..line, presence: :absent }))
+        }
+      }
       :exposed(who, gang) =>
         case.findings.push(:false_name(FalseName { worker: who.id, crew: gang?.id }))
     }

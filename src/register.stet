@@ -1,5 +1,7 @@
 // The workers and crews of a case, and the check that its records and findings refer to them
 // properly. A mistyped id would otherwise make one person look unpaid and another overpaid.
+import ./attendance { slot_of }
+import ./false_names { is_false }
 import ./problems { Problem }
 import ./records { Case, Crew, CrewId, Finding, Mark, WorkerId }
 
@@ -13,17 +15,35 @@ pub spec fn lists_crew(case: Case, id: CrewId) -> Bool {
   any crew in case.crews { crew.id == id }
 }
 
-spec fn is_proper_mark(case: Case, mark: Mark) -> Bool {
-  lists_worker(case, mark.worker) and any crew in case.crews {
+pub spec fn is_within_dates(case: Case, mark: Mark) -> Bool {
+  any crew in case.crews {
     crew.id == mark.crew and crew.first_day <= mark.date <= crew.last_day
   }
+}
+
+spec fn is_listed(case: Case, mark: Mark) -> Bool {
+  lists_worker(case, mark.worker) and lists_crew(case, mark.crew)
+}
+
+// Whether the finding says that the worker was absent from this line's crew on its date.
+spec fn strikes(finding: Finding, line: Mark) -> Bool {
+  finding is :attendance(found) and found.presence is :absent and slot_of(found) == slot_of(line)
+}
+
+// A recorded line can only be outside its crew's dates if the meeting struck it out.
+spec fn is_proper_line(case: Case, line: Mark) -> Bool {
+  is_listed(case, line)
+    and (is_within_dates(case, line)
+      or is_false(case.findings, line.crew, line.worker)
+      or any finding in case.findings { strikes(finding, line) })
 }
 
 spec fn is_proper_finding(case: Case, finding: Finding) -> Bool {
   match finding {
     :measurement(_) | :soil(_) => true
     :missed_pit(pit) => lists_crew(case, pit.crew)
-    :attendance(mark) => is_proper_mark(case, mark)
+    :attendance(mark) => is_listed(case, mark)
+      and (is_within_dates(case, mark) or any line in case.attendance { strikes(finding, line) })
     :false_name(name) => lists_worker(case, name.worker)
       and if name.crew is some(crew) { lists_crew(case, crew) }
     :not_received(found) => lists_crew(case, found.crew) and lists_worker(case, found.worker)
@@ -32,7 +52,7 @@ spec fn is_proper_finding(case: Case, finding: Finding) -> Bool {
 
 spec fn has_proper_records(case: Case) -> Bool {
   every pit in case.pits { lists_crew(case, pit.crew) }
-    and every mark in case.attendance { is_proper_mark(case, mark) }
+    and every line in case.attendance { is_proper_line(case, line) }
     and every payment in case.payments {
       lists_worker(case, payment.worker) and any crew in case.crews {
         crew.id == payment.crew and crew.first_day <= payment.date <= case.as_of

@@ -9,7 +9,7 @@ import ./payments { is_false_list, is_received, of_crew, standing, wages_of }
 import ./pits
 import ./problems { Problem }
 import ./records { Case, Mark, Payment, WorkerId }
-import ./register { Register, is_consistent, lists_crew, lists_worker }
+import ./register { Register, is_consistent, is_within_dates, lists_crew, lists_worker }
 
 // Only `Statement.new` can make one, so what's printed is what was proved.
 pub type Statement {
@@ -149,6 +149,10 @@ pub fn Statement.new(case: Case) -> Statement fails Problem | TooLarge {
     every worker: WorkerId, date: Date {
       attendance.half_days_on(result.attendance, worker, date) <= 2
     }
+  }
+
+  claim if succeeds {
+    every mark in result.attendance { is_within_dates(case, mark) }
   }
 
   claim if succeeds { is_received(result.payments, case.payments, case.findings) }
