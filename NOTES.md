@@ -1,11 +1,7 @@
 # Notes
 
 ## Open questions for the owner
-SPEC.md leaves these open. Each says what the program does until someone decides otherwise.
-
-- **May the meeting strike out a day that's outside its crew's dates?** No. The case is refused until
-  the records are corrected, even if the name is false. The dates could be checked after the
-  findings instead.
+None.
 
 ## Rules that must always hold
 1. A crew's shares add up exactly to its earnings, before any minimum wage top-up.
@@ -18,6 +14,7 @@ SPEC.md leaves these open. Each says what the program does until someone decides
    counted as paid to one.
 8. Every paisa of wages recorded as paid is counted exactly once: in a worker's Paid, or in the false
    names' list.
+9. Nobody is credited with a day outside their crew's dates.
 
 ## Other rules
 - If the findings leave someone with more than one day on a date, the case is refused and every such
@@ -57,6 +54,9 @@ SPEC.md leaves these open. Each says what the program does until someone decides
 - A name, an id or a soil type is printed in full, with � for each control character, in refusals
   too. A row with a cell of over 100 characters isn't lined up with the rest of its table.
 - A case is refused if it has an unknown or repeated field, a negative figure, a repeated or unknown
-  id, a pit whose corrected soil has no rate, a crew that ends before it starts, attendance outside
-  its crew's dates, a payment before its crew's first day, or work or a payment after the date
-  of the statement.
+  id, a pit whose corrected soil has no rate, a crew that ends before it starts or after the date of
+  the statement, or a payment before its crew's first day or after the date of the statement.
+- A recorded line outside its crew's dates is accepted if a finding of absence strikes it, or if its
+  name is false in that crew. Any other line or attendance finding outside those dates is refused,
+  including an absence where no line is recorded, and a finding that a later one replaces. The
+  crew's dates, and so its due date, don't move.

@@ -44,7 +44,7 @@ in metres with up to three, and dates are written as 2026-03-02. Fields in brack
 | `measurement` | `pit`, [`length`], [`width`], [`depth`] | Corrects a pit's size, and has to give at least one dimension. A pit that was never dug has depth 0. |
 | `soil` | `pit`, `soil` | Corrects a pit's soil type. |
 | `missed_pit` | As in `pits` | Adds a pit that wasn't measured. |
-| `attendance` | As in `attendance` | Replaces all that's recorded for that crew, worker and date. |
+| `attendance` | As in `attendance` | Replaces all that's recorded for that crew, worker and date. Outside the crew's dates, it can only be an absence that strikes a recorded line. |
 | `false_name` | `worker`, [`crew`] | Strikes the name from that crew, or from every crew. |
 | `not_received` | As in `payments` | Says that someone else drew this much of all that's recorded as paid for that crew, worker and date. It counts as never paid to the worker, and goes on the false names' list. Days don't change. |
 
@@ -78,6 +78,7 @@ case, and most are claims on `Statement.new` in src/statement.stet.
   valued at its exact volume and its soil's rate in the schedule, to the nearest paisa.
 - The credited attendance is just the recorded list as the findings amend it, without absences and
   false names. Each worker's days in a crew are just those that were credited there.
+- Nobody is credited with a day outside their crew's dates.
 - No worker's id is credited with more than one day on a date, over all crews. One person who is
   listed under two ids counts as two workers, until the meeting finds one of them false.
 - What a genuine worker received in a crew on a date is the wages and compensation recorded there,

@@ -138,3 +138,15 @@ proof fn count_in_values(found: Map<Slot, Mark>, mark: Mark) {
   require every slot, each in found { slot == slot_of(each) }
   claim found.values().count_of(mark) == if found.get(slot_of(mark)) == mark { 1 } else { 0 }
 }
+
+// Each line of the amended list is a finding, or else a recorded line that no finding is about.
+pub proof fn found_or_untouched(recorded: [Mark], findings: [Finding]) {
+  claim every mark in amended(recorded, findings) {
+    (any finding in findings { finding is :attendance(found) and found == mark })
+      or (recorded.has(mark) and every finding in findings {
+        not (finding is :attendance(found) and slot_of(found) == slot_of(mark))
+      })
+  }
+
+  if findings.size > 0 { found_or_untouched(recorded, findings[..findings.size - 1]) }
+}

@@ -1,9 +1,9 @@
 // The workers and crews of a case, and the check that its records and findings refer to them
 // properly. A mistyped id would otherwise make one person look unpaid and another overpaid.
 import ./attendance { slot_of }
-import ./false_names { is_false }
+import ./false_names { FalseNames, is_false }
 import ./problems { Problem }
-import ./records { Case, Crew, CrewId, Finding, Mark, WorkerId }
+import ./records { Case, Crew, CrewId, Finding, Mark, Slot, WorkerId }
 
 pub type Register { pub readonly names: Map<WorkerId, Text>, crews: Map<CrewId, Crew> }
 
@@ -118,7 +118,15 @@ fn Register.check_records(self, case: Case) {
   claim if @is_of(case) { succeeds == has_proper_records(case) }
 
   for pit in case.pits { @check_crew(pit.crew) }
-  for mark in case.attendance { @check_mark(mark) }
+
+  false_names = FalseNames(case.findings)
+  struck = absences(case.findings)
+  for line in case.attendance {
+    @check_mark(line, () => {
+      false_names.has(line.crew, line.worker) or struck.has((line.crew, line.worker, line.date))
+    })
+  }
+
   for payment in case.payments {
     crew = @crews.get(payment.crew) else fail Problem.unknown_crew(payment.crew)
     @check_worker(payment.worker)
@@ -135,11 +143,14 @@ fn Register.check_findings(self, case: Case) {
     succeeds == every finding in case.findings { is_proper_finding(case, finding) }
   }
 
+  strays = @stray_lines(case.attendance)
   for finding in case.findings {
     match finding {
       :measurement(_) | :soil(_) => {}  // Pits are looked up as they're corrected.
       :missed_pit(pit) => @check_crew(pit.crew)
-      :attendance(mark) => @check_mark(mark)
+      :attendance(mark) => @check_mark(mark, () => {
+        mark.presence is :absent and strays.has((mark.crew, mark.worker, mark.date))
+      })
       :false_name(name) => {
         @check_worker(name.worker)
         if name.crew is some(crew) { @check_crew(crew) }
@@ -152,12 +163,46 @@ fn Register.check_findings(self, case: Case) {
   }
 }
 
-fn Register.check_mark(self, mark: Mark) {
+fn Register.check_mark(self, mark: Mark, may_be_outside: pure fn() -> Bool) {
   @check_worker(mark.worker)
   crew = @crews.get(mark.crew) else fail Problem.unknown_crew(mark.crew)
-  if not crew.first_day <= mark.date <= crew.last_day {
+  if not crew.first_day <= mark.date <= crew.last_day and not may_be_outside() {
     fail Problem.outside_crew_dates(mark.crew, mark.worker, mark.date)
   }
+}
+
+fn absences(findings: [Finding]) -> Set<Slot> {
+  claim every line: Mark {
+    result.has(slot_of(line)) == any finding in findings { strikes(finding, line) }
+  }
+
+  var slots = Set<Slot>()
+  for finding in findings {
+    if finding is :attendance(mark) and mark.presence is :absent {
+      slots.add((mark.crew, mark.worker, mark.date))
+    }
+  }
+
+  slots
+}
+
+// Returns the slots of the lines that are outside their crews' dates.
+fn Register.stray_lines(self, lines: [Mark]) -> Set<Slot> {
+  claim every slot: Slot {
+    result.has(slot)
+      == (@crews.get(slot.0) is some(crew)
+        and not crew.first_day <= slot.2 <= crew.last_day
+        and any line in lines { slot_of(line) == slot })
+  }
+
+  var slots = Set<Slot>()
+  for line in lines {
+    if @crews.get(line.crew) is some(crew) and not crew.first_day <= line.date <= crew.last_day {
+      slots.add((line.crew, line.worker, line.date))
+    }
+  }
+
+  slots
 }
 
 fn Register.check_worker(self, worker: WorkerId) {

@@ -50,6 +50,51 @@ test "attendance has to be within its crew's dates" {
   expect Register(case) fails :outside_crew_dates("north", "W1", _)
 }
 
+test "a line outside its crew's dates is struck only by its own absence or false name" {
+  var case = pond()
+  line = Mark { crew: "north", worker: "W1", date: march(each(1, 5, 500)) }
+  case.attendance.push(line)
+  absence = Mark { ..line, presence: :absent }
+  striking =
+    each(Finding.attendance(absence), :false_name(FalseName { worker: "W1", crew: "north" }))
+  _ = Register(Case { ..case, findings: [striking] })
+
+  case.findings = [
+    :false_name(FalseName { worker: "W1", crew: "south" }),
+    :attendance(Mark { ..absence, date: march(4) }),
+    :attendance(Mark { ..absence, worker: "W2" }),
+    :attendance(Mark { ..absence, crew: "south" }),
+  ]
+  expect Register(case) fails :outside_crew_dates("north", "W1", _)
+}
+
+test "no finding can put anyone at work outside the dates, even where a line is struck" {
+  var case = pond()
+  line = Mark {
+    crew: "north",
+    worker: each("W1", "W9"),
+    date: march(5),
+    presence: each(:half, :full),
+  }
+
+  case.attendance.push(line)
+  case.findings.push(:attendance(Mark { ..line, presence: :absent }))
+  case.findings.insert(each(0, case.findings.size), :attendance(line))
+  expect Register(case) fails :outside_crew_dates("north", _, _)
+}
+
+test "an absence outside the dates needs a line to strike, even for a false name" {
+  var case = pond()
+  case.findings.push(:attendance(Mark {
+    crew: "north",
+    worker: "W9",
+    date: march(5),
+    presence: :absent,
+  }))
+
+  expect Register(case) fails :outside_crew_dates("north", "W9", _)
+}
+
 test "work and payments can be on the date of the statement, but not after it" {
   _ = Register(Case { ..pond(), as_of: march(16) })
   expect Register(Case { ..pond(), as_of: march(15) }) fails :future_payment("W1", _)

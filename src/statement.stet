@@ -198,6 +198,8 @@ pub fn Statement.new(case: Case) -> Statement fails Problem | TooLarge {
   false_payments = payments.in_false_names(case.payments, case.findings)
 
   proof credits_listed_workers(case)
+  proof credits_within_dates(case)
+  prove every mark in marks { is_within_dates(case, mark) }
   prove every mark in marks { register.names.has(mark.worker) }
   proof pays_listed_workers(case, received)
   prove every payment in received { register.names.has(payment.worker) }
@@ -330,4 +332,13 @@ proof fn follows_the_records(pay: CrewPay, case: Case, credited: [Mark], receive
   } by {
     payments.received_in_all(received, case.payments, case.findings, pay.crew.id, account.worker)
   }
+}
+
+proof fn credits_within_dates(case: Case) {
+  require is_consistent(case)
+  claim every mark in attendance.genuine_marks(case.attendance, case.findings) {
+    is_within_dates(case, mark)
+  }
+
+  attendance.found_or_untouched(case.attendance, case.findings)
 }
