@@ -2,7 +2,8 @@
 """Runs the built program on a district's worth of records, as many crews and as one huge crew.
 
 Each worker digs 12 cubic metres in 6 days, and was paid 1,320 for it as soft soil. The meeting finds
-that the soil was hard, and that one name in ten is false.
+that the soil was hard, that one name in ten is false, that someone else drew 100 of everyone's pay,
+and that a seventh day was added for everyone after the work ended.
 """
 import json
 import os
@@ -31,10 +32,13 @@ def district(crew_size):
         crew, worker, pit = f"C{n // crew_size}", f"W{n}", f"P{n}"
         case["workers"].append({"id": worker, "name": "आशा"})
         case["pits"].append({"id": pit, "crew": crew, "length": 4, "width": 3, "depth": 1, "soil": "soft"})
-        for day in range(2, 8):
+        for day in range(2, 9):
             case["attendance"].append({"crew": crew, "worker": worker, "date": f"2026-03-0{day}"})
         case["payments"].append({"crew": crew, "worker": worker, "date": "2026-03-16", "wages": 1320})
         case["findings"].append({"type": "soil", "pit": pit, "soil": "hard"})
+        who = {"crew": crew, "worker": worker}
+        case["findings"].append({"type": "not_received", **who, "date": "2026-03-16", "wages": 100})
+        case["findings"].append({"type": "attendance", **who, "date": "2026-03-08", "presence": "absent"})
         if n % 10 == 0:
             case["findings"].append({"type": "false_name", "worker": worker})
     return case
@@ -46,11 +50,11 @@ for crew_size in (10, WORKERS):
     run = subprocess.run([os.environ["PROGRAM"], "case.json"], stdout=subprocess.PIPE, check=True)
     statement = run.stdout.decode()
 
-    # Nine workers share ten pits of 1,944, so each is 840 short, and 100 days late.
+    # Nine workers share ten pits of 1,944, so each is 940 short, and 100 days late.
     genuine = WORKERS // 10 * 9
     totals = [line.split()[1:] for line in statement.splitlines() if line.startswith("Total ")]
     assert totals == [
-        [f"{genuine * 840}.00", f"{genuine * 42}.00", f"{genuine * 882}.00"],
-        [f"{(WORKERS - genuine) * 1320}.00"],
+        [f"{genuine * 940}.00", f"{genuine * 47}.00", f"{genuine * 987}.00"],
+        [f"{(WORKERS - genuine) * 1320 + genuine * 100}.00"],
     ], totals
     assert "WHO WERE OVERPAID\nNone\n" in statement
