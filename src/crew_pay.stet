@@ -193,6 +193,5 @@ proof fn paid_adds_up(accounts: [Account], payments: [Payment]) {
   if accounts.last() is some(last) {
     before = accounts[..accounts.size - 1]
     paid_adds_up(before, payments)
-    filter_sum(payments, payment => payment.worker == last.worker, payment => payment.wages.units)
   }
 }

@@ -34,6 +34,8 @@ pub proof fn received_in_all(
     == wages_of(recorded, crew, worker) - wages_of(standing(findings), crew, worker)
 
   sum_by_slots(payments + standing(findings), recorded, slot => slot.0 == crew and slot.1 == worker)
+
+  // Each of the claim's three sums is a sum over those same slots.
   wages_of_by_slots(payments, crew, worker)
   wages_of_by_slots(recorded, crew, worker)
   wages_of_by_slots(standing(findings), crew, worker)
@@ -82,6 +84,7 @@ proof fn sum_by_slots(a: [Payment], b: [Payment], keep: fn(Slot) -> Bool) {
   decreases a.size + b.size
 
   if a.size + b.size > 0 {
+    // Take one slot out of both lists. What's left still agrees, and so does what was taken out.
     first = slot_of(if a.size > 0 { a[0] } else { b[0] })
     rest_of_a = a.filter(payment => slot_of(payment) != first)
     rest_of_b = b.filter(payment => slot_of(payment) != first)

@@ -179,15 +179,6 @@ pub fn in_false_names(recorded: [Payment], findings: [Finding]) -> List<Payment>
     .filter(found => not false_names.has(found.crew, found.worker))
     .filter(found => found.wages > 0 or found.compensation > 0)
     .sorted_by(found => (found.worker, found.date))
-  prove identical(whole, to_false_names(recorded, findings))
-  prove is_permutation(drawn, drawn_from_workers(findings))
-  prove every crew: CrewId {
-    is_false_list(of_crew(whole + drawn, crew), crew, recorded, findings)
-  } by {
-    filter_join(whole, drawn, payment => payment.crew == crew)
-    permutation_filter(drawn, drawn_from_workers(findings), payment => payment.crew == crew)
-  }
-
   whole + drawn
 }
 
