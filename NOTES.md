@@ -1,26 +1,35 @@
 # Notes
 
 ## Open questions for the owner
-None.
+- A genuine worker may give money back in a crew, and a later meeting may then find that their name
+  is false there. That refund is now refused, as the ticket asks, and no list can show it as owed
+  back to them. Entering it as a drawer's would leave a false name's pay recovered from a genuine
+  worker. Should there be a way to record it? For now, the office has to return it outside the case.
 
 ## Rules that must always hold
 1. A crew's shares add up exactly to its earnings, before any minimum wage top-up.
 2. Nobody is credited with two full days on one date, or with anything more than one.
 3. Money paid against a false name is never recovered from the genuine workers.
 4. My share follows my days, to the paisa, and I never get less than the minimum wage for them.
-5. What I was paid, plus my arrears, less what I must give back, is exactly my wage.
+5. What I was paid, less what I gave back, plus my arrears, less what I must still give back, is
+   exactly my wage.
 6. Every day that my wage is late earns compensation.
 7. Money that the meeting found someone else drew is never recovered from a genuine worker, nor
    counted as paid to one.
-8. Every paisa of wages recorded as paid is counted exactly once: in a worker's Paid, or in the false
-   names' list.
+8. Every paisa of wages recorded as paid is counted exactly once: in a worker's Paid, or as drawn in
+   the false names' list.
 9. Nobody is credited with a day outside their crew's dates.
+10. A drawer's refund never changes any worker's figures, and a worker's refund never changes the
+    false names' list.
+11. My totals are exactly the sums of my own rows in the crews, and everyone's add up to the
+    statement's totals.
 
 ## Other rules
 - If the findings leave someone with more than one day on a date, the case is refused and every such
   date is listed. The meeting has to say where the person was.
 - An overpayment is never set off against arrears. Someone who is owed money in one crew and was
-  overpaid in another appears in both lists, in full.
+  overpaid in another appears in both lists in full, and has both To pay and To recover in their
+  totals.
 - Money paid against a false name is listed under that name, apart from the workers. Finding who drew
   it is left to the authorities.
 - A crew with no genuine worker earns nothing. The statement still shows the value of its pits.
@@ -34,8 +43,27 @@ None.
 - Arrears are late from the crew's original due date, and not from the meeting.
 - Compensation isn't compounded. Once paid to a genuine worker, it's never taken back. Paid to a
   false name, it's recovered with the wages.
-- No interest is charged on money to recover. A case has no record of refunds, so lower the payment
-  once money has come back.
+- No interest is charged on money to recover.
+- A worker's refund leaves Paid as it is. Their arrears or overpayment in that crew come from Paid
+  less their refunds, so arrears can be more than the wage if they never received the pay.
+- For compensation, a worker's refund counts as unpaid from the day after its date, on late days
+  only, and only so far as it leaves them short of their wage.
+- A crew's table has a last column, Refunded, only if one of its workers made a refund. Days late is
+  blank for that worker in that crew.
+- A drawer's refund is a negative row in the false names' list, whose total is what's still to
+  recover. These rows follow their crew's other rows, in order of worker's id, then date, then as
+  entered.
+- A refund is refused if it's for nothing, is dated after the statement, or is from a worker whose
+  name is false in that crew.
+- A case is refused if, by the end of any date, a worker's refunds in a crew exceed the wages recorded
+  as paid to them there, whoever drew those. Compensation doesn't count. So it is if drawers' refunds
+  for a name in a crew exceed what the false names' list shows as drawn, where compensation does
+  count. The refusal gives the first such date for that name.
+- `--by-worker` has a row for each worker who has one in any crew, in order of id. `--worker` has a
+  row for each of that person's crews, in the case's order, and shows nothing of anyone else. Neither
+  shows money that someone else drew. With no rows, `None` replaces the table.
+- Giving both options exits with 2 before the case is read. A refused case exits with 1 whatever id
+  is given. If `--worker` is repeated, the last one counts.
 - A genuine worker who was paid for days they didn't work is listed as overpaid, unless a
   `not_received` finding says that someone else drew that pay. They keep their row, even with no days
   and nothing paid.
