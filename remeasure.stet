@@ -25,6 +25,8 @@ pub type Pit = records.Pit
 pub type Mark = records.Mark
 pub type Presence = records.Presence
 pub type Payment = records.Payment
+pub type Refund = records.Refund
+pub type Payer = records.Payer
 pub type Finding = records.Finding
 pub type Measurement = records.Measurement
 pub type SoilType = records.SoilType

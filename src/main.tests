@@ -31,6 +31,27 @@ fn not_received(crew: Str, worker: Str, amounts: Str, date: Str = "2026-03-16") 
     """
 }
 
+fn refund(
+  crew: Str,
+  worker: Str,
+  amount: Str,
+  date: Str = "2026-04-08",
+  from: Str? = none,
+) -> Text {
+  payer = if from is some(who) { ", \"from\": \"{who}\"" } else { "" }
+  """
+    \{"crew": "{crew}", "worker": "{worker}", "date": "{date}", "amount": {amount}{payer}}
+    """
+}
+
+fn devis_refund() -> Text { refund("south", "W4", "240") }
+
+fn with_refunds(source: [u8], refunds: [Text]) -> List<u8> {
+  source.replace(`"findings"`, `"refunds": [` + refunds.join(", ") + `], "findings"`)
+}
+
+fn run_with_refunds(refunds: [Text]) -> CommandResult { run_on(with_refunds(pond_json, refunds)) }
+
 test "the pond's statement is printed, from a file or from standard input" with scenarios {
   with_tool(() => {
     scenarios.write_file("pond.json", pond_json)
@@ -191,6 +212,39 @@ test "such a day is refused if it's left in, and so is an absence with no line" 
     refusal = refused("worker W1 is marked on 2026-03-05, which isn't one of crew north's days")
     expect run_on(with_extra_day(pond_json, "W1")) == refusal
     expect run_on(pond_and([absent("north", "W1", "2026-03-05")])) == refusal
+  })
+}
+
+test "an empty list of refunds changes nothing" with scenarios {
+  with_tool(() => {
+    expect run_with_refunds([]) == CommandResult { stdout: pond_statement }
+  })
+}
+
+test "a refund is refused if it's too much, too early, too late or for nothing" with scenarios {
+  with_tool(() => {
+    too_much = "worker W4 has refunded more than the wages that crew south had paid them"
+    expect run_with_refunds([devis_refund(), refund("south", "W4", "750.01", "2026-04-09")])
+      == refused("by 2026-04-09, {too_much}")
+    expect run_with_refunds([refund("south", "W4", "240", "2026-03-15")])
+      == refused("by 2026-03-15, {too_much}")
+    expect run_with_refunds([refund("south", "W4", "240", "2026-06-28")])
+      == refused("the refund for worker W4 on 2026-06-28 is after the date of the statement")
+    expect run_with_refunds([refund("south", "W4", "0")])
+      == refused("the refund for worker W4 on 2026-04-08 has an amount of 0")
+  })
+}
+
+test "a false name can't refund, and a drawer can't refund more than was drawn" with scenarios {
+  with_tool(() => {
+    expect run_with_refunds([refund("north", "W9", "400", from: "worker")])
+      == refused("the refund on 2026-04-08 is from worker W9, whose name is false in crew north")
+
+    too_much = "by 2026-04-08, drawers have refunded more than they had drawn"
+    expect run_with_refunds([refund("north", "W9", "900.01", from: "drawer")])
+      == refused("{too_much} as worker W9 in crew north")
+    expect run_with_refunds([refund("south", "W4", "240", from: "drawer")])
+      == refused("{too_much} as worker W4 in crew south")
   })
 }
 

@@ -82,6 +82,11 @@ spec fn drawn_from_workers(findings: [Finding]) -> [Payment] {
     .filter(found => found.wages.units + found.compensation.units > 0)
 }
 
+// All that the false names' list shows as drawn, over all crews.
+pub spec fn all_drawn(recorded: [Payment], findings: [Finding]) -> [Payment] {
+  to_false_names(recorded, findings) + drawn_from_workers(findings)
+}
+
 pub spec fn of_crew(payments: [Payment], crew: CrewId) -> [Payment] {
   payments.filter(payment => payment.crew == crew)
 }
@@ -170,6 +175,7 @@ pub fn in_false_names(recorded: [Payment], findings: [Finding]) -> List<Payment>
     is_false_list(of_crew(result, crew), crew, recorded, findings)
   }
 
+  claim is_permutation(result, all_drawn(recorded, findings))
   claim every payment in result { recorded.has(payment) or standing(findings).has(payment) }
 
   false_names = FalseNames(findings)

@@ -20,6 +20,11 @@ pub type Problem =
   | future_payment(WorkerId, Date)
   | unknown_payment(CrewId, WorkerId, Date)
   | more_than_paid(CrewId, WorkerId, Date)
+  | empty_refund(WorkerId, Date)
+  | future_refund(WorkerId, Date)
+  | refund_from_false_name(CrewId, WorkerId, Date)
+  | refunds_exceed_paid(CrewId, WorkerId, Date)
+  | refunds_exceed_drawn(CrewId, WorkerId, Date)
   | double_booked(List<DoubleBooking>)
 
 // A worker whose marks on one date, in these crews, come to more than a day.
@@ -55,6 +60,15 @@ fn Problem.reason(self) -> Text {
     :unknown_payment(crew, worker, date) =>
       "crew {crew} has no payment to worker {worker} on {date} for a finding to correct"
     :more_than_paid(crew, worker, date) => "a finding says that someone else drew more than crew {crew} paid to worker {worker} on {date}"
+    :empty_refund(worker, date) => "the refund for worker {worker} on {date} has an amount of 0"
+    :future_refund(worker, date) =>
+      "the refund for worker {worker} on {date} is after the date of the statement"
+    :refund_from_false_name(crew, worker, date) =>
+      "the refund on {date} is from worker {worker}, whose name is false in crew {crew}"
+    :refunds_exceed_paid(crew, worker, date) =>
+      "by {date}, worker {worker} has refunded more than the wages that crew {crew} had paid them"
+    :refunds_exceed_drawn(crew, worker, date) =>
+      "by {date}, drawers have refunded more than they had drawn as worker {worker} in crew {crew}"
     :double_booked(_) =>
       "these workers have more than one day on a date, so a finding must correct each:"
   }

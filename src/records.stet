@@ -20,6 +20,7 @@ pub data Case {
   pits: List<Pit>,
   attendance: List<Mark>,
   payments: List<Payment>,
+  refunds: List<Refund> = [],
   // In the order that they were made, since a later finding replaces an earlier one.
   findings: List<Finding>,
 }
@@ -64,6 +65,17 @@ pub data Payment {
   wages: Amount,
   compensation: Amount = 0,
 }
+
+// Money that came back, from the worker or from whoever drew pay in their name.
+pub data Refund {
+  crew: CrewId,
+  worker: WorkerId,
+  date: Date,
+  amount: Amount,
+  from: Payer = :worker,
+}
+
+pub type Payer = worker | drawer
 
 // What a finding about attendance or a payment is about.
 pub type Slot = (CrewId, WorkerId, Date)

@@ -55,3 +55,21 @@ test "a missed pit, a name that's false in one crew, and paid compensation are r
     == :false_name(FalseName { worker: "W9", crew: "north" })
   expect pond_with("660", `660, "compensation": 4.5`).payments[6].compensation == 4.50
 }
+
+test "a refund is from the worker unless it says otherwise, and has no unknown or negative field" {
+  start = `"refunds": [{"crew": "south", "worker": "W4", "date": "2026-03-20", `
+  end = `}], "findings"`
+  refund = Refund { crew: "south", worker: "W4", date: march(20), amount: 3, from: :worker }
+  expect pond().refunds.is_empty()
+  expect pond_with(`"findings"`, start + `"amount": 3` + end).refunds == [refund]
+  expect pond_with(`"findings"`, start + `"amount": 3, "from": "drawer"` + end).refunds
+    == [Refund { ..refund, from: :drawer }]
+
+  fields = each(
+    `"amount": -3`,
+    `"from": "worker"`,
+    `"amount": 3, "from": "clerk"`,
+    `"amount": 3, "form": "drawer"`,
+  )
+  expect pond_with(`"findings"`, start + fields + end) fails json.Error { .. }
+}

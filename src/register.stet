@@ -68,6 +68,9 @@ pub spec fn is_consistent(case: Case) -> Bool {
     and every crew in case.crews { crew.first_day <= crew.last_day <= case.as_of }
     and has_proper_records(case)
     and every finding in case.findings { is_proper_finding(case, finding) }
+    and every refund in case.refunds {
+      lists_crew(case, refund.crew) and lists_worker(case, refund.worker)
+    }
 }
 
 spec fn Register.is_of(self, case: Case) -> Bool {
@@ -111,6 +114,11 @@ pub fn Register.new(case: Case) -> Register {
 
   register.check_records(case)
   register.check_findings(case)
+  for refund in case.refunds {
+    register.check_crew(refund.crew)
+    register.check_worker(refund.worker)
+  }
+
   register
 }
 

@@ -1,4 +1,4 @@
-import ./records { FalseName, Payment, Pit }
+import ./records { FalseName, Payment, Pit, Refund }
 import ./samples { march, pond }
 
 test "a consistent case has a register" { expect Register(pond()).names.get("W3") == "Chandra" }
@@ -17,11 +17,12 @@ test "ids have to be unique" {
 
 test "a record or a finding can't name an unknown worker" {
   var case = pond()
-  match each(0..5) {
+  match each(0..6) {
     0 => case.attendance[0].worker = "w1"
     1 => case.payments[0].worker = "w1"
     2 => case.findings.push(:false_name(FalseName { worker: "w1" }))
     3 => case.findings.push(:not_received(Payment { ..case.payments[0], worker: "w1" }))
+    4 => case.refunds.push(Refund { crew: "north", worker: "w1", date: march(20), amount: 1 })
     else => case.findings.push(:attendance(Mark { ..case.attendance[0], worker: "w1" }))
   }
 
@@ -30,13 +31,14 @@ test "a record or a finding can't name an unknown worker" {
 
 test "a record or a finding can't name an unknown crew" {
   var case = pond()
-  match each(0..7) {
+  match each(0..8) {
     0 => case.attendance[0].crew = "east"
     1 => case.payments[0].crew = "east"
     2 => case.pits[0].crew = "east"
     3 => case.findings.push(:false_name(FalseName { worker: "W1", crew: "east" }))
     4 => case.findings.push(:missed_pit(Pit { ..case.pits[0], id: "P3", crew: "east" }))
     5 => case.findings.push(:not_received(Payment { ..case.payments[0], crew: "east" }))
+    6 => case.refunds.push(Refund { crew: "east", worker: "W1", date: march(20), amount: 1 })
     else => case.findings.push(:attendance(Mark { ..case.attendance[0], crew: "east" }))
   }
 

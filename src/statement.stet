@@ -9,6 +9,7 @@ import ./payments { is_false_list, is_received, of_crew, standing, wages_of }
 import ./pits
 import ./problems { Problem }
 import ./records { Case, Mark, Payment, WorkerId }
+import ./refunds
 import ./register { Register, is_consistent, is_within_dates, lists_crew, lists_worker }
 
 // Only `Statement.new` can make one, so what's printed is what was proved.
@@ -47,6 +48,7 @@ spec fn is_sound(case: Case) -> Bool {
     }
     and attendance.has_no_double_day(attendance.genuine_marks(case.attendance, case.findings))
     and payments.can_amend(case.payments, case.findings)
+    and refunds.are_possible(case, payments.all_drawn(case.payments, case.findings))
 }
 
 // Whether the crew has just its own pits, as the meeting found them, at the schedule's rates.
@@ -196,6 +198,7 @@ pub fn Statement.new(case: Case) -> Statement fails Problem | TooLarge {
   marks = attendance.credited(case.attendance, case.findings)
   received = payments.received(case.payments, case.findings)
   false_payments = payments.in_false_names(case.payments, case.findings)
+  refunds.check(case, false_payments)
 
   proof credits_listed_workers(case)
   proof credits_within_dates(case)
