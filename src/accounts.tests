@@ -5,9 +5,9 @@ fn paid(day: Int, wages: Amount, compensation: Amount = 0) -> Payment {
 }
 
 // Three days at a minimum of 250, due on 19 March, in a statement made 100 days after that.
-fn account(share: Amount, payments: [Payment]) -> Account {
+fn account(share: Amount, payments: [Payment], refunds: [Refund] = []) -> Account {
   terms = Terms { last_day: march(4), days_to_pay: 15, percent_per_day: 0.05, as_of: march(119) }
-  Account("W1", 6, share, payments, 250, terms)
+  Account("W1", 6, share, payments, refunds, 250, terms)
 }
 
 test "an underpaid worker has arrears, with compensation" {
@@ -32,4 +32,15 @@ test "paying what a statement says leaves nothing owed either way" {
 test "compensation that was paid isn't wages, and isn't taken back" {
   expect account(1000, [paid(10, 600, compensation: 90)])
     is Account { arrears: 400, compensation: 0, overpaid: 0, .. }
+}
+
+fn gave_back(amount: Amount) -> Refund {
+  Refund { crew: "A", worker: "W1", date: march(19), amount }
+}
+
+test "refunds leave what was paid as it is, lower an overpayment, and beyond that are owed back" {
+  expect account(1000, [paid(10, 1200)], [gave_back(150)])
+    is Account { paid: 1200, refunded: 150, arrears: 0, compensation: 0, overpaid: 50, .. }
+  expect account(1000, [paid(10, 1200)], [gave_back(150), gave_back(150)])
+    is Account { paid: 1200, refunded: 300, arrears: 100, compensation: 5, overpaid: 0, .. }
 }

@@ -4,7 +4,7 @@ import ./accounts { Account, is_balanced, is_compensated, is_topped_up }
 import ./lateness { Terms, scheduled_terms }
 import ./money { Amount }
 import ./pits { ValuedPit }
-import ./records { Crew, Mark, Payment, Schedule, WorkerId }
+import ./records { Crew, Mark, Payment, Refund, Schedule, WorkerId }
 import ./sharing
 
 pub data CrewPay {
@@ -45,32 +45,37 @@ pub spec fn is_member(worker: WorkerId, marks: [Mark], payments: [Payment]) -> B
     or any payment in payments { payment.worker == worker }
 }
 
-// Whether the account follows from this worker's own marks and payments, among the crew's.
+// Whether the account follows from this worker's own marks, payments and refunds, among the crew's.
 pub spec fn is_settled(
   account: Account,
   marks: [Mark],
   payments: [Payment],
+  refunds: [Refund],
   minimum_daily_wage: Amount,
   terms: Terms,
 ) -> Bool {
   own_payments = payments.filter(payment => payment.worker == account.worker)
+  own_refunds = refunds.filter(refund => refund.worker == account.worker)
   account.half_days == half_days_of(marks, account.worker)
     and is_topped_up(account, minimum_daily_wage)
-    and is_balanced(account, own_payments)
-    and is_compensated(account, own_payments, terms)
+    and is_balanced(account, own_payments, own_refunds)
+    and is_compensated(account, own_payments, own_refunds, terms)
 }
 
-// Takes the crew's own pits, credited marks, received payments and payments in false names.
+// Takes the crew's own pits, credited marks, received payments, workers' refunds and payments in
+// false names.
 internal fn CrewPay.new(
   crew: Crew,
   pits: [ValuedPit],
   marks: [Mark],
   payments: [Payment],
+  refunds: [Refund],
   false_payments: [Payment],
   schedule: Schedule,
   as_of: Date,
 ) -> CrewPay {
   require payments.all(payment => payment.date <= as_of)
+  proved require every refund in refunds { refund.date <= as_of }
   claim if succeeds {
     result.crew == crew
       and result.pits == pits
@@ -89,6 +94,7 @@ internal fn CrewPay.new(
         account,
         marks,
         payments,
+        refunds,
         schedule.minimum_daily_wage,
         scheduled_terms(crew, schedule, as_of),
       )
@@ -114,6 +120,7 @@ internal fn CrewPay.new(
 
   marks_by_worker = marks.group_by(mark => mark.worker)
   payments_by_worker = payments.group_by(payment => payment.worker)
+  refunds_by_worker = refunds.group_by(refund => refund.worker)
   workers = members(marks, payments)
   half_days =
     workers.map(worker => group(marks_by_worker, worker).sum(mark => mark.presence.half_days))
@@ -133,18 +140,27 @@ internal fn CrewPay.new(
     }
 
     invariant every account in accounts {
-      is_settled(account, marks, payments, schedule.minimum_daily_wage, terms)
+      is_settled(account, marks, payments, refunds, schedule.minimum_daily_wage, terms)
     }
 
     invariant accounts.sum(account => account.share.units) == shares[..at].sum(share => share.units)
     invariant accounts.sum(account => account.half_days) == half_days[..at].sum()
 
     own_payments = group(payments_by_worker, worker)
+    own_refunds = group(refunds_by_worker, worker)
+    prove identical(own_refunds, refunds.filter(refund => refund.worker == worker))
     prove identical(own_payments, payments.filter(payment => payment.worker == worker))
     prove half_days[at] == half_days_of(marks, worker)
-    account =
-      Account(worker, half_days[at], shares[at], own_payments, schedule.minimum_daily_wage, terms)
-    prove is_settled(account, marks, payments, schedule.minimum_daily_wage, terms)
+    account = Account(
+      worker,
+      half_days[at],
+      shares[at],
+      own_payments,
+      own_refunds,
+      schedule.minimum_daily_wage,
+      terms,
+    )
+    prove is_settled(account, marks, payments, refunds, schedule.minimum_daily_wage, terms)
     accounts.push(account)
   }
 

@@ -14,7 +14,7 @@ test "a later payment doesn't cover an earlier refund, and the first such date i
 
 test "sums beyond 64 bits are exact" {
   most = Int.max_value()
-  entries: List<Entry> = [on(5, most), on(5, most), on(6, -most), on(7, -most)]
-  expect first_overdrawn(entries) is none
-  expect first_overdrawn(entries + [on(8, -1)]) == march(8)
+  history: List<Entry> = [on(5, most), on(5, most), on(6, -most), on(7, -most)]
+  expect first_overdrawn(history) is none
+  expect first_overdrawn(history + [on(8, -1)]) == march(8)
 }

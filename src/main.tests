@@ -221,6 +221,59 @@ test "an empty list of refunds changes nothing" with scenarios {
   })
 }
 
+test "workers' refunds get a column in their crew, and lower what's to recover" with scenarios {
+  with_tool(() => {
+    run = run_with_refunds([devis_refund(), refund("south", "W3", "50")])
+    expected = pond_statement
+      .replace("Wage    Paid\nW3", "Wage    Paid  Refunded\nW3")
+      .replace("250.00  330.00\n", "250.00  330.00     50.00\n")
+      .replace("750.00  990.00\n", "750.00  990.00    240.00\n")
+      .replace("625.00  660.00\n", "625.00  660.00      0.00\n")
+      .replace("south   80.00\nW4 Devi     south  240.00\n", "south   30.00\n")
+      .replace("Total              355.00", "Total               65.00")
+    expect run == CommandResult { stdout: expected }
+  })
+}
+
+test "a refund is owed back if a later meeting raises the wage" with scenarios {
+  with_tool(() => {
+    source = pond_and([`{"type": "measurement", "pit": "P2", "depth": 1.2}`])
+    printed = run_on(with_refunds(source, [devis_refund()])).stdout
+    expect printed.contains("\nW4 Devi        3  1096.61    0.00  1096.61  990.00    240.00\n")
+    expect printed.contains("""
+      W3 Chandra  south        100    35.54          1.78    37.32
+      W4 Devi     south              346.61         14.93   361.54
+      W5 Eshwar   south        100   253.85         12.69   266.54
+      Total                         3036.00        149.40  3185.40
+
+      TO RECOVER FROM WORKERS WHO WERE OVERPAID
+      None
+      """)
+  })
+}
+
+test "a refund of pay that was never received is owed back on top of the wage" with scenarios {
+  with_tool(() => {
+    source = pond_and([not_received("south", "W4", `"wages": 990`)])
+    printed = run_on(with_refunds(source, [devis_refund()])).stdout
+    expect printed.contains("\nW4 Devi        3  731.08   18.92  750.00    0.00    240.00\n")
+    expect printed.contains("\nW4 Devi     south              990.00         47.10  1037.10\n")
+    expect printed.ends_with("""
+      W9 Gopal   north  2026-03-16   900.00
+      W4 Devi    south  2026-03-16   990.00
+      Total                         1890.00
+
+      """)
+  })
+}
+
+test "all of a payment can be given back on its own date" with scenarios {
+  with_tool(() => {
+    printed = run_with_refunds([refund("south", "W4", "990", "2026-03-16")]).stdout
+    expect printed.contains("\nW4 Devi     south              750.00         37.50   787.50\n")
+  })
+}
+
 test "a refund is refused if it's too much, too early, too late or for nothing" with scenarios {
   with_tool(() => {
     too_much = "worker W4 has refunded more than the wages that crew south had paid them"

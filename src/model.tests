@@ -5,7 +5,7 @@ import ./earthwork { Length }
 import ./money { Money }
 import ./problems { Problem }
 import ./records {
-  Case, Crew, CrewId, FalseName, Fraction, Mark, Measurement, Payment, Pit, PitId, Presence,
+  Case, Crew, CrewId, FalseName, Fraction, Mark, Measurement, Payment, Pit, PitId, Presence, Refund,
   Schedule, SoilType, WorkerId,
 }
 import ./report
@@ -70,7 +70,15 @@ type Event =
   | padded(Gang, Who, is_after: Bool, gap: Days, Presence)
   | exposed(Who, Gang?)
 
-data Village { setting: Setting, bookings: [Booking; 12], events: List<Event> }
+// Some of the wages in a recorded payment come back, on its date or later.
+data Return { payment: u8, part: Thirds, days_later: u8 }
+
+data Village {
+  setting: Setting,
+  bookings: [Booking; 12],
+  events: List<Event>,
+  returns: List<Return>,
+}
 
 fn case_without_records(setting: Setting) -> Case {
   schedule = Schedule {
@@ -170,7 +178,45 @@ fn Village.case(self) -> Case {
     }
   }
 
+  for back in @returns {
+    if case.payments.is_empty() { break }
+    payment = case.payments[Int(back.payment) % case.payments.size]
+    later = payment.date.plus_days(Int(back.days_later) / 2) else panic("that's a date")
+    refund = Refund {
+      crew: payment.crew,
+      worker: payment.worker,
+      date: min(later, case.as_of),
+      amount: Money.units(payment.wages.units * back.part / 3),
+    }
+
+    if allows(case, refund) { case.refunds.push(refund) }
+  }
+
   case
+}
+
+// Whether this refund can be added to those that the case has.
+fn allows(case: Case, refund: Refund) -> Bool {
+  gang = Gang.from_name(Str(refund.crew)) else panic("that's a crew")
+  who = Who.all.first_where(each => each.id == refund.worker) else panic("that's a worker")
+  if refund.amount == 0 or refund.date > case.as_of { return false }
+  if refund.from is :worker and is_struck(case, gang, who) { return false }
+
+  given = (case.refunds + [refund]).filter(
+    r => r.crew == gang.id and r.worker == who.id and r.from == refund.from
+  )
+  march(0).through(case.as_of).all(date => {
+    limit = match refund.from {
+      :worker => case.payments
+        .filter(p => p.crew == gang.id and p.worker == who.id and p.date <= date)
+        .sum(p => p.wages.units)
+      :drawer => false_payments(case, gang)
+        .filter(p => p.worker == who.id and p.date <= date)
+        .sum(p => p.wages.units + p.compensation.units)
+    }
+
+    given.filter(r => r.date <= date).sum(r => r.amount.units) <= limit
+  })
 }
 
 fn is_same_day(a: Payment, b: Payment) -> Bool {
@@ -274,11 +320,14 @@ fn earned_compensation(
   wage: Int,
   payments: [Payment],
   drawn: [Payment],
+  refunds: [Refund],
 ) -> Int {
   var paise_days = 0
   for date in late_dates(case, gang) {
     recorded = payments.filter(p => p.date < date).sum(p => p.wages.units)
-    paise_days += max(0, wage - recorded + drawn.filter(p => p.date < date).sum(p => p.wages.units))
+    lost = drawn.filter(p => p.date < date).sum(p => p.wages.units)
+    given_back = refunds.filter(r => r.date < date).sum(r => r.amount.units)
+    paise_days += max(0, wage - recorded + lost + given_back)
   }
 
   (paise_days * case.schedule.compensation_percent_per_day.units + 500_000) / 1_000_000
@@ -290,6 +339,7 @@ data Figures {
   share: Int,
   wage: Int,
   paid: Int,
+  refunded: Int,
   arrears: Int,
   compensation: Int,
   overpaid: Int,
@@ -306,15 +356,20 @@ fn expected_accounts(case: Case, gang: Gang) -> List<Figures> {
     drawn = drawn_by_others(case, gang, who)
     paid = payments.sum(p => p.wages.units) - drawn.sum(p => p.wages.units)
     compensated = payments.sum(p => p.compensation.units) - drawn.sum(p => p.compensation.units)
+    refunds =
+      case.refunds.filter(r => r.crew == gang.id and r.worker == who.id and r.from is :worker)
+    refunded = refunds.sum(r => r.amount.units)
+    earned = earned_compensation(case, gang, wage, payments, drawn, refunds)
     accounts.push(Figures {
       worker: who.id,
       halves: halves[at],
       share: shares[at],
       wage,
       paid,
-      arrears: max(0, wage - paid),
-      compensation: max(0, earned_compensation(case, gang, wage, payments, drawn) - compensated),
-      overpaid: max(0, paid - wage),
+      refunded,
+      arrears: max(0, wage - (paid - refunded)),
+      compensation: max(0, earned - compensated),
+      overpaid: max(0, paid - refunded - wage),
     })
   }
 
@@ -387,10 +442,13 @@ fn expected_working(case: Case, gang: Gang) -> List<Text> {
     }
   )
 
-  if not accounts.is_empty() { lines.push("Worker Days Share Top-up Wage Paid") }
+  has_refunds = case.refunds.any(r => r.crew == gang.id and r.from is :worker)
+  heading = if has_refunds { " Refunded" } else { "" }
+  if not accounts.is_empty() { lines.push("Worker Days Share Top-up Wage Paid{heading}") }
   for each in accounts {
     amounts = [each.share, each.wage - each.share, each.wage, each.paid].map(rupees).join(" ")
-    lines.push("{named(case, each.worker)} {shortest(5 * each.halves, 1)} {amounts}")
+    refunded: Text = if has_refunds { " {rupees(each.refunded)}" } else { "" }
+    lines.push("{named(case, each.worker)} {shortest(5 * each.halves, 1)} {amounts}{refunded}")
   }
 
   lines
@@ -417,9 +475,9 @@ fn expected_lists(case: Case) -> List<Text> {
     for each in expected_accounts(case, gang) {
       words = "{named(case, each.worker)} {gang.id}"
       amounts: List<Int> = [each.arrears, each.compensation, each.arrears + each.compensation]
-      if each.arrears > 0 {
+      if each.arrears > 0 and each.refunded == 0 {
         owed.push(Entry { words: "{words} {late_dates(case, gang).size}", amounts })
-      } else if each.compensation > 0 {
+      } else if each.arrears + each.compensation > 0 {
         owed.push(Entry { words, amounts })
       }
 
@@ -463,6 +521,7 @@ test "a statement matches the model" (village: Village) {
     share: account.share.units,
     wage: account.wage.units,
     paid: account.paid.units,
+    refunded: account.refunded.units,
     arrears: account.arrears.units,
     compensation: account.compensation.units,
     overpaid: account.overpaid.units,
@@ -501,6 +560,7 @@ test "the order of the records changes nobody's money" (village: Village) {
     pits: case.pits.reversed(),
     attendance: case.attendance.reversed(),
     payments: case.payments.reversed(),
+    refunds: case.refunds.reversed(),
   }
 
   expect Statement(reordered).crews.map(pay => pay.accounts)

@@ -2,12 +2,16 @@
 import time { Date }
 import ./crew_pay { group }
 import ./false_names { FalseNames, is_false }
-import ./ledger { Entry }
+import ./ledger
 import ./problems { Problem }
 import ./records { Case, CrewId, Payer, Payment, Refund, Slot, WorkerId }
 
 // A name on one crew's list.
 type Name = (CrewId, WorkerId)
+
+pub spec fn made_in(refunds: [Refund], from: Payer, crew: CrewId) -> [Refund] {
+  refunds.filter(refund => refund.from == from).filter(refund => refund.crew == crew)
+}
 
 // What this payer had given back for the name by the end of the date, in paise.
 spec fn refunded_by(refunds: [Refund], from: Payer, name: Name, date: Date) -> Int {
@@ -80,18 +84,9 @@ fn find_excess(refunds: [Refund], from: Payer, payments: [Payment]) -> Slot? {
 
   payments_by_name = payments.group_by(payment => (payment.crew, payment.worker))
   for name, given_back in refunds_by_name {
-    history = entries(group(payments_by_name, name), given_back, from)
+    history = ledger.entries(group(payments_by_name, name), given_back, from is :drawer)
     if ledger.first_overdrawn(history) is some(date) { return (name.0, name.1, date) }
   }
 
   none
-}
-
-fn entries(payments: [Payment], refunds: [Refund], from: Payer) -> List<Entry> {
-  paid_out = payments.map(payment => {
-    compensation = if from is :drawer { payment.compensation.units } else { 0 }
-    Entry { date: payment.date, paise: i128(payment.wages.units) + compensation }
-  })
-
-  paid_out + refunds.map(refund => Entry { date: refund.date, paise: -refund.amount.units })
 }

@@ -50,14 +50,19 @@ fn pits_table(pay: CrewPay) -> Text {
 fn wages_table(statement: Statement, pay: CrewPay) -> Text {
   proved require statement.crews.has(pay)
 
+  has_refunds = pay.accounts.any(account => account.refunded > 0)
   var rows = List<Row>()
   for account in pay.accounts {
-    amounts = [account.share, account.top_up, account.wage, account.paid].map(each => each.text())
+    var amounts =
+      [account.share, account.top_up, account.wage, account.paid].map(each => each.text())
+    if has_refunds { amounts.push(account.refunded.text()) }
     rows.push([label(statement, account.worker), days(account.half_days)] + amounts)
   }
 
   if rows.is_empty() { return "" }
-  aligned(["Worker"], ["Days", "Share", "Top-up", "Wage", "Paid"], rows)
+  var columns: Row = ["Days", "Share", "Top-up", "Wage", "Paid"]
+  if has_refunds { columns.push("Refunded") }
+  aligned(["Worker"], columns, rows)
 }
 
 fn arrears_section(statement: Statement) -> Text {
@@ -67,8 +72,9 @@ fn arrears_section(statement: Statement) -> Text {
       owed = money.add(account.arrears, account.compensation)
       if owed == 0 { continue }
 
-      // Compensation alone is for payments that were late, each by its own number of days.
-      days_late = if account.arrears > 0 { "{pay.days_late}" } else { "" }
+      // Compensation alone is for payments that were late, each by its own number of days. So too,
+      // each refund is owed back from its own date.
+      days_late = if account.arrears > 0 and account.refunded == 0 { "{pay.days_late}" } else { "" }
       amounts = [account.arrears, account.compensation, owed].map(each => each.text())
       rows.push([label(statement, account.worker), "{pay.crew.id}", days_late] + amounts)
     }

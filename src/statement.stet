@@ -9,7 +9,7 @@ import ./payments { is_false_list, is_received, of_crew, standing, wages_of }
 import ./pits
 import ./problems { Problem }
 import ./records { Case, Mark, Payment, WorkerId }
-import ./refunds
+import ./refunds { made_in }
 import ./register { Register, is_consistent, is_within_dates, lists_crew, lists_worker }
 
 // Only `Statement.new` can make one, so what's printed is what was proved.
@@ -59,7 +59,7 @@ spec fn has_its_pits(pay: CrewPay, case: Case) -> Bool {
 }
 
 // Whether each account belongs to a genuine worker who was credited or paid in this crew, and rests
-// only on those days and payments.
+// only on those days and payments, and on the worker's own refunds there.
 spec fn has_genuine_accounts(
   pay: CrewPay,
   case: Case,
@@ -68,11 +68,14 @@ spec fn has_genuine_accounts(
 ) -> Bool {
   marks = credited.filter(mark => mark.crew == pay.crew.id)
   crew_payments = of_crew(received, pay.crew.id)
+  crew_refunds = made_in(case.refunds, :worker, pay.crew.id)
   terms = scheduled_terms(pay.crew, case.schedule, case.as_of)
   every account in pay.accounts {
     not is_false(case.findings, pay.crew.id, account.worker)
       and is_member(account.worker, marks, crew_payments)
-      and is_settled(account, marks, crew_payments, case.schedule.minimum_daily_wage, terms)
+      and is_settled(
+        account, marks, crew_payments, crew_refunds, case.schedule.minimum_daily_wage, terms,
+      )
   }
 }
 
@@ -83,15 +86,18 @@ spec fn counts_days_late(pay: CrewPay, case: Case) -> Bool {
 }
 
 // Whether no worker is counted as paid, or asked for, money that wasn't paid in their own name or
-// that someone else drew, and none is left with less than their share or the minimum wage. This
-// says what would hurt, and uses none of the rules above.
+// that someone else drew, or that they've given back, and none is left with less than their share
+// or the minimum wage. This says what would hurt, and uses none of the rules above.
 spec fn wrongs_no_worker(pay: CrewPay, case: Case) -> Bool {
   every account in pay.accounts {
     received = wages_of(case.payments, pay.crew.id, account.worker)
       - wages_of(standing(case.findings), pay.crew.id, account.worker)
-    kept = received + account.arrears.units - account.overpaid.units
+    given_back = made_in(case.refunds, :worker, pay.crew.id)
+      .filter(refund => refund.worker == account.worker)
+      .sum(refund => refund.amount.units)
+    kept = received - given_back + account.arrears.units - account.overpaid.units
     account.paid.units == received
-      and account.overpaid.units <= received
+      and account.overpaid.units <= max(0, received - given_back)
       and kept >= account.share.units
       and 2 * kept >= case.schedule.minimum_daily_wage.units * account.half_days
   }
@@ -214,6 +220,8 @@ pub fn Statement.new(case: Case) -> Statement fails Problem | TooLarge {
   pits_by_crew = valued_pits.group_by(valued => valued.pit.crew)
   marks_by_crew = marks.group_by(mark => mark.crew)
   payments_by_crew = received.group_by(payment => payment.crew)
+  refunds_by_crew =
+    case.refunds.filter(refund => refund.from == :worker).group_by(refund => refund.crew)
   false_payments_by_crew = false_payments.group_by(payment => payment.crew)
   var crews = List<CrewPay>()
   for at, crew in case.crews {
@@ -234,6 +242,7 @@ pub fn Statement.new(case: Case) -> Statement fails Problem | TooLarge {
     crew_pits = group(pits_by_crew, crew.id)
     crew_marks = group(marks_by_crew, crew.id)
     crew_payments = group(payments_by_crew, crew.id)
+    crew_refunds = group(refunds_by_crew, crew.id)
     crew_false_payments = group(false_payments_by_crew, crew.id)
     prove identical(crew_pits, valued_pits.filter(valued => valued.pit.crew == crew.id))
     prove identical(crew_marks, marks.filter(mark => mark.crew == crew.id))
@@ -241,7 +250,8 @@ pub fn Statement.new(case: Case) -> Statement fails Problem | TooLarge {
     prove identical(crew_false_payments, of_crew(false_payments, crew.id))
     prove every payment in crew_false_payments { register.names.has(payment.worker) }
     pay = CrewPay(
-      crew, crew_pits, crew_marks, crew_payments, crew_false_payments, case.schedule, case.as_of,
+      crew, crew_pits, crew_marks, crew_payments, crew_refunds, crew_false_payments, case.schedule,
+      case.as_of,
     )
     proof filter_pits(valued_pits, crew.id)
     prove has_its_pits(pay, case)
