@@ -19,6 +19,8 @@ pub data CrewPay {
   // The payments to false names, and then what others drew in genuine workers' names, in order of
   // id and date. These are in no account.
   false_payments: List<Payment>,
+  // What has come back of those, in order of id, then date, then as entered.
+  drawer_refunds: List<Refund>,
 }
 
 pub spec fn half_days_of(marks: [Mark], worker: WorkerId) -> Int {
@@ -62,8 +64,8 @@ pub spec fn is_settled(
     and is_compensated(account, own_payments, own_refunds, terms)
 }
 
-// Takes the crew's own pits, credited marks, received payments, workers' refunds and payments in
-// false names.
+// Takes the crew's own pits, credited marks, received payments, workers' refunds, payments in
+// false names and drawers' refunds.
 internal fn CrewPay.new(
   crew: Crew,
   pits: [ValuedPit],
@@ -71,6 +73,7 @@ internal fn CrewPay.new(
   payments: [Payment],
   refunds: [Refund],
   false_payments: [Payment],
+  drawer_refunds: [Refund],
   schedule: Schedule,
   as_of: Date,
 ) -> CrewPay {
@@ -80,6 +83,7 @@ internal fn CrewPay.new(
     result.crew == crew
       and result.pits == pits
       and result.false_payments == false_payments
+      and is_permutation(result.drawer_refunds, drawer_refunds)
       and is_shared_out(result)
       and result.accounts.all_distinct(account => account.worker)
   }
@@ -172,6 +176,7 @@ internal fn CrewPay.new(
     days_late: terms.days_late(as_of),
     accounts,
     false_payments: copy false_payments,
+    drawer_refunds: drawer_refunds.sorted_by(refund => (refund.worker, refund.date)),
   }
 }
 

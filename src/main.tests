@@ -274,6 +274,30 @@ test "all of a payment can be given back on its own date" with scenarios {
   })
 }
 
+test "drawers' refunds are negative rows, and change nothing else" with scenarios {
+  with_tool(() => {
+    source = pond_and([not_received("south", "W4", `"wages": 330`)])
+    refunds = [
+      refund("south", "W4", "330", from: "drawer"),
+      refund("north", "W9", "400", from: "drawer"),
+    ]
+    printed = run_on(with_refunds(source, refunds)).stdout
+    (before, list) = printed.cut_text("AND NOT FROM THE WORKERS\n")
+    expect before == run_on(source).stdout.cut_text("AND NOT FROM THE WORKERS\n").0
+    expect before.contains("\nW4 Devi     south        100    90.00          4.50    94.50\n")
+    expect not printed.contains("Refunded")
+    expect list == """
+      Name used  Crew   Paid on      Amount
+      W9 Gopal   north  2026-03-16   900.00
+      W9 Gopal   north  2026-04-08  -400.00
+      W4 Devi    south  2026-03-16   330.00
+      W4 Devi    south  2026-04-08  -330.00
+      Total                          500.00
+
+      """
+  })
+}
+
 test "a refund is refused if it's too much, too early, too late or for nothing" with scenarios {
   with_tool(() => {
     too_much = "worker W4 has refunded more than the wages that crew south had paid them"

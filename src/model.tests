@@ -5,8 +5,8 @@ import ./earthwork { Length }
 import ./money { Money }
 import ./problems { Problem }
 import ./records {
-  Case, Crew, CrewId, FalseName, Fraction, Mark, Measurement, Payment, Pit, PitId, Presence, Refund,
-  Schedule, SoilType, WorkerId,
+  Case, Crew, CrewId, FalseName, Fraction, Mark, Measurement, Payer, Payment, Pit, PitId, Presence,
+  Refund, Schedule, SoilType, WorkerId,
 }
 import ./report
 import ./samples { march, pond }
@@ -70,8 +70,8 @@ type Event =
   | padded(Gang, Who, is_after: Bool, gap: Days, Presence)
   | exposed(Who, Gang?)
 
-// Some of the wages in a recorded payment come back, on its date or later.
-data Return { payment: u8, part: Thirds, days_later: u8 }
+// Some of a recorded payment, or of one on the false names' list, comes back on its date or later.
+data Return { payment: u8, from: Payer, part: Thirds, days_later: u8 }
 
 data Village {
   setting: Setting,
@@ -179,14 +179,20 @@ fn Village.case(self) -> Case {
   }
 
   for back in @returns {
-    if case.payments.is_empty() { break }
-    payment = case.payments[Int(back.payment) % case.payments.size]
+    sources = match back.from {
+      :worker => case.payments.map(p => Payment { ..p, compensation: 0 })
+      :drawer => Gang.all.flat_map(gang => false_payments(case, gang))
+    }
+
+    if sources.is_empty() { continue }
+    payment = sources[Int(back.payment) % sources.size]
     later = payment.date.plus_days(Int(back.days_later) / 2) else panic("that's a date")
     refund = Refund {
       crew: payment.crew,
       worker: payment.worker,
       date: min(later, case.as_of),
-      amount: Money.units(payment.wages.units * back.part / 3),
+      amount: Money.units((payment.wages.units + payment.compensation.units) * back.part / 3),
+      from: back.from,
     }
 
     if allows(case, refund) { case.refunds.push(refund) }
@@ -406,7 +412,20 @@ fn expected_from_false_names(case: Case) -> Int {
   Gang.all.sum(gang => false_payments(case, gang).sum(p => p.wages.units + p.compensation.units))
 }
 
-fn rupees(paise: Int) -> Text { "{paise / 100}.{(paise % 100).zero_pad(2)}" }
+fn drawer_refunds(case: Case, gang: Gang) -> List<Refund> {
+  var in_order = List<Refund>()
+  for who in Who.all {
+    own = case.refunds.filter(r => r.crew == gang.id and r.worker == who.id and r.from is :drawer)
+    for date in march(1).through(case.as_of) { in_order += own.filter(r => r.date == date) }
+  }
+
+  in_order
+}
+
+fn rupees(paise: Int) -> Text {
+  sign = if paise < 0 { "-" } else { "" }
+  "{sign}{paise.abs() / 100}.{(paise.abs() % 100).zero_pad(2)}"
+}
 
 // Writes a number that has this many decimal places, without any zeros at its end.
 fn shortest(units: Int, places: Size) -> Text {
@@ -490,6 +509,13 @@ fn expected_lists(case: Case) -> List<Text> {
         amounts: [payment.wages.units + payment.compensation.units],
       })
     }
+
+    for refund in drawer_refunds(case, gang) {
+      stolen.push(Entry {
+        words: "{named(case, refund.worker)} {gang.id} {refund.date}",
+        amounts: [-refund.amount.units],
+      })
+    }
   }
 
   expected_list("ARREARS TO PAY", "Worker Crew Days late Arrears Compensation Total", owed)
@@ -532,6 +558,7 @@ test "a statement matches the model" (village: Village) {
     expect pay.pits.map(valued => valued.pit) == dug(case, gang)
     expect pay.days_late == late_dates(case, gang).size
     expect pay.false_payments == false_payments(case, gang)
+    expect pay.drawer_refunds == drawer_refunds(case, gang)
   }
 
   everyone = expected[0] + expected[1]
@@ -540,6 +567,7 @@ test "a statement matches the model" (village: Village) {
   expect totals.compensation.units == everyone.sum(each => each.compensation)
   expect totals.overpaid.units == everyone.sum(each => each.overpaid)
   expect totals.paid_to_false_names.units == expected_from_false_names(case)
+  expect totals.to_recover_from_drawers() >= 0
 }
 
 test "every printed line matches the model, apart from its spacing" (village: Village) {
@@ -594,7 +622,10 @@ test "what was paid against false names changes no worker's account" (village: V
   honest = Case {
     ..case,
     payments: case.payments.filter(payment => not stolen.has(payment)),
-    // These would be refused, with no payment left to correct.
+    // These would be refused, with no payment left to give back or to correct.
+    refunds: case.refunds.filter(
+      r => not stolen.any(p => p.crew == r.crew and p.worker == r.worker)
+    ),
     findings: case.findings.filter(finding => {
       not (finding is :not_received(found) and stolen.any(p => is_same_day(p, found)))
     }),
@@ -602,4 +633,59 @@ test "what was paid against false names changes no worker's account" (village: V
 
   expect Statement(honest).crews.map(pay => pay.accounts)
     == Statement(case).crews.map(pay => pay.accounts)
+}
+
+test "a drawer's refund changes no account, and a worker's no false name's row" (village: Village) {
+  case = village.case()
+  if is_double_booked(case) { return }
+  both = Statement(case)
+  workers_only = Statement(Case { ..case, refunds: case.refunds.filter(r => r.from is :worker) })
+  drawers_only = Statement(Case { ..case, refunds: case.refunds.filter(r => r.from is :drawer) })
+  expect workers_only.crews.map(pay => pay.accounts) == both.crews.map(pay => pay.accounts)
+  expect report.render(workers_only).cut_text("WHOEVER").0
+    == report.render(both).cut_text("WHOEVER").0
+  expect report.render(drawers_only).cut_text("WHOEVER").1
+    == report.render(both).cut_text("WHOEVER").1
+}
+
+test "one more refund is accepted just if the model allows it" (
+  village: Village,
+  near: u8,
+  from: Payer,
+  part: Thirds,
+) {
+  var case = village.case()
+  if is_double_booked(case) or case.payments.is_empty() { return }
+  payment = case.payments[Int(near) % case.payments.size]
+  refund = Refund {
+    crew: payment.crew,
+    worker: payment.worker,
+    date: payment.date.plus_days(each(-1, 0, 70)) else panic("that's a date"),
+    amount: Money.units(payment.wages.units * part / 3 + each(0, 1)),
+    from,
+  }
+
+  is_allowed = allows(case, refund)
+  case.refunds.push(refund)
+  if is_allowed { _ = Statement(case) } else { expect Statement(case) fails Problem(_) }
+}
+
+test "once all is paid and given back, nothing is owed either way" (village: Village) {
+  var case = village.case()
+  if is_double_booked(case) { return }
+  date = case.as_of
+  for pay in Statement(case).crews {
+    crew = pay.crew.id
+    for account in pay.accounts {
+      worker = account.worker
+      compensation = account.compensation
+      case.payments.push(Payment { crew, worker, date, wages: account.arrears, compensation })
+      if account.overpaid > 0 {
+        case.refunds.push(Refund { crew, worker, date, amount: account.overpaid })
+      }
+    }
+  }
+
+  case.as_of = march(500)
+  expect Statement(case).totals is statement.Totals { arrears: 0, compensation: 0, overpaid: 0, .. }
 }

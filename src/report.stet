@@ -111,6 +111,15 @@ fn false_names_section(statement: Statement) -> Text {
       amount = money.add(payment.wages, payment.compensation)
       rows.push([label(statement, payment.worker), "{pay.crew.id}", "{payment.date}", "{amount}"])
     }
+
+    for refund in pay.drawer_refunds {
+      rows.push([
+        label(statement, refund.worker),
+        "{pay.crew.id}",
+        "{refund.date}",
+        "-{refund.amount}",
+      ])
+    }
   }
 
   list(
@@ -118,7 +127,7 @@ fn false_names_section(statement: Statement) -> Text {
     ["Name used", "Crew", "Paid on"],
     ["Amount"],
     rows,
-    ["Total", "", "", "{statement.totals.paid_to_false_names}"],
+    ["Total", "", "", "{statement.totals.to_recover_from_drawers()}"],
   )
 }
 

@@ -1,4 +1,4 @@
-import ./records { Case, FalseName, Payment }
+import ./records { Case, FalseName, Payment, Refund }
 import ./samples { march, pond, pond_json }
 
 test "a list with nothing in it says so" {
@@ -52,6 +52,29 @@ test "a false name's line includes the compensation that was paid to it" {
     W9 Gopal   north  2026-03-16   900.00
     W9 Gopal   south  2026-03-20   107.25
     Total                         1007.25
+    """)
+}
+
+test "drawers' refunds follow their crew's other rows, by id, then date, then as entered" {
+  var case = pond()
+  case.findings.push(:not_received(Payment { ..case.payments[0], wages: 5 }))
+  refund = Refund { crew: "north", worker: "W9", date: march(20), amount: 800, from: :drawer }
+  case.refunds = [
+    refund,
+    Refund { ..refund, amount: 1 },
+    Refund { ..refund, amount: 90 },
+    Refund { ..refund, date: march(17), amount: 9 },
+    Refund { ..refund, worker: "W1", date: march(30), amount: 5 },
+  ]
+  expect render(Statement(case)).contains("""
+    W9 Gopal   north  2026-03-16   900.00
+    W1 Asha    north  2026-03-16     5.00
+    W1 Asha    north  2026-03-30    -5.00
+    W9 Gopal   north  2026-03-17    -9.00
+    W9 Gopal   north  2026-03-20  -800.00
+    W9 Gopal   north  2026-03-20    -1.00
+    W9 Gopal   north  2026-03-20   -90.00
+    Total                            0.00
     """)
 }
 

@@ -4,7 +4,7 @@ import ./attendance
 import ./crew_pay { CrewPay, group, has_account, is_member, is_settled, is_shared_out }
 import ./false_names { is_false }
 import ./lateness { scheduled_terms }
-import ./money { Amount, TooLarge }
+import ./money { Amount, Money, TooLarge }
 import ./payments { is_false_list, is_received, of_crew, standing, wages_of }
 import ./pits
 import ./problems { Problem }
@@ -29,6 +29,7 @@ pub type Statement {
 spec fn names_everyone(pay: CrewPay, names: Map<WorkerId, Text>) -> Bool {
   every account in pay.accounts { names.has(account.worker) }
     and every payment in pay.false_payments { names.has(payment.worker) }
+    and every refund in pay.drawer_refunds { names.has(refund.worker) }
 }
 
 // What's owed is never set off against what's to be recovered.
@@ -36,7 +37,14 @@ pub data Totals {
   arrears: Amount,
   compensation: Amount,
   overpaid: Amount,
-  paid_to_false_names: Amount,
+  paid_to_false_names: Amount,  // All that was drawn, even if some has come back.
+  refunded_by_drawers: Amount = 0,
+}
+
+pub fn Totals.to_recover_from_drawers(self) -> Money {
+  claim result.units == @paid_to_false_names.units - @refunded_by_drawers.units
+
+  @paid_to_false_names - @refunded_by_drawers
 }
 
 // Whether the case has none of the faults that it could be refused for.
@@ -131,6 +139,8 @@ spec fn adds_up(totals: Totals, crews: [CrewPay]) -> Bool {
     and totals.overpaid.units == accounts.sum(account => account.overpaid.units)
     and totals.paid_to_false_names.units
       == false_payments.sum(payment => payment.wages.units + payment.compensation.units)
+    and totals.refunded_by_drawers.units
+      == crews.flat_map(pay => pay.drawer_refunds).sum(refund => refund.amount.units)
 }
 
 // Fails with a Problem if the case is inconsistent, or with TooLarge.
@@ -190,6 +200,12 @@ pub fn Statement.new(case: Case) -> Statement fails Problem | TooLarge {
   }
 
   claim if succeeds {
+    every pay in result.crews {
+      is_permutation(pay.drawer_refunds, made_in(case.refunds, :drawer, pay.crew.id))
+    }
+  }
+
+  claim if succeeds {
     every pay in result.crews { counts_wages_once(pay, case) }
   }
 
@@ -223,6 +239,8 @@ pub fn Statement.new(case: Case) -> Statement fails Problem | TooLarge {
   refunds_by_crew =
     case.refunds.filter(refund => refund.from == :worker).group_by(refund => refund.crew)
   false_payments_by_crew = false_payments.group_by(payment => payment.crew)
+  drawer_refunds_by_crew =
+    case.refunds.filter(refund => refund.from == :drawer).group_by(refund => refund.crew)
   var crews = List<CrewPay>()
   for at, crew in case.crews {
     invariant crews.map(pay => pay.crew) == case.crews[..at]
@@ -236,6 +254,10 @@ pub fn Statement.new(case: Case) -> Statement fails Problem | TooLarge {
       is_false_list(pay.false_payments, pay.crew.id, case.payments, case.findings)
     }
 
+    invariant every pay in crews {
+      is_permutation(pay.drawer_refunds, made_in(case.refunds, :drawer, pay.crew.id))
+    }
+
     invariant every pay in crews { counts_wages_once(pay, case) }
     invariant every pay in crews { names_everyone(pay, register.names) }
 
@@ -244,14 +266,15 @@ pub fn Statement.new(case: Case) -> Statement fails Problem | TooLarge {
     crew_payments = group(payments_by_crew, crew.id)
     crew_refunds = group(refunds_by_crew, crew.id)
     crew_false_payments = group(false_payments_by_crew, crew.id)
+    crew_drawer_refunds = group(drawer_refunds_by_crew, crew.id)
     prove identical(crew_pits, valued_pits.filter(valued => valued.pit.crew == crew.id))
     prove identical(crew_marks, marks.filter(mark => mark.crew == crew.id))
     prove identical(crew_payments, of_crew(received, crew.id))
     prove identical(crew_false_payments, of_crew(false_payments, crew.id))
     prove every payment in crew_false_payments { register.names.has(payment.worker) }
     pay = CrewPay(
-      crew, crew_pits, crew_marks, crew_payments, crew_refunds, crew_false_payments, case.schedule,
-      case.as_of,
+      crew, crew_pits, crew_marks, crew_payments, crew_refunds, crew_false_payments,
+      crew_drawer_refunds, case.schedule, case.as_of,
     )
     proof filter_pits(valued_pits, crew.id)
     prove has_its_pits(pay, case)
@@ -278,6 +301,7 @@ fn Totals.new(crews: [CrewPay]) -> Totals {
 
   accounts = crews.flat_map(pay => pay.accounts)
   false_payments = crews.flat_map(pay => pay.false_payments)
+  drawer_refunds = crews.flat_map(pay => pay.drawer_refunds)
   Totals {
     arrears: money.total(accounts, account => account.arrears),
     compensation: money.total(accounts, account => account.compensation),
@@ -286,10 +310,11 @@ fn Totals.new(crews: [CrewPay]) -> Totals {
       money.total(false_payments, payment => payment.wages),
       money.total(false_payments, payment => payment.compensation),
     ),
+    refunded_by_drawers: money.total(drawer_refunds, refund => refund.amount),
   }
 }
 
-// No pit, day or payment can drop out of a statement by belonging to none of its crews.
+// No pit, day, payment or refund can drop out of a statement by belonging to none of its crews.
 pub proof fn everything_has_a_crew(case: Case) {
   require is_consistent(case)
   claim every pit in pits.amended(case.pits, case.findings) { lists_crew(case, pit.crew) }
@@ -298,6 +323,7 @@ pub proof fn everything_has_a_crew(case: Case) {
   }
 
   claim every payment in case.payments { lists_crew(case, payment.crew) }
+  claim every refund in case.refunds { lists_crew(case, refund.crew) }
 }
 
 proof fn credits_listed_workers(case: Case) {
