@@ -15,6 +15,7 @@ import ./src/problems
 import ./src/records
 import ./src/report
 import ./src/statement
+import ./src/summaries
 
 // What goes in.
 pub type Case = records.Case
@@ -39,6 +40,11 @@ pub type ValuedPit = pits.ValuedPit
 pub type Account = accounts.Account
 pub type Totals = statement.Totals
 
+// Each person's totals, from a statement.
+pub type ByWorker = summaries.ByWorker
+pub type WorkerRow = summaries.WorkerRow
+pub type Figures = summaries.Figures
+
 // Why a case is refused.
 pub type Problem = problems.Problem
 pub type DoubleBooking = problems.DoubleBooking
@@ -58,3 +64,6 @@ pub type Percent = records.Percent
 
 // Returns a statement as plain text, to be read out at the meeting.
 pub fn render(corrected: Statement) -> Text fails TooLarge { report.render(corrected) }
+
+// Returns everyone's totals as plain text, for the office to settle up from.
+pub fn render_by_worker(totals: ByWorker) -> Text { report.render_by_worker(totals) }

@@ -5,11 +5,14 @@ must only panic explicitly
 import cli
 import io
 import json
-import remeasure { Case, Statement }
+import remeasure { ByWorker, Case, Statement }
 
 // Recalculates wages on village works after an open meeting. Reads the case, in JSON, from FILE or
 // from standard input.
-data Options { file: cli.File? }
+data Options {
+  file: cli.File?,
+  by_worker: Bool,  // print each worker's totals over all crews, in place of the statement
+}
 
 Options is cli.Cli { file as "FILE" }
 
@@ -19,7 +22,7 @@ fn main() -> u8 {
     return io.report(2, "remeasure: {e}")
   }
 
-  text = remeasure.render(Statement(Case.from_json(source))) catch e {
+  text = answer(Statement(Case.from_json(source)), options) catch e {
     place = if e is json.Error { offset: some(offset), .. } {
       before = source.slice(0, offset) else panic("an error's offset is within the source")
       "line {before.count(byte => byte == '\n') + 1}: "
@@ -33,4 +36,9 @@ fn main() -> u8 {
 
   io.write_stdout(text) catch e { return io.report(3, "remeasure: output was lost: {e}") }
   0
+}
+
+fn answer(statement: Statement, options: Options) -> Text {
+  if options.by_worker { return remeasure.render_by_worker(ByWorker(statement)) }
+  remeasure.render(statement)
 }

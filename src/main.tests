@@ -6,7 +6,9 @@ const pond_statement: Str = embed "../examples/pond.txt"
 
 fn with_tool(scene: fn()) { scenarios.run(main, autostart: false, files: [], scene) }
 
-fn run_on(source: [u8]) -> CommandResult { run_command("", input: source.utf8_lossy()) }
+fn run_on(source: [u8], options: Str = "") -> CommandResult {
+  run_command(options, input: source.utf8_lossy())
+}
 
 fn refused(message: Str) -> CommandResult {
   CommandResult { exit_code: 1, stderr: "remeasure: {message}\n" }
@@ -322,6 +324,30 @@ test "a false name can't refund, and a drawer can't refund more than was drawn" 
       == refused("{too_much} as worker W9 in crew north")
     expect run_with_refunds([refund("south", "W4", "240", from: "drawer")])
       == refused("{too_much} as worker W4 in crew south")
+  })
+}
+
+test "--by-worker prints each person's totals in place of the statement" with scenarios {
+  with_tool(() => {
+    expected = """
+      Wages as corrected on 2026-06-27
+
+      BY WORKER
+      Worker      Days     Wage     Paid  Refunded  Arrears  Compensation   To pay  To recover
+      W1 Asha        3  1800.00   900.00      0.00   900.00         45.00   945.00        0.00
+      W2 Bhanu       3  1800.00   900.00      0.00   900.00         45.00   945.00        0.00
+      W3 Chandra     3  1450.00   930.00      0.00   600.00         30.00   630.00       80.00
+      W4 Devi        3   750.00   990.00      0.00     0.00          0.00     0.00      240.00
+      W5 Eshwar    2.5   625.00   660.00      0.00     0.00          0.00     0.00       35.00
+      Total       14.5  6425.00  4380.00      0.00  2400.00        120.00  2520.00      355.00
+
+      """
+    expect run_on(pond_json, "--by-worker") == CommandResult { stdout: expected }
+
+    source = with_refunds(pond_json, [devis_refund(), refund("south", "W3", "50")])
+    expect run_on(source, "--by-worker").stdout.ends_with(
+      "\nTotal       14.5  6425.00  4380.00    290.00  2400.00        120.00  2520.00       65.00\n"
+    )
   })
 }
 

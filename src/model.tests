@@ -11,6 +11,7 @@ import ./records {
 import ./report
 import ./samples { march, pond }
 import ./statement { Statement }
+import ./summaries { ByWorker }
 
 // There are few of each thing, so that records and findings often meet.
 table Who | id: WorkerId {
@@ -525,6 +526,49 @@ fn expected_lists(case: Case) -> List<Text> {
       "Name used Crew Paid on Amount",
       stolen,
     )
+}
+
+// A line of the tables for settling up, which adds up these accounts.
+fn summed_line(words: Text, accounts: [Figures]) -> Text {
+  amounts = [
+    accounts.sum(each => each.wage),
+    accounts.sum(each => each.paid),
+    accounts.sum(each => each.refunded),
+    accounts.sum(each => each.arrears),
+    accounts.sum(each => each.compensation),
+    accounts.sum(each => each.arrears + each.compensation),
+    accounts.sum(each => each.overpaid),
+  ]
+  "{words} {shortest(5 * accounts.sum(each => each.halves), 1)} {amounts.map(rupees).join(" ")}"
+}
+
+// Takes each line's first cell and its accounts, and leaves out the lines that have none.
+fn expected_summary(
+  case: Case,
+  title: Text,
+  first_column: Str,
+  rows: [(Text, List<Figures>)],
+) -> List<Text> {
+  top: List<Text> = ["Wages as corrected on {case.as_of}", "", title]
+  all = rows.flat_map(row => row.1)
+  if all.is_empty() { return top + ["None"] }
+  top
+    + ["{first_column} Days Wage Paid Refunded Arrears Compensation To pay To recover"]
+    + rows.filter(row => not row.1.is_empty()).map(row => summed_line(row.0, row.1))
+    + [summed_line("Total", all)]
+}
+
+fn single_spaced(text: Str) -> List<Text> {
+  text.lines().map(line => line.words().list().join(" "))
+}
+
+test "everyone's totals match the model" (village: Village) {
+  case = village.case()
+  if is_double_booked(case) { return }
+  accounts = Gang.all.flat_map(gang => expected_accounts(case, gang))
+  rows = Who.all.map(who => (named(case, who.id), accounts.filter(each => each.worker == who.id)))
+  expect single_spaced(report.render_by_worker(ByWorker(Statement(case))))
+    == expected_summary(case, "BY WORKER", "Worker", rows)
 }
 
 test "a statement matches the model" (village: Village) {

@@ -1,10 +1,13 @@
-// A statement as plain text, to be read out at the meeting.
+// A statement as plain text, to be read out at the meeting, and the tables for settling up after
+// it.
 import printf
+import time { Date }
 import unicode
 import ./crew_pay { CrewPay }
 import ./money
 import ./records { WorkerId }
 import ./statement { Statement }
+import ./summaries { ByWorker, Figures }
 
 type Row = List<Text>
 
@@ -12,12 +15,40 @@ type Row = List<Text>
 const widest_cell = 100
 
 pub fn render(statement: Statement) -> Text {
-  var sections: List<Text> = ["Wages as corrected on {statement.as_of}\n"]
+  var sections: List<Text> = [heading(statement.as_of)]
   for pay in statement.crews { sections.push(crew_section(statement, pay)) }
   sections.push(arrears_section(statement))
   sections.push(overpaid_section(statement))
   sections.push(false_names_section(statement))
   sections.join("\n")
+}
+
+pub fn render_by_worker(totals: ByWorker) -> Text {
+  rows = totals.rows.map(row => figures_row("{row.worker} {row.name}", row.figures))
+  summary(totals.as_of, "BY WORKER", "Worker", rows, totals.total)
+}
+
+fn heading(as_of: Date) -> Text { "Wages as corrected on {as_of}\n" }
+
+fn summary(as_of: Date, title: Str, first_column: Str, rows: List<Row>, total: Figures) -> Text {
+  columns: Row = [
+    "Days", "Wage", "Paid", "Refunded", "Arrears", "Compensation", "To pay", "To recover",
+  ]
+  body = list(title, [first_column], columns, rows, figures_row("Total", total))
+  "{heading(as_of)}\n{body}"
+}
+
+fn figures_row(take first_cell: Text, figures: Figures) -> Row {
+  amounts = [
+    figures.wage,
+    figures.paid,
+    figures.refunded,
+    figures.arrears,
+    figures.compensation,
+    figures.to_pay,
+    figures.to_recover,
+  ]
+  [first_cell, days(figures.half_days)] + amounts.map(each => each.text())
 }
 
 fn crew_section(statement: Statement, pay: CrewPay) -> Text {

@@ -5,6 +5,12 @@ test "a list with nothing in it says so" {
   expect render(Statement(Case { ..pond(), findings: [] })).count("\nNone\n") == 3
 }
 
+test "with no accounts, None replaces everyone's totals" {
+  case = Case { ..pond(), attendance: [], payments: [], findings: [] }
+  expect render_by_worker(ByWorker(Statement(case)))
+    == "Wages as corrected on 2026-06-27\n\nBY WORKER\nNone\n"
+}
+
 test "a crew with no genuine worker still shows what its pits are worth" {
   var case = pond()
   for worker in case.workers {
@@ -83,6 +89,7 @@ test "a name or an id can't forge a line of the statement" {
   case.workers[0].name = "Asha\nFORGED"
   case.crews.push(records.Crew { ..case.crews[0], id: "east\nFORGED" })
   expect not render(Statement(case)).contains("\nFORGED")
+  expect not render_by_worker(ByWorker(Statement(case))).contains("\nFORGED")
 }
 
 test "a page of text that's pasted into one name leaves the other lines readable" {

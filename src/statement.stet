@@ -25,6 +25,7 @@ pub type Statement {
   pub readonly totals: Totals,
 }
   claim every pay in @crews { names_everyone(pay, @names) }
+  claim adds_up(@totals, @crews)
 
 spec fn names_everyone(pay: CrewPay, names: Map<WorkerId, Text>) -> Bool {
   every account in pay.accounts { names.has(account.worker) }

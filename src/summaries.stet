@@ -1,0 +1,115 @@
+// Each person's totals over all crews, for settling up. They're worked out only when asked for, so
+// a sum that's too large here can't refuse a statement.
+import time { Date }
+import ./accounts { Account }
+import ./crew_pay { group }
+import ./money { Amount, TooLarge }
+import ./records { WorkerId }
+import ./statement { Statement }
+
+// Some accounts, added up. What's to pay is never set off against what's to recover.
+pub data Figures {
+  half_days: Size,
+  wage: Amount,
+  paid: Amount,
+  refunded: Amount,
+  arrears: Amount,
+  compensation: Amount,
+  to_pay: Amount,  // The arrears and the compensation.
+  to_recover: Amount,
+}
+
+pub data WorkerRow { worker: WorkerId, name: Text, figures: Figures }
+
+pub type ByWorker {
+  pub readonly as_of: Date,
+  // One for each worker who has an account in any crew, in order of id.
+  pub readonly rows: List<WorkerRow>,
+  pub readonly total: Figures,
+}
+
+spec fn is_sum(figures: Figures, accounts: [Account]) -> Bool {
+  figures.half_days == accounts.sum(account => account.half_days)
+    and figures.wage.units == accounts.sum(account => account.wage.units)
+    and figures.paid.units == accounts.sum(account => account.paid.units)
+    and figures.refunded.units == accounts.sum(account => account.refunded.units)
+    and figures.arrears.units == accounts.sum(account => account.arrears.units)
+    and figures.compensation.units == accounts.sum(account => account.compensation.units)
+    and figures.to_pay.units == figures.arrears.units + figures.compensation.units
+    and figures.to_recover.units == accounts.sum(account => account.overpaid.units)
+}
+
+spec fn is_total(total: Figures, rows: [Figures]) -> Bool {
+  total.half_days == rows.sum(row => row.half_days)
+    and total.wage.units == rows.sum(row => row.wage.units)
+    and total.paid.units == rows.sum(row => row.paid.units)
+    and total.refunded.units == rows.sum(row => row.refunded.units)
+    and total.arrears.units == rows.sum(row => row.arrears.units)
+    and total.compensation.units == rows.sum(row => row.compensation.units)
+    and total.to_pay.units == rows.sum(row => row.to_pay.units)
+    and total.to_recover.units == rows.sum(row => row.to_recover.units)
+}
+
+spec fn all_accounts(statement: Statement) -> [Account] {
+  statement.crews.flat_map(pay => pay.accounts)
+}
+
+spec fn accounts_of(statement: Statement, worker: WorkerId) -> [Account] {
+  all_accounts(statement).filter(account => account.worker == worker)
+}
+
+pub fn ByWorker.new(statement: Statement) -> ByWorker fails TooLarge {
+  claim if succeeds {
+    every row in result.rows {
+      is_sum(row.figures, accounts_of(statement, row.worker))
+        and statement.names.get(row.worker) == row.name
+    }
+  }
+
+  claim if succeeds {
+    every worker: WorkerId {
+      (any row in result.rows { row.worker == worker })
+        == any account in all_accounts(statement) { account.worker == worker }
+    }
+  }
+
+  claim if succeeds {
+    every i in 1..result.rows.size { result.rows[i - 1].worker < result.rows[i].worker }
+  }
+
+  claim if succeeds { is_total(result.total, result.rows.map(row => row.figures)) }
+  claim if succeeds {
+    result.as_of == statement.as_of
+      and is_sum(result.total, all_accounts(statement))
+      and result.total.arrears == statement.totals.arrears
+      and result.total.compensation == statement.totals.compensation
+      and result.total.to_recover == statement.totals.overpaid
+  }
+
+  accounts = statement.crews.flat_map(pay => pay.accounts)
+  by_worker = accounts.group_by(account => account.worker)
+  var rows = List<WorkerRow>()
+  for worker in by_worker.keys().sorted() {
+    figures = Figures(group(by_worker, worker))
+    rows.push(WorkerRow { worker, name: statement.names[worker], figures })
+  }
+
+  ByWorker { as_of: statement.as_of, rows, total: Figures(accounts) }
+}
+
+fn Figures.new(accounts: [Account]) -> Figures {
+  claim if succeeds { is_sum(result, accounts) }
+
+  arrears = money.total(accounts, account => account.arrears)
+  compensation = money.total(accounts, account => account.compensation)
+  Figures {
+    half_days: Size.of(accounts.sum(account => i128(account.half_days))) else fail TooLarge {},
+    wage: money.total(accounts, account => account.wage),
+    paid: money.total(accounts, account => account.paid),
+    refunded: money.total(accounts, account => account.refunded),
+    arrears,
+    compensation,
+    to_pay: money.add(arrears, compensation),
+    to_recover: money.total(accounts, account => account.overpaid),
+  }
+}
