@@ -1,5 +1,6 @@
 // Corrects wages on village public works after an open meeting. Build a Case or read one with
-// `Case.from_json`, recalculate it with `Statement(case)`, and print that with `render`.
+// `Case.from_json`, recalculate it with `Statement(case)`, and print that with `render`. To settle
+// up, pass the statement to `ByWorker` or `Slip`.
 
 pub module
 
@@ -43,7 +44,10 @@ pub type Totals = statement.Totals
 // Each person's totals, from a statement.
 pub type ByWorker = summaries.ByWorker
 pub type WorkerRow = summaries.WorkerRow
+pub type Slip = summaries.Slip
+pub type CrewRow = summaries.CrewRow
 pub type Figures = summaries.Figures
+pub type UnlistedWorker = summaries.UnlistedWorker
 
 // Why a case is refused.
 pub type Problem = problems.Problem
@@ -67,3 +71,6 @@ pub fn render(corrected: Statement) -> Text fails TooLarge { report.render(corre
 
 // Returns everyone's totals as plain text, for the office to settle up from.
 pub fn render_by_worker(totals: ByWorker) -> Text { report.render_by_worker(totals) }
+
+// Returns one person's totals as plain text, to be handed to them.
+pub fn render_slip(slip: Slip) -> Text { report.render_slip(slip) }

@@ -351,6 +351,54 @@ test "--by-worker prints each person's totals in place of the statement" with sc
   })
 }
 
+test "--worker prints one person's slip, or None if they have no row" with scenarios {
+  with_tool(() => {
+    expected = """
+      Wages as corrected on 2026-06-27
+
+      WORKER W3 Chandra
+      Crew   Days     Wage    Paid  Refunded  Arrears  Compensation  To pay  To recover
+      north     2  1200.00  600.00      0.00   600.00         30.00  630.00        0.00
+      south     1   250.00  330.00      0.00     0.00          0.00    0.00       80.00
+      Total     3  1450.00  930.00      0.00   600.00         30.00  630.00       80.00
+
+      """
+    expect run_on(pond_json, "--worker W3") == CommandResult { stdout: expected }
+    expect run_on(pond_json.replace("W3", "-W3"), "--worker -W3")
+      == CommandResult { stdout: expected.replace("W3", "-W3") }
+    expect run_on(pond_json, "--worker W9")
+      == CommandResult { stdout: "Wages as corrected on 2026-06-27\n\nWORKER W9 Gopal\nNone\n" }
+  })
+}
+
+test "an id that the case doesn't list, or both options, exits with 2" with scenarios {
+  with_tool(() => {
+    expect run_on(pond_json, "--worker W7")
+      == CommandResult { exit_code: 2, stderr: "remeasure: the case lists no worker W7\n" }
+
+    reason = "remeasure: --by-worker and --worker can't be used together (see --help)\n"
+    for source in [pond_json, ""] {
+      expect run_on(source, "--by-worker --worker W3")
+        == CommandResult { exit_code: 2, stderr: reason }
+    }
+  })
+}
+
+test "a case that's refused is refused with either option, whatever the id" with scenarios {
+  with_tool(() => {
+    // The arrears fit in 64 bits and so does the compensation, but not the two together.
+    too_large = pond_json
+      .replace("250", "4000000000000000")
+      .replace("0.05", "100")
+      .replace("2026-06-27", "2026-03-20")
+    for options in ["", "--by-worker", "--worker W9", "--worker W7"] {
+      expect run_on(too_large, options) == refused("the figures are too large to calculate exactly")
+      expect run_on(with_refunds(pond_json, [refund("south", "W7", "1")]), options)
+        == refused("worker W7 isn't in the list of workers")
+    }
+  })
+}
+
 test "an id or a soil type can't add a line to a refusal, or hide the rest of it" with scenarios {
   with_tool(() => {
     expect run_on(pond_json.replace(`"worker": "W9"}`, `"worker": "W8\n  worker W1"}`))

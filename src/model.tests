@@ -11,7 +11,7 @@ import ./records {
 import ./report
 import ./samples { march, pond }
 import ./statement { Statement }
-import ./summaries { ByWorker }
+import ./summaries { ByWorker, Slip }
 
 // There are few of each thing, so that records and findings often meet.
 table Who | id: WorkerId {
@@ -569,6 +569,18 @@ test "everyone's totals match the model" (village: Village) {
   rows = Who.all.map(who => (named(case, who.id), accounts.filter(each => each.worker == who.id)))
   expect single_spaced(report.render_by_worker(ByWorker(Statement(case))))
     == expected_summary(case, "BY WORKER", "Worker", rows)
+}
+
+test "each person's slip matches the model" (village: Village, who: Who) {
+  case = village.case()
+  if is_double_booked(case) { return }
+  var rows = List<(Text, List<Figures>)>()
+  for gang in Gang.all {
+    rows.push(("{gang.id}", expected_accounts(case, gang).filter(each => each.worker == who.id)))
+  }
+
+  expect single_spaced(report.render_slip(Slip(Statement(case), who.id)))
+    == expected_summary(case, "WORKER {named(case, who.id)}", "Crew", rows)
 }
 
 test "a statement matches the model" (village: Village) {

@@ -86,6 +86,10 @@ pub fn Register.new(case: Case) -> Register {
     every worker in case.workers { result.names.get(worker.id) == worker.name }
   }
 
+  claim if succeeds {
+    every id: WorkerId { result.names.has(id) == lists_worker(case, id) }
+  }
+
   var register = Register { names: Map(), crews: Map() }
   for at, worker in case.workers {
     invariant case.workers[..at].all_distinct(each => each.id)

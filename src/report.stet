@@ -7,7 +7,7 @@ import ./crew_pay { CrewPay }
 import ./money
 import ./records { WorkerId }
 import ./statement { Statement }
-import ./summaries { ByWorker, Figures }
+import ./summaries { ByWorker, Figures, Slip }
 
 type Row = List<Text>
 
@@ -26,6 +26,12 @@ pub fn render(statement: Statement) -> Text {
 pub fn render_by_worker(totals: ByWorker) -> Text {
   rows = totals.rows.map(row => figures_row("{row.worker} {row.name}", row.figures))
   summary(totals.as_of, "BY WORKER", "Worker", rows, totals.total)
+}
+
+pub fn render_slip(slip: Slip) -> Text {
+  title = printf.replace_control_chars("WORKER {slip.worker} {slip.name}")
+  rows = slip.rows.map(row => figures_row("{row.crew}", row.figures))
+  summary(slip.as_of, title, "Crew", rows, slip.total)
 }
 
 fn heading(as_of: Date) -> Text { "Wages as corrected on {as_of}\n" }
@@ -112,7 +118,7 @@ fn arrears_section(statement: Statement) -> Text {
   }
 
   totals = statement.totals
-  owed = money.add(totals.arrears, totals.compensation)
+  owed = totals.to_pay()
   list(
     "ARREARS TO PAY",
     ["Worker", "Crew"],

@@ -90,6 +90,7 @@ test "a name or an id can't forge a line of the statement" {
   case.crews.push(records.Crew { ..case.crews[0], id: "east\nFORGED" })
   expect not render(Statement(case)).contains("\nFORGED")
   expect not render_by_worker(ByWorker(Statement(case))).contains("\nFORGED")
+  expect not render_slip(Slip(Statement(case), "W1")).contains("\nFORGED")
 }
 
 test "a page of text that's pasted into one name leaves the other lines readable" {

@@ -42,6 +42,8 @@ pub data Totals {
   refunded_by_drawers: Amount = 0,
 }
 
+pub fn Totals.to_pay(self) -> Amount fails TooLarge { money.add(@arrears, @compensation) }
+
 pub fn Totals.to_recover_from_drawers(self) -> Money {
   claim result.units == @paid_to_false_names.units - @refunded_by_drawers.units
 
@@ -214,6 +216,10 @@ pub fn Statement.new(case: Case) -> Statement fails Problem | TooLarge {
 
   claim if succeeds {
     every worker in case.workers { result.names.get(worker.id) == worker.name }
+  }
+
+  claim if succeeds {
+    every id: WorkerId { result.names.has(id) == lists_worker(case, id) }
   }
 
   register = Register(case)

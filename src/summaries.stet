@@ -1,10 +1,11 @@
 // Each person's totals over all crews, for settling up. They're worked out only when asked for, so
 // a sum that's too large here can't refuse a statement.
+import printf
 import time { Date }
 import ./accounts { Account }
-import ./crew_pay { group }
+import ./crew_pay { CrewPay, group }
 import ./money { Amount, TooLarge }
-import ./records { WorkerId }
+import ./records { CrewId, WorkerId }
 import ./statement { Statement }
 
 // Some accounts, added up. What's to pay is never set off against what's to recover.
@@ -26,6 +27,27 @@ pub type ByWorker {
   // One for each worker who has an account in any crew, in order of id.
   pub readonly rows: List<WorkerRow>,
   pub readonly total: Figures,
+}
+
+pub data CrewRow { crew: CrewId, figures: Figures }
+
+// One person's totals. It holds nothing of anyone else, so it can be handed to them.
+pub type Slip {
+  pub readonly as_of: Date,
+  pub readonly worker: WorkerId,
+  pub readonly name: Text,
+  // One for each crew where they have an account, in the order of the case's crews.
+  pub readonly rows: List<CrewRow>,
+  pub readonly total: Figures,
+}
+
+// A slip was asked for, with an id that the case doesn't list.
+pub data UnlistedWorker { worker: WorkerId }
+
+UnlistedWorker is Shown {
+  fn text(self) -> Text {
+    printf.replace_control_chars("the case lists no worker {@worker}")
+  }
 }
 
 spec fn is_sum(figures: Figures, accounts: [Account]) -> Bool {
@@ -56,6 +78,18 @@ spec fn all_accounts(statement: Statement) -> [Account] {
 
 spec fn accounts_of(statement: Statement, worker: WorkerId) -> [Account] {
   all_accounts(statement).filter(account => account.worker == worker)
+}
+
+spec fn accounts_in(pay: CrewPay, worker: WorkerId) -> [Account] {
+  pay.accounts.filter(account => account.worker == worker)
+}
+
+// Whether the rows are the worker's accounts in just those crews where they have one, in order.
+spec fn are_own_rows(rows: [CrewRow], crews: [CrewPay], worker: WorkerId) -> Bool {
+  own_crews = crews.filter(pay => accounts_in(pay, worker).size > 0)
+  rows.size == own_crews.size and every i, row in rows {
+    row.crew == own_crews[i].crew.id and is_sum(row.figures, accounts_in(own_crews[i], worker))
+  }
 }
 
 pub fn ByWorker.new(statement: Statement) -> ByWorker fails TooLarge {
@@ -95,6 +129,33 @@ pub fn ByWorker.new(statement: Statement) -> ByWorker fails TooLarge {
   }
 
   ByWorker { as_of: statement.as_of, rows, total: Figures(accounts) }
+}
+
+pub fn Slip.new(statement: Statement, worker: WorkerId) -> Slip fails UnlistedWorker | TooLarge {
+  claim if statement.names.has(worker) { succeeds or fails TooLarge } else { fails }
+  claim if succeeds {
+    result.as_of == statement.as_of
+      and result.worker == worker
+      and statement.names.get(worker) == result.name
+  }
+
+  claim if succeeds { are_own_rows(result.rows, statement.crews, worker) }
+  claim if succeeds { is_sum(result.total, accounts_of(statement, worker)) }
+  claim if succeeds { is_total(result.total, result.rows.map(row => row.figures)) }
+
+  // If this is too large, the statement is refused as it's printed, and so is every slip from it.
+  _ = statement.totals.to_pay()
+  name = statement.names.get(worker) else fail UnlistedWorker { worker }
+
+  var rows = List<CrewRow>(), accounts = List<Account>()
+  for pay in statement.crews {
+    own = pay.accounts.filter(account => account.worker == worker)
+    if own.is_empty() { continue }
+    rows.push(CrewRow { crew: pay.crew.id, figures: Figures(own) })
+    accounts += own
+  }
+
+  Slip { as_of: statement.as_of, worker, name, rows, total: Figures(accounts) }
 }
 
 fn Figures.new(accounts: [Account]) -> Figures {

@@ -33,7 +33,22 @@ fn lavish() -> Case {
   case
 }
 
-test "a sum that's too large refuses the table, but not the statement" {
+test "a sum that's too large refuses the table, but not the statement or a slip" {
   statement = Statement(lavish())
   expect ByWorker(statement) fails TooLarge {}
+  expect Slip(statement, "W2").total.to_recover == Money.units(1 << 62)
+}
+
+test "a slip's rows are in the case's order of crews, and add up to that worker's row" {
+  case = pond()
+  statement = Statement(Case { ..case, crews: case.crews.reversed() })
+  slip = Slip(statement, "W3")
+  expect slip.rows.map(row => row.crew) == ["south", "north"]
+  expect slip.total == ByWorker(statement).rows[2].figures
+}
+
+test "there's no slip for an unlisted id, which can't add a line to the reason" {
+  expect Slip(Statement(pond()), "w3") fails UnlistedWorker { worker: "w3" }
+  unlisted = UnlistedWorker { worker: "W7\nW3" }
+  expect "{unlisted}" == "the case lists no worker W7\u{FFFD}W3"
 }
