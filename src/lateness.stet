@@ -97,8 +97,25 @@ fn money_days(wage: Amount, payments: [Payment], refunds: [Refund], terms: Terms
   claim if succeeds { result.units == exact }
   claim fails == (exact > Int.max_value())
 
-  in_order = ledger.entries(payments, refunds, with_compensation: false)
-    .sorted_by(entry => terms.days_late(entry.date))
+  var in_order = ledger.entries(payments, refunds, with_compensation: false)
+  spec history = in_order
+  in_order.sort_by(entry => terms.days_late(entry.date))
+  prove every days: Int {
+    unpaid_after(wage, payments, refunds, terms, days)
+      == max(0, wage.units - history.sum(entry => counted_after(entry, terms, days)))
+  } by {
+    unpaid_by_entries(wage, payments, refunds, history, terms, days)
+  }
+
+  prove every entry in history { entry.date <= terms.as_of }
+  prove every entry in in_order { terms.days_late(entry.date) <= terms.days_late(terms.as_of) }
+
+  prove every days: Int {
+    history.sum(entry => counted_after(entry, terms, days))
+      == in_order.sum(entry => counted_after(entry, terms, days))
+  } by {
+    permutation_sum(history, in_order, entry => counted_after(entry, terms, days))
+  }
 
   // This goes below 0 while the worker is overpaid, so that giving the excess back earns nothing.
   var shortfall = i128(wage.units)
@@ -158,4 +175,36 @@ proof fn between_entries(
 
 spec fn counted_after(entry: Entry, terms: Terms, days: Int) -> Int {
   if terms.days_late(entry.date) <= days { entry.paise } else { 0 }
+}
+
+proof fn unpaid_by_entries(
+  wage: Amount,
+  payments: [Payment],
+  refunds: [Refund],
+  history: [Entry],
+  terms: Terms,
+  days: Int,
+) {
+  spec paid = payments.map(payment => ledger.paid_out(payment, false))
+  spec refunded = refunds.map(refund => ledger.given_back(refund))
+
+  require history == paid + refunded
+
+  claim unpaid_after(wage, payments, refunds, terms, days)
+    == max(0, wage.units - history.sum(entry => counted_after(entry, terms, days)))
+
+  sum_join(paid, refunded, entry => counted_after(entry, terms, days))
+  prove paid.sum(entry => counted_after(entry, terms, days))
+    == payments.sum(payment => if terms.days_late(payment.date) <= days {
+      payment.wages.units
+    } else {
+      0
+    })
+
+  prove refunded.sum(entry => counted_after(entry, terms, days))
+    == -refunds.sum(refund => if terms.days_late(refund.date) <= days {
+      refund.amount.units
+    } else {
+      0
+    })
 }

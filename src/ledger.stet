@@ -8,13 +8,38 @@ pub type Paise = i128 where -(1 << 64) <= it <= 1 << 64
 // Money that was paid out, or if it's negative, given back.
 pub data Entry { date: Date, paise: Paise }
 
-pub fn entries(payments: [Payment], refunds: [Refund], with_compensation: Bool) -> List<Entry> {
-  paid_out = payments.map(payment => {
-    compensation = if with_compensation { payment.compensation.units } else { 0 }
-    Entry { date: payment.date, paise: i128(payment.wages.units) + compensation }
+pub spec fn paid_out_by(payments: [Payment], with_compensation: Bool, date: Date) -> Int {
+  payments.sum(payment => if payment.date <= date {
+    payment.wages.units + if with_compensation { payment.compensation.units } else { 0 }
+  } else {
+    0
   })
+}
 
-  paid_out + refunds.map(refund => Entry { date: refund.date, paise: -refund.amount.units })
+pub spec fn given_back_by(refunds: [Refund], date: Date) -> Int {
+  refunds.sum(refund => if refund.date <= date { refund.amount.units } else { 0 })
+}
+
+pub fn entries(payments: [Payment], refunds: [Refund], with_compensation: Bool) -> List<Entry> {
+  claim result
+    == payments.map(payment => paid_out(payment, with_compensation))
+      + refunds.map(refund => given_back(refund))
+  claim every date: Date {
+    balance_on(result, date)
+      == paid_out_by(payments, with_compensation, date) - given_back_by(refunds, date)
+  }
+
+  payments.map(payment => paid_out(payment, with_compensation))
+    + refunds.map(refund => given_back(refund))
+}
+
+pub fn paid_out(payment: Payment, with_compensation: Bool) -> Entry {
+  compensation = if with_compensation { payment.compensation.units } else { 0 }
+  Entry { date: payment.date, paise: i128(payment.wages.units) + compensation }
+}
+
+pub fn given_back(refund: Refund) -> Entry {
+  Entry { date: refund.date, paise: -refund.amount.units }
 }
 
 // What had been paid out by the end of the date, less what had been given back.
@@ -32,10 +57,37 @@ pub fn first_overdrawn(history: [Entry]) -> Date? {
   in_order = history.sorted_by(entry => entry.date)
   var balance: i128 = 0
   for at, entry in in_order {
+    invariant balance == in_order[..at].sum(each => each.paise)
+    invariant every date: Date {
+      if at == in_order.size or date < in_order[at].date { balance_on(history, date) >= 0 }
+    }
+
     balance += entry.paise
     is_last_of_date = at + 1 == in_order.size or in_order[at + 1].date > entry.date
+    prove every date: Date {
+      if entry.date <= date and (at + 1 == in_order.size or date < in_order[at + 1].date) {
+        balance_on(history, date) == balance
+      }
+    } by {
+      balance_between(history, in_order, at + 1, date)
+    }
+
     if is_last_of_date and balance < 0 { return entry.date }
   }
 
   none
+}
+
+// On a date between two entries, just the first `made` of them count.
+proof fn balance_between(history: [Entry], in_order: [Entry], made: Int, date: Date) {
+  require is_permutation(history, in_order), 0 <= made <= in_order.size
+  require every entry in in_order[..made] { entry.date <= date }
+  require every entry in in_order[made..] { entry.date > date }
+  claim balance_on(history, date) == in_order[..made].sum(each => each.paise)
+
+  sum_join(in_order[..made], in_order[made..], entry => if entry.date <= date {
+    entry.paise
+  } else {
+    0
+  })
 }

@@ -1,8 +1,8 @@
-// The check that each refund gives back money that had really gone out.
+// The money that came back, and the check that it had really gone out.
 import time { Date }
 import ./crew_pay { group }
 import ./false_names { FalseNames, is_false }
-import ./ledger
+import ./ledger { given_back_by, paid_out_by }
 import ./problems { Problem }
 import ./records { Case, CrewId, Payer, Payment, Refund, Slot, WorkerId }
 
@@ -10,33 +10,32 @@ import ./records { Case, CrewId, Payer, Payment, Refund, Slot, WorkerId }
 type Name = (CrewId, WorkerId)
 
 pub spec fn made_in(refunds: [Refund], from: Payer, crew: CrewId) -> [Refund] {
+  claim every refund in result { refunds.has(refund) }
+
   refunds.filter(refund => refund.from == from).filter(refund => refund.crew == crew)
 }
 
-// What this payer had given back for the name by the end of the date, in paise.
-spec fn refunded_by(refunds: [Refund], from: Payer, name: Name, date: Date) -> Int {
+spec fn refunds_for(refunds: [Refund], from: Payer, name: Name) -> [Refund] {
   refunds
     .filter(refund => refund.from == from)
     .filter(refund => (refund.crew, refund.worker) == name)
-    .sum(refund => if refund.date <= date { refund.amount.units } else { 0 })
+}
+
+spec fn payments_to(payments: [Payment], name: Name) -> [Payment] {
+  payments.filter(payment => (payment.crew, payment.worker) == name)
 }
 
 // A worker can only give back wages, but a drawer owes the compensation too.
-spec fn refundable(payment: Payment, from: Payer) -> Int {
-  payment.wages.units + if from is :drawer { payment.compensation.units } else { 0 }
-}
-
-spec fn refundable_by(payments: [Payment], from: Payer, name: Name, date: Date) -> Int {
-  payments
-    .filter(payment => (payment.crew, payment.worker) == name)
-    .sum(payment => if payment.date <= date { refundable(payment, from) } else { 0 })
+spec fn is_covered_for(refunds: [Refund], from: Payer, payments: [Payment], name: Name) -> Bool {
+  every date: Date {
+    given_back_by(refunds_for(refunds, from, name), date)
+      <= paid_out_by(payments_to(payments, name), from is :drawer, date)
+  }
 }
 
 spec fn is_covered(refunds: [Refund], from: Payer, payments: [Payment]) -> Bool {
   opaque
-  every name: Name, date: Date {
-    refunded_by(refunds, from, name, date) <= refundable_by(payments, from, name, date)
-  }
+  every name: Name { is_covered_for(refunds, from, payments, name) }
 }
 
 // Whether the case's refunds have none of the faults that it could be refused for.
@@ -48,6 +47,13 @@ pub spec fn are_possible(case: Case, false_payments: [Payment]) -> Bool {
   }
     and is_covered(case.refunds, :worker, case.payments)
     and is_covered(case.refunds, :drawer, false_payments)
+}
+
+// Returns this payer's refunds in each crew, as they were entered.
+pub fn by_crew(refunds: [Refund], from: Payer) -> Map<CrewId, List<Refund>> {
+  claim every crew: CrewId { identical(group(result, crew), made_in(refunds, from, crew)) }
+
+  refunds.filter(refund => refund.from == from).group_by(refund => refund.crew)
 }
 
 // Takes all that the false names' list shows as drawn, and fails if a refund is impossible.
@@ -80,13 +86,42 @@ fn find_excess(refunds: [Refund], from: Payer, payments: [Payment]) -> Slot? {
 
   refunds_by_name =
     refunds.filter(refund => refund.from == from).group_by(refund => (refund.crew, refund.worker))
+  prove every name: Name {
+    refunds_by_name.has(name) or refunds_for(refunds, from, name).size == 0
+  }
+
+  prove every name: Name {
+    refunds_by_name.has(name) or is_covered_for(refunds, from, payments, name)
+  }
+
   if refunds_by_name.is_empty() { return none }
 
   payments_by_name = payments.group_by(payment => (payment.crew, payment.worker))
   for name, given_back in refunds_by_name {
+    invariant every each, _ in refunds_by_name {
+      _rest.has(each) or is_covered_for(refunds, from, payments, each)
+    }
+
+    prove identical(given_back, refunds_for(refunds, from, name))
+    prove identical(group(payments_by_name, name), payments_to(payments, name))
     history = ledger.entries(group(payments_by_name, name), given_back, from is :drawer)
-    if ledger.first_overdrawn(history) is some(date) { return (name.0, name.1, date) }
+    if ledger.first_overdrawn(history) is some(date) {
+      prove not is_covered_for(refunds, from, payments, name)
+      return (name.0, name.1, date)
+    }
+
+    prove is_covered_for(refunds, from, payments, name)
   }
 
   none
+}
+
+// The order of the false names' list makes no difference to the check.
+pub proof fn in_any_order(case: Case, a: [Payment], b: [Payment]) {
+  require is_permutation(a, b)
+  claim are_possible(case, a) == are_possible(case, b)
+
+  prove every name: Name, date: Date {
+    paid_out_by(payments_to(a, name), true, date) == paid_out_by(payments_to(b, name), true, date)
+  }
 }

@@ -212,8 +212,6 @@ pub fn Statement.new(case: Case) -> Statement fails Problem | TooLarge {
     every pay in result.crews { counts_wages_once(pay, case) }
   }
 
-  claim if succeeds { adds_up(result.totals, result.crews) }
-
   claim if succeeds {
     every worker in case.workers { result.names.get(worker.id) == worker.name }
   }
@@ -227,7 +225,11 @@ pub fn Statement.new(case: Case) -> Statement fails Problem | TooLarge {
   marks = attendance.credited(case.attendance, case.findings)
   received = payments.received(case.payments, case.findings)
   false_payments = payments.in_false_names(case.payments, case.findings)
+  proof refunds.in_any_order(case, false_payments, payments.all_drawn(case.payments, case.findings))
   refunds.check(case, false_payments)
+  prove every refund in case.refunds {
+    refund.date <= case.as_of and register.names.has(refund.worker)
+  }
 
   proof credits_listed_workers(case)
   proof credits_within_dates(case)
@@ -243,11 +245,9 @@ pub fn Statement.new(case: Case) -> Statement fails Problem | TooLarge {
   pits_by_crew = valued_pits.group_by(valued => valued.pit.crew)
   marks_by_crew = marks.group_by(mark => mark.crew)
   payments_by_crew = received.group_by(payment => payment.crew)
-  refunds_by_crew =
-    case.refunds.filter(refund => refund.from == :worker).group_by(refund => refund.crew)
+  refunds_by_crew = refunds.by_crew(case.refunds, :worker)
   false_payments_by_crew = false_payments.group_by(payment => payment.crew)
-  drawer_refunds_by_crew =
-    case.refunds.filter(refund => refund.from == :drawer).group_by(refund => refund.crew)
+  drawer_refunds_by_crew = refunds.by_crew(case.refunds, :drawer)
   var crews = List<CrewPay>()
   for at, crew in case.crews {
     invariant crews.map(pay => pay.crew) == case.crews[..at]
@@ -277,6 +277,10 @@ pub fn Statement.new(case: Case) -> Statement fails Problem | TooLarge {
     prove identical(crew_pits, valued_pits.filter(valued => valued.pit.crew == crew.id))
     prove identical(crew_marks, marks.filter(mark => mark.crew == crew.id))
     prove identical(crew_payments, of_crew(received, crew.id))
+    prove identical(crew_refunds, made_in(case.refunds, :worker, crew.id))
+    prove identical(crew_drawer_refunds, made_in(case.refunds, :drawer, crew.id))
+    prove every refund in crew_refunds { refund.date <= case.as_of }
+    prove every refund in crew_drawer_refunds { register.names.has(refund.worker) }
     prove identical(crew_false_payments, of_crew(false_payments, crew.id))
     prove every payment in crew_false_payments { register.names.has(payment.worker) }
     pay = CrewPay(

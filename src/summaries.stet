@@ -123,12 +123,27 @@ pub fn ByWorker.new(statement: Statement) -> ByWorker fails TooLarge {
   accounts = statement.crews.flat_map(pay => pay.accounts)
   by_worker = accounts.group_by(account => account.worker)
   var rows = List<WorkerRow>()
-  for worker in by_worker.keys().sorted() {
+  workers = by_worker.keys().sorted()
+  prove every account in accounts { statement.names.has(account.worker) }
+  prove every worker: WorkerId {
+    workers.has(worker) == any account in accounts { account.worker == worker }
+  }
+
+  for at, worker in workers {
+    invariant rows.map(row => row.worker) == workers[..at]
+    invariant every row in rows {
+      is_sum(row.figures, accounts_of(statement, row.worker))
+        and statement.names.get(row.worker) == row.name
+    }
+
+    prove identical(group(by_worker, worker), accounts_of(statement, worker))
     figures = Figures(group(by_worker, worker))
     rows.push(WorkerRow { worker, name: statement.names[worker], figures })
   }
 
-  ByWorker { as_of: statement.as_of, rows, total: Figures(accounts) }
+  total = Figures(accounts)
+  proof rows_add_up(total, rows, accounts)
+  ByWorker { as_of: statement.as_of, rows, total }
 }
 
 pub fn Slip.new(statement: Statement, worker: WorkerId) -> Slip fails UnlistedWorker | TooLarge {
@@ -148,7 +163,16 @@ pub fn Slip.new(statement: Statement, worker: WorkerId) -> Slip fails UnlistedWo
   name = statement.names.get(worker) else fail UnlistedWorker { worker }
 
   var rows = List<CrewRow>(), accounts = List<Account>()
-  for pay in statement.crews {
+  for at, pay in statement.crews {
+    invariant are_own_rows(rows, statement.crews[..at], worker)
+    invariant identical(
+      accounts,
+      statement.crews[..at]
+        .flat_map(each => each.accounts)
+        .filter(account => account.worker == worker),
+    )
+    invariant have_same_sums(rows.map(row => row.figures), accounts)
+
     own = pay.accounts.filter(account => account.worker == worker)
     if own.is_empty() { continue }
     rows.push(CrewRow { crew: pay.crew.id, figures: Figures(own) })
@@ -172,5 +196,76 @@ fn Figures.new(accounts: [Account]) -> Figures {
     compensation,
     to_pay: money.add(arrears, compensation),
     to_recover: money.total(accounts, account => account.overpaid),
+  }
+}
+
+spec fn have_same_sums(rows: [Figures], accounts: [Account]) -> Bool {
+  rows.sum(row => row.half_days) == accounts.sum(account => account.half_days)
+    and rows.sum(row => row.wage.units) == accounts.sum(account => account.wage.units)
+    and rows.sum(row => row.paid.units) == accounts.sum(account => account.paid.units)
+    and rows.sum(row => row.refunded.units) == accounts.sum(account => account.refunded.units)
+    and rows.sum(row => row.arrears.units) == accounts.sum(account => account.arrears.units)
+    and rows.sum(row => row.compensation.units)
+      == accounts.sum(account => account.compensation.units)
+    and rows.sum(row => row.to_pay.units)
+      == accounts.sum(account => account.arrears.units)
+        + accounts.sum(account => account.compensation.units)
+    and rows.sum(row => row.to_recover.units) == accounts.sum(account => account.overpaid.units)
+}
+
+// Each account is in just one worker's row.
+proof fn rows_add_up(total: Figures, rows: [WorkerRow], accounts: [Account]) {
+  require is_sum(total, accounts), rows.all_distinct(row => row.worker)
+  require every account in accounts {
+    any row in rows { row.worker == account.worker }
+  }
+
+  require every row in rows {
+    is_sum(row.figures, accounts.filter(account => account.worker == row.worker))
+  }
+
+  claim is_total(total, rows.map(row => row.figures))
+
+  column_adds_up(rows, accounts, row => row.half_days, account => account.half_days)
+  column_adds_up(rows, accounts, row => row.wage.units, account => account.wage.units)
+  column_adds_up(rows, accounts, row => row.paid.units, account => account.paid.units)
+  column_adds_up(rows, accounts, row => row.refunded.units, account => account.refunded.units)
+  column_adds_up(rows, accounts, row => row.arrears.units, account => account.arrears.units)
+  column_adds_up(
+    rows,
+    accounts,
+    row => row.compensation.units,
+    account => account.compensation.units,
+  )
+  column_adds_up(rows, accounts, row => row.to_recover.units, account => account.overpaid.units)
+  prove rows.sum(row => row.figures.to_pay.units)
+    == rows.sum(row => row.figures.arrears.units) + rows.sum(row => row.figures.compensation.units)
+}
+
+proof fn column_adds_up(
+  rows: [WorkerRow],
+  accounts: [Account],
+  in_row: fn(Figures) -> Int,
+  in_account: fn(Account) -> Int,
+) {
+  require rows.all_distinct(row => row.worker)
+  require every account in accounts {
+    any row in rows { row.worker == account.worker }
+  }
+
+  require every row in rows {
+    in_row(row.figures) == accounts.filter(account => account.worker == row.worker).sum(in_account)
+  }
+
+  claim rows.map(row => row.figures).sum(in_row) == accounts.sum(in_account)
+  decreases rows.size
+
+  if rows.last() is some(last) {
+    column_adds_up(
+      rows[..rows.size - 1],
+      accounts.filter(account => account.worker != last.worker),
+      in_row,
+      in_account,
+    )
   }
 }
