@@ -64,8 +64,8 @@ pub spec fn is_settled(
     and is_compensated(account, own_payments, own_refunds, terms)
 }
 
-// Takes the crew's own pits, credited marks, received payments, workers' refunds, payments in
-// false names and drawers' refunds.
+// Takes the crew's own pits, credited marks, received payments, workers' refunds and payments in
+// false names. The caller adds the drawers' refunds afterward, so that they can't reach an account.
 internal fn CrewPay.new(
   crew: Crew,
   pits: [ValuedPit],
@@ -73,7 +73,6 @@ internal fn CrewPay.new(
   payments: [Payment],
   refunds: [Refund],
   false_payments: [Payment],
-  drawer_refunds: [Refund],
   schedule: Schedule,
   as_of: Date,
 ) -> CrewPay {
@@ -83,7 +82,6 @@ internal fn CrewPay.new(
     result.crew == crew
       and result.pits == pits
       and result.false_payments == false_payments
-      and is_permutation(result.drawer_refunds, drawer_refunds)
       and is_shared_out(result)
       and result.accounts.all_distinct(account => account.worker)
   }
@@ -176,7 +174,7 @@ internal fn CrewPay.new(
     days_late: terms.days_late(as_of),
     accounts,
     false_payments: copy false_payments,
-    drawer_refunds: drawer_refunds.sorted_by(refund => (refund.worker, refund.date)),
+    drawer_refunds: [],
   }
 }
 

@@ -16,7 +16,7 @@ fn pay(marks: [Mark], payments: [Payment]) -> CrewPay {
   findings: List<Finding> = [:false_name(FalseName { worker: "W9" })]
   kept = received(payments, findings)
   stolen = in_false_names(payments, findings)
-  CrewPay(case.crews[0], dug, marks, kept, [], stolen, [], case.schedule, case.as_of)
+  CrewPay(case.crews[0], dug, marks, kept, [], stolen, case.schedule, case.as_of)
 }
 
 test "the pits' value is shared by days, and a tie for an odd paisa goes to the first id" {

@@ -56,6 +56,11 @@ pub fn by_crew(refunds: [Refund], from: Payer) -> Map<CrewId, List<Refund>> {
   refunds.filter(refund => refund.from == from).group_by(refund => refund.crew)
 }
 
+// Returns the refunds in order of worker's id, then date, then as entered.
+pub fn in_order(refunds: [Refund]) -> List<Refund> {
+  refunds.sorted_by(refund => (refund.worker, refund.date))
+}
+
 // Takes all that the false names' list shows as drawn, and fails if a refund is impossible.
 pub fn check(case: Case, false_payments: [Payment]) {
   claim succeeds == are_possible(case, false_payments)

@@ -1,4 +1,6 @@
 // The library's entry point: `Statement.new(case)` recalculates a whole case.
+part refunds_apart
+
 import time { Date }
 import ./attendance
 import ./crew_pay { CrewPay, group, has_account, is_member, is_settled, is_shared_out }
@@ -8,7 +10,7 @@ import ./money { Amount, Money, TooLarge }
 import ./payments { is_false_list, is_received, of_crew, standing, wages_of }
 import ./pits
 import ./problems { Problem }
-import ./records { Case, Mark, Payment, WorkerId }
+import ./records { Case, Mark, Payment, Refund, WorkerId }
 import ./refunds { made_in }
 import ./register { Register, is_consistent, is_within_dates, lists_crew, lists_worker }
 
@@ -146,6 +148,26 @@ spec fn adds_up(totals: Totals, crews: [CrewPay]) -> Bool {
       == crews.flat_map(pay => pay.drawer_refunds).sum(refund => refund.amount.units)
 }
 
+// The next two name the code's own steps, and so say nothing of whether those are right. They say
+// what each part of a statement is made from, for the proofs in refunds_apart.stet.
+spec fn has_false_rows(pay: CrewPay, case: Case, drawn: [Payment]) -> Bool {
+  pay.false_payments == of_crew(drawn, pay.crew.id)
+    and pay.drawer_refunds == refunds.in_order(made_in(case.refunds, :drawer, pay.crew.id))
+}
+
+spec fn has_accounts_from(pay: CrewPay, case: Case, credited: [Mark], received: [Payment]) -> Bool {
+  CrewPay(
+    pay.crew,
+    pay.pits,
+    credited.filter(mark => mark.crew == pay.crew.id),
+    of_crew(received, pay.crew.id),
+    made_in(case.refunds, :worker, pay.crew.id),
+    pay.false_payments,
+    case.schedule,
+    case.as_of,
+  ) returns alone and alone.accounts == pay.accounts
+}
+
 // Fails with a Problem if the case is inconsistent, or with TooLarge.
 pub fn Statement.new(case: Case) -> Statement fails Problem | TooLarge {
   claim if is_sound(case) { succeeds or fails TooLarge } else { fails }
@@ -220,6 +242,23 @@ pub fn Statement.new(case: Case) -> Statement fails Problem | TooLarge {
     every id: WorkerId { result.names.has(id) == lists_worker(case, id) }
   }
 
+  claim if succeeds {
+    every pay in result.crews {
+      has_false_rows(pay, case, payments.in_false_names(case.payments, case.findings))
+    }
+  }
+
+  claim if succeeds {
+    attendance.credited(case.attendance, case.findings) == result.attendance
+      and payments.received(case.payments, case.findings) == result.payments
+  }
+
+  claim if succeeds {
+    every pay in result.crews {
+      has_accounts_from(pay, case, result.attendance, result.payments)
+    }
+  }
+
   register = Register(case)
   valued_pits = pits.corrected(case.pits, case.findings).map(pit => pits.valued(pit, case.schedule))
   marks = attendance.credited(case.attendance, case.findings)
@@ -265,6 +304,8 @@ pub fn Statement.new(case: Case) -> Statement fails Problem | TooLarge {
       is_permutation(pay.drawer_refunds, made_in(case.refunds, :drawer, pay.crew.id))
     }
 
+    invariant every pay in crews { has_false_rows(pay, case, false_payments) }
+    invariant every pay in crews { has_accounts_from(pay, case, marks, received) }
     invariant every pay in crews { counts_wages_once(pay, case) }
     invariant every pay in crews { names_everyone(pay, register.names) }
 
@@ -283,10 +324,13 @@ pub fn Statement.new(case: Case) -> Statement fails Problem | TooLarge {
     prove every refund in crew_drawer_refunds { register.names.has(refund.worker) }
     prove identical(crew_false_payments, of_crew(false_payments, crew.id))
     prove every payment in crew_false_payments { register.names.has(payment.worker) }
-    pay = CrewPay(
-      crew, crew_pits, crew_marks, crew_payments, crew_refunds, crew_false_payments,
-      crew_drawer_refunds, case.schedule, case.as_of,
+    var pay = CrewPay(
+      crew, crew_pits, crew_marks, crew_payments, crew_refunds, crew_false_payments, case.schedule,
+      case.as_of,
     )
+    pay.drawer_refunds = refunds.in_order(crew_drawer_refunds)
+    prove has_false_rows(pay, case, false_payments)
+    prove has_accounts_from(pay, case, marks, received)
     proof filter_pits(valued_pits, crew.id)
     prove has_its_pits(pay, case)
     prove names_everyone(pay, register.names)

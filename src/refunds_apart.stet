@@ -1,0 +1,45 @@
+// Proofs that compare two statements, for cases that differ only in their refunds.
+part of statement
+
+// However the workers' refunds change, each crew's rows in the false names' list stay the same.
+pub proof fn workers_refunds_change_no_false_row(case: Case, others: List<Refund>) {
+  require others.filter(refund => refund.from == :drawer)
+    == case.refunds.filter(refund => refund.from == :drawer)
+  claim if Statement(case) returns a and Statement(Case { ..case, refunds: others }) returns b {
+    a.crews.size == b.crews.size and every i, pay in a.crews {
+      b.crews[i].false_payments == pay.false_payments
+        and b.crews[i].drawer_refunds == pay.drawer_refunds
+    }
+  }
+}
+
+// However the drawers' refunds change, every account stays the same, even to the odd paisa.
+pub proof fn drawers_refunds_change_no_account(case: Case, others: List<Refund>) {
+  require others.filter(refund => refund.from == :worker)
+    == case.refunds.filter(refund => refund.from == :worker)
+
+  spec changed = Case { ..case, refunds: others }
+  claim if Statement(case) returns a and Statement(changed) returns b {
+    a.crews.size == b.crews.size and every i, pay in a.crews { b.crews[i].accounts == pay.accounts }
+  }
+
+  if Statement(case) returns a and Statement(changed) returns b {
+    prove a.crews.size == b.crews.size and a.attendance == b.attendance and a.payments == b.payments
+    prove every i, pay in a.crews {
+      b.crews[i].crew == pay.crew and b.crews[i].false_payments == pay.false_payments
+    }
+
+    prove every i, pay in a.crews { b.crews[i].pits == pay.pits } by {
+      same_pits(pay, b.crews[i], case)
+    }
+  }
+}
+
+proof fn same_pits(a: CrewPay, b: CrewPay, case: Case) {
+  require a.crew == b.crew, has_its_pits(a, case), has_its_pits(b, case)
+  claim a.pits == b.pits
+
+  prove a.pits.size == b.pits.size
+  prove every i, valued in a.pits { valued.pit == b.pits[i].pit }
+  prove every i, valued in a.pits { valued == b.pits[i] }
+}
