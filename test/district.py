@@ -3,7 +3,8 @@
 
 Each worker digs 12 cubic metres in 6 days, and was paid 1,320 for it as soft soil. The meeting finds
 that the soil was hard, that one name in ten is false, that someone else drew 100 of everyone's pay,
-and that a seventh day was added for everyone after the work ended.
+and that a seventh day was added for everyone after the work ended. Later, each genuine worker
+gives back 60, and the drawers give back 30 for every name.
 """
 import json
 import os
@@ -44,17 +45,56 @@ def district(crew_size):
     return case
 
 
-for crew_size in (10, WORKERS):
+def refunds(crew_size):
+    for n in range(WORKERS):
+        who = {"crew": f"C{n // crew_size}", "worker": f"W{n}", "date": "2026-04-11"}
+        yield {**who, "amount": 30, "from": "drawer"}
+        if n % 10 != 0:
+            yield {**who, "amount": 60}
+
+
+def save(case):
     with open("case.json", "w") as file:
-        json.dump(district(crew_size), file)
-    run = subprocess.run([os.environ["PROGRAM"], "case.json"], stdout=subprocess.PIPE, check=True)
-    statement = run.stdout.decode()
+        file.write(json.dumps(case))
+
+
+def run(*options):
+    command = [os.environ["PROGRAM"], *options, "case.json"]
+    return subprocess.run(command, stdout=subprocess.PIPE, check=True).stdout.decode()
+
+
+def totals_in(text):
+    return [line.split()[1:] for line in text.splitlines() if line.startswith("Total ")]
+
+
+def settled(count):
+    """The Total row for this many workers. The 60 that each gave back is 80 days late."""
+    paise = [216000, 122000, 6000, 100000, 4940, 104940, 0]
+    return [f"{count * 6}"] + [f"{count * each // 100}.{count * each % 100:02}" for each in paise]
+
+
+for crew_size in (10, WORKERS):
+    case = district(crew_size)
+    save(case)
+    statement = run()
 
     # Nine workers share ten pits of 1,944, so each is 940 short, and 100 days late.
     genuine = WORKERS // 10 * 9
-    totals = [line.split()[1:] for line in statement.splitlines() if line.startswith("Total ")]
+    totals = totals_in(statement)
     assert totals == [
         [f"{genuine * 940}.00", f"{genuine * 47}.00", f"{genuine * 987}.00"],
         [f"{(WORKERS - genuine) * 1320 + genuine * 100}.00"],
     ], totals
     assert "WHO WERE OVERPAID\nNone\n" in statement
+
+    save({**case, "refunds": list(refunds(crew_size))})
+    totals = totals_in(run())
+    assert totals == [
+        settled(genuine)[4:7],
+        [f"{(WORKERS - genuine) * 1320 + genuine * 100 - WORKERS * 30}.00"],
+    ], totals
+
+    by_worker = run("--by-worker")
+    assert totals_in(by_worker) == [settled(genuine)], totals_in(by_worker)
+    assert by_worker.count("\nW") == genuine + 1
+    assert totals_in(run("--worker", "W1")) == [settled(1)]
