@@ -64,6 +64,8 @@
   shows money that someone else drew. With no rows, `None` replaces the table.
 - Giving both options exits with 2 before the case is read. A refused case exits with 1 whatever id
   is given. If `--worker` is repeated, the last one counts.
+- A table of totals whose own sums won't fit in 64 bits is refused as too large, even if the
+  statement isn't.
 - A genuine worker who was paid for days they didn't work is listed as overpaid, unless a
   `not_received` finding says that someone else drew that pay. They keep their row, even with no days
   and nothing paid.

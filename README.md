@@ -20,8 +20,21 @@ That prints [examples/pond.txt](examples/pond.txt), which has each crew's workin
     Total                         2400.00        120.00  2520.00
 
 followed by what to recover from overpaid workers, and what was paid against false names. With no
-file, it reads standard input. It exits with 1 if the case is refused, 2 for a bad option or a file
-that can't be read, and 3 if the output was lost.
+file, it reads standard input.
+
+To settle up with people, either of two options prints one table in place of the statement.
+`--by-worker` has a row for each worker, summed over all crews. `--worker ID` is one person's slip:
+
+    tmp/main --worker W3 examples/pond.json
+
+    WORKER W3 Chandra
+    Crew   Days     Wage    Paid  Refunded  Arrears  Compensation  To pay  To recover
+    north     2  1200.00  600.00      0.00   600.00         30.00  630.00        0.00
+    south     1   250.00  330.00      0.00     0.00          0.00    0.00       80.00
+    Total     3  1450.00  930.00      0.00   600.00         30.00  630.00       80.00
+
+It exits with 1 if the case is refused, 2 for a bad option, both of those options, an id that the
+case doesn't list or a file that can't be read, and 3 if the output was lost.
 
 ## A case
 
@@ -37,6 +50,7 @@ in metres with up to three, and dates are written as 2026-03-02. Fields in brack
 | `pits` | `id`, `crew`, `length`, `width`, `depth`, `soil` |
 | `attendance` | `crew`, `worker`, `date`, [`presence`: `full`, which is the default, `half` or `absent`] |
 | `payments` | `crew`, `worker`, `date`, `wages`, [`compensation`]. A date before the crew's first day is refused, so enter an advance on the first day. |
+| [`refunds`] | `crew`, `worker`, `date`, `amount`, [`from`: `worker`, which is the default, or `drawer`, for whoever drew pay in that name]. Record money that comes back here, and leave the payment as it was. |
 | `findings` | A `type`, with the fields below. A later finding replaces an earlier one on the same point. |
 
 | `type` | Fields | What it does |
@@ -50,12 +64,12 @@ in metres with up to three, and dates are written as 2026-03-02. Fields in brack
 
 ## Using the library
 
-The library uses no files and no clock. Add it to your project with `stet add DIR village/remeasure`,
-where DIR is this folder. [remeasure.stet](remeasure.stet) lists all that it offers. Build a `Case`
-or read one from JSON, and pass it to `Statement`:
+The library uses no files and no clock. Add it to your project with `stet add DIR
+village/remeasure`, where DIR is this folder. [remeasure.stet](remeasure.stet) lists all that it
+offers. Build a `Case` or read one from JSON, and pass it to `Statement`:
 
 ```stet
-import village/remeasure { Case, Statement }
+import village/remeasure { ByWorker, Case, Slip, Statement, WorkerId }
 
 fn print_arrears(source: [u8]) {
   for pay in Statement(Case.from_json(source)).crews {
@@ -64,13 +78,26 @@ fn print_arrears(source: [u8]) {
 }
 ```
 
-`Statement` fails with a `Problem` if the case is inconsistent, and with `TooLarge` if a figure won't
-fit in 64 bits. `render` turns a statement into the command's text.
+`Statement` fails with a `Problem` if the case is inconsistent, and with `TooLarge` if a figure
+won't fit in 64 bits. `render` turns a statement into the command's text.
+
+`ByWorker` and `Slip` have each person's totals, and `render_by_worker` and `render_slip` their
+text:
+
+```stet
+fn settle_up(statement: Statement, id: WorkerId) {
+  for row in ByWorker(statement).rows { Console.print("{row.name} {row.figures.to_pay}") }
+  Console.print(remeasure.render_slip(Slip(statement, id)))
+}
+```
+
+Both can fail with `TooLarge`, and `Slip` fails with `UnlistedWorker` for an id that the case
+doesn't list.
 
 ## What's proved
 
-The proofs start at a `Case` and stop at the `Statement` that the library returns. They cover every
-case, and most are claims on `Statement.new` in src/statement.stet.
+The proofs start at a `Case` and stop at the `Statement`, `ByWorker` or `Slip` that the library
+returns. They cover every case, and most are claims on `Statement.new` in src/statement.stet.
 
 **From the records and findings**
 
@@ -83,41 +110,62 @@ case, and most are claims on `Statement.new` in src/statement.stet.
   listed under two ids counts as two workers, until the meeting finds one of them false.
 - What a genuine worker received in a crew on a date is the wages and compensation recorded there,
   less what the last `not_received` finding for it says that someone else drew.
-- Every crew is listed once, and every pit, day and payment belongs to one of them. In each, every
-  genuine worker who was credited or recorded as paid has exactly one account, and nobody else has
-  one.
+- Every crew is listed once, and every pit, day, payment and refund belongs to one of them. In each,
+  every genuine worker who was credited or recorded as paid has exactly one account, and nobody else
+  has one.
 
 **Wages**
 
 - A crew earns the value of its pits, or nothing if no genuine worker attended. Its shares add up
   exactly to that, before any top-up. Each is less than a paisa from its exact fraction by days.
 - A wage is the share or the schedule's minimum wage for the days, whichever is more.
-- What was paid, plus arrears, less what's to be recovered, is exactly the wage. No account has both
-  arrears and money to recover.
-- Compensation is the schedule's daily percentage of what was unpaid on each late day, to the nearest
-  paisa, less any that was already paid. Late days are counted from the dates: they start once the
-  schedule's days to pay have passed since that crew's last day.
+- What was paid, less the worker's own refunds in that crew, plus arrears, less what's still to be
+  recovered, is exactly the wage. No account has both arrears and money to recover.
+- Compensation is the schedule's daily percentage of what was unpaid on each late day, to the
+  nearest paisa, less any that was already paid. Late days are counted from the dates: they start
+  once the schedule's days to pay have passed since that crew's last day. A payment or a worker's
+  refund counts from the day after its date.
 
 **Money to recover**
 
 - A false name has no account in a crew that it was struck from. A genuine worker's account counts
   only what they received in their own name in that crew, so nothing that was paid to a false name,
   or that someone else drew, is counted as paid to them or recovered from them. Nobody is asked for
-  more than they received, or left with less than their share or the minimum wage.
+  more than they received less what they gave back, or left with less than their share or the
+  minimum wage.
 - A crew's list of false payments has each payment to a false name, as often as it was made. Then it
   has each `not_received` finding that stands, unless it's for nothing or the name is false there.
   It has nothing else.
-- A crew's Paid column and the wages on that list add up exactly to the wages recorded as paid in it.
-- The four totals are the sums of the accounts and of those lists.
+- A crew's Paid column and the wages on that list add up exactly to the wages recorded as paid in
+  it.
+- A crew's list of drawers' refunds has each one that was made there, and nothing else.
+- The statement's totals are the sums of the accounts and of those lists. What's still to recover
+  from drawers is what they drew, less what they refunded.
+- If two accepted cases differ only in drawers' refunds, every account is the same. If they differ
+  only in workers' refunds, each crew's false payments and drawers' refunds are the same, in the
+  same order (src/refunds_apart.stet).
+
+**Each person's totals** (src/summaries.stet)
+
+- `ByWorker` has one row for each worker who has an account in any crew, in order of id, and no
+  other. Each figure is the sum of that worker's own accounts, and To pay is arrears plus
+  compensation.
+- Its total is the sum of its rows, and has the statement's arrears, compensation and overpayments.
+- A `Slip` has a row for each crew where that worker has an account, in the case's order, with just
+  that account's figures. Its total is the sum of those rows. There's no slip for an id that the
+  case doesn't list, and one for any other can only be refused with `TooLarge`.
 
 **Refusals**
 
 - A case is refused if it has a repeated or unknown id, a soil with no rate, a measurement with no
-  dimension, one of the faults in its dates that NOTES.md lists, someone left with more than a day on
-  a date, or a `not_received` finding that stands and has no payment or gives more than was recorded.
-  Any other `Case` can only be refused with `TooLarge`.
-- Each sum or product that can raise `TooLarge` does so just when it won't fit in 64 bits. That
-  includes figures on the way, such as a pit's area, or the unpaid wages added up over the late days.
+  dimension, one of the faults in its dates that NOTES.md lists, someone left with more than a day
+  on a date, or a `not_received` finding that stands and has no payment or gives more than was
+  recorded. It's also refused if a refund is for nothing, is after the statement or is from a worker
+  whose name is false there, or if by the end of any date the refunds for a name exceed the limit in
+  NOTES.md. Any other `Case` can only be refused with `TooLarge`.
+- Each sum or product in a statement that can raise `TooLarge` does so just when it won't fit in 64
+  bits. That includes figures on the way, such as a pit's area, a wage plus the worker's refunds, or
+  the unpaid wages added up over the late days.
 - No case makes the program's own code overflow or index out of range, even in printing. Only
   the library can make or change a `Statement`, and it has the name of everyone that it lists.
 
@@ -132,14 +180,14 @@ is false, and no case is known that does that:
 ## What's only tested
 
 - Reading the JSON, which includes refusing an unknown field or a negative figure.
-- Printing the statement or a refusal, and the command's exit codes.
-- Which reason a refusal gives, and that it lists every day that's booked twice.
-- That a case of ordinary size never comes to a figure that's too large. The claim on
-  `Statement.new` would allow `TooLarge` for any case.
-- That the rows for pay not received are in order of id and date.
+- Printing the statement, the totals, a slip or a refusal, and the command's options and exit codes.
+- Which reason and date a refusal gives, and that it lists every day that's booked twice.
+- That a case of ordinary size never comes to a figure that's too large. The claims on
+  `Statement.new`, `ByWorker.new` and `Slip.new` would allow `TooLarge` for any case.
+- That the rows for pay not received and for drawers' refunds are in order of id and date.
 - Who gets an odd paisa, and that the order of the records makes no difference.
 
-Whole statements, and every line that's printed for them, are compared with a plain model on
-generated villages, whose schedules and crews' dates vary. A script runs the built program on 50,000
-workers, and another runs the example above in a new project. [NOTES.md](NOTES.md) has the open
-questions and the smaller rules.
+Whole statements, and every line that's printed for them or their totals, are compared with a plain
+model on generated villages, whose schedules and crews' dates vary. A script runs the built program
+on 50,000 workers, and another runs the examples above in a new project. [NOTES.md](NOTES.md) has
+the open questions and the smaller rules.
