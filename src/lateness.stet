@@ -193,6 +193,7 @@ proof fn unpaid_by_entries(
   claim unpaid_after(wage, payments, refunds, terms, days)
     == max(0, wage.units - history.sum(entry => counted_after(entry, terms, days)))
 
+  // The entries' sum splits into one for the payments and one for the refunds.
   sum_join(paid, refunded, entry => counted_after(entry, terms, days))
   prove paid.sum(entry => counted_after(entry, terms, days))
     == payments.sum(payment => if terms.days_late(payment.date) <= days {

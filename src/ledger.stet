@@ -57,6 +57,7 @@ pub fn first_overdrawn(history: [Entry]) -> Date? {
   in_order = history.sorted_by(entry => entry.date)
   var balance: i128 = 0
   for at, entry in in_order {
+    // The balance is that of the entries so far, and no earlier date ended below 0.
     invariant balance == in_order[..at].sum(each => each.paise)
     invariant every date: Date {
       if at == in_order.size or date < in_order[at].date { balance_on(history, date) >= 0 }

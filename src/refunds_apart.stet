@@ -24,11 +24,6 @@ pub proof fn drawers_refunds_change_no_account(case: Case, others: List<Refund>)
   }
 
   if Statement(case) returns a and Statement(changed) returns b {
-    prove a.crews.size == b.crews.size and a.attendance == b.attendance and a.payments == b.payments
-    prove every i, pay in a.crews {
-      b.crews[i].crew == pay.crew and b.crews[i].false_payments == pay.false_payments
-    }
-
     prove every i, pay in a.crews { b.crews[i].pits == pay.pits } by {
       same_pits(pay, b.crews[i], case)
     }
@@ -38,8 +33,4 @@ pub proof fn drawers_refunds_change_no_account(case: Case, others: List<Refund>)
 proof fn same_pits(a: CrewPay, b: CrewPay, case: Case) {
   require a.crew == b.crew, has_its_pits(a, case), has_its_pits(b, case)
   claim a.pits == b.pits
-
-  prove a.pits.size == b.pits.size
-  prove every i, valued in a.pits { valued.pit == b.pits[i].pit }
-  prove every i, valued in a.pits { valued == b.pits[i] }
 }
