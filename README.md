@@ -189,5 +189,6 @@ is false, and no case is known that does that:
 
 Whole statements, and every line that's printed for them or their totals, are compared with a plain
 model on generated villages, whose schedules and crews' dates vary. A script runs the built program
-on 50,000 workers, and another runs the examples above in a new project. [NOTES.md](NOTES.md) has
-the open questions and the smaller rules.
+on 50,000 workers. slow/other_project.py runs the examples above in a new project. That can take
+over a minute, so the gate leaves it out: run it by hand, from an empty folder.
+[NOTES.md](NOTES.md) has the open questions and the smaller rules.
