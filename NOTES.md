@@ -1,14 +1,14 @@
 # Notes
 
 ## Open questions for the owner
-- A genuine worker may give money back in a crew, and a later meeting may then find that their name
-  is false there. That refund is now refused, as the ticket asks, and no list can show it as owed
-  back to them. Entering it as a drawer's would leave a false name's pay recovered from a genuine
-  worker. Should there be a way to record it? For now, the office has to return it outside the case.
+- One of a person's joined ids may be false in a crew. Should the wages recorded under it there count
+  toward the limit on their own refunds? For now they don't, since that would accept a false name's
+  pay from a genuine worker, who might have no row in that crew to show it as owed back (rule 3).
 
 ## Rules that must always hold
 1. A crew's shares add up exactly to its earnings, before any minimum wage top-up.
-2. Nobody is credited with two full days on one date, or with anything more than one.
+2. Nobody is credited with two full days on one date, or with anything more than one, over all of
+   their joined ids.
 3. Money paid against a false name is never recovered from the genuine workers.
 4. My share follows my days, to the paisa, and I never get less than the minimum wage for them.
 5. What I was paid, less what I gave back, plus my arrears, less what I must still give back, is
@@ -23,10 +23,22 @@
     false names' list.
 11. My totals are exactly the sums of my own rows in the crews, and everyone's add up to the
     statement's totals.
+12. I have at most one row in a crew, however many of my ids the meeting has joined.
+13. Joining ids never changes a crew's earnings, or the sum of its Paid column.
 
 ## Other rules
 - If the findings leave someone with more than one day on a date, the case is refused and every such
-  date is listed. The meeting has to say where the person was.
+  date is listed. The meeting has to say where the person was. Someone with joined ids is listed
+  under `same_as`, but the finding that corrects a line has to name that line's own id.
+- A `same_person` finding moves a person's days, pay and own refunds from `worker` to `same_as`, in
+  every crew. Their figures are worked out once in each crew, under the id and name of `same_as`,
+  and that id settles ties for an odd paisa.
+- Other findings and drawers' refunds go by the id that they name, before or after a `same_person`
+  finding. So a false name strikes only what's recorded under that id. If it's the `same_as`, the
+  days and pay of the person's other ids are still shown under it.
+- A case is refused if any `same_person` finding has an unknown id or the same id twice, even one
+  that a later finding replaces. So it is if, among those that stand, a `same_as` is itself joined
+  to another id.
 - An overpayment is never set off against arrears. Someone who is owed money in one crew and was
   overpaid in another appears in both lists in full, and has both To pay and To recover in their
   totals.
@@ -53,15 +65,18 @@
 - A drawer's refund is a negative row in the false names' list, whose total is what's still to
   recover. These rows follow their crew's other rows, in order of worker's id, then date, then as
   entered.
-- A refund is refused if it's for nothing, is dated after the statement, or is from a worker whose
-  name is false in that crew.
+- A refund is refused if it's for nothing, is dated after the statement, or is a worker's and names
+  an id that's false in that crew, even one that was found false later.
 - A case is refused if, by the end of any date, a worker's refunds in a crew exceed the wages recorded
   as paid to them there, whoever drew those. Compensation doesn't count. So it is if drawers' refunds
   for a name in a crew exceed what the false names' list shows as drawn, where compensation does
   count. The refusal gives the first such date for that name.
+- A worker's limit counts the wages and refunds under all of their joined ids, apart from any id
+  that's false in that crew. Its refusal names `same_as`.
 - `--by-worker` has a row for each worker who has one in any crew, in order of id. `--worker` has a
   row for each of that person's crews, in the case's order, and shows nothing of anyone else. Neither
-  shows money that someone else drew. With no rows, `None` replaces the table.
+  shows money that someone else drew. With no rows, `None` replaces the table. Any of a person's
+  joined ids gives the same slip, headed by `same_as`.
 - Giving both options exits with 2 before the case is read. A refused case exits with 1 whatever id
   is given. If `--worker` is repeated, the last one counts.
 - A table of totals whose own sums won't fit in 64 bits is refused as too large, even if the
