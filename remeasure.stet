@@ -33,6 +33,7 @@ pub type Finding = records.Finding
 pub type Measurement = records.Measurement
 pub type SoilType = records.SoilType
 pub type FalseName = records.FalseName
+pub type SamePerson = records.SamePerson
 
 // What comes out.
 pub type Statement = statement.Statement

@@ -399,6 +399,36 @@ test "a case that's refused is refused with either option, whatever the id" with
   })
 }
 
+fn same_person(worker: Str, same_as: Str) -> Text {
+  """
+    \{"type": "same_person", "worker": "{worker}", "same_as": "{same_as}"}
+    """
+}
+
+// The pond with two more ids, W6 and W7, and with Devi's last day under W6.
+fn two_cards_and(findings: [Text]) -> List<u8> {
+  source: List<u8> = if findings.is_empty() { copy pond_json } else { pond_and(findings) }
+  more = `{"id": "W6", "name": "Devi K"}, {"id": "W7", "name": "Chandru"}`
+  source
+    .replace(`"Gopal"}`, `"Gopal"}, ` + more)
+    .replace(`"W4", "date": "2026-03-04"}`, `"W6", "date": "2026-03-04"}`)
+}
+
+test "a join is refused for an unknown id, the same id twice, or a chain" with scenarios {
+  with_tool(() => {
+    expect run_on(two_cards_and([same_person("W6", "W8")]))
+      == refused("worker W8 isn't in the list of workers")
+    expect run_on(two_cards_and([same_person("W6", "W6")]))
+      == refused("a same_person finding gives worker W6 twice")
+
+    chain: List<Text> = [same_person("W6", "W7"), same_person("W7", "W4")]
+    for findings in [chain, chain.reversed()] {
+      expect run_on(two_cards_and(findings))
+        == refused("an id is joined to worker W7, which is itself joined to another id")
+    }
+  })
+}
+
 test "an id or a soil type can't add a line to a refusal, or hide the rest of it" with scenarios {
   with_tool(() => {
     expect run_on(pond_json.replace(`"worker": "W9"}`, `"worker": "W8\n  worker W1"}`))

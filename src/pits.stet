@@ -39,7 +39,7 @@ spec fn fits(finding: Finding, pits: [Pit]) -> Bool {
     :measurement(found) => lists(pits, found.pit)
       and (found.length is not none or found.width is not none or found.depth is not none)
     :soil(found) => lists(pits, found.pit)
-    :attendance(_) | :false_name(_) | :not_received(_) => true
+    :attendance(_) | :false_name(_) | :not_received(_) | :same_person(_) => true
   }
 }
 
@@ -95,7 +95,7 @@ pub fn corrected(recorded: [Pit], findings: [Finding]) -> List<Pit> {
         edit pit = pits.get(found.pit) else fail Problem.unknown_pit(found.pit)
         pit.soil = found.soil
       }
-      :attendance(_) | :false_name(_) | :not_received(_) => {}
+      :attendance(_) | :false_name(_) | :not_received(_) | :same_person(_) => {}
     }
   }
 

@@ -13,6 +13,8 @@ pub type Problem =
   | unknown_pit(PitId)
   | unknown_soil(PitId, Text)
   | empty_measurement(PitId)
+  | joined_to_itself(WorkerId)
+  | chained_join(WorkerId)
   | ends_before_it_starts(CrewId)
   | unfinished_crew(CrewId)
   | outside_crew_dates(CrewId, WorkerId, Date)
@@ -49,6 +51,8 @@ fn Problem.reason(self) -> Text {
     :unknown_pit(id) => "pit {id} isn't in the list of pits, or in an earlier finding"
     :unknown_soil(pit, soil) => "the schedule has no rate for pit {pit}'s soil, {soil}"
     :empty_measurement(pit) => "a measurement of pit {pit} gives no length, width or depth"
+    :joined_to_itself(id) => "a same_person finding gives worker {id} twice"
+    :chained_join(id) => "an id is joined to worker {id}, which is itself joined to another id"
     :ends_before_it_starts(id) => "crew {id}'s last day is before its first"
     :unfinished_crew(id) => "crew {id}'s last day is after the date of the statement"
     :outside_crew_dates(crew, worker, date) =>

@@ -88,6 +88,7 @@ pub type Finding =
   | false_name(FalseName)
   // Someone else drew this much of all that's recorded as paid for its crew, worker and date.
   | not_received(Payment)
+  | same_person(SamePerson)
 
 pub Finding is Json { tag = :member("type") }
 
@@ -104,6 +105,9 @@ pub data SoilType { pit: PitId, soil: Text }
 // With a crew, the name is false on that crew's list alone, as when a real person's card was
 // misused. Without one, it's false on every list.
 pub data FalseName { worker: WorkerId, crew: CrewId? = none }
+
+// Says that `worker` is another id for `same_as`, in every crew.
+pub data SamePerson { worker: WorkerId, same_as: WorkerId }
 
 // An unknown field is refused, since a misspelled one would silently drop a correction.
 pub fn Case.from_json(source: [u8]) -> Case fails json.Error { json.decode_strict<Case>(source) }

@@ -73,3 +73,10 @@ test "a refund is from the worker unless it says otherwise, and has no unknown o
   )
   expect pond_with(`"findings"`, start + fields + end) fails json.Error { .. }
 }
+
+test "a same_person finding has both ids, and no crew" {
+  expect pond_with(`"false_name",`, `"same_person", "same_as": "W4",`).findings[2]
+    == :same_person(SamePerson { worker: "W9", same_as: "W4" })
+  fields = each(`"same_person",`, `"same_person", "same_as": "W4", "crew": "north",`)
+  expect pond_with(`"false_name",`, fields) fails json.Error { .. }
+}

@@ -47,6 +47,9 @@ spec fn is_proper_finding(case: Case, finding: Finding) -> Bool {
     :false_name(name) => lists_worker(case, name.worker)
       and if name.crew is some(crew) { lists_crew(case, crew) }
     :not_received(found) => lists_crew(case, found.crew) and lists_worker(case, found.worker)
+    :same_person(found) => lists_worker(case, found.worker)
+      and lists_worker(case, found.same_as)
+      and found.worker != found.same_as
   }
 }
 
@@ -170,6 +173,11 @@ fn Register.check_findings(self, case: Case) {
       :not_received(found) => {
         @check_crew(found.crew)
         @check_worker(found.worker)
+      }
+      :same_person(found) => {
+        @check_worker(found.worker)
+        @check_worker(found.same_as)
+        if found.worker == found.same_as { fail Problem.joined_to_itself(found.worker) }
       }
     }
   }

@@ -1,5 +1,5 @@
 import ./records { FalseName, Payment, Pit, Refund }
-import ./samples { march, pond }
+import ./samples { march, pond, same_person }
 
 test "a consistent case has a register" { expect Register(pond()).names.get("W3") == "Chandra" }
 
@@ -17,12 +17,14 @@ test "ids have to be unique" {
 
 test "a record or a finding can't name an unknown worker" {
   var case = pond()
-  match each(0..6) {
+  match each(0..8) {
     0 => case.attendance[0].worker = "w1"
     1 => case.payments[0].worker = "w1"
     2 => case.findings.push(:false_name(FalseName { worker: "w1" }))
     3 => case.findings.push(:not_received(Payment { ..case.payments[0], worker: "w1" }))
     4 => case.refunds.push(Refund { crew: "north", worker: "w1", date: march(20), amount: 1 })
+    5 => case.findings.push(same_person("w1", "W1"))
+    6 => case.findings.push(same_person("W1", "w1"))
     else => case.findings.push(:attendance(Mark { ..case.attendance[0], worker: "w1" }))
   }
 
@@ -122,4 +124,12 @@ test "a crew can work for one day, but can't end before it starts" {
   _ = Register(case)
   case.crews[2].last_day = march(8)
   expect Register(case) fails :ends_before_it_starts("east")
+}
+
+test "a same_person finding needs two listed ids, even if a later one replaces it" {
+  later = same_person("W1", "W2")
+  unknown = Case { ..pond(), findings: [same_person("W1", "W8"), later] }
+  expect Register(unknown) fails :unknown_worker("W8")
+  twice = Case { ..pond(), findings: [same_person("W1", "W1"), later] }
+  expect Register(twice) fails :joined_to_itself("W1")
 }

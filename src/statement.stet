@@ -5,6 +5,7 @@ import time { Date }
 import ./attendance
 import ./crew_pay { CrewPay, group, has_account, is_member, is_settled, is_shared_out }
 import ./false_names { is_false }
+import ./joins
 import ./lateness { scheduled_terms }
 import ./money { Amount, Money, TooLarge }
 import ./payments { is_false_list, is_received, of_crew, standing, wages_of }
@@ -55,6 +56,7 @@ pub fn Totals.to_recover_from_drawers(self) -> Money {
 // Whether the case has none of the faults that it could be refused for.
 spec fn is_sound(case: Case) -> Bool {
   is_consistent(case)
+    and joins.has_no_chain(case.findings)
     and pits.can_amend(case.pits, case.findings)
     and every pit in pits.amended(case.pits, case.findings) {
       case.schedule.soil_rates.has(pit.soil)
@@ -260,6 +262,7 @@ pub fn Statement.new(case: Case) -> Statement fails Problem | TooLarge {
   }
 
   register = Register(case)
+  joins.check(case.findings)
   valued_pits = pits.corrected(case.pits, case.findings).map(pit => pits.valued(pit, case.schedule))
   marks = attendance.credited(case.attendance, case.findings)
   received = payments.received(case.payments, case.findings)

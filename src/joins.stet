@@ -1,0 +1,45 @@
+// Which ids the meeting found to be one person. A person goes by the id that the others are joined
+// to.
+import ./problems { Problem }
+import ./records { Finding, WorkerId }
+
+// The `same_as` of the last finding that joins this id, or else the id itself.
+pub spec fn person(findings: [Finding], id: WorkerId) -> WorkerId {
+  last = findings.last() else return id
+  if last is :same_person(found) and found.worker == id { return found.same_as }
+  person(findings[..findings.size - 1], id)
+}
+
+// Whether no `same_as` that stands is itself joined to another id.
+pub spec fn has_no_chain(findings: [Finding]) -> Bool {
+  every id: WorkerId {
+    person(findings, person(findings, id)) == person(findings, id)
+  }
+}
+
+pub type Joins { same_as: Map<WorkerId, WorkerId> }
+
+pub fn Joins.new(findings: [Finding]) -> Joins {
+  claim every id: WorkerId { result.person(id) == person(findings, id) }
+
+  var same_as = Map<WorkerId, WorkerId>()
+  for at, finding in findings {
+    invariant every id: WorkerId { (same_as.get(id) else id) == person(findings[..at], id) }
+
+    if finding is :same_person(found) { same_as[found.worker] = found.same_as }
+  }
+
+  Joins { same_as }
+}
+
+pub fn Joins.person(self, id: WorkerId) -> WorkerId { @same_as.get(id) else id }
+
+// Fails if a `same_as` is itself joined to another id.
+pub fn check(findings: [Finding]) {
+  claim succeeds == has_no_chain(findings)
+
+  joins = Joins(findings)
+  for _, id in joins.same_as {
+    if joins.person(id) != id { fail Problem.chained_join(id) }
+  }
+}

@@ -1,0 +1,14 @@
+import ./samples { same_person }
+
+test "an id is joined by its last finding, and several can be joined to one" {
+  joins = Joins([same_person("W6", "W7"), same_person("W8", "W4"), same_person("W6", "W4")])
+  ids: List<WorkerId> = ["W4", "W6", "W7", "W8"]
+  expect ids.map(id => joins.person(id)) == ["W4", "W4", "W7", "W4"]
+}
+
+test "a chain or a ring is refused, but only among the findings that stand" {
+  chain: List<Finding> = [same_person("W6", "W7"), same_person("W7", "W4")]
+  expect check(each(chain, chain.reversed())) fails :chained_join("W7")
+  expect check([same_person("W6", "W7"), same_person("W7", "W6")]) fails :chained_join("W7")
+  check(chain + [same_person("W6", "W4")])
+}
