@@ -1,6 +1,7 @@
 // The attendance that's credited, once the meeting's findings are applied.
 import time { Date }
 import ./false_names { FalseNames, is_false }
+import ./joins { Joins, joined_marks }
 import ./problems { DoubleBooking, Problem }
 import ./records { Finding, Mark, Slot, WorkerId }
 
@@ -27,28 +28,30 @@ pub spec fn genuine_marks(recorded: [Mark], findings: [Finding]) -> [Mark] {
     .filter(mark => mark.presence is not :absent and not is_false(findings, mark.crew, mark.worker))
 }
 
+// Those lines, each under the id that its person goes by.
+pub spec fn people_present(recorded: [Mark], findings: [Finding]) -> [Mark] {
+  joined_marks(genuine_marks(recorded, findings), findings)
+}
+
 pub spec fn has_no_double_day(marks: [Mark]) -> Bool {
   every worker: WorkerId, date: Date { half_days_on(marks, worker, date) <= 2 }
 }
 
-// Returns the marks of genuine workers who were present. Fails if anyone is left with more than a
-// day on one date.
+// Returns the marks of genuine workers who were present. Other findings go by the id that they
+// name, so ids are joined last. Fails if anyone is left with more than a day on one date.
 pub fn credited(recorded: [Mark], findings: [Finding]) -> List<Mark> {
-  claim succeeds == has_no_double_day(genuine_marks(recorded, findings))
-  claim if succeeds { is_permutation(result, genuine_marks(recorded, findings)) }
-
-  claim if succeeds {
-    every mark in result { not is_false(findings, mark.crew, mark.worker) }
-  }
+  claim succeeds == has_no_double_day(people_present(recorded, findings))
+  claim if succeeds { is_permutation(result, people_present(recorded, findings)) }
 
   claim if succeeds {
     every worker: WorkerId, date: Date { half_days_on(result, worker, date) <= 2 }
   }
 
   false_names = FalseNames(findings)
-  marks = corrected(recorded, findings)
+  by_id = corrected(recorded, findings)
     .filter(mark => mark.presence is not :absent and not false_names.has(mark.crew, mark.worker))
-  spec genuine = genuine_marks(recorded, findings)
+  marks = Joins(findings).marks(by_id)
+  spec genuine = people_present(recorded, findings)
   prove is_permutation(marks, genuine)
 
   bookings = double_bookings(marks)

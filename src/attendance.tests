@@ -1,5 +1,5 @@
 import ./records { CrewId, FalseName, Presence }
-import ./samples { march }
+import ./samples { march, same_person }
 
 fn mark(crew: CrewId, worker: WorkerId, day: Int, presence: Presence = :full) -> Mark {
   Mark { crew, worker, date: march(day), presence }
@@ -56,4 +56,25 @@ test "every double booking is listed" {
       worker W1 on 2026-03-02, in crew A and crew B
       worker W2 on 2026-03-03, in crew A and crew A
     """
+}
+
+test "a person's ids together can't have more than a day on a date, and any that's left is theirs" {
+  join = same_person("W2", "W1")
+  crew: CrewId = each("A", "B")
+  recorded = [mark("A", "W1", 2), mark(crew, "W2", 2, each(:half, :full))]
+  expect credited(recorded, [join]) fails :double_booked([DoubleBooking { worker: "W1", .. }])
+
+  halves = [mark("A", "W1", 2, :half), mark(crew, "W2", 2, :half)]
+  expect credited(halves, [join]) == [halves[0], mark(crew, "W1", 2, :half)]
+}
+
+test "an absence or a false name strikes only the id that it names, before or after a join" {
+  recorded = [mark("A", "W1", 2), mark("B", "W2", 2)]
+  (struck, left) = each((recorded[0], recorded[1]), (recorded[1], recorded[0]))
+  striking = each(
+    Finding.attendance(Mark { ..struck, presence: :absent }),
+    :false_name(FalseName { worker: struck.worker }),
+  )
+  findings: List<Finding> = [striking, same_person("W2", "W1")]
+  expect credited(recorded, each(findings, findings.reversed())) == [Mark { ..left, worker: "W1" }]
 }

@@ -1,7 +1,7 @@
 // Which ids the meeting found to be one person. A person goes by the id that the others are joined
 // to.
 import ./problems { Problem }
-import ./records { Finding, WorkerId }
+import ./records { Finding, Mark, WorkerId }
 
 // The `same_as` of the last finding that joins this id, or else the id itself.
 pub spec fn person(findings: [Finding], id: WorkerId) -> WorkerId {
@@ -15,6 +15,10 @@ pub spec fn has_no_chain(findings: [Finding]) -> Bool {
   every id: WorkerId {
     person(findings, person(findings, id)) == person(findings, id)
   }
+}
+
+pub spec fn joined_marks(marks: [Mark], findings: [Finding]) -> [Mark] {
+  marks.map(mark => Mark { ..mark, worker: person(findings, mark.worker) })
 }
 
 pub type Joins { same_as: Map<WorkerId, WorkerId> }
@@ -33,6 +37,10 @@ pub fn Joins.new(findings: [Finding]) -> Joins {
 }
 
 pub fn Joins.person(self, id: WorkerId) -> WorkerId { @same_as.get(id) else id }
+
+pub fn Joins.marks(self, marks: [Mark]) -> List<Mark> {
+  marks.map(mark => Mark { ..mark, worker: @person(mark.worker) })
+}
 
 // Fails if a `same_as` is itself joined to another id.
 pub fn check(findings: [Finding]) {

@@ -414,6 +414,35 @@ fn two_cards_and(findings: [Text]) -> List<u8> {
     .replace(`"W4", "date": "2026-03-04"}`, `"W6", "date": "2026-03-04"}`)
 }
 
+fn devis_finding() -> Text { same_person("W6", "W4") }
+
+test "a day under a second id counts under the first, once they're joined" with scenarios {
+  with_tool(() => {
+    apart = run_on(two_cards_and([])).stdout
+    expect apart.contains("\nW4 Devi     south  490.00\n")
+    expect apart.contains("\nW6 Devi K   south        100   250.00         12.50   262.50\n")
+    expect run_on(two_cards_and([devis_finding()])) == CommandResult { stdout: pond_statement }
+  })
+}
+
+test "a later same_person finding replaces an earlier one" with scenarios {
+  with_tool(() => {
+    expect run_on(two_cards_and([same_person("W6", "W7"), devis_finding()]))
+      == CommandResult { stdout: pond_statement }
+  })
+}
+
+test "a join is refused if it leaves someone with two days on a date" with scenarios {
+  with_tool(() => {
+    source = two_cards_and([devis_finding()])
+    expect run_on(source.replace(`"W6", "date": "2026-03-04"`, `"W6", "date": "2026-03-03"`))
+      == refused("""
+        these workers have more than one day on a date, so a finding must correct each:
+          worker W4 on 2026-03-03, in crew south and crew south
+        """)
+  })
+}
+
 test "a join is refused for an unknown id, the same id twice, or a chain" with scenarios {
   with_tool(() => {
     expect run_on(two_cards_and([same_person("W6", "W8")]))

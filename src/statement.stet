@@ -19,7 +19,7 @@ import ./register { Register, is_consistent, is_within_dates, lists_crew, lists_
 pub type Statement {
   pub readonly as_of: Date,
   pub readonly names: Map<WorkerId, Text>,
-  // The attendance that was credited.
+  // The attendance that was credited, under the id that each person goes by.
   pub readonly attendance: List<Mark>,
   // What the genuine workers received.
   pub readonly payments: List<Payment>,
@@ -61,7 +61,7 @@ spec fn is_sound(case: Case) -> Bool {
     and every pit in pits.amended(case.pits, case.findings) {
       case.schedule.soil_rates.has(pit.soil)
     }
-    and attendance.has_no_double_day(attendance.genuine_marks(case.attendance, case.findings))
+    and attendance.has_no_double_day(attendance.people_present(case.attendance, case.findings))
     and payments.can_amend(case.payments, case.findings)
     and refunds.are_possible(case, payments.all_drawn(case.payments, case.findings))
 }
@@ -187,7 +187,7 @@ pub fn Statement.new(case: Case) -> Statement fails Problem | TooLarge {
   }
 
   claim if succeeds {
-    is_permutation(result.attendance, attendance.genuine_marks(case.attendance, case.findings))
+    is_permutation(result.attendance, attendance.people_present(case.attendance, case.findings))
   }
 
   claim if succeeds {
