@@ -1,7 +1,7 @@
 // Which ids the meeting found to be one person. A person goes by the id that the others are joined
 // to.
 import ./problems { Problem }
-import ./records { Finding, Mark, WorkerId }
+import ./records { Finding, Mark, Payment, Refund, WorkerId }
 
 // The `same_as` of the last finding that joins this id, or else the id itself.
 pub spec fn person(findings: [Finding], id: WorkerId) -> WorkerId {
@@ -19,6 +19,18 @@ pub spec fn has_no_chain(findings: [Finding]) -> Bool {
 
 pub spec fn joined_marks(marks: [Mark], findings: [Finding]) -> [Mark] {
   marks.map(mark => Mark { ..mark, worker: person(findings, mark.worker) })
+}
+
+pub spec fn joined_payments(payments: [Payment], findings: [Finding]) -> [Payment] {
+  payments.map(payment => Payment { ..payment, worker: person(findings, payment.worker) })
+}
+
+// A drawer's refund stays under the id that it names.
+pub spec fn joined_refunds(refunds: [Refund], findings: [Finding]) -> [Refund] {
+  refunds.map(refund => match refund.from {
+    :worker => Refund { ..refund, worker: person(findings, refund.worker) }
+    :drawer => refund
+  })
 }
 
 pub type Joins { same_as: Map<WorkerId, WorkerId> }
@@ -40,6 +52,17 @@ pub fn Joins.person(self, id: WorkerId) -> WorkerId { @same_as.get(id) else id }
 
 pub fn Joins.marks(self, marks: [Mark]) -> List<Mark> {
   marks.map(mark => Mark { ..mark, worker: @person(mark.worker) })
+}
+
+pub fn Joins.payments(self, payments: [Payment]) -> List<Payment> {
+  payments.map(payment => Payment { ..payment, worker: @person(payment.worker) })
+}
+
+pub fn Joins.refunds(self, refunds: [Refund]) -> List<Refund> {
+  refunds.map(refund => match refund.from {
+    :worker => Refund { ..refund, worker: @person(refund.worker) }
+    :drawer => refund
+  })
 }
 
 // Fails if a `same_as` is itself joined to another id.

@@ -443,6 +443,58 @@ test "a join is refused if it leaves someone with two days on a date" with scena
   })
 }
 
+test "a person is shown under same_as, even if their pay is under the other id" with scenarios {
+  with_tool(() => {
+    printed = run_on(two_cards_and([same_person("W4", "W6")])).stdout
+    expect not printed.contains("W4")
+    expect printed.contains("\nW6 Devi K   south  240.00\n")
+    expect printed.contains("""
+      Worker      Days   Share  Top-up    Wage    Paid
+      W3 Chandra     1  243.69    6.31  250.00  330.00
+      W5 Eshwar    2.5  609.23   15.77  625.00  660.00
+      W6 Devi K      3  731.08   18.92  750.00  990.00
+
+      ARREARS
+      """)
+  })
+}
+
+// Moves 330 of Devi's 990 to W6.
+fn with_split_pay(source: [u8]) -> List<u8> {
+  second = `{"crew": "south", "worker": "W6", "date": "2026-03-16", "wages": 330}`
+  source.replace("990}", "660}, {second}")
+}
+
+test "a refund under one id is set against the pay under both" with scenarios {
+  with_tool(() => {
+    source = with_split_pay(two_cards_and([devis_finding()]))
+    printed = run_on(with_refunds(source, [refund("south", "W6", "400")])).stdout
+    expect printed.contains("\nW4 Devi        3  731.08   18.92  750.00  990.00    400.00\n")
+    expect printed.contains("\nW4 Devi     south              160.00          6.40   166.40\n")
+    expect run_on(with_refunds(source, [refund("south", "W6", "990.01")])) == refused(
+      "by 2026-04-08, worker W4 has refunded more than the wages that crew south had paid them"
+    )
+  })
+}
+
+test "pay not received is listed under the id that it was drawn in" with scenarios {
+  with_tool(() => {
+    findings: List<Text> = [devis_finding(), not_received("south", "W6", `"wages": 330`)]
+    for in_order in [findings, findings.reversed()] {
+      printed = run_on(with_split_pay(two_cards_and(in_order))).stdout
+      expect printed.contains("\nW4 Devi        3  731.08   18.92  750.00  660.00\n")
+      expect printed.contains("\nW4 Devi     south        100    90.00          4.50    94.50\n")
+      expect printed.ends_with("""
+        Name used  Crew   Paid on      Amount
+        W9 Gopal   north  2026-03-16   900.00
+        W6 Devi K  south  2026-03-16   330.00
+        Total                         1230.00
+
+        """)
+    }
+  })
+}
+
 test "a join is refused for an unknown id, the same id twice, or a chain" with scenarios {
   with_tool(() => {
     expect run_on(two_cards_and([same_person("W6", "W8")]))

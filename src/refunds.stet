@@ -2,6 +2,7 @@
 import time { Date }
 import ./crew_pay { group }
 import ./false_names { FalseNames, is_false }
+import ./joins { Joins, joined_payments, joined_refunds }
 import ./ledger { given_back_by, paid_out_by }
 import ./problems { Problem }
 import ./records { Case, CrewId, Payer, Payment, Refund, Slot, WorkerId }
@@ -38,6 +39,14 @@ spec fn is_covered(refunds: [Refund], from: Payer, payments: [Payment]) -> Bool 
   every name: Name { is_covered_for(refunds, from, payments, name) }
 }
 
+// What's recorded as paid to each person, under those of their ids that aren't false in that crew.
+spec fn paid_to_people(case: Case) -> [Payment] {
+  joined_payments(
+    case.payments.filter(payment => not is_false(case.findings, payment.crew, payment.worker)),
+    case.findings,
+  )
+}
+
 // Whether the case's refunds have none of the faults that it could be refused for.
 pub spec fn are_possible(case: Case, false_payments: [Payment]) -> Bool {
   every refund in case.refunds {
@@ -45,7 +54,7 @@ pub spec fn are_possible(case: Case, false_payments: [Payment]) -> Bool {
       and refund.date <= case.as_of
       and (refund.from is :drawer or not is_false(case.findings, refund.crew, refund.worker))
   }
-    and is_covered(case.refunds, :worker, case.payments)
+    and is_covered(joined_refunds(case.refunds, case.findings), :worker, paid_to_people(case))
     and is_covered(case.refunds, :drawer, false_payments)
 }
 
@@ -75,8 +84,12 @@ pub fn check(case: Case, false_payments: [Payment]) {
   }
 
   // A worker may have given back pay before a meeting found that someone else drew it, so their
-  // limit is what was recorded, and not what they received.
-  if find_excess(case.refunds, :worker, case.payments) is some((crew, worker, date)) {
+  // limit is what was recorded, and not what they received. But a false id's pay was never theirs.
+  joins = Joins(case.findings)
+  paid = joins.payments(
+    case.payments.filter(payment => not false_names.has(payment.crew, payment.worker))
+  )
+  if find_excess(joins.refunds(case.refunds), :worker, paid) is some((crew, worker, date)) {
     fail Problem.refunds_exceed_paid(crew, worker, date)
   }
 

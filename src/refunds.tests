@@ -1,7 +1,7 @@
 import ./money { Amount }
 import ./payments { in_false_names }
 import ./records { FalseName }
-import ./samples { march, pond }
+import ./samples { march, pond, same_person }
 
 fn checked(case: Case, refunds: List<Refund>) {
   check(Case { ..case, refunds }, in_false_names(case.payments, case.findings))
@@ -65,4 +65,32 @@ test "a name that's false in one crew can still refund in another" {
     "W3",
     _,
   )
+}
+
+// The 660 that south paid to W5 is now Devi's too.
+fn joined_pond() -> Case {
+  var case = pond()
+  case.findings.push(same_person("W5", "W4"))
+  case
+}
+
+test "a person's limit counts their wages and refunds under both ids" {
+  first = Refund { ..from_devi(20, 1000), worker: each("W4", "W5") }
+  second = Refund { ..from_devi(21, 650), worker: each("W4", "W5") }
+  checked(joined_pond(), [first, second])
+  too_much = [first, Refund { ..second, amount: 650.01 }]
+  expect checked(joined_pond(), too_much) fails :refunds_exceed_paid("south", "W4", _)
+}
+
+test "a joined id that's false can't refund, and its pay raises only its drawer's limit" {
+  var case = joined_pond()
+  (struck, genuine) =
+    each((case.payments[5], case.payments[6]), (case.payments[6], case.payments[5]))
+  case.findings.push(:false_name(FalseName { worker: struck.worker, crew: "south" }))
+  own = Refund { ..from_devi(20, genuine.wages), worker: genuine.worker }
+  drawers = Refund { ..own, worker: struck.worker, amount: struck.wages, from: :drawer }
+  checked(case, [own, drawers])
+  expect checked(case, [own, Refund { ..own, amount: 0.01 }]) fails :refunds_exceed_paid(_, _, _)
+  expect checked(case, [Refund { ..drawers, from: :worker }]) fails :refund_from_false_name(_, _, _)
+  expect checked(case, [Refund { ..own, from: :drawer }]) fails :refunds_exceed_drawn(_, _, _)
 }

@@ -5,7 +5,7 @@ import time { Date }
 import ./attendance
 import ./crew_pay { CrewPay, group, has_account, is_member, is_settled, is_shared_out }
 import ./false_names { is_false }
-import ./joins
+import ./joins { Joins }
 import ./lateness { scheduled_terms }
 import ./money { Amount, Money, TooLarge }
 import ./payments { is_false_list, is_received, of_crew, standing, wages_of }
@@ -21,7 +21,7 @@ pub type Statement {
   pub readonly names: Map<WorkerId, Text>,
   // The attendance that was credited, under the id that each person goes by.
   pub readonly attendance: List<Mark>,
-  // What the genuine workers received.
+  // What the genuine workers received, under those same ids.
   pub readonly payments: List<Payment>,
   // In the order of the case's crews.
   pub readonly crews: List<CrewPay>,
@@ -265,7 +265,8 @@ pub fn Statement.new(case: Case) -> Statement fails Problem | TooLarge {
   joins.check(case.findings)
   valued_pits = pits.corrected(case.pits, case.findings).map(pit => pits.valued(pit, case.schedule))
   marks = attendance.credited(case.attendance, case.findings)
-  received = payments.received(case.payments, case.findings)
+  people = Joins(case.findings)
+  received = people.payments(payments.received(case.payments, case.findings))
   false_payments = payments.in_false_names(case.payments, case.findings)
   proof refunds.in_any_order(case, false_payments, payments.all_drawn(case.payments, case.findings))
   refunds.check(case, false_payments)
@@ -315,7 +316,7 @@ pub fn Statement.new(case: Case) -> Statement fails Problem | TooLarge {
     crew_pits = group(pits_by_crew, crew.id)
     crew_marks = group(marks_by_crew, crew.id)
     crew_payments = group(payments_by_crew, crew.id)
-    crew_refunds = group(refunds_by_crew, crew.id)
+    crew_refunds = people.refunds(group(refunds_by_crew, crew.id))
     crew_false_payments = group(false_payments_by_crew, crew.id)
     crew_drawer_refunds = group(drawer_refunds_by_crew, crew.id)
     prove identical(crew_pits, valued_pits.filter(valued => valued.pit.crew == crew.id))

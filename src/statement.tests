@@ -1,7 +1,7 @@
 import ./accounts { Account }
 import ./money { Money, TooLarge }
-import ./records { FalseName, Payment }
-import ./samples { march, pond }
+import ./records { FalseName, Payment, Worker }
+import ./samples { march, pond, same_person }
 
 test "the pond, as worked by hand" {
   statement = Statement(pond())
@@ -98,4 +98,17 @@ test "figures far beyond any village's still fit" {
   // Asha has 3 of the 8 days, and her arrears are 36,500 days late.
   expect Statement(case).crews[0].accounts[0]
     is Account { wage: 6_000_000_000, arrears: 5_999_999_100, compensation: 109_499_983_575, .. }
+}
+
+test "a tie for an odd paisa is settled by the id that a person goes by" {
+  var case = pond()
+  case.schedule.soil_rates["hard"] = 160.01
+  case.pits[0] = records.Pit { ..case.pits[0], length: 1, width: 1, depth: 1 }
+  case.attendance.retain(mark => mark.worker != "W3")
+  case.workers.push(Worker { id: "W6", name: "Asha K" })
+  expect Statement(case).crews[0].accounts.map(account => account.share) == [80.01, 80, 0]
+
+  case.findings.push(same_person("W1", "W6"))
+  expect Statement(case).crews[0].accounts.map(account => (account.worker, account.share))
+    == [("W2", 80.01), ("W3", 0), ("W6", 80)]
 }
