@@ -351,21 +351,22 @@ test "--by-worker prints each person's totals in place of the statement" with sc
   })
 }
 
+const chandras_slip: Str = """
+  Wages as corrected on 2026-06-27
+
+  WORKER W3 Chandra
+  Crew   Days     Wage    Paid  Refunded  Arrears  Compensation  To pay  To recover
+  north     2  1200.00  600.00      0.00   600.00         30.00  630.00        0.00
+  south     1   250.00  330.00      0.00     0.00          0.00    0.00       80.00
+  Total     3  1450.00  930.00      0.00   600.00         30.00  630.00       80.00
+
+  """
+
 test "--worker prints one person's slip, or None if they have no row" with scenarios {
   with_tool(() => {
-    expected = """
-      Wages as corrected on 2026-06-27
-
-      WORKER W3 Chandra
-      Crew   Days     Wage    Paid  Refunded  Arrears  Compensation  To pay  To recover
-      north     2  1200.00  600.00      0.00   600.00         30.00  630.00        0.00
-      south     1   250.00  330.00      0.00     0.00          0.00    0.00       80.00
-      Total     3  1450.00  930.00      0.00   600.00         30.00  630.00       80.00
-
-      """
-    expect run_on(pond_json, "--worker W3") == CommandResult { stdout: expected }
+    expect run_on(pond_json, "--worker W3") == CommandResult { stdout: chandras_slip }
     expect run_on(pond_json.replace("W3", "-W3"), "--worker -W3")
-      == CommandResult { stdout: expected.replace("W3", "-W3") }
+      == CommandResult { stdout: chandras_slip.replace("W3", "-W3") }
     expect run_on(pond_json, "--worker W9")
       == CommandResult { stdout: "Wages as corrected on 2026-06-27\n\nWORKER W9 Gopal\nNone\n" }
   })
@@ -463,6 +464,18 @@ test "a person is shown under same_as, even if their pay is under the other id" 
 fn with_split_pay(source: [u8]) -> List<u8> {
   second = `{"crew": "south", "worker": "W6", "date": "2026-03-16", "wages": 330}`
   source.replace("990}", "660}, {second}")
+}
+
+test "joined ids have one row in --by-worker, and either gives the same slip" with scenarios {
+  with_tool(() => {
+    source = with_split_pay(two_cards_and([devis_finding(), same_person("W7", "W3")]))
+      .replace(`"south", "worker": "W3"`, `"south", "worker": "W7"`)
+    expect run_on(source) == CommandResult { stdout: pond_statement }
+    expect run_on(source, "--by-worker") == run_on(pond_json, "--by-worker")
+    for options in ["--worker W7", "--worker W3"] {
+      expect run_on(source, options) == CommandResult { stdout: chandras_slip }
+    }
+  })
 }
 
 test "a refund under one id is set against the pay under both" with scenarios {

@@ -19,6 +19,7 @@ import ./register { Register, is_consistent, is_within_dates, lists_crew, lists_
 pub type Statement {
   pub readonly as_of: Date,
   pub readonly names: Map<WorkerId, Text>,
+  joins: Joins,
   // The attendance that was credited, under the id that each person goes by.
   pub readonly attendance: List<Mark>,
   // What the genuine workers received, under those same ids.
@@ -28,7 +29,12 @@ pub type Statement {
   pub readonly totals: Totals,
 }
   claim every pay in @crews { names_everyone(pay, @names) }
+  claim every id, _ in @names { @names.has(@joins.person(id)) }
   claim adds_up(@totals, @crews)
+
+// Returns the id that this person is shown under: the one that theirs is joined to, or else their
+// own.
+pub fn Statement.person(self, id: WorkerId) -> WorkerId { @joins.person(id) }
 
 spec fn names_everyone(pay: CrewPay, names: Map<WorkerId, Text>) -> Bool {
   every account in pay.accounts { names.has(account.worker) }
@@ -348,6 +354,7 @@ pub fn Statement.new(case: Case) -> Statement fails Problem | TooLarge {
   Statement {
     as_of: case.as_of,
     names: register.names,
+    joins: people,
     attendance: marks,
     payments: received,
     crews,

@@ -146,40 +146,43 @@ pub fn ByWorker.new(statement: Statement) -> ByWorker fails TooLarge {
   ByWorker { as_of: statement.as_of, rows, total }
 }
 
+// Takes any of the person's joined ids.
 pub fn Slip.new(statement: Statement, worker: WorkerId) -> Slip fails UnlistedWorker | TooLarge {
   claim if statement.names.has(worker) { succeeds or fails TooLarge } else { fails }
   claim if succeeds {
     result.as_of == statement.as_of
-      and result.worker == worker
-      and statement.names.get(worker) == result.name
+      and result.worker == statement.person(worker)
+      and statement.names.get(result.worker) == result.name
   }
 
-  claim if succeeds { are_own_rows(result.rows, statement.crews, worker) }
-  claim if succeeds { is_sum(result.total, accounts_of(statement, worker)) }
+  claim if succeeds { are_own_rows(result.rows, statement.crews, result.worker) }
+  claim if succeeds { is_sum(result.total, accounts_of(statement, result.worker)) }
   claim if succeeds { is_total(result.total, result.rows.map(row => row.figures)) }
 
   // If this is too large, the statement is refused as it's printed, and so is every slip from it.
   _ = statement.totals.to_pay()
-  name = statement.names.get(worker) else fail UnlistedWorker { worker }
+  if not statement.names.has(worker) { fail UnlistedWorker { worker } }
+  person = statement.person(worker)
+  name = statement.names[person]
 
   var rows = List<CrewRow>(), accounts = List<Account>()
   for at, pay in statement.crews {
-    invariant are_own_rows(rows, statement.crews[..at], worker)
+    invariant are_own_rows(rows, statement.crews[..at], person)
     invariant identical(
       accounts,
       statement.crews[..at]
         .flat_map(each => each.accounts)
-        .filter(account => account.worker == worker),
+        .filter(account => account.worker == person),
     )
     invariant have_same_sums(rows.map(row => row.figures), accounts)
 
-    own = pay.accounts.filter(account => account.worker == worker)
+    own = pay.accounts.filter(account => account.worker == person)
     if own.is_empty() { continue }
     rows.push(CrewRow { crew: pay.crew.id, figures: Figures(own) })
     accounts += own
   }
 
-  Slip { as_of: statement.as_of, worker, name, rows, total: Figures(accounts) }
+  Slip { as_of: statement.as_of, worker: person, name, rows, total: Figures(accounts) }
 }
 
 fn Figures.new(accounts: [Account]) -> Figures {
