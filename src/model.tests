@@ -9,7 +9,7 @@ import ./records {
   Refund, Schedule, SoilType, WorkerId,
 }
 import ./report
-import ./samples { march, pond }
+import ./samples { march, pond, same_person }
 import ./statement { Statement }
 import ./summaries { ByWorker, Slip }
 
@@ -72,12 +72,17 @@ type Event =
   | exposed(Who, Gang?)
 
 // Some of a recorded payment, or of one on the false names' list, comes back on its date or later.
-data Return { payment: u8, from: Payer, part: Thirds, days_later: u8 }
+data Return { payment: u8, from: Payer, part: Thirds, days_later: u8, as_person: Bool }
+
+// One id is found to be another's. Nothing else keeps the two from working on the same dates, so
+// the clerk may have written only one of them down on each.
+data Join { worker: Who, same_as: Who, place: u8, takes_turns: Bool }
 
 data Village {
   setting: Setting,
   bookings: [Booking; 12],
   events: List<Event>,
+  joins: [Join?; 3],
   returns: List<Return>,
 }
 
@@ -179,6 +184,10 @@ fn Village.case(self) -> Case {
     }
   }
 
+  for join in @joins {
+    if join is some(found) { add_join(edit case, found) }
+  }
+
   for back in @returns {
     sources = match back.from {
       :worker => case.payments.map(p => Payment { ..p, compensation: 0 })
@@ -190,7 +199,11 @@ fn Village.case(self) -> Case {
     later = payment.date.plus_days(Int(back.days_later) / 2) else panic("that's a date")
     refund = Refund {
       crew: payment.crew,
-      worker: payment.worker,
+      worker: if back.from is :worker and back.as_person {
+        goes_by(case, payment.worker)
+      } else {
+        payment.worker
+      },
       date: min(later, case.as_of),
       amount: Money.units((payment.wages.units + payment.compensation.units) * back.part / 3),
       from: back.from,
@@ -202,6 +215,40 @@ fn Village.case(self) -> Case {
   case
 }
 
+// Puts the finding anywhere among the others, unless the case would be refused because of it.
+fn add_join(edit case: Case, join: Join) {
+  var joined = case
+  at = Int(join.place) % (case.findings.size + 1)
+  joined.findings.insert(at, same_person(join.worker.id, join.same_as.id))
+  if join.worker == join.same_as or has_chain(joined) { return }
+  if join.takes_turns {
+    for edit mark in joined.attendance {
+      resting = if mark.date == march(3) { join.same_as } else { join.worker }
+      if mark.worker == resting.id { mark.presence = :absent }
+    }
+  }
+
+  if is_double_booked(case) or not is_double_booked(joined) { case = joined }
+}
+
+fn goes_by(case: Case, id: WorkerId) -> WorkerId {
+  var shown_as = id
+  for finding in case.findings {
+    if finding is :same_person(found) and found.worker == id { shown_as = found.same_as }
+  }
+
+  shown_as
+}
+
+fn has_chain(case: Case) -> Bool {
+  Who.all.any(who => goes_by(case, goes_by(case, who.id)) != goes_by(case, who.id))
+}
+
+// The ids whose records in this crew count under `id`.
+fn counted_under(case: Case, gang: Gang, id: WorkerId) -> List<Who> {
+  Who.all.filter(who => goes_by(case, who.id) == id and not is_struck(case, gang, who))
+}
+
 // Whether this refund can be added to those that the case has.
 fn allows(case: Case, refund: Refund) -> Bool {
   gang = Gang.from_name(Str(refund.crew)) else panic("that's a crew")
@@ -209,13 +256,18 @@ fn allows(case: Case, refund: Refund) -> Bool {
   if refund.amount == 0 or refund.date > case.as_of { return false }
   if refund.from is :worker and is_struck(case, gang, who) { return false }
 
+  ids: List<WorkerId> = match refund.from {
+    :worker => counted_under(case, gang, goes_by(case, who.id)).map(each => each.id)
+    :drawer => [who.id]
+  }
+
   given = (case.refunds + [refund]).filter(
-    r => r.crew == gang.id and r.worker == who.id and r.from == refund.from
+    r => r.crew == gang.id and ids.has(r.worker) and r.from == refund.from
   )
   march(0).through(case.as_of).all(date => {
     limit = match refund.from {
       :worker => case.payments
-        .filter(p => p.crew == gang.id and p.worker == who.id and p.date <= date)
+        .filter(p => p.crew == gang.id and ids.has(p.worker) and p.date <= date)
         .sum(p => p.wages.units)
       :drawer => false_payments(case, gang)
         .filter(p => p.worker == who.id and p.date <= date)
@@ -277,6 +329,11 @@ fn halves_on(case: Case, gang: Gang, who: Who, day: Int) -> Int {
   }
 
   halves
+}
+
+// A person's half days in the crew on one date, under all of their ids.
+fn all_halves_on(case: Case, gang: Gang, person: Who, day: Int) -> Int {
+  counted_under(case, gang, person.id).sum(who => halves_on(case, gang, who, day))
 }
 
 fn dug(case: Case, gang: Gang) -> List<Pit> {
@@ -353,18 +410,20 @@ data Figures {
 }
 
 fn expected_accounts(case: Case, gang: Gang) -> List<Figures> {
-  halves = Who.all.map(who => [2, 3, 4].sum(day => halves_on(case, gang, who, day)))
+  halves = Who.all.map(who => [2, 3, 4].sum(day => all_halves_on(case, gang, who, day)))
   shares = shared_out(dug(case, gang).sum(pit => worth(case, pit)), halves)
   var accounts = List<Figures>()
   for at, who in Who.all {
-    payments = case.payments.filter(p => p.crew == gang.id and p.worker == who.id)
-    if is_struck(case, gang, who) or (halves[at] == 0 and payments.is_empty()) { continue }
+    own = counted_under(case, gang, who.id)
+    ids = own.map(each => each.id)
+    payments = case.payments.filter(p => p.crew == gang.id and ids.has(p.worker))
+    if halves[at] == 0 and payments.is_empty() { continue }
     wage = max(shares[at], (case.schedule.minimum_daily_wage.units * halves[at] + 1) / 2)
-    drawn = drawn_by_others(case, gang, who)
+    drawn = own.flat_map(each => drawn_by_others(case, gang, each))
     paid = payments.sum(p => p.wages.units) - drawn.sum(p => p.wages.units)
     compensated = payments.sum(p => p.compensation.units) - drawn.sum(p => p.compensation.units)
     refunds =
-      case.refunds.filter(r => r.crew == gang.id and r.worker == who.id and r.from is :worker)
+      case.refunds.filter(r => r.crew == gang.id and ids.has(r.worker) and r.from is :worker)
     refunded = refunds.sum(r => r.amount.units)
     earned = earned_compensation(case, gang, wage, payments, drawn, refunds)
     accounts.push(Figures {
@@ -387,7 +446,7 @@ fn double_days(case: Case) -> List<(WorkerId, Date)> {
   var found = List<(WorkerId, Date)>()
   for who in Who.all {
     for day in 2..=4 {
-      if Gang.all.sum(gang => halves_on(case, gang, who, day)) > 2 {
+      if Gang.all.sum(gang => all_halves_on(case, gang, who, day)) > 2 {
         found.push((who.id, march(day)))
       }
     }
@@ -574,13 +633,14 @@ test "everyone's totals match the model" (village: Village) {
 test "each person's slip matches the model" (village: Village, who: Who) {
   case = village.case()
   if is_double_booked(case) { return }
+  person = goes_by(case, who.id)
   var rows = List<(Text, List<Figures>)>()
   for gang in Gang.all {
-    rows.push(("{gang.id}", expected_accounts(case, gang).filter(each => each.worker == who.id)))
+    rows.push(("{gang.id}", expected_accounts(case, gang).filter(each => each.worker == person)))
   }
 
   expect single_spaced(report.render_slip(Slip(Statement(case), who.id)))
-    == expected_summary(case, "WORKER {named(case, who.id)}", "Crew", rows)
+    == expected_summary(case, "WORKER {named(case, person)}", "Crew", rows)
 }
 
 test "a statement matches the model" (village: Village) {
@@ -651,6 +711,12 @@ test "the order of the records changes nobody's money" (village: Village) {
     == Statement(case).crews.map(pay => pay.accounts)
 }
 
+// An id to record this account's money under. The one that it's shown under may be false there.
+fn genuine_id(case: Case, crew: CrewId, id: WorkerId) -> WorkerId {
+  gang = Gang.from_name(Str(crew)) else panic("that's a crew")
+  counted_under(case, gang, id)[0].id
+}
+
 test "once a statement is paid, nothing more is ever owed" (village: Village) {
   var case = village.case()
   if is_double_booked(case) { return }
@@ -659,7 +725,7 @@ test "once a statement is paid, nothing more is ever owed" (village: Village) {
     for account in pay.accounts {
       case.payments.push(Payment {
         crew: pay.crew.id,
-        worker: account.worker,
+        worker: genuine_id(case, pay.crew.id, account.worker),
         date: case.as_of,
         wages: account.arrears,
         compensation: account.compensation,
@@ -733,7 +799,7 @@ test "once all is paid and given back, nothing is owed either way" (village: Vil
   for pay in Statement(case).crews {
     crew = pay.crew.id
     for account in pay.accounts {
-      worker = account.worker
+      worker = genuine_id(case, crew, account.worker)
       compensation = account.compensation
       case.payments.push(Payment { crew, worker, date, wages: account.arrears, compensation })
       if account.overpaid > 0 {
@@ -744,4 +810,30 @@ test "once all is paid and given back, nothing is owed either way" (village: Vil
 
   case.as_of = march(500)
   expect Statement(case).totals is statement.Totals { arrears: 0, compensation: 0, overpaid: 0, .. }
+}
+
+test "joining ids changes no crew's earnings or total paid, and no false row" (village: Village) {
+  case = Case { ..village.case(), refunds: [] }
+  if is_double_booked(case) { return }
+  apart = Statement(Case { ..case, findings: case.findings.filter(f => f is not :same_person(_)) })
+  for at, pay in Statement(case).crews {
+    before = apart.crews[at]
+    expect pay.earnings == before.earnings
+    expect pay.accounts.sum(each => each.paid.units) == before.accounts.sum(each => each.paid.units)
+    expect pay.false_payments == before.false_payments
+  }
+}
+
+test "one more join is refused just if the model says so" (village: Village, a: Who, b: Who) {
+  var case = Case { ..village.case(), refunds: [] }
+  case.findings.push(same_person(a.id, b.id))
+  if a == b {
+    expect Statement(case) fails :joined_to_itself(_)
+  } else if has_chain(case) {
+    expect Statement(case) fails :chained_join(_)
+  } else if is_double_booked(case) {
+    expect Statement(case) fails :double_booked(_)
+  } else {
+    _ = Statement(case)
+  }
 }
