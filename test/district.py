@@ -4,7 +4,8 @@
 Each worker digs 12 cubic metres in 6 days, and was paid 1,320 for it as soft soil. The meeting finds
 that the soil was hard, that one name in ten is false, that someone else drew 100 of everyone's pay,
 and that a seventh day was added for everyone after the work ended. Later, each genuine worker
-gives back 60, and the drawers give back 30 for every name.
+gives back 60, and the drawers give back 30 for every name. Last, each genuine worker gets a
+second id for some of their records, which the meeting joins to the first.
 """
 import json
 import os
@@ -53,6 +54,22 @@ def refunds(crew_size):
             yield {**who, "amount": 60}
 
 
+def with_second_ids(case):
+    def moved(record):
+        is_genuine = int(record["worker"][1:]) % 10 != 0
+        return {**record, "worker": "X" + record["worker"]} if is_genuine else record
+
+    genuine = [worker["id"] for n, worker in enumerate(case["workers"]) if n % 10 != 0]
+    return {
+        **case,
+        "workers": case["workers"] + [{"id": "X" + id, "name": "Asha"} for id in genuine],
+        "attendance": [moved(line) if line["date"] < "2026-03-05" else line for line in case["attendance"]],
+        "refunds": [refund if "from" in refund else moved(refund) for refund in case["refunds"]],
+        "findings": case["findings"]
+        + [{"type": "same_person", "worker": "X" + id, "same_as": id} for id in genuine],
+    }
+
+
 def save(case):
     with open("case.json", "w") as file:
         file.write(json.dumps(case))
@@ -87,8 +104,10 @@ for crew_size in (10, WORKERS):
     ], totals
     assert "WHO WERE OVERPAID\nNone\n" in statement
 
-    save({**case, "refunds": list(refunds(crew_size))})
-    totals = totals_in(run())
+    case["refunds"] = list(refunds(crew_size))
+    save(case)
+    statement = run()
+    totals = totals_in(statement)
     assert totals == [
         settled(genuine)[4:7],
         [f"{(WORKERS - genuine) * 1320 + genuine * 100 - WORKERS * 30}.00"],
@@ -97,4 +116,10 @@ for crew_size in (10, WORKERS):
     by_worker = run("--by-worker")
     assert totals_in(by_worker) == [settled(genuine)], totals_in(by_worker)
     assert by_worker.count("\nW") == genuine + 1
-    assert totals_in(run("--worker", "W1")) == [settled(1)]
+    slip = run("--worker", "W1")
+    assert totals_in(slip) == [settled(1)]
+
+    save(with_second_ids(case))
+    assert run() == statement
+    assert run("--by-worker") == by_worker
+    assert run("--worker", "XW1") == slip
