@@ -50,19 +50,28 @@ pub fn Joins.new(findings: [Finding]) -> Joins {
 
 pub fn Joins.person(self, id: WorkerId) -> WorkerId { @same_as.get(id) else id }
 
-pub fn Joins.marks(self, marks: [Mark]) -> List<Mark> {
-  marks.map(mark => Mark { ..mark, worker: @person(mark.worker) })
+pub fn Joins.marks(self, take marks: List<Mark>) -> List<Mark> {
+  for edit mark in marks {
+    if @same_as.get(mark.worker) is some(id) { mark.worker = id }
+  }
+
+  marks
 }
 
-pub fn Joins.payments(self, payments: [Payment]) -> List<Payment> {
-  payments.map(payment => Payment { ..payment, worker: @person(payment.worker) })
+pub fn Joins.payments(self, take payments: List<Payment>) -> List<Payment> {
+  for edit payment in payments {
+    if @same_as.get(payment.worker) is some(id) { payment.worker = id }
+  }
+
+  payments
 }
 
-pub fn Joins.refunds(self, refunds: [Refund]) -> List<Refund> {
-  refunds.map(refund => match refund.from {
-    :worker => Refund { ..refund, worker: @person(refund.worker) }
-    :drawer => refund
-  })
+pub fn Joins.refunds(self, take refunds: List<Refund>) -> List<Refund> {
+  for edit refund in refunds {
+    if refund.from is :worker and @same_as.get(refund.worker) is some(id) { refund.worker = id }
+  }
+
+  refunds
 }
 
 // Fails if a `same_as` is itself joined to another id.
