@@ -50,7 +50,15 @@ pub fn credited(recorded: [Mark], findings: [Finding]) -> List<Mark> {
   false_names = FalseNames(findings)
   by_id = corrected(recorded, findings)
     .filter(mark => mark.presence is not :absent and not false_names.has(mark.crew, mark.worker))
+  prove is_permutation(by_id, genuine_marks(recorded, findings))
+  spec unjoined = by_id
   marks = Joins(findings).marks(by_id)
+  prove marks == joined_marks(unjoined, findings)
+  proof permutation_map(unjoined, genuine_marks(recorded, findings), mark => Mark {
+    ..mark,
+    worker: joins.person(findings, mark.worker),
+  })
+
   spec genuine = people_present(recorded, findings)
   prove is_permutation(marks, genuine)
 

@@ -5,6 +5,9 @@ import ./records { Finding, Mark, Payment, Refund, WorkerId }
 
 // The `same_as` of the last finding that joins this id, or else the id itself.
 pub spec fn person(findings: [Finding], id: WorkerId) -> WorkerId {
+  claim result == id
+    or any finding in findings { finding is :same_person(found) and found.same_as == result }
+
   last = findings.last() else return id
   if last is :same_person(found) and found.worker == id { return found.same_as }
   person(findings[..findings.size - 1], id)
@@ -51,6 +54,8 @@ pub fn Joins.new(findings: [Finding]) -> Joins {
 pub fn Joins.person(self, id: WorkerId) -> WorkerId { @same_as.get(id) else id }
 
 pub fn Joins.marks(self, take marks: List<Mark>) -> List<Mark> {
+  claim result == (old marks).map(mark => Mark { ..mark, worker: @person(mark.worker) })
+
   for edit mark in marks {
     if @same_as.get(mark.worker) is some(id) { mark.worker = id }
   }
@@ -59,6 +64,9 @@ pub fn Joins.marks(self, take marks: List<Mark>) -> List<Mark> {
 }
 
 pub fn Joins.payments(self, take payments: List<Payment>) -> List<Payment> {
+  claim result
+    == (old payments).map(payment => Payment { ..payment, worker: @person(payment.worker) })
+
   for edit payment in payments {
     if @same_as.get(payment.worker) is some(id) { payment.worker = id }
   }
@@ -67,6 +75,11 @@ pub fn Joins.payments(self, take payments: List<Payment>) -> List<Payment> {
 }
 
 pub fn Joins.refunds(self, take refunds: List<Refund>) -> List<Refund> {
+  claim result == (old refunds).map(refund => match refund.from {
+    :worker => Refund { ..refund, worker: @person(refund.worker) }
+    :drawer => refund
+  })
+
   for edit refund in refunds {
     if refund.from is :worker and @same_as.get(refund.worker) is some(id) { refund.worker = id }
   }

@@ -15,13 +15,21 @@ spec fn wages_where(payments: [Payment], keep: fn(Slot) -> Bool) -> Int {
   payments.sum(payment => if keep(slot_of(payment)) { payment.wages.units } else { 0 })
 }
 
-pub spec fn wages_of(payments: [Payment], crew: CrewId, worker: WorkerId) -> Int {
-  of_crew(payments, crew)
-    .filter(payment => payment.worker == worker)
-    .sum(payment => payment.wages.units)
+spec fn is_own(findings: [Finding], slot: Slot, crew: CrewId, worker: WorkerId) -> Bool {
+  slot.0 == crew and person(findings, slot.1) == worker and not is_false(findings, crew, slot.1)
 }
 
-// What holds for each of a worker's dates holds for all of them together.
+// The wages in one crew under those of a person's ids that aren't false there.
+pub spec fn wages_of(
+  payments: [Payment],
+  findings: [Finding],
+  crew: CrewId,
+  worker: WorkerId,
+) -> Int {
+  wages_where(payments, slot => is_own(findings, slot, crew, worker))
+}
+
+// What holds for each of a person's ids and dates holds for all of them together.
 pub proof fn received_in_all(
   payments: [Payment],
   recorded: [Payment],
@@ -29,16 +37,19 @@ pub proof fn received_in_all(
   crew: CrewId,
   worker: WorkerId,
 ) {
-  require is_received(payments, recorded, findings), not is_false(findings, crew, worker)
-  claim wages_of(payments, crew, worker)
-    == wages_of(recorded, crew, worker) - wages_of(standing(findings), crew, worker)
+  require is_received(payments, recorded, findings)
+  claim of_crew(joined_payments(payments, findings), crew)
+      .filter(payment => payment.worker == worker)
+      .sum(payment => payment.wages.units)
+    == wages_of(recorded, findings, crew, worker)
+      - wages_of(standing(findings), findings, crew, worker)
 
-  sum_by_slots(payments + standing(findings), recorded, slot => slot.0 == crew and slot.1 == worker)
-
-  // Each of the claim's three sums is a sum over those same slots.
-  wages_of_by_slots(payments, crew, worker)
-  wages_of_by_slots(recorded, crew, worker)
-  wages_of_by_slots(standing(findings), crew, worker)
+  sum_by_slots(
+    payments + standing(findings),
+    recorded,
+    slot => is_own(findings, slot, crew, worker),
+  )
+  joined_wages(payments, findings, crew, worker)
 }
 
 // A crew's recorded wages were either received, or are on its list of false payments.
@@ -109,11 +120,14 @@ proof fn without_slot(payments: [Payment], keep: fn(Slot) -> Bool, slot: Slot) {
   if payments.size > 0 { without_slot(payments[..payments.size - 1], keep, slot) }
 }
 
-proof fn wages_of_by_slots(payments: [Payment], crew: CrewId, worker: WorkerId) {
-  claim wages_of(payments, crew, worker)
-    == wages_where(payments, slot => slot.0 == crew and slot.1 == worker)
+proof fn joined_wages(payments: [Payment], findings: [Finding], crew: CrewId, worker: WorkerId) {
+  require every payment in payments { not is_false(findings, payment.crew, payment.worker) }
+  claim of_crew(joined_payments(payments, findings), crew)
+      .filter(payment => payment.worker == worker)
+      .sum(payment => payment.wages.units)
+    == wages_of(payments, findings, crew, worker)
 
   if payments.size > 0 {
-    wages_of_by_slots(payments[..payments.size - 1], crew, worker)
+    joined_wages(payments[..payments.size - 1], findings, crew, worker)
   }
 }

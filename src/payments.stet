@@ -3,6 +3,7 @@ part payment_sums
 
 import ./crew_pay { group }
 import ./false_names { FalseNames, is_false }
+import ./joins { joined_payments, person }
 import ./money { TooLarge }
 import ./problems { Problem }
 import ./records { CrewId, Finding, Payment, Slot, WorkerId }

@@ -89,7 +89,10 @@ pub fn check(case: Case, false_payments: [Payment]) {
   paid = joins.payments(
     case.payments.filter(payment => not false_names.has(payment.crew, payment.worker))
   )
-  if find_excess(joins.refunds(case.refunds), :worker, paid) is some((crew, worker, date)) {
+  given_back = joins.refunds(case.refunds)
+  prove identical(paid, paid_to_people(case))
+  prove identical(given_back, joined_refunds(case.refunds, case.findings))
+  if find_excess(given_back, :worker, paid) is some((crew, worker, date)) {
     fail Problem.refunds_exceed_paid(crew, worker, date)
   }
 

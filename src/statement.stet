@@ -5,13 +5,13 @@ import time { Date }
 import ./attendance
 import ./crew_pay { CrewPay, group, has_account, is_member, is_settled, is_shared_out }
 import ./false_names { is_false }
-import ./joins { Joins }
+import ./joins { Joins, joined_payments, joined_refunds, person }
 import ./lateness { scheduled_terms }
 import ./money { Amount, Money, TooLarge }
 import ./payments { is_false_list, is_received, of_crew, standing, wages_of }
 import ./pits
 import ./problems { Problem }
-import ./records { Case, Mark, Payment, Refund, WorkerId }
+import ./records { Case, CrewId, Finding, Mark, Payment, Refund, WorkerId }
 import ./refunds { made_in }
 import ./register { Register, is_consistent, is_within_dates, lists_crew, lists_worker }
 
@@ -79,6 +79,21 @@ spec fn has_its_pits(pay: CrewPay, case: Case) -> Bool {
     and every valued in pay.pits { pits.is_valued(valued, case.schedule) }
 }
 
+spec fn own_refunds(case: Case, crew: CrewId) -> [Refund] {
+  claim every refund in result {
+    any each in case.refunds { each.date == refund.date }
+  }
+
+  joined_refunds(made_in(case.refunds, :worker, crew), case.findings)
+}
+
+// Whether this is what someone goes by who has an id that isn't false in the crew.
+spec fn is_genuine(case: Case, crew: CrewId, worker: WorkerId) -> Bool {
+  any id: WorkerId {
+    person(case.findings, id) == worker and not is_false(case.findings, crew, id)
+  }
+}
+
 // Whether each account belongs to a genuine worker who was credited or paid in this crew, and rests
 // only on those days and payments, and on the worker's own refunds there.
 spec fn has_genuine_accounts(
@@ -89,10 +104,10 @@ spec fn has_genuine_accounts(
 ) -> Bool {
   marks = credited.filter(mark => mark.crew == pay.crew.id)
   crew_payments = of_crew(received, pay.crew.id)
-  crew_refunds = made_in(case.refunds, :worker, pay.crew.id)
+  crew_refunds = own_refunds(case, pay.crew.id)
   terms = scheduled_terms(pay.crew, case.schedule, case.as_of)
   every account in pay.accounts {
-    not is_false(case.findings, pay.crew.id, account.worker)
+    is_genuine(case, pay.crew.id, account.worker)
       and is_member(account.worker, marks, crew_payments)
       and is_settled(
         account, marks, crew_payments, crew_refunds, case.schedule.minimum_daily_wage, terms,
@@ -106,15 +121,16 @@ spec fn counts_days_late(pay: CrewPay, case: Case) -> Bool {
   pay.days_late == max(0, case.as_of.day_number() - due)
 }
 
-// Whether no worker is counted as paid, or asked for, money that wasn't paid in their own name or
-// that someone else drew, or that they've given back, and none is left with less than their share
-// or the minimum wage. This says what would hurt, and uses none of the rules above.
+// Whether no worker is counted as paid, or asked for, money that wasn't paid under their own
+// genuine ids or that someone else drew, or that they've given back, and none is left with less
+// than their share or the minimum wage. This says what would hurt, and uses none of the rules
+// above.
 spec fn wrongs_no_worker(pay: CrewPay, case: Case) -> Bool {
   every account in pay.accounts {
-    received = wages_of(case.payments, pay.crew.id, account.worker)
-      - wages_of(standing(case.findings), pay.crew.id, account.worker)
+    received = wages_of(case.payments, case.findings, pay.crew.id, account.worker)
+      - wages_of(standing(case.findings), case.findings, pay.crew.id, account.worker)
     given_back = made_in(case.refunds, :worker, pay.crew.id)
-      .filter(refund => refund.worker == account.worker)
+      .filter(refund => person(case.findings, refund.worker) == account.worker)
       .sum(refund => refund.amount.units)
     kept = received - given_back + account.arrears.units - account.overpaid.units
     account.paid.units == received
@@ -138,9 +154,16 @@ spec fn leaves_nobody_out(pay: CrewPay, case: Case, credited: [Mark]) -> Bool {
     and every mark in credited { mark.crew != pay.crew.id or has_account(pay, mark.worker) }
     and every payment in case.payments {
       if payment.crew == pay.crew.id {
-        is_false(case.findings, payment.crew, payment.worker) or has_account(pay, payment.worker)
+        is_false(case.findings, payment.crew, payment.worker)
+          or has_account(pay, person(case.findings, payment.worker))
       }
     }
+}
+
+// Whether no two of the crew's rows are one person's, and each is under the id that they go by.
+spec fn has_one_row_each(pay: CrewPay, case: Case) -> Bool {
+  pay.accounts.all_distinct(account => person(case.findings, account.worker))
+    and every account in pay.accounts { person(case.findings, account.worker) == account.worker }
 }
 
 // Whether each total is the sum of that figure over all the crews.
@@ -169,7 +192,7 @@ spec fn has_accounts_from(pay: CrewPay, case: Case, credited: [Mark], received: 
     pay.pits,
     credited.filter(mark => mark.crew == pay.crew.id),
     of_crew(received, pay.crew.id),
-    made_in(case.refunds, :worker, pay.crew.id),
+    own_refunds(case, pay.crew.id),
     pay.false_payments,
     case.schedule,
     case.as_of,
@@ -206,7 +229,11 @@ pub fn Statement.new(case: Case) -> Statement fails Problem | TooLarge {
     every mark in result.attendance { is_within_dates(case, mark) }
   }
 
-  claim if succeeds { is_received(result.payments, case.payments, case.findings) }
+  claim if succeeds {
+    by_id = payments.received(case.payments, case.findings)
+    is_received(by_id, case.payments, case.findings)
+      and result.payments == joined_payments(by_id, case.findings)
+  }
 
   claim if succeeds {
     every pay in result.crews {
@@ -220,6 +247,14 @@ pub fn Statement.new(case: Case) -> Statement fails Problem | TooLarge {
 
   claim if succeeds {
     every pay in result.crews { leaves_nobody_out(pay, case, result.attendance) }
+  }
+
+  claim if succeeds {
+    every pay in result.crews { has_one_row_each(pay, case) }
+  }
+
+  claim if succeeds {
+    every id: WorkerId { result.person(id) == person(case.findings, id) }
   }
 
   claim if succeeds {
@@ -258,7 +293,6 @@ pub fn Statement.new(case: Case) -> Statement fails Problem | TooLarge {
 
   claim if succeeds {
     attendance.credited(case.attendance, case.findings) == result.attendance
-      and payments.received(case.payments, case.findings) == result.payments
   }
 
   claim if succeeds {
@@ -272,7 +306,10 @@ pub fn Statement.new(case: Case) -> Statement fails Problem | TooLarge {
   valued_pits = pits.corrected(case.pits, case.findings).map(pit => pits.valued(pit, case.schedule))
   marks = attendance.credited(case.attendance, case.findings)
   people = Joins(case.findings)
-  received = people.payments(payments.received(case.payments, case.findings))
+  unjoined = payments.received(case.payments, case.findings)
+  spec by_id = unjoined
+  received = people.payments(unjoined)
+  prove identical(received, joined_payments(by_id, case.findings))
   false_payments = payments.in_false_names(case.payments, case.findings)
   proof refunds.in_any_order(case, false_payments, payments.all_drawn(case.payments, case.findings))
   refunds.check(case, false_payments)
@@ -280,11 +317,12 @@ pub fn Statement.new(case: Case) -> Statement fails Problem | TooLarge {
     refund.date <= case.as_of and register.names.has(refund.worker)
   }
 
+  proof joins_listed_workers(case)
   proof credits_listed_workers(case)
   proof credits_within_dates(case)
   prove every mark in marks { is_within_dates(case, mark) }
   prove every mark in marks { register.names.has(mark.worker) }
-  proof pays_listed_workers(case, received)
+  proof pays_listed_workers(case, by_id)
   prove every payment in received { register.names.has(payment.worker) }
   prove every payment in false_payments { register.names.has(payment.worker) }
   prove every payment in received { payment.date <= case.as_of }
@@ -305,6 +343,7 @@ pub fn Statement.new(case: Case) -> Statement fails Problem | TooLarge {
     invariant every pay in crews { has_genuine_accounts(pay, case, marks, received) }
     invariant every pay in crews { wrongs_no_worker(pay, case) }
     invariant every pay in crews { leaves_nobody_out(pay, case, marks) }
+    invariant every pay in crews { has_one_row_each(pay, case) }
     invariant every pay in crews { counts_days_late(pay, case) }
     invariant every pay in crews {
       is_false_list(pay.false_payments, pay.crew.id, case.payments, case.findings)
@@ -328,7 +367,7 @@ pub fn Statement.new(case: Case) -> Statement fails Problem | TooLarge {
     prove identical(crew_pits, valued_pits.filter(valued => valued.pit.crew == crew.id))
     prove identical(crew_marks, marks.filter(mark => mark.crew == crew.id))
     prove identical(crew_payments, of_crew(received, crew.id))
-    prove identical(crew_refunds, made_in(case.refunds, :worker, crew.id))
+    prove identical(crew_refunds, own_refunds(case, crew.id))
     prove identical(crew_drawer_refunds, made_in(case.refunds, :drawer, crew.id))
     prove every refund in crew_refunds { refund.date <= case.as_of }
     prove every refund in crew_drawer_refunds { register.names.has(refund.worker) }
@@ -345,8 +384,13 @@ pub fn Statement.new(case: Case) -> Statement fails Problem | TooLarge {
     prove has_its_pits(pay, case)
     prove names_everyone(pay, register.names)
     prove is_false_list(pay.false_payments, crew.id, case.payments, case.findings)
+    prove every account in pay.accounts { is_genuine(case, crew.id, account.worker) } by {
+      members_are_genuine(case, marks, by_id, crew.id, account.worker)
+    }
+
     prove has_genuine_accounts(pay, case, marks, received)
-    proof follows_the_records(pay, case, marks, received)
+    proof one_row_each(pay, case)
+    proof follows_the_records(pay, case, marks, by_id)
     crews.push(pay)
   }
 
@@ -397,9 +441,67 @@ proof fn credits_listed_workers(case: Case) {
   claim every mark in attendance.amended(case.attendance, case.findings) {
     lists_worker(case, mark.worker)
   }
+
+  claim every mark in attendance.people_present(case.attendance, case.findings) {
+    lists_worker(case, mark.worker)
+  }
+
+  joins_listed_workers(case)
 }
 
-proof fn filter_pits(all: [pits.ValuedPit], crew: records.CrewId) {
+proof fn joins_listed_workers(case: Case) {
+  require is_consistent(case)
+  claim every id: WorkerId {
+    not lists_worker(case, id) or lists_worker(case, person(case.findings, id))
+  }
+}
+
+proof fn members_are_genuine(
+  case: Case,
+  credited: [Mark],
+  by_id: [Payment],
+  crew: CrewId,
+  worker: WorkerId,
+) {
+  require is_permutation(credited, attendance.people_present(case.attendance, case.findings))
+  require is_received(by_id, case.payments, case.findings)
+  require is_member(
+    worker,
+    credited.filter(mark => mark.crew == crew),
+    of_crew(joined_payments(by_id, case.findings), crew),
+  )
+  claim is_genuine(case, crew, worker)
+
+  prove every mark in attendance.people_present(case.attendance, case.findings) {
+    is_genuine(case, mark.crew, mark.worker)
+  }
+
+  prove every payment in joined_payments(by_id, case.findings) {
+    is_genuine(case, payment.crew, payment.worker)
+  }
+}
+
+proof fn one_row_each(pay: CrewPay, case: Case) {
+  require joins.has_no_chain(case.findings), pay.accounts.all_distinct(account => account.worker)
+  require every account in pay.accounts { is_genuine(case, pay.crew.id, account.worker) }
+  claim has_one_row_each(pay, case)
+}
+
+proof fn joined_refunds_add_up(refunds: [Refund], findings: [Finding], worker: WorkerId) {
+  require every refund in refunds { refund.from is :worker }
+  claim joined_refunds(refunds, findings)
+      .filter(refund => refund.worker == worker)
+      .sum(refund => refund.amount.units)
+    == refunds
+      .filter(refund => person(findings, refund.worker) == worker)
+      .sum(refund => refund.amount.units)
+
+  if refunds.size > 0 {
+    joined_refunds_add_up(refunds[..refunds.size - 1], findings, worker)
+  }
+}
+
+proof fn filter_pits(all: [pits.ValuedPit], crew: CrewId) {
   claim all.filter(valued => valued.pit.crew == crew).map(valued => valued.pit)
     == all.map(valued => valued.pit).filter(pit => pit.crew == crew)
 }
@@ -415,35 +517,61 @@ proof fn pays_listed_workers(case: Case, received: [Payment]) {
 }
 
 // Accounts that rest on what was received square with the recorded payments and the findings.
-proof fn follows_the_records(pay: CrewPay, case: Case, credited: [Mark], received: [Payment]) {
-  require is_received(received, case.payments, case.findings)
+proof fn follows_the_records(pay: CrewPay, case: Case, credited: [Mark], by_id: [Payment]) {
+  spec received = joined_payments(by_id, case.findings)
+
+  require is_received(by_id, case.payments, case.findings)
   require is_false_list(pay.false_payments, pay.crew.id, case.payments, case.findings)
   require has_genuine_accounts(pay, case, credited, received)
   require every payment in of_crew(received, pay.crew.id) { has_account(pay, payment.worker) }
   require pay.accounts.sum(account => account.paid.units)
     == of_crew(received, pay.crew.id).sum(payment => payment.wages.units)
+
   claim wrongs_no_worker(pay, case) and counts_wages_once(pay, case)
   claim every payment in case.payments {
     if payment.crew == pay.crew.id {
-      is_false(case.findings, payment.crew, payment.worker) or has_account(pay, payment.worker)
+      is_false(case.findings, payment.crew, payment.worker)
+        or has_account(pay, person(case.findings, payment.worker))
     }
   }
 
-  payments.counted_once(received, pay.false_payments, case.payments, case.findings, pay.crew.id)
+  prove every payment in by_id {
+    payment.crew != pay.crew.id or has_account(pay, person(case.findings, payment.worker))
+  }
+
+  prove of_crew(received, pay.crew.id).sum(payment => payment.wages.units)
+    == of_crew(by_id, pay.crew.id).sum(payment => payment.wages.units)
+  prove every account in pay.accounts {
+    account.refunded.units
+      == made_in(case.refunds, :worker, pay.crew.id)
+        .filter(refund => person(case.findings, refund.worker) == account.worker)
+        .sum(refund => refund.amount.units)
+  } by {
+    joined_refunds_add_up(
+      made_in(case.refunds, :worker, pay.crew.id),
+      case.findings,
+      account.worker,
+    )
+  }
+
+  payments.counted_once(by_id, pay.false_payments, case.payments, case.findings, pay.crew.id)
   prove every account in pay.accounts {
     account.paid.units
-      == wages_of(case.payments, pay.crew.id, account.worker)
-        - wages_of(standing(case.findings), pay.crew.id, account.worker)
+      == wages_of(case.payments, case.findings, pay.crew.id, account.worker)
+        - wages_of(standing(case.findings), case.findings, pay.crew.id, account.worker)
   } by {
-    payments.received_in_all(received, case.payments, case.findings, pay.crew.id, account.worker)
+    payments.received_in_all(by_id, case.payments, case.findings, pay.crew.id, account.worker)
   }
 }
 
 proof fn credits_within_dates(case: Case) {
   require is_consistent(case)
-  claim every mark in attendance.genuine_marks(case.attendance, case.findings) {
+  claim every mark in attendance.people_present(case.attendance, case.findings) {
     is_within_dates(case, mark)
   }
 
   attendance.found_or_untouched(case.attendance, case.findings)
+  prove every mark in attendance.genuine_marks(case.attendance, case.findings) {
+    is_within_dates(case, mark)
+  }
 }
