@@ -85,6 +85,34 @@ pub proof fn counted_once(
       + wages_where(recorded, slot => slot.0 == crew and not is_false(findings, crew, slot.1))
 }
 
+// The wages on a crew's false list depend only on the false names and the pay not received.
+pub proof fn same_false_wages(
+  a: [Payment],
+  b: [Payment],
+  crew: CrewId,
+  recorded: [Payment],
+  findings: [Finding],
+  others: [Finding],
+) {
+  require is_false_list(a, crew, recorded, findings), is_false_list(b, crew, recorded, others)
+  require standing(findings) == standing(others)
+  require every each: CrewId, worker: WorkerId {
+    is_false(findings, each, worker) == is_false(others, each, worker)
+  }
+
+  claim a.sum(payment => payment.wages.units) == b.sum(payment => payment.wages.units)
+
+  prove to_false_names(recorded, findings) == to_false_names(recorded, others)
+  prove drawn_from_workers(findings) == drawn_from_workers(others)
+
+  whole = of_crew(to_false_names(recorded, findings), crew)
+  drawn = of_crew(drawn_from_workers(findings), crew)
+  sum_join(a[..whole.size], a[whole.size..], payment => payment.wages.units)
+  sum_join(b[..whole.size], b[whole.size..], payment => payment.wages.units)
+  permutation_sum(a[whole.size..], drawn, payment => payment.wages.units)
+  permutation_sum(b[whole.size..], drawn, payment => payment.wages.units)
+}
+
 // Two lists with the same wages in each of some slots have the same wages in all of those slots.
 proof fn sum_by_slots(a: [Payment], b: [Payment], keep: fn(Slot) -> Bool) {
   require every slot: Slot {

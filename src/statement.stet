@@ -1,5 +1,5 @@
 // The library's entry point: `Statement.new(case)` recalculates a whole case.
-part refunds_apart
+part joins_apart, refunds_apart
 
 import time { Date }
 import ./attendance
