@@ -2,7 +2,7 @@
 import time { Date }
 import ./crew_pay { group }
 import ./false_names { FalseNames, is_false }
-import ./joins { Joins, joined_payments, joined_refunds }
+import ./joins { Joins, joined_payments, joined_refunds, person }
 import ./ledger { given_back_by, paid_out_by }
 import ./problems { Problem }
 import ./records { Case, CrewId, Payer, Payment, Refund, Slot, WorkerId }
@@ -145,4 +145,22 @@ pub proof fn in_any_order(case: Case, a: [Payment], b: [Payment]) {
   prove every name: Name, date: Date {
     paid_out_by(payments_to(a, name), true, date) == paid_out_by(payments_to(b, name), true, date)
   }
+}
+
+// A worker can only refund in a crew where one of their genuine ids was paid.
+pub proof fn refunders_were_paid(case: Case, false_payments: [Payment], refund: Refund) {
+  require are_possible(case, false_payments), case.refunds.has(refund), refund.from is :worker
+  claim any payment in case.payments {
+    payment.crew == refund.crew
+      and not is_false(case.findings, payment.crew, payment.worker)
+      and person(case.findings, payment.worker) == person(case.findings, refund.worker)
+  }
+
+  spec name = (refund.crew, person(case.findings, refund.worker))
+  spec all = joined_refunds(case.refunds, case.findings)
+  prove is_covered_for(all, :worker, paid_to_people(case), name)
+  prove refunds_for(all, :worker, name).has(Refund { ..refund, worker: name.1 })
+  prove given_back_by(refunds_for(all, :worker, name), refund.date) > 0
+  prove paid_out_by(payments_to(paid_to_people(case), name), false, refund.date) > 0
+  prove payments_to(paid_to_people(case), name).size > 0
 }

@@ -160,6 +160,13 @@ spec fn leaves_nobody_out(pay: CrewPay, case: Case, credited: [Mark]) -> Bool {
     }
 }
 
+// Whether everyone who gave money back in the crew has a row there to show it.
+spec fn loses_no_refund(pay: CrewPay, case: Case) -> Bool {
+  every refund in made_in(case.refunds, :worker, pay.crew.id) {
+    has_account(pay, person(case.findings, refund.worker))
+  }
+}
+
 // Whether no two of the crew's rows are one person's, and each is under the id that they go by.
 spec fn has_one_row_each(pay: CrewPay, case: Case) -> Bool {
   pay.accounts.all_distinct(account => person(case.findings, account.worker))
@@ -247,6 +254,10 @@ pub fn Statement.new(case: Case) -> Statement fails Problem | TooLarge {
 
   claim if succeeds {
     every pay in result.crews { leaves_nobody_out(pay, case, result.attendance) }
+  }
+
+  claim if succeeds {
+    every pay in result.crews { loses_no_refund(pay, case) }
   }
 
   claim if succeeds {
@@ -343,6 +354,7 @@ pub fn Statement.new(case: Case) -> Statement fails Problem | TooLarge {
     invariant every pay in crews { has_genuine_accounts(pay, case, marks, received) }
     invariant every pay in crews { wrongs_no_worker(pay, case) }
     invariant every pay in crews { leaves_nobody_out(pay, case, marks) }
+    invariant every pay in crews { loses_no_refund(pay, case) }
     invariant every pay in crews { has_one_row_each(pay, case) }
     invariant every pay in crews { counts_days_late(pay, case) }
     invariant every pay in crews {
@@ -391,6 +403,7 @@ pub fn Statement.new(case: Case) -> Statement fails Problem | TooLarge {
     prove has_genuine_accounts(pay, case, marks, received)
     proof one_row_each(pay, case)
     proof follows_the_records(pay, case, marks, by_id)
+    proof refunders_have_rows(pay, case, marks, false_payments)
     crews.push(pay)
   }
 
@@ -478,6 +491,17 @@ proof fn members_are_genuine(
 
   prove every payment in joined_payments(by_id, case.findings) {
     is_genuine(case, payment.crew, payment.worker)
+  }
+}
+
+proof fn refunders_have_rows(pay: CrewPay, case: Case, credited: [Mark], drawn: [Payment]) {
+  require refunds.are_possible(case, drawn), leaves_nobody_out(pay, case, credited)
+  claim loses_no_refund(pay, case)
+
+  prove every refund in made_in(case.refunds, :worker, pay.crew.id) {
+    has_account(pay, person(case.findings, refund.worker))
+  } by {
+    refunds.refunders_were_paid(case, drawn, refund)
   }
 }
 
