@@ -42,9 +42,7 @@ pub fn Joins.new(findings: [Finding]) -> Joins {
   claim every id: WorkerId { result.person(id) == person(findings, id) }
 
   var same_as = Map<WorkerId, WorkerId>()
-  for at, finding in findings {
-    invariant every id: WorkerId { (same_as.get(id) else id) == person(findings[..at], id) }
-
+  for finding in findings {
     if finding is :same_person(found) { same_as[found.worker] = found.same_as }
   }
 

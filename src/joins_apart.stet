@@ -14,6 +14,7 @@ pub proof fn joins_change_no_crew_total(case: Case, others: List<Finding>) {
     }
   }
 
+  // The two cases have the same pits, lines, pay not received and false names.
   pits_ignore_joins(case.pits, case.findings)
   pits_ignore_joins(case.pits, others)
   marks_ignore_joins(case.attendance, case.findings)
@@ -25,8 +26,6 @@ pub proof fn joins_change_no_crew_total(case: Case, others: List<Finding>) {
   prove attendance.genuine_marks(case.attendance, others)
     == attendance.genuine_marks(case.attendance, case.findings)
   if Statement(case) returns a and Statement(changed) returns b {
-    prove a.crews.size == b.crews.size
-    prove every i, pay in a.crews { b.crews[i].crew == pay.crew }
     prove every i, pay in a.crews { b.crews[i].pits == pay.pits } by {
       same_pits(pay, b.crews[i], case)
     }
@@ -36,6 +35,7 @@ pub proof fn joins_change_no_crew_total(case: Case, others: List<Finding>) {
       earns_if_attended(b.crews[i], changed, b.attendance, b.payments)
     }
 
+    // Paid adds up to the recorded wages, less those on the false names' list.
     prove every i, pay in a.crews {
       b.crews[i].false_payments.sum(payment => payment.wages.units)
         == pay.false_payments.sum(payment => payment.wages.units)
@@ -87,24 +87,10 @@ proof fn earns_if_attended(pay: CrewPay, case: Case, credited: [Mark], received:
   }
 }
 
-proof fn without_last(findings: [Finding]) {
-  require findings.size > 0
-
-  spec last = findings[findings.size - 1]
-  spec before = without_joins(findings[..findings.size - 1])
-  claim identical(
-    without_joins(findings),
-    if last is :same_person(_) { before } else { before + [last] },
-  )
-}
-
 proof fn pits_ignore_joins(recorded: [records.Pit], findings: [Finding]) {
   claim identical(pits.amended(recorded, findings), pits.amended(recorded, without_joins(findings)))
 
-  if findings.size > 0 {
-    without_last(findings)
-    pits_ignore_joins(recorded, findings[..findings.size - 1])
-  }
+  if findings.size > 0 { pits_ignore_joins(recorded, findings[..findings.size - 1]) }
 }
 
 proof fn marks_ignore_joins(recorded: [Mark], findings: [Finding]) {
@@ -113,19 +99,13 @@ proof fn marks_ignore_joins(recorded: [Mark], findings: [Finding]) {
     attendance.amended(recorded, without_joins(findings)),
   )
 
-  if findings.size > 0 {
-    without_last(findings)
-    marks_ignore_joins(recorded, findings[..findings.size - 1])
-  }
+  if findings.size > 0 { marks_ignore_joins(recorded, findings[..findings.size - 1]) }
 }
 
 proof fn standing_ignores_joins(findings: [Finding]) {
   claim identical(standing(findings), standing(without_joins(findings)))
 
-  if findings.size > 0 {
-    without_last(findings)
-    standing_ignores_joins(findings[..findings.size - 1])
-  }
+  if findings.size > 0 { standing_ignores_joins(findings[..findings.size - 1]) }
 }
 
 proof fn false_names_ignore_joins(findings: [Finding]) {

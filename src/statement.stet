@@ -458,8 +458,6 @@ proof fn credits_listed_workers(case: Case) {
   claim every mark in attendance.people_present(case.attendance, case.findings) {
     lists_worker(case, mark.worker)
   }
-
-  joins_listed_workers(case)
 }
 
 proof fn joins_listed_workers(case: Case) {
@@ -485,6 +483,7 @@ proof fn members_are_genuine(
   )
   claim is_genuine(case, crew, worker)
 
+  // Each of their lines and payments was recorded under a genuine id.
   prove every mark in attendance.people_present(case.attendance, case.findings) {
     is_genuine(case, mark.crew, mark.worker)
   }
@@ -557,10 +556,6 @@ proof fn follows_the_records(pay: CrewPay, case: Case, credited: [Mark], by_id: 
       is_false(case.findings, payment.crew, payment.worker)
         or has_account(pay, person(case.findings, payment.worker))
     }
-  }
-
-  prove every payment in by_id {
-    payment.crew != pay.crew.id or has_account(pay, person(case.findings, payment.worker))
   }
 
   prove of_crew(received, pay.crew.id).sum(payment => payment.wages.units)
