@@ -61,6 +61,14 @@ in metres with up to three, and dates are written as 2026-03-02. Fields in brack
 | `attendance` | As in `attendance` | Replaces all that's recorded for that crew, worker and date. Outside the crew's dates, it can only be an absence that strikes a recorded line. |
 | `false_name` | `worker`, [`crew`] | Strikes the name from that crew, or from every crew. |
 | `not_received` | As in `payments` | Says that someone else drew this much of all that's recorded as paid for that crew, worker and date. It counts as never paid to the worker, and goes on the false names' list. Days don't change. |
+| `same_person` | `worker`, `same_as` | Says that `worker` is another id for `same_as`, in every crew. That person's days, pay and own refunds are counted together, and shown under `same_as`. Several ids may be joined to one, but `same_as` can't itself be joined to another. |
+
+Other findings, and drawers' refunds, go by the id that they name, even if it's joined to another. A
+person may refund under any of their ids, and `--worker` prints the same slip for each.
+
+One thing can't be recorded. If a worker has given money back, and a later meeting finds that their
+name is false in that crew, the case is refused while it has that refund. The office takes the
+refund out, and returns that money outside the case.
 
 ## Using the library
 
@@ -79,7 +87,9 @@ fn print_arrears(source: [u8]) {
 ```
 
 `Statement` fails with a `Problem` if the case is inconsistent, and with `TooLarge` if a figure
-won't fit in 64 bits. `render` turns a statement into the command's text.
+won't fit in 64 bits. `render` turns a statement into the command's text. A statement's accounts,
+attendance and payments are under the id that each person goes by, which `statement.person(id)`
+returns.
 
 `ByWorker` and `Slip` have each person's totals, and `render_by_worker` and `render_slip` their
 text:
@@ -105,14 +115,19 @@ returns. They cover every case, and most are claims on `Statement.new` in src/st
   valued at its exact volume and its soil's rate in the schedule, to the nearest paisa.
 - The credited attendance is just the recorded list as the findings amend it, without absences and
   false names. Each worker's days in a crew are just those that were credited there.
+- A person's days, pay and own refunds count under the `same_as` of the last `same_person` finding
+  for their id. The other findings are applied first, each to the id that it names.
 - Nobody is credited with a day outside their crew's dates.
-- No worker's id is credited with more than one day on a date, over all crews. One person who is
-  listed under two ids counts as two workers, until the meeting finds one of them false.
-- What a genuine worker received in a crew on a date is the wages and compensation recorded there,
+- Nobody is credited with more than one day on a date, over all crews and all of their joined ids.
+  One person who is listed under two ids counts as two workers, until the meeting joins them or
+  finds one of them false.
+- What was received under a genuine id in a crew on a date is the wages and compensation recorded there,
   less what the last `not_received` finding for it says that someone else drew.
 - Every crew is listed once, and every pit, day, payment and refund belongs to one of them. In each,
-  every genuine worker who was credited or recorded as paid has exactly one account, and nobody else
-  has one.
+  every genuine worker who was credited or recorded as paid has exactly one account, however many
+  of their ids are joined, and nobody else has one. Every worker who refunded there has one.
+- If two accepted cases differ only in `same_person` findings, each crew has the same earnings and
+  the same sum of Paid (src/joins_apart.stet).
 
 **Wages**
 
@@ -128,11 +143,11 @@ returns. They cover every case, and most are claims on `Statement.new` in src/st
 
 **Money to recover**
 
-- A false name has no account in a crew that it was struck from. A genuine worker's account counts
-  only what they received in their own name in that crew, so nothing that was paid to a false name,
-  or that someone else drew, is counted as paid to them or recovered from them. Nobody is asked for
-  more than they received less what they gave back, or left with less than their share or the
-  minimum wage.
+- A false name has no account in a crew that it was struck from, unless an id that's genuine there
+  is joined to it. An account counts only what was received under that person's genuine ids in that
+  crew, so nothing that was paid to a false name, or that someone else drew, is counted as paid to
+  them or recovered from them. Nobody is asked for more than they received less what they gave back,
+  or left with less than their share or the minimum wage.
 - A crew's list of false payments has each payment to a false name, as often as it was made. Then it
   has each `not_received` finding that stands, unless it's for nothing or the name is false there.
   It has nothing else.
@@ -153,16 +168,18 @@ returns. They cover every case, and most are claims on `Statement.new` in src/st
 - Its total is the sum of its rows, and has the statement's arrears, compensation and overpayments.
 - A `Slip` has a row for each crew where that worker has an account, in the case's order, with just
   that account's figures. Its total is the sum of those rows. There's no slip for an id that the
-  case doesn't list, and one for any other can only be refused with `TooLarge`.
+  case doesn't list, and one for any other can only be refused with `TooLarge`. A slip for a joined
+  id has the id, name and accounts of its `same_as`.
 
 **Refusals**
 
 - A case is refused if it has a repeated or unknown id, a soil with no rate, a measurement with no
   dimension, one of the faults in its dates that NOTES.md lists, someone left with more than a day
   on a date, or a `not_received` finding that stands and has no payment or gives more than was
-  recorded. It's also refused if a refund is for nothing, is after the statement or is from a worker
-  whose name is false there, or if by the end of any date the refunds for a name exceed the limit in
-  NOTES.md. Any other `Case` can only be refused with `TooLarge`.
+  recorded. It's also refused if a refund is for nothing, is after the statement or is a worker's
+  under an id that's false there, or if by the end of any date a person's or a drawer's refunds
+  exceed the limit in NOTES.md. So it is if a `same_person` finding gives one id twice, or stands
+  and has a `same_as` that's itself joined. Any other `Case` can only be refused with `TooLarge`.
 - Each sum or product in a statement that can raise `TooLarge` does so just when it won't fit in 64
   bits. That includes figures on the way, such as a pit's area, a wage plus the worker's refunds, or
   the unpaid wages added up over the late days.
@@ -181,7 +198,7 @@ is false, and no case is known that does that:
 
 - Reading the JSON, which includes refusing an unknown field or a negative figure.
 - Printing the statement, the totals, a slip or a refusal, and the command's options and exit codes.
-- Which reason and date a refusal gives, and that it lists every day that's booked twice.
+- Which reason, id and date a refusal gives, and that it lists every day that's booked twice.
 - That a case of ordinary size never comes to a figure that's too large. The claims on
   `Statement.new`, `ByWorker.new` and `Slip.new` would allow `TooLarge` for any case.
 - That the rows for pay not received and for drawers' refunds are in order of id and date.
@@ -189,6 +206,7 @@ is false, and no case is known that does that:
 
 Whole statements, and every line that's printed for them or their totals, are compared with a plain
 model on generated villages, whose schedules and crews' dates vary. A script runs the built program
-on 50,000 workers. slow/other_project.py runs the examples above in a new project. That can take
-over a minute, so the gate leaves it out: run it by hand, from an empty folder.
+on 50,000 workers, with and without second ids. slow/other_project.py runs the examples above in a
+new project. That can take over a minute, so the gate leaves it out: run it by hand, from an empty
+folder.
 [NOTES.md](NOTES.md) has the open questions and the smaller rules.
