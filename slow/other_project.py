@@ -13,6 +13,7 @@ const pond: [u8] = embed "pond.json"
 fn main() {
   print_arrears(pond)
   settle_up(Statement(Case.from_json(pond)), "W9")
+  if Statement(Case.from_json(pond)) != Statement(Case.from_json(pond)) { panic("they're equal") }
 }
 """
 

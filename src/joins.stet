@@ -38,6 +38,8 @@ pub spec fn joined_refunds(refunds: [Refund], findings: [Finding]) -> [Refund] {
 
 pub type Joins { same_as: Map<WorkerId, WorkerId> }
 
+Joins is Equal
+
 pub fn Joins.new(findings: [Finding]) -> Joins {
   claim every id: WorkerId { result.person(id) == person(findings, id) }
 

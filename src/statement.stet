@@ -32,6 +32,8 @@ pub type Statement {
   claim every id, _ in @names { @names.has(@joins.person(id)) }
   claim adds_up(@totals, @crews)
 
+Statement is Equal
+
 // Returns the id that this person is shown under: the one that theirs is joined to, or else their
 // own.
 pub fn Statement.person(self, id: WorkerId) -> WorkerId { @joins.person(id) }
