@@ -107,7 +107,13 @@ doesn't list.
 ## What's proved
 
 The proofs start at a `Case` and stop at the `Statement`, `ByWorker` or `Slip` that the library
-returns. They cover every case, and most are claims on `Statement.new` in src/statement.stet.
+returns. Most are claims on `Statement.new` in src/statement.stet. They hold for every answer that's
+given, but they would allow any case to be refused as `TooLarge`. That a case of ordinary size gets
+an answer is only tested.
+
+Each rule is about one case, so a day that's also booked in another case isn't found. Below, an id
+is *genuine* in a crew unless the meeting found it false there. An *account* is one person's row in
+one crew, and a *drawer* is whoever drew pay in a false name or in someone else's.
 
 **From the records and findings**
 
@@ -116,16 +122,18 @@ returns. They cover every case, and most are claims on `Statement.new` in src/st
 - The credited attendance is just the recorded list as the findings amend it, without absences and
   false names. Each worker's days in a crew are just those that were credited there.
 - A person's days, pay and own refunds count under the `same_as` of the last `same_person` finding
-  for their id. The other findings are applied first, each to the id that it names.
+  for their id. The other findings are applied first, each to the id that it names. So an absence
+  under one of a person's ids doesn't strike a day that's recorded under another.
 - Nobody is credited with a day outside their crew's dates.
 - Nobody is credited with more than one day on a date, over all crews and all of their joined ids.
   One person who is listed under two ids counts as two workers, until the meeting joins them or
   finds one of them false.
-- What was received under a genuine id in a crew on a date is the wages and compensation recorded there,
-  less what the last `not_received` finding for it says that someone else drew.
-- Every crew is listed once, and every pit, day, payment and refund belongs to one of them. In each,
-  every genuine worker who was credited or recorded as paid has exactly one account, however many
-  of their ids are joined, and nobody else has one. Every worker who refunded there has one.
+- A worker counts as having received the wages and compensation recorded under their genuine ids,
+  less what someone else drew. For each crew, id and date, the last `not_received` finding says how
+  much that was.
+- Every crew is listed once, and every pit, day, payment and refund belongs to one of them.
+- A person has exactly one account in each crew where a genuine id of theirs was credited with a day
+  or recorded as paid, and none in any other. Every worker who refunded in a crew has one there.
 - If two accepted cases differ only in `same_person` findings, each crew has the same earnings and
   the same sum of Paid (src/joins_apart.stet).
 
@@ -143,19 +151,21 @@ returns. They cover every case, and most are claims on `Statement.new` in src/st
 
 **Money to recover**
 
+- Nothing that was paid to a false name, or that someone else drew, is counted as paid to a worker
+  or recovered from one.
+- No worker is asked for more than they received less what they gave back. Once their account is
+  settled, none is left with less than their share or the minimum wage.
 - A false name has no account in a crew that it was struck from, unless an id that's genuine there
-  is joined to it. An account counts only what was received under that person's genuine ids in that
-  crew, so nothing that was paid to a false name, or that someone else drew, is counted as paid to
-  them or recovered from them. Nobody is asked for more than they received less what they gave back,
-  or left with less than their share or the minimum wage.
+  is joined to it. Then the genuine id's wage and arrears are shown under the false name.
 - A crew's list of false payments has each payment to a false name, as often as it was made. Then it
-  has each `not_received` finding that stands, unless it's for nothing or the name is false there.
-  It has nothing else.
+  has each `not_received` finding that no later one replaces, unless it's for nothing or the name is
+  false there. It has nothing else.
 - A crew's Paid column and the wages on that list add up exactly to the wages recorded as paid in
   it.
 - A crew's list of drawers' refunds has each one that was made there, and nothing else.
-- The statement's totals are the sums of the accounts and of those lists. What's still to recover
-  from drawers is what they drew, less what they refunded.
+- The statement's totals of arrears, compensation, overpayments, false payments and drawers' refunds
+  are the sums of the accounts and of those lists. What's still to recover from drawers is what they
+  drew, less what they refunded.
 - If two accepted cases differ only in drawers' refunds, every account is the same. If they differ
   only in workers' refunds, each crew's false payments and drawers' refunds are the same, in the
   same order (src/refunds_apart.stet).
@@ -173,16 +183,26 @@ returns. They cover every case, and most are claims on `Statement.new` in src/st
 
 **Refusals**
 
-- A case is refused if it has a repeated or unknown id, a soil with no rate, a measurement with no
-  dimension, one of the faults in its dates that NOTES.md lists, someone left with more than a day
-  on a date, or a `not_received` finding that stands and has no payment or gives more than was
-  recorded. It's also refused if a refund is for nothing, is after the statement or is a worker's
-  under an id that's false there, or if by the end of any date a person's or a drawer's refunds
-  exceed the limit in NOTES.md. So it is if a `same_person` finding gives one id twice, or stands
-  and has a `same_as` that's itself joined. Any other `Case` can only be refused with `TooLarge`.
-- Each sum or product in a statement that can raise `TooLarge` does so just when it won't fit in 64
-  bits. That includes figures on the way, such as a pit's area, a wage plus the worker's refunds, or
-  the unpaid wages added up over the late days.
+- Apart from `TooLarge`, a case is refused just when it has one of these:
+  - a repeated or unknown id, or a finding about a missed pit before the one that adds it
+  - a pit whose corrected soil has no rate, or a measurement with no dimension
+  - a crew that ends before it starts, or after the date of the statement
+  - a payment before its crew's first day, or after the date of the statement
+  - attendance outside its crew's dates, other than a recorded line that the meeting struck out and
+    the absence that strikes it
+  - someone left with more than a day on a date
+  - a `not_received` finding that has no payment or gives more than was recorded, unless a later one
+    replaces it
+  - a `same_person` finding that gives one id twice, or an id that ends up joined to one that's
+    itself joined
+  - a refund that's for nothing or after the date of the statement, or a worker's refund under an id
+    that's false in that crew
+  - a person's refunds in a crew that, by the end of any date, exceed the wages recorded under their
+    genuine ids there. So finding one joined id false can put an earlier refund over the limit.
+  - drawers' refunds for a name in a crew that, by the end of any date, exceed what was drawn
+- The steps that work out a pit's value, a wage, compensation or a sum of money give `TooLarge` just
+  when a figure won't fit in 64 bits. That includes figures on the way, such as a pit's area, or the
+  unpaid wages added up over the late days.
 - No case makes the program's own code overflow or index out of range, even in printing. Only
   the library can make or change a `Statement`, and it has the name of everyone that it lists.
 
@@ -198,9 +218,9 @@ is false, and no case is known that does that:
 
 - Reading the JSON, which includes refusing an unknown field or a negative figure.
 - Printing the statement, the totals, a slip or a refusal, and the command's options and exit codes.
+- Adding compensation to arrears for the statement's Total column (`Totals.to_pay` too), and to
+  wages for a row of the false names' list.
 - Which reason, id and date a refusal gives, and that it lists every day that's booked twice.
-- That a case of ordinary size never comes to a figure that's too large. The claims on
-  `Statement.new`, `ByWorker.new` and `Slip.new` would allow `TooLarge` for any case.
 - That the rows for pay not received and for drawers' refunds are in order of id and date.
 - Who gets an odd paisa, and that the order of the records makes no difference.
 
