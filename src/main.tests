@@ -523,6 +523,64 @@ test "a join is refused for an unknown id, the same id twice, or a chain" with s
   })
 }
 
+// A day and 330 of Devi's pay are under W6, which is joined to W4.
+fn devis_case_and(findings: List<Text>) -> List<u8> {
+  with_split_pay(two_cards_and([devis_finding()] + findings))
+}
+
+fn false_name(worker: Str, crew: Str? = none) -> Text {
+  place = if crew is some(id) { ", \"crew\": \"{id}\"" } else { "" }
+  """
+    \{"type": "false_name", "worker": "{worker}"{place}}
+    """
+}
+
+test "a genuine id's days or pay can't be joined to a false name" with scenarios {
+  with_tool(() => {
+    refusal = refused(
+      "worker W6 has days or pay in crew south, but is joined to worker W4, whose name is false there"
+    )
+    for found in [false_name("W4", "south"), false_name("W4")] {
+      expect run_on(devis_case_and([found])) == refusal
+      expect run_on(two_cards_and([found, devis_finding()])) == refusal
+      expect run_on(devis_case_and([found, absent("south", "W6", "2026-03-04")])) == refusal
+    }
+  })
+}
+
+test "a false name can be joined to a genuine id, which is owed its own day" with scenarios {
+  with_tool(() => {
+    source = with_split_pay(two_cards_and([same_person("W4", "W6"), false_name("W4")]))
+    (before, list) = run_on(source).stdout.cut_text("AND NOT FROM THE WORKERS\n")
+    expect not before.contains("W4")
+    expect before.contains("\nW6 Devi K      1  352.00    0.00  352.00  330.00\n")
+    expect before.contains("\nW6 Devi K   south        100    22.00          1.10    23.10\n")
+    expect list == """
+      Name used  Crew   Paid on      Amount
+      W9 Gopal   north  2026-03-16   900.00
+      W4 Devi    south  2026-03-16   660.00
+      Total                         1560.00
+
+      """
+  })
+}
+
+test "same_as can be false in a crew where the other id has nothing genuine" with scenarios {
+  with_tool(() => {
+    payment = `{"crew": "north", "worker": "W4", "date": "2026-03-16", "wages": 100},`
+    elsewhere = run_on(
+      devis_case_and([false_name("W4", "north")])
+        .replace(`"payments": [`, `"payments": [` + payment)
+    ).stdout
+    expect elsewhere.cut_text("WHOEVER").0 == pond_statement.cut_text("WHOEVER").0
+    expect elsewhere.ends_with("\nTotal                         1000.00\n")
+
+    both = run_on(devis_case_and([false_name("W4"), false_name("W6")])).stdout
+    expect not both.cut_text("WHOEVER").0.contains("Devi")
+    expect both.ends_with("\nTotal                         1890.00\n")
+  })
+}
+
 test "an id or a soil type can't add a line to a refusal, or hide the rest of it" with scenarios {
   with_tool(() => {
     expect run_on(pond_json.replace(`"worker": "W9"}`, `"worker": "W8\n  worker W1"}`))
