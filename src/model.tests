@@ -711,12 +711,6 @@ test "the order of the records changes nobody's money" (village: Village) {
     == Statement(case).crews.map(pay => pay.accounts)
 }
 
-// An id to record this account's money under. The one that it's shown under may be false there.
-fn genuine_id(case: Case, crew: CrewId, id: WorkerId) -> WorkerId {
-  gang = Gang.from_name(Str(crew)) else panic("that's a crew")
-  counted_under(case, gang, id)[0].id
-}
-
 test "once a statement is paid, nothing more is ever owed" (village: Village) {
   var case = village.case()
   if is_double_booked(case) { return }
@@ -725,7 +719,7 @@ test "once a statement is paid, nothing more is ever owed" (village: Village) {
     for account in pay.accounts {
       case.payments.push(Payment {
         crew: pay.crew.id,
-        worker: genuine_id(case, pay.crew.id, account.worker),
+        worker: account.worker,
         date: case.as_of,
         wages: account.arrears,
         compensation: account.compensation,
@@ -799,7 +793,7 @@ test "once all is paid and given back, nothing is owed either way" (village: Vil
   for pay in Statement(case).crews {
     crew = pay.crew.id
     for account in pay.accounts {
-      worker = genuine_id(case, crew, account.worker)
+      worker = account.worker
       compensation = account.compensation
       case.payments.push(Payment { crew, worker, date, wages: account.arrears, compensation })
       if account.overpaid > 0 {

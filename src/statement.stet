@@ -142,6 +142,11 @@ spec fn wrongs_no_worker(pay: CrewPay, case: Case) -> Bool {
   }
 }
 
+// Whether no false name has a day, a wage or arrears in the crew, however ids are joined.
+spec fn favours_no_false_name(pay: CrewPay, case: Case) -> Bool {
+  every account in pay.accounts { not is_false(case.findings, pay.crew.id, account.worker) }
+}
+
 // Whether every paisa of the crew's recorded wages is counted exactly once.
 spec fn counts_wages_once(pay: CrewPay, case: Case) -> Bool {
   pay.accounts.sum(account => account.paid.units)
@@ -236,6 +241,14 @@ pub fn Statement.new(case: Case) -> Statement fails Problem | TooLarge {
 
   claim if succeeds {
     every mark in result.attendance { is_within_dates(case, mark) }
+  }
+
+  claim if succeeds {
+    every mark in result.attendance { not is_false(case.findings, mark.crew, mark.worker) }
+  }
+
+  claim if succeeds {
+    every pay in result.crews { favours_no_false_name(pay, case) }
   }
 
   claim if succeeds {
@@ -354,6 +367,7 @@ pub fn Statement.new(case: Case) -> Statement fails Problem | TooLarge {
     invariant every pay in crews { has_its_pits(pay, case) }
     invariant every pay in crews { is_shared_out(pay) }
     invariant every pay in crews { has_genuine_accounts(pay, case, marks, received) }
+    invariant every pay in crews { favours_no_false_name(pay, case) }
     invariant every pay in crews { wrongs_no_worker(pay, case) }
     invariant every pay in crews { leaves_nobody_out(pay, case, marks) }
     invariant every pay in crews { loses_no_refund(pay, case) }
