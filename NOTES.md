@@ -25,6 +25,7 @@
     statement's totals.
 12. I have at most one row in a crew, however many of my ids the meeting has joined.
 13. Joining ids never changes a crew's earnings, or the sum of its Paid column.
+14. A false name never has a day, a wage or arrears in a crew that it was struck from.
 
 ## Other rules
 - If the findings leave someone with more than one day on a date, the case is refused and every such
@@ -34,8 +35,10 @@
   every crew. Their figures are worked out once in each crew, under the id and name of `same_as`,
   and that id settles ties for an odd paisa.
 - Other findings and drawers' refunds go by the id that they name, before or after a `same_person`
-  finding. So a false name strikes only what's recorded under that id. If it's the `same_as`, the
-  days and pay of the person's other ids are still shown under it.
+  finding. So a false name strikes only what's recorded under that id.
+- A case is refused if a `same_person` finding that stands has a `same_as` that's false in a crew
+  where its `worker` is genuine, and is credited with a day or recorded as paid. A payment counts
+  even if it's for nothing, or someone else drew it. The refusal names both ids and the crew.
 - A case is refused if any `same_person` finding has an unknown id or the same id twice, even one
   that a later finding replaces. So it is if, among those that stand, a `same_as` is itself joined
   to another id.

@@ -61,7 +61,7 @@ in metres with up to three, and dates are written as 2026-03-02. Fields in brack
 | `attendance` | As in `attendance` | Replaces all that's recorded for that crew, worker and date. Outside the crew's dates, it can only be an absence that strikes a recorded line. |
 | `false_name` | `worker`, [`crew`] | Strikes the name from that crew, or from every crew. |
 | `not_received` | As in `payments` | Says that someone else drew this much of all that's recorded as paid for that crew, worker and date. It counts as never paid to the worker, and goes on the false names' list. Days don't change. |
-| `same_person` | `worker`, `same_as` | Says that `worker` is another id for `same_as`, in every crew. That person's days, pay and own refunds are counted together, and shown under `same_as`. Several ids may be joined to one, but `same_as` can't itself be joined to another. |
+| `same_person` | `worker`, `same_as` | Says that `worker` is another id for `same_as`, in every crew. That person's days, pay and own refunds are counted together, and shown under `same_as`. Several ids may be joined to one, but `same_as` can't itself be joined to another, or be false in a crew where `worker` is genuine and has a day or a payment. |
 
 Other findings, and drawers' refunds, go by the id that they name, even if it's joined to another. A
 person may refund under any of their ids, and `--worker` prints the same slip for each.
@@ -155,8 +155,8 @@ one crew, and a *drawer* is whoever drew pay in a false name or in someone else'
   or recovered from one.
 - No worker is asked for more than they received less what they gave back. Once their account is
   settled, none is left with less than their share or the minimum wage.
-- A false name has no account in a crew that it was struck from, unless an id that's genuine there
-  is joined to it. Then the genuine id's wage and arrears are shown under the false name.
+- A false name has no credited day and no account in a crew that it was struck from, and so no wage
+  or arrears there, however ids are joined.
 - A crew's list of false payments has each payment to a false name, as often as it was made. Then it
   has each `not_received` finding that no later one replaces, unless it's for nothing or the name is
   false there. It has nothing else.
@@ -195,6 +195,8 @@ one crew, and a *drawer* is whoever drew pay in a false name or in someone else'
     replaces it
   - a `same_person` finding that gives one id twice, or an id that ends up joined to one that's
     itself joined
+  - an id that's credited with a day or recorded as paid in a crew where it's genuine, and that ends
+    up joined to one that's false there
   - a refund that's for nothing or after the date of the statement, or a worker's refund under an id
     that's false in that crew
   - a person's refunds in a crew that, by the end of any date, exceed the wages recorded under their

@@ -1,7 +1,7 @@
 // The attendance that's credited, once the meeting's findings are applied.
 import time { Date }
 import ./false_names { FalseNames, is_false }
-import ./joins { Joins, joined_marks }
+import ./joins { Joins, is_joined_to_false_name, joined_marks }
 import ./problems { DoubleBooking, Problem }
 import ./records { Finding, Mark, Slot, WorkerId }
 
@@ -33,15 +33,28 @@ pub spec fn people_present(recorded: [Mark], findings: [Finding]) -> [Mark] {
   joined_marks(genuine_marks(recorded, findings), findings)
 }
 
-pub spec fn has_no_double_day(marks: [Mark]) -> Bool {
+spec fn has_no_double_day(marks: [Mark]) -> Bool {
   every worker: WorkerId, date: Date { half_days_on(marks, worker, date) <= 2 }
 }
 
+// Whether the days that stand have none of the faults that they could be refused for.
+pub spec fn can_credit(recorded: [Mark], findings: [Finding]) -> Bool {
+  has_no_double_day(people_present(recorded, findings))
+    and every mark in genuine_marks(recorded, findings) {
+      not is_joined_to_false_name(findings, mark.crew, mark.worker)
+    }
+}
+
 // Returns the marks of genuine workers who were present. Other findings go by the id that they
-// name, so ids are joined last. Fails if anyone is left with more than a day on one date.
+// name, so ids are joined last. Fails if that would give a day to a false name, or if anyone is
+// left with more than a day on one date.
 pub fn credited(recorded: [Mark], findings: [Finding]) -> List<Mark> {
-  claim succeeds == has_no_double_day(people_present(recorded, findings))
+  claim succeeds == can_credit(recorded, findings)
   claim if succeeds { is_permutation(result, people_present(recorded, findings)) }
+
+  claim if succeeds {
+    every mark in result { not is_false(findings, mark.crew, mark.worker) }
+  }
 
   claim if succeeds {
     every worker: WorkerId, date: Date { half_days_on(result, worker, date) <= 2 }
@@ -51,6 +64,7 @@ pub fn credited(recorded: [Mark], findings: [Finding]) -> List<Mark> {
   by_id = corrected(recorded, findings)
     .filter(mark => mark.presence is not :absent and not false_names.has(mark.crew, mark.worker))
   prove is_permutation(by_id, genuine_marks(recorded, findings))
+  joins.check_same_as(by_id, findings, mark => mark.crew, mark => mark.worker)
   spec unjoined = by_id
   marks = Joins(findings).marks(by_id)
   prove marks == joined_marks(unjoined, findings)

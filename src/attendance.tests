@@ -76,5 +76,10 @@ test "an absence or a false name strikes only the id that it names, before or af
     :false_name(FalseName { worker: struck.worker }),
   )
   findings: List<Finding> = [striking, same_person("W2", "W1")]
-  expect credited(recorded, each(findings, findings.reversed())) == [Mark { ..left, worker: "W1" }]
+  in_order = each(findings, findings.reversed())
+  if striking == :false_name(FalseName { worker: "W1" }) {
+    expect credited(recorded, in_order) fails :joined_to_false_name("B", "W2", "W1")
+  } else {
+    expect credited(recorded, in_order) == [Mark { ..left, worker: "W1" }]
+  }
 }

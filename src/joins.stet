@@ -1,7 +1,8 @@
 // Which ids the meeting found to be one person. A person goes by the id that the others are joined
 // to.
+import ./false_names { FalseNames, is_false }
 import ./problems { Problem }
-import ./records { Finding, Mark, Payment, Refund, WorkerId }
+import ./records { CrewId, Finding, Mark, Payment, Refund, WorkerId }
 
 // The `same_as` of the last finding that joins this id, or else the id itself.
 pub spec fn person(findings: [Finding], id: WorkerId) -> WorkerId {
@@ -18,6 +19,11 @@ pub spec fn has_no_chain(findings: [Finding]) -> Bool {
   every id: WorkerId {
     person(findings, person(findings, id)) == person(findings, id)
   }
+}
+
+// Whether the id is genuine in the crew, but the one that it's joined to is false there.
+pub spec fn is_joined_to_false_name(findings: [Finding], crew: CrewId, id: WorkerId) -> Bool {
+  not is_false(findings, crew, id) and is_false(findings, crew, person(findings, id))
 }
 
 pub spec fn joined_marks(marks: [Mark], findings: [Finding]) -> [Mark] {
@@ -94,5 +100,28 @@ pub fn check(findings: [Finding]) {
   joins = Joins(findings)
   for _, id in joins.same_as {
     if joins.person(id) != id { fail Problem.chained_join(id) }
+  }
+}
+
+// Fails if any of these days or payments is a genuine id's, and would go to a false name.
+pub fn check_same_as<T>(
+  records: [T],
+  findings: [Finding],
+  crew_of: pure fn(T) -> CrewId,
+  worker_of: pure fn(T) -> WorkerId,
+) {
+  claim succeeds == every record in records {
+    not is_joined_to_false_name(findings, crew_of(record), worker_of(record))
+  }
+
+  joins = Joins(findings)
+  false_names = FalseNames(findings)
+  for record in records {
+    worker = worker_of(record)
+    same_as = joins.same_as.get(worker) else continue
+    crew = crew_of(record)
+    if false_names.has(crew, same_as) and not false_names.has(crew, worker) {
+      fail Problem.joined_to_false_name(crew, worker, same_as)
+    }
   }
 }

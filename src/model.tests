@@ -228,6 +228,7 @@ fn add_join(edit case: Case, join: Join) {
     }
   }
 
+  if not joins_to_false_names(joined).is_empty() { return }
   if is_double_booked(case) or not is_double_booked(joined) { case = joined }
 }
 
@@ -242,6 +243,23 @@ fn goes_by(case: Case, id: WorkerId) -> WorkerId {
 
 fn has_chain(case: Case) -> Bool {
   Who.all.any(who => goes_by(case, goes_by(case, who.id)) != goes_by(case, who.id))
+}
+
+// Each crew, genuine id and same_as where that id has a day or a payment, and its same_as is false.
+fn joins_to_false_names(case: Case) -> List<(CrewId, WorkerId, WorkerId)> {
+  var found = List<(CrewId, WorkerId, WorkerId)>()
+  for gang in Gang.all {
+    for same_as in Who.all.filter(who => is_struck(case, gang, who)) {
+      for who in counted_under(case, gang, same_as.id) {
+        is_paid = case.payments.any(p => p.crew == gang.id and p.worker == who.id)
+        if is_paid or [2, 3, 4].any(day => halves_on(case, gang, who, day) > 0) {
+          found.push((gang.id, who.id, same_as.id))
+        }
+      }
+    }
+  }
+
+  found
 }
 
 // The ids whose records in this crew count under `id`.
@@ -825,6 +843,12 @@ test "one more join is refused just if the model says so" (village: Village, a: 
     expect Statement(case) fails :joined_to_itself(_)
   } else if has_chain(case) {
     expect Statement(case) fails :chained_join(_)
+  } else if not joins_to_false_names(case).is_empty() {
+    expect Statement(case) fails :joined_to_false_name(_, _, _)
+    _ = Statement(case) catch Problem.joined_to_false_name(crew, worker, same_as) {
+      expect joins_to_false_names(case).has((crew, worker, same_as))
+      return
+    }
   } else if is_double_booked(case) {
     expect Statement(case) fails :double_booked(_)
   } else {

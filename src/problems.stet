@@ -15,6 +15,7 @@ pub type Problem =
   | empty_measurement(PitId)
   | joined_to_itself(WorkerId)
   | chained_join(WorkerId)
+  | joined_to_false_name(CrewId, worker: WorkerId, same_as: WorkerId)
   | ends_before_it_starts(CrewId)
   | unfinished_crew(CrewId)
   | outside_crew_dates(CrewId, WorkerId, Date)
@@ -53,6 +54,7 @@ fn Problem.reason(self) -> Text {
     :empty_measurement(pit) => "a measurement of pit {pit} gives no length, width or depth"
     :joined_to_itself(id) => "a same_person finding gives worker {id} twice"
     :chained_join(id) => "an id is joined to worker {id}, which is itself joined to another id"
+    :joined_to_false_name(crew, worker, same_as) => "worker {worker} has days or pay in crew {crew}, but is joined to worker {same_as}, whose name is false there"
     :ends_before_it_starts(id) => "crew {id}'s last day is before its first"
     :unfinished_crew(id) => "crew {id}'s last day is after the date of the statement"
     :outside_crew_dates(crew, worker, date) =>

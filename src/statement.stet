@@ -5,7 +5,7 @@ import time { Date }
 import ./attendance
 import ./crew_pay { CrewPay, group, has_account, is_member, is_settled, is_shared_out }
 import ./false_names { is_false }
-import ./joins { Joins, joined_payments, joined_refunds, person }
+import ./joins { Joins, is_joined_to_false_name, joined_payments, joined_refunds, person }
 import ./lateness { scheduled_terms }
 import ./money { Amount, Money, TooLarge }
 import ./payments { is_false_list, is_received, of_crew, standing, wages_of }
@@ -69,7 +69,10 @@ spec fn is_sound(case: Case) -> Bool {
     and every pit in pits.amended(case.pits, case.findings) {
       case.schedule.soil_rates.has(pit.soil)
     }
-    and attendance.has_no_double_day(attendance.people_present(case.attendance, case.findings))
+    and attendance.can_credit(case.attendance, case.findings)
+    and every payment in case.payments {
+      not is_joined_to_false_name(case.findings, payment.crew, payment.worker)
+    }
     and payments.can_amend(case.payments, case.findings)
     and refunds.are_possible(case, payments.all_drawn(case.payments, case.findings))
 }
@@ -89,11 +92,9 @@ spec fn own_refunds(case: Case, crew: CrewId) -> [Refund] {
   joined_refunds(made_in(case.refunds, :worker, crew), case.findings)
 }
 
-// Whether this is what someone goes by who has an id that isn't false in the crew.
+// Whether this id isn't false in the crew, and is the one that its person goes by.
 spec fn is_genuine(case: Case, crew: CrewId, worker: WorkerId) -> Bool {
-  any id: WorkerId {
-    person(case.findings, id) == worker and not is_false(case.findings, crew, id)
-  }
+  not is_false(case.findings, crew, worker) and person(case.findings, worker) == worker
 }
 
 // Whether each account belongs to a genuine worker who was credited or paid in this crew, and rests
@@ -330,6 +331,7 @@ pub fn Statement.new(case: Case) -> Statement fails Problem | TooLarge {
   register = Register(case)
   joins.check(case.findings)
   valued_pits = pits.corrected(case.pits, case.findings).map(pit => pits.valued(pit, case.schedule))
+  joins.check_same_as(case.payments, case.findings, paid => paid.crew, paid => paid.worker)
   marks = attendance.credited(case.attendance, case.findings)
   people = Joins(case.findings)
   unjoined = payments.received(case.payments, case.findings)
@@ -491,7 +493,12 @@ proof fn members_are_genuine(
   worker: WorkerId,
 ) {
   require is_permutation(credited, attendance.people_present(case.attendance, case.findings))
-  require is_received(by_id, case.payments, case.findings)
+  require is_received(by_id, case.payments, case.findings), joins.has_no_chain(case.findings)
+  require every mark in credited { not is_false(case.findings, mark.crew, mark.worker) }
+  require every payment in case.payments {
+    not is_joined_to_false_name(case.findings, payment.crew, payment.worker)
+  }
+
   require is_member(
     worker,
     credited.filter(mark => mark.crew == crew),
@@ -499,7 +506,8 @@ proof fn members_are_genuine(
   )
   claim is_genuine(case, crew, worker)
 
-  // Each of their lines and payments was recorded under a genuine id.
+  // Each of their lines and payments was recorded under a genuine id, which isn't joined to a false
+  // one.
   prove every mark in attendance.people_present(case.attendance, case.findings) {
     is_genuine(case, mark.crew, mark.worker)
   }
@@ -521,7 +529,7 @@ proof fn refunders_have_rows(pay: CrewPay, case: Case, credited: [Mark], drawn: 
 }
 
 proof fn one_row_each(pay: CrewPay, case: Case) {
-  require joins.has_no_chain(case.findings), pay.accounts.all_distinct(account => account.worker)
+  require pay.accounts.all_distinct(account => account.worker)
   require every account in pay.accounts { is_genuine(case, pay.crew.id, account.worker) }
   claim has_one_row_each(pay, case)
 }
