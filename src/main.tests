@@ -581,6 +581,43 @@ test "same_as can be false in a crew where the other id has nothing genuine" wit
   })
 }
 
+test "an absence has to name the id and crew that its line is under" with scenarios {
+  with_tool(() => {
+    expect run_on(devis_case_and([absent("south", "W4", "2026-03-04")]))
+      == refused("worker W4 is found absent in crew south on 2026-03-04, but has no line to strike")
+    expect run_on(pond_and([absent("north", "W4", "2026-03-04")]))
+      == refused("worker W4 is found absent in crew north on 2026-03-04, but has no line to strike")
+
+    printed = run_on(devis_case_and([absent("south", "W6", "2026-03-04")])).stdout
+    expect printed.contains("\nW4 Devi        2  576.00    0.00  576.00  990.00\n")
+    expect printed.contains("\nW4 Devi     south  414.00\n")
+  })
+}
+
+test "an absence can strike an earlier finding, but a later one doesn't excuse it" with scenarios {
+  with_tool(() => {
+    absence = absent("south", "W5", "2026-03-04")
+    printed = run_on(pond_and([absence])).stdout
+    expect printed.contains("\nW5 Eshwar      2  528.00    0.00  528.00  660.00\n")
+    expect printed.contains("\nW5 Eshwar   south  132.00\n")
+    expect run_on(pond_json.replace(`"findings": [`, `"findings": [` + absence + ","))
+      == refused("worker W5 is found absent in crew south on 2026-03-04, but has no line to strike")
+  })
+}
+
+test "a false name has to have a record of its own, in the crew that it gives" with scenarios {
+  with_tool(() => {
+    expect run_on(pond_and([false_name("W4", "north")]))
+      == refused("worker W4 is found false, but has no attendance or payment in crew north")
+
+    for findings in [false_name("W6"), "{false_name("W6")}, {devis_finding()}"] {
+      source = pond_and([findings]).replace(`"Gopal"}`, `"Gopal"}, {"id": "W6", "name": "Devi K"}`)
+      expect run_on(source)
+        == refused("worker W6 is found false, but has no attendance or payment in any crew")
+    }
+  })
+}
+
 test "an id or a soil type can't add a line to a refusal, or hide the rest of it" with scenarios {
   with_tool(() => {
     expect run_on(pond_json.replace(`"worker": "W9"}`, `"worker": "W8\n  worker W1"}`))
