@@ -5,8 +5,8 @@ import ./earthwork { Length }
 import ./money { Money }
 import ./problems { Problem }
 import ./records {
-  Case, Crew, CrewId, FalseName, Fraction, Mark, Measurement, Payer, Payment, Pit, PitId, Presence,
-  Refund, Schedule, SoilType, WorkerId,
+  Case, Crew, CrewId, FalseName, Finding, Fraction, Mark, Measurement, Payer, Payment, Pit, PitId,
+  Presence, Refund, Schedule, SoilType, WorkerId,
 }
 import ./report
 import ./samples { march, pond, same_person }
@@ -853,5 +853,78 @@ test "one more join is refused just if the model says so" (village: Village, a: 
     expect Statement(case) fails :double_booked(_)
   } else {
     _ = Statement(case)
+  }
+}
+
+// Whether the finding at this place is an absence or a false name with nothing to strike.
+fn strikes_nothing(case: Case, at: Int) -> Bool {
+  match case.findings[at] {
+    :attendance(found) => found.presence is :absent
+      and lines_in(case, case.findings[..at])
+        .all(mark => (mark.crew, mark.worker, mark.date) != (found.crew, found.worker, found.date))
+    :false_name(name) => {
+      lines = lines_in(case, case.findings).filter(mark => mark.worker == name.worker)
+      payments = case.payments.filter(p => p.worker == name.worker)
+      crews = lines.map(mark => mark.crew) + payments.map(p => p.crew)
+      if name.crew is some(crew) { not crews.has(crew) } else { crews.is_empty() }
+    }
+    else => false
+  }
+}
+
+fn lines_in(case: Case, findings: [Finding]) -> List<Mark> {
+  case.attendance + findings.filter_map(f => if f is :attendance(mark) { mark } else { none })
+}
+
+// A village has a line for everyone on every day. These are drawn one at a time instead, for two
+// ids and two dates, so that a finding often just misses.
+data Spot { gang: Gang, is_second_id: Bool, is_second_day: Bool }
+
+type Entered =
+  | line(Spot, Presence)
+  | payment(Spot)
+  | found(Spot, Presence, is_first: Bool)
+  | exposed(Spot, is_everywhere: Bool)
+  | joined
+
+fn Spot.mark(self, presence: Presence = :full) -> Mark {
+  worker: WorkerId = if @is_second_id { "W2" } else { "W1" }
+  Mark { crew: @gang.id, worker, date: march(if @is_second_day { 3 } else { 2 }), presence }
+}
+
+fn with_entry(take case: Case, entry: Entered) -> Case {
+  match entry {
+    :line(spot, presence) => case.attendance.push(spot.mark(presence))
+    :payment(spot) => {
+      Mark { crew, worker, date, .. } = spot.mark()
+      case.payments.push(Payment { crew, worker, date, wages: 0 })
+    }
+    :found(spot, presence, is_first) => {
+      at = if is_first { 0 } else { case.findings.size }
+      case.findings.insert(at, :attendance(spot.mark(presence)))
+    }
+    :exposed(spot, is_everywhere) => case.findings.push(:false_name(FalseName {
+      worker: spot.mark().worker,
+      crew: if is_everywhere { none } else { spot.gang.id },
+    }))
+    :joined => case.findings.push(same_person("W2", "W1"))
+  }
+
+  case
+}
+
+test "a finding is refused if it strikes nothing, whatever is joined" (entries: List<Entered>) {
+  var case = Case { ..pond(), attendance: [], payments: [], findings: [] }
+  for entry in entries {
+    next = with_entry(case, entry)
+    is_refused = List.filled_by(next.findings.size, at => strikes_nothing(next, at)).has(true)
+      or is_double_booked(next)
+      or not joins_to_false_names(next).is_empty()
+    if is_refused {
+      expect Statement(next) fails Problem(_)
+    } else {
+      _ = Statement(next)
+      case = next
+    }
   }
 }

@@ -14,6 +14,7 @@ import ./problems { Problem }
 import ./records { Case, CrewId, Finding, Mark, Payment, Refund, WorkerId }
 import ./refunds { made_in }
 import ./register { Register, is_consistent, is_within_dates, lists_crew, lists_worker }
+import ./strikes
 
 // Only `Statement.new` can make one, so what's printed is what was proved.
 pub type Statement {
@@ -64,6 +65,7 @@ pub fn Totals.to_recover_from_drawers(self) -> Money {
 // Whether the case has none of the faults that it could be refused for.
 spec fn is_sound(case: Case) -> Bool {
   is_consistent(case)
+    and strikes.all_match(case)
     and joins.has_no_chain(case.findings)
     and pits.can_amend(case.pits, case.findings)
     and every pit in pits.amended(case.pits, case.findings) {
