@@ -26,6 +26,7 @@
 12. I have at most one row in a crew, however many of my ids the meeting has joined.
 13. Joining ids never changes a crew's earnings, or the sum of its Paid column.
 14. A false name never has a day, a wage or arrears in a crew that it was struck from.
+15. An absence or a false name that matches no record is never accepted.
 
 ## Other rules
 - If the findings leave someone with more than one day on a date, the case is refused and every such
@@ -94,6 +95,11 @@
 - A case is refused if a `not_received` finding that stands has no payment for its crew, worker and
   date, or gives more wages or more compensation than was recorded there. That holds even if it's
   for nothing, or its name is false. One that a later finding replaces needn't fit the payments.
+- An absence is refused if no line is recorded for its crew, id and date, and no earlier attendance
+  finding has them, even if a later finding replaces it. A recorded line of absence counts as a line.
+- A false name is refused if its id has no attendance line, attendance finding or payment in its
+  crew, or in any crew if it gives none. That attendance finding may come before or after it. Both
+  checks go by the id that's named, whatever is joined to it.
 - A false name stays false, whatever attendance findings come before or after it.
 - Two half days on one date are allowed, in one crew or in two. Recorded lines add up, so a half day
   that's entered twice is a full day, and only a finding of absence cancels a recorded day.

@@ -58,8 +58,8 @@ in metres with up to three, and dates are written as 2026-03-02. Fields in brack
 | `measurement` | `pit`, [`length`], [`width`], [`depth`] | Corrects a pit's size, and has to give at least one dimension. A pit that was never dug has depth 0. |
 | `soil` | `pit`, `soil` | Corrects a pit's soil type. |
 | `missed_pit` | As in `pits` | Adds a pit that wasn't measured. |
-| `attendance` | As in `attendance` | Replaces all that's recorded for that crew, worker and date. Outside the crew's dates, it can only be an absence that strikes a recorded line. |
-| `false_name` | `worker`, [`crew`] | Strikes the name from that crew, or from every crew. |
+| `attendance` | As in `attendance` | Replaces all that's recorded for that crew, worker and date. An absence needs a recorded line or an earlier finding to strike. Outside the crew's dates, it can only be an absence that strikes a recorded line. |
+| `false_name` | `worker`, [`crew`] | Strikes the name from that crew, or from every crew. The id needs an attendance line, an attendance finding or a payment there. |
 | `not_received` | As in `payments` | Says that someone else drew this much of all that's recorded as paid for that crew, worker and date. It counts as never paid to the worker, and goes on the false names' list. Days don't change. |
 | `same_person` | `worker`, `same_as` | Says that `worker` is another id for `same_as`, in every crew. That person's days, pay and own refunds are counted together, and shown under `same_as`. Several ids may be joined to one, but `same_as` can't itself be joined to another, or be false in a crew where `worker` is genuine and has a day or a payment. |
 
@@ -190,6 +190,9 @@ one crew, and a *drawer* is whoever drew pay in a false name or in someone else'
   - a payment before its crew's first day, or after the date of the statement
   - attendance outside its crew's dates, other than a recorded line that the meeting struck out and
     the absence that strikes it
+  - an absence with no recorded line and no earlier attendance finding for its crew, id and date
+  - a false name with no attendance line, attendance finding or payment under that id in its crew,
+    or in any crew if it gives none
   - someone left with more than a day on a date
   - a `not_received` finding that has no payment or gives more than was recorded, unless a later one
     replaces it

@@ -13,6 +13,8 @@ pub type Problem =
   | unknown_pit(PitId)
   | unknown_soil(PitId, Text)
   | empty_measurement(PitId)
+  | unmatched_absence(CrewId, WorkerId, Date)
+  | unmatched_false_name(CrewId?, WorkerId)
   | joined_to_itself(WorkerId)
   | chained_join(WorkerId)
   | joined_to_false_name(CrewId, worker: WorkerId, same_as: WorkerId)
@@ -52,6 +54,12 @@ fn Problem.reason(self) -> Text {
     :unknown_pit(id) => "pit {id} isn't in the list of pits, or in an earlier finding"
     :unknown_soil(pit, soil) => "the schedule has no rate for pit {pit}'s soil, {soil}"
     :empty_measurement(pit) => "a measurement of pit {pit} gives no length, width or depth"
+    :unmatched_absence(crew, worker, date) =>
+      "worker {worker} is found absent in crew {crew} on {date}, but has no line to strike"
+    :unmatched_false_name(crew, worker) => {
+      place = if crew is some(id) { "crew {id}" } else { "any crew" }
+      "worker {worker} is found false, but has no attendance or payment in {place}"
+    }
     :joined_to_itself(id) => "a same_person finding gives worker {id} twice"
     :chained_join(id) => "an id is joined to worker {id}, which is itself joined to another id"
     :joined_to_false_name(crew, worker, same_as) => "worker {worker} has days or pay in crew {crew}, but is joined to worker {same_as}, whose name is false there"

@@ -191,7 +191,7 @@ fn Register.check_mark(self, mark: Mark, may_be_outside: pure fn() -> Bool) {
   }
 }
 
-fn absences(findings: [Finding]) -> Set<Slot> {
+pub fn absences(findings: [Finding]) -> Set<Slot> {
   claim every line: Mark {
     result.has(slot_of(line)) == any finding in findings { strikes(finding, line) }
   }

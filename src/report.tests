@@ -13,8 +13,8 @@ test "with no accounts, None replaces everyone's totals" {
 
 test "a crew with no genuine worker still shows what its pits are worth" {
   var case = pond()
-  for worker in case.workers {
-    case.findings.push(:false_name(FalseName { worker: worker.id, crew: "south" }))
+  for payment in case.payments.filter(each => each.crew == "south") {
+    case.findings.push(:false_name(FalseName { worker: payment.worker, crew: "south" }))
   }
 
   expect render(Statement(case))

@@ -331,6 +331,7 @@ pub fn Statement.new(case: Case) -> Statement fails Problem | TooLarge {
   }
 
   register = Register(case)
+  strikes.check(case)
   joins.check(case.findings)
   valued_pits = pits.corrected(case.pits, case.findings).map(pit => pits.valued(pit, case.schedule))
   joins.check_same_as(case.payments, case.findings, paid => paid.crew, paid => paid.worker)
