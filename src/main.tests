@@ -618,6 +618,21 @@ test "a false name has to have a record of its own, in the crew that it gives" w
   })
 }
 
+test "a double day's refusal gives the id that a finding has to name" with scenarios {
+  with_tool(() => {
+    start = `"attendance": [`
+    line = `{"crew": "north", "worker": "W6", "date": "2026-03-03"},`
+    expect run_on(devis_case_and([]).replace(start, start + line)) == refused("""
+      these workers have more than one day on a date, so a finding must correct each:
+        worker W4 on 2026-03-03, in crew north (as W6) and crew south
+      """)
+
+    corrected = devis_case_and([absent("north", "W6", "2026-03-03")])
+    expect run_on(corrected.replace(start, start + line))
+      == CommandResult { stdout: pond_statement }
+  })
+}
+
 test "an id or a soil type can't add a line to a refusal, or hide the rest of it" with scenarios {
   with_tool(() => {
     expect run_on(pond_json.replace(`"worker": "W9"}`, `"worker": "W8\n  worker W1"}`))
