@@ -928,3 +928,32 @@ test "a finding is refused if it strikes nothing, whatever is joined" (entries: 
     }
   }
 }
+
+// How a double day's refusal should give the crews and ids that this person's lines are under.
+fn expected_places(case: Case, person: WorkerId, day: Int) -> Set<Text> {
+  var places = Set<Text>()
+  for gang in Gang.all {
+    for who in counted_under(case, gang, person) {
+      if halves_on(case, gang, who, day) == 0 { continue }
+      places.add(if who.id == person { "crew {gang.id}" } else { "crew {gang.id} (as {who.id})" })
+    }
+  }
+
+  places
+}
+
+test "a double day's refusal says where each line is" (village: Village, a: Who, b: Who) {
+  var case = village.case()
+  case.findings.push(same_person(a.id, b.id))
+  _ = Statement(case) catch e {
+    Problem(:double_booked(bookings)) = e else return
+    for booking in bookings {
+      text = "{booking}"
+      places = text.strip_prefix("worker {booking.worker} on {booking.date}, in ") else ""
+      expect Set.of(places.split_text(" and ").map(place => "{place}"))
+        == expected_places(case, booking.worker, booking.date.day)
+    }
+
+    return
+  }
+}
