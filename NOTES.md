@@ -31,7 +31,8 @@
 ## Other rules
 - If the findings leave someone with more than one day on a date, the case is refused and every such
   date is listed. The meeting has to say where the person was. Someone with joined ids is listed
-  under `same_as`, but the finding that corrects a line has to name that line's own id.
+  under `same_as`. A line that's under another id is given as "crew north (as W6)", since the finding
+  that corrects it has to name that id.
 - A `same_person` finding moves a person's days, pay and own refunds from `worker` to `same_as`, in
   every crew. Their figures are worked out once in each crew, under the id and name of `same_as`,
   and that id settles ties for an odd paisa.

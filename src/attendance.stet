@@ -65,8 +65,10 @@ pub fn credited(recorded: [Mark], findings: [Finding]) -> List<Mark> {
     .filter(mark => mark.presence is not :absent and not false_names.has(mark.crew, mark.worker))
   prove is_permutation(by_id, genuine_marks(recorded, findings))
   joins.check_same_as(by_id, findings, mark => mark.crew, mark => mark.worker)
+  people = Joins(findings)
+  bookings = double_bookings(by_id, people)
   spec unjoined = by_id
-  marks = Joins(findings).marks(by_id)
+  marks = people.marks(by_id)
   prove marks == joined_marks(unjoined, findings)
   proof permutation_map(unjoined, genuine_marks(recorded, findings), mark => Mark {
     ..mark,
@@ -75,8 +77,12 @@ pub fn credited(recorded: [Mark], findings: [Finding]) -> List<Mark> {
 
   spec genuine = people_present(recorded, findings)
   prove is_permutation(marks, genuine)
+  prove every worker: WorkerId, date: Date {
+    half_days_on(marks, worker, date) == half_days_as(unjoined, people, worker, date)
+  } by {
+    joined_half_days(unjoined, people, worker, date)
+  }
 
-  bookings = double_bookings(marks)
   prove if bookings.size > 0 {
     half_days_on(genuine, bookings[0].worker, bookings[0].date) > 2
   }
@@ -111,31 +117,58 @@ fn corrected(recorded: [Mark], findings: [Finding]) -> List<Mark> {
   recorded.filter(mark => not found.has((mark.crew, mark.worker, mark.date))) + found.values()
 }
 
-fn double_bookings(marks: [Mark]) -> List<DoubleBooking> {
-  claim every booking in result { half_days_on(marks, booking.worker, booking.date) > 2 }
-  claim if result.is_empty() {
-    every worker: WorkerId, date: Date { half_days_on(marks, worker, date) <= 2 }
+// A person's half days on one date, among marks that are still under their own ids.
+spec fn half_days_as(marks: [Mark], people: Joins, worker: WorkerId, date: Date) -> Int {
+  marks
+    .filter(mark => (people.person(mark.worker), mark.date) == (worker, date))
+    .sum(mark => mark.presence.half_days)
+}
+
+// Takes the marks before their ids are joined, so that a booking can say which id each is under.
+fn double_bookings(marks: [Mark], people: Joins) -> List<DoubleBooking> {
+  claim every booking in result {
+    half_days_as(marks, people, booking.worker, booking.date) > 2
   }
 
-  by_day = marks.group_by(mark => (mark.worker, mark.date))
+  claim if result.is_empty() {
+    every worker: WorkerId, date: Date { half_days_as(marks, people, worker, date) <= 2 }
+  }
+
+  by_day = marks.group_by(mark => (people.person(mark.worker), mark.date))
   var bookings = List<DoubleBooking>()
   for (worker, date), same_day in by_day {
-    invariant every booking in bookings { half_days_on(marks, booking.worker, booking.date) > 2 }
-    invariant if bookings.is_empty() {
-      every day, _ in by_day { _rest.has(day) or half_days_on(marks, day.0, day.1) <= 2 }
+    invariant every booking in bookings {
+      half_days_as(marks, people, booking.worker, booking.date) > 2
     }
 
-    prove same_day.sum(mark => mark.presence.half_days) == half_days_on(marks, worker, date)
+    invariant if bookings.is_empty() {
+      every day, _ in by_day {
+        _rest.has(day) or half_days_as(marks, people, day.0, day.1) <= 2
+      }
+    }
+
+    prove same_day.sum(mark => mark.presence.half_days) == half_days_as(marks, people, worker, date)
     if same_day.sum(mark => mark.presence.half_days) > 2 {
-      bookings.push(DoubleBooking { worker, date, crews: same_day.map(mark => mark.crew) })
+      crews = same_day.map(mark => mark.crew)
+      bookings.push(DoubleBooking { worker, date, crews, ids: same_day.map(mark => mark.worker) })
     }
   }
 
   prove every worker: WorkerId, date: Date {
-    by_day.has((worker, date)) or half_days_on(marks, worker, date) == 0
+    by_day.has((worker, date)) or half_days_as(marks, people, worker, date) == 0
   }
 
   bookings
+}
+
+proof fn joined_half_days(marks: [Mark], people: Joins, worker: WorkerId, date: Date) {
+  spec joined = marks.map(mark => Mark { ..mark, worker: people.person(mark.worker) })
+
+  claim half_days_on(joined, worker, date) == half_days_as(marks, people, worker, date)
+
+  if marks.size > 0 {
+    joined_half_days(marks[..marks.size - 1], people, worker, date)
+  }
 }
 
 spec fn last_found(findings: [Finding], slot: Slot) -> Mark? {

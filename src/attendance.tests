@@ -32,7 +32,7 @@ test "a day can be split between two crews" {
 test "more than a day on one date is refused, in one crew or in several" {
   other = mark(each("A", "B"), "W1", 2, each(:half, :full))
   expect credited([mark("A", "W1", 2), other], []) fails :double_booked([
-    DoubleBooking { worker: "W1", date: march(2), crews: ["A", other.crew] },
+    DoubleBooking { worker: "W1", date: march(2), crews: ["A", other.crew], ids: ["W1", "W1"] },
   ])
 }
 
@@ -51,7 +51,7 @@ test "a finding settles a double booking" {
 
 test "every double booking is listed" {
   marks = [mark("A", "W1", 2), mark("B", "W1", 2), mark("A", "W2", 3), mark("A", "W2", 3)]
-  expect "{Problem.double_booked(double_bookings(marks))}" == """
+  expect "{Problem.double_booked(double_bookings(marks, Joins([])))}" == """
     these workers have more than one day on a date, so a finding must correct each:
       worker W1 on 2026-03-02, in crew A and crew B
       worker W2 on 2026-03-03, in crew A and crew A
@@ -62,7 +62,9 @@ test "a person's ids together can't have more than a day on a date, and any that
   join = same_person("W2", "W1")
   crew: CrewId = each("A", "B")
   recorded = [mark("A", "W1", 2), mark(crew, "W2", 2, each(:half, :full))]
-  expect credited(recorded, [join]) fails :double_booked([DoubleBooking { worker: "W1", .. }])
+  expect credited(recorded, [join]) fails :double_booked([
+    DoubleBooking { worker: "W1", ids: ["W1", "W2"], .. },
+  ])
 
   halves = [mark("A", "W1", 2, :half), mark(crew, "W2", 2, :half)]
   expect credited(halves, [join]) == [halves[0], mark(crew, "W1", 2, :half)]

@@ -439,7 +439,7 @@ test "a join is refused if it leaves someone with two days on a date" with scena
     expect run_on(source.replace(`"W6", "date": "2026-03-04"`, `"W6", "date": "2026-03-03"`))
       == refused("""
         these workers have more than one day on a date, so a finding must correct each:
-          worker W4 on 2026-03-03, in crew south and crew south
+          worker W4 on 2026-03-03, in crew south and crew south (as W6)
         """)
   })
 }

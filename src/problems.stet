@@ -33,7 +33,13 @@ pub type Problem =
   | double_booked(List<DoubleBooking>)
 
 // A worker whose marks on one date, in these crews, come to more than a day.
-pub data DoubleBooking { worker: WorkerId, date: Date, crews: List<CrewId> }
+pub data DoubleBooking {
+  worker: WorkerId,
+  date: Date,
+  crews: List<CrewId>,
+  // The id that each of those marks is under, which a finding has to name to correct it.
+  ids: List<WorkerId>,
+} where ids.size == crews.size
 
 // Ids and soil types come from the case, so they mustn't add a line or send a code to the terminal.
 Problem is Shown {
@@ -90,7 +96,12 @@ fn Problem.reason(self) -> Text {
 
 DoubleBooking is Shown {
   fn text(self) -> Text {
-    crews = @crews.map(crew => "crew {crew}").join(" and ")
-    printf.replace_control_chars("worker {@worker} on {@date}, in {crews}")
+    var places = List<Text>()
+    for at, crew in @crews {
+      id = @ids[at]
+      places.push(if id == @worker { "crew {crew}" } else { "crew {crew} (as {id})" })
+    }
+
+    printf.replace_control_chars("worker {@worker} on {@date}, in {places.join(" and ")}")
   }
 }
