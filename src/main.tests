@@ -633,6 +633,47 @@ test "a double day's refusal gives the id that a finding has to name" with scena
   })
 }
 
+// Records 5,000 of compensation for Devi, who was due none.
+fn with_compensation(source: [u8]) -> List<u8> {
+  source.replace("990}", `990, "compensation": 5000}`)
+}
+
+test "compensation that was paid gets a last column in its crew, and no more" with scenarios {
+  with_tool(() => {
+    source = with_compensation(pond_json)
+    expected = pond_statement
+      .replace("Wage    Paid\nW3", "Wage    Paid  Compensation paid\nW3")
+      .replace("250.00  330.00\n", "250.00  330.00               0.00\n")
+      .replace("750.00  990.00\n", "750.00  990.00            5000.00\n")
+      .replace("625.00  660.00\n", "625.00  660.00               0.00\n")
+    expect run_on(source) == CommandResult { stdout: expected }
+    for options in ["--by-worker", "--worker W4"] {
+      expect run_on(source, options) == run_on(pond_json, options)
+    }
+
+    expect run_on(with_refunds(source, [devis_refund()])).stdout.contains("""
+      Worker      Days   Share  Top-up    Wage    Paid  Refunded  Compensation paid
+      W3 Chandra     1  243.69    6.31  250.00  330.00      0.00               0.00
+      W4 Devi        3  731.08   18.92  750.00  990.00    240.00            5000.00
+      """)
+  })
+}
+
+test "compensation that someone else drew is on the false names' list instead" with scenarios {
+  with_tool(() => {
+    most = not_received("south", "W4", `"wages": 0, "compensation": 4000`)
+    printed = run_on(with_compensation(pond_and([most]))).stdout
+    expect printed.contains(
+      "\nW4 Devi        3  731.08   18.92  750.00  990.00            1000.00\n"
+    )
+    expect printed.ends_with("\nTotal                         4900.00\n")
+
+    all = run_on(with_compensation(pond_and([most.replace("4000", "5000")]))).stdout
+    expect all.cut_text("WHOEVER").0 == pond_statement.cut_text("WHOEVER").0
+    expect all.ends_with("\nTotal                         5900.00\n")
+  })
+}
+
 test "an id or a soil type can't add a line to a refusal, or hide the rest of it" with scenarios {
   with_tool(() => {
     expect run_on(pond_json.replace(`"worker": "W9"}`, `"worker": "W8\n  worker W1"}`))
