@@ -713,6 +713,32 @@ test "every printed line matches the model, apart from its spacing" (village: Vi
     == title + Gang.all.flat_map(gang => expected_working(case, gang)) + expected_lists(case)
 }
 
+// Reads the amount at the end of a printed line.
+fn last_paise(line: Str) -> Int {
+  (line.cut_last(' ').1 else "").replace(".", "").to_int() else panic("it ends with an amount")
+}
+
+test "every paisa of compensation that was paid is printed exactly once" (village: Village) {
+  // With no wages and no refunds, the false names' list has only compensation.
+  var case = Case { ..village.case(), refunds: [] }
+  for edit payment in case.payments { payment.wages = 0 }
+  for edit finding in case.findings {
+    if edit finding is :not_received(found) { found.wages = 0 }
+  }
+
+  if is_double_booked(case) { return }
+  var printed = 0
+  for section in report.render(Statement(case)).split_text("\n\n") {
+    if section.cut_text("Compensation paid\n").1 is some(rows) {
+      printed += rows.lines().sum(last_paise)
+    } else if section.contains("WHOEVER") and section.cut_text("\nTotal").1 is some(total) {
+      printed += last_paise(total.trim_end())
+    }
+  }
+
+  expect printed == case.payments.sum(p => p.compensation.units)
+}
+
 test "the order of the records changes nobody's money" (village: Village) {
   case = village.case()
   if is_double_booked(case) { return }
