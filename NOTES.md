@@ -27,6 +27,8 @@
 13. Joining ids never changes a crew's earnings, or the sum of its Paid column.
 14. A false name never has a day, a wage or arrears in a crew that it was struck from.
 15. An absence or a false name that matches no record is never accepted.
+16. Every paisa of compensation recorded as paid is shown exactly once: in a worker's Compensation
+    paid, or as drawn in the false names' list.
 
 ## Other rules
 - If the findings leave someone with more than one day on a date, the case is refused and every such
@@ -65,8 +67,11 @@
   less their refunds, so arrears can be more than the wage if they never received the pay.
 - For compensation, a worker's refund counts as unpaid from the day after its date, on late days
   only, and only so far as it leaves them short of their wage.
-- A crew's table has a last column, Refunded, only if one of its workers made a refund. Days late is
-  blank for that worker in that crew.
+- A crew's table has a column after Paid, Refunded, only if one of its workers made a refund. Days
+  late is blank for that worker in that crew.
+- A crew's table has a last column, Compensation paid, only if one of its workers has some. It's
+  what's recorded in that crew under the person's genuine ids, less what someone else drew.
+  `--by-worker` and slips don't show it.
 - A drawer's refund is a negative row in the false names' list, whose total is what's still to
   recover. These rows follow their crew's other rows, in order of worker's id, then date, then as
   entered.

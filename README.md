@@ -20,7 +20,8 @@ That prints [examples/pond.txt](examples/pond.txt), which has each crew's workin
     Total                         2400.00        120.00  2520.00
 
 followed by what to recover from overpaid workers, and what was paid against false names. With no
-file, it reads standard input.
+file, it reads standard input. A crew's table also has the columns Refunded and Compensation paid,
+each only if one of its workers has some.
 
 To settle up with people, either of two options prints one table in place of the statement.
 `--by-worker` has a row for each worker, summed over all crews. `--worker ID` is one person's slip:
@@ -89,7 +90,8 @@ fn print_arrears(source: [u8]) {
 `Statement` fails with a `Problem` if the case is inconsistent, and with `TooLarge` if a figure
 won't fit in 64 bits. `render` turns a statement into the command's text. A statement's accounts,
 attendance and payments are under the id that each person goes by, which `statement.person(id)`
-returns.
+returns. An account's `compensation` is what's still owed, and `compensation_paid` is what the worker
+has had.
 
 `ByWorker` and `Slip` have each person's totals, and `render_by_worker` and `render_slip` their
 text:

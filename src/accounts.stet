@@ -12,6 +12,8 @@ pub data Account {
   wage: Amount,      // The share and the top-up.
   paid: Amount,      // Wages alone, without compensation.
   refunded: Amount,  // What the worker gave back, which `paid` still includes.
+  // What they've had of compensation, even if less was due.
+  compensation_paid: Amount,
   arrears: Amount,
   compensation: Amount,  // What's still owed of it.
   overpaid: Amount,      // What's still to be given back.
@@ -45,7 +47,8 @@ pub spec fn is_compensated(
   unpaid =
     lateness.unpaid_over(account.wage, payments, refunds, terms, terms.days_late(terms.as_of))
   earned = (unpaid * terms.percent_per_day.units + 500_000).floor_div(1_000_000)
-  account.compensation.units == max(0, earned - payments.sum(payment => payment.compensation.units))
+  account.compensation_paid.units == payments.sum(payment => payment.compensation.units)
+    and account.compensation.units == max(0, earned - account.compensation_paid.units)
 }
 
 // Takes the worker's own payments and refunds. Compensation that they've had already counts toward
@@ -85,6 +88,7 @@ internal fn Account.new(
     wage,
     paid,
     refunded,
+    compensation_paid,
     arrears: money.excess(due, paid),
     compensation: money.excess(compensation_earned, compensation_paid),
     overpaid: money.excess(paid, due),

@@ -31,7 +31,7 @@ test "paying what a statement says leaves nothing owed either way" {
 
 test "compensation that was paid isn't wages, and isn't taken back" {
   expect account(1000, [paid(10, 600, compensation: 90)])
-    is Account { arrears: 400, compensation: 0, overpaid: 0, .. }
+    is Account { compensation_paid: 90, arrears: 400, compensation: 0, overpaid: 0, .. }
 }
 
 fn gave_back(amount: Amount) -> Refund {

@@ -422,6 +422,7 @@ data Figures {
   wage: Int,
   paid: Int,
   refunded: Int,
+  compensated: Int,
   arrears: Int,
   compensation: Int,
   overpaid: Int,
@@ -451,6 +452,7 @@ fn expected_accounts(case: Case, gang: Gang) -> List<Figures> {
       wage,
       paid,
       refunded,
+      compensated,
       arrears: max(0, wage - (paid - refunded)),
       compensation: max(0, earned - compensated),
       overpaid: max(0, paid - refunded - wage),
@@ -540,12 +542,17 @@ fn expected_working(case: Case, gang: Gang) -> List<Text> {
   )
 
   has_refunds = case.refunds.any(r => r.crew == gang.id and r.from is :worker)
-  heading = if has_refunds { " Refunded" } else { "" }
+  has_compensation = accounts.any(each => each.compensated > 0)
+  var heading = ""
+  if has_refunds { heading.add(" Refunded") }
+  if has_compensation { heading.add(" Compensation paid") }
   if not accounts.is_empty() { lines.push("Worker Days Share Top-up Wage Paid{heading}") }
   for each in accounts {
-    amounts = [each.share, each.wage - each.share, each.wage, each.paid].map(rupees).join(" ")
-    refunded: Text = if has_refunds { " {rupees(each.refunded)}" } else { "" }
-    lines.push("{named(case, each.worker)} {shortest(5 * each.halves, 1)} {amounts}{refunded}")
+    var amounts: List<Int> = [each.share, each.wage - each.share, each.wage, each.paid]
+    if has_refunds { amounts.push(each.refunded) }
+    if has_compensation { amounts.push(each.compensated) }
+    days = shortest(5 * each.halves, 1)
+    lines.push("{named(case, each.worker)} {days} {amounts.map(rupees).join(" ")}")
   }
 
   lines
@@ -682,6 +689,7 @@ test "a statement matches the model" (village: Village) {
     wage: account.wage.units,
     paid: account.paid.units,
     refunded: account.refunded.units,
+    compensated: account.compensation_paid.units,
     arrears: account.arrears.units,
     compensation: account.compensation.units,
     overpaid: account.overpaid.units,

@@ -88,17 +88,20 @@ fn wages_table(statement: Statement, pay: CrewPay) -> Text {
   proved require statement.crews.has(pay)
 
   has_refunds = pay.accounts.any(account => account.refunded > 0)
+  has_compensation = pay.accounts.any(account => account.compensation_paid > 0)
   var rows = List<Row>()
   for account in pay.accounts {
     var amounts =
       [account.share, account.top_up, account.wage, account.paid].map(each => each.text())
     if has_refunds { amounts.push(account.refunded.text()) }
+    if has_compensation { amounts.push(account.compensation_paid.text()) }
     rows.push([label(statement, account.worker), days(account.half_days)] + amounts)
   }
 
   if rows.is_empty() { return "" }
   var columns: Row = ["Days", "Share", "Top-up", "Wage", "Paid"]
   if has_refunds { columns.push("Refunded") }
+  if has_compensation { columns.push("Compensation paid") }
   aligned(["Worker"], columns, rows)
 }
 
