@@ -164,6 +164,8 @@ one crew, and a *drawer* is whoever drew pay in a false name or in someone else'
   false there. It has nothing else.
 - A crew's Paid column and the wages on that list add up exactly to the wages recorded as paid in
   it.
+- So do its Compensation paid and the compensation on that list, to the compensation recorded as
+  paid. Each worker's is what's recorded there under their genuine ids, less what someone else drew.
 - A crew's list of drawers' refunds has each one that was made there, and nothing else.
 - The statement's totals of arrears, compensation, overpayments, false payments and drawers' refunds
   are the sums of the accounts and of those lists. What's still to recover from drawers is what they

@@ -120,6 +120,11 @@ internal fn CrewPay.new(
       == payments.sum(payment => payment.wages.units)
   }
 
+  claim if succeeds {
+    result.accounts.sum(account => account.compensation_paid.units)
+      == payments.sum(payment => payment.compensation.units)
+  }
+
   marks_by_worker = marks.group_by(mark => mark.worker)
   payments_by_worker = payments.group_by(payment => payment.worker)
   refunds_by_worker = refunds.group_by(refund => refund.worker)
@@ -166,7 +171,13 @@ internal fn CrewPay.new(
     accounts.push(account)
   }
 
-  proof paid_adds_up(accounts, payments)
+  proof paid_adds_up(accounts, payments, each => each.paid.units, each => each.wages.units)
+  proof paid_adds_up(
+    accounts,
+    payments,
+    each => each.compensation_paid.units,
+    each => each.compensation.units,
+  )
   CrewPay {
     crew,
     pits: copy pits,
@@ -194,23 +205,27 @@ pub fn group<K: Key, T>(groups: Map<K, List<T>>, key: K) -> [T] {
 }
 
 // Each payment is in just one account.
-proof fn paid_adds_up(accounts: [Account], payments: [Payment]) {
+proof fn paid_adds_up(
+  accounts: [Account],
+  payments: [Payment],
+  in_account: fn(Account) -> Int,
+  in_payment: fn(Payment) -> Int,
+) {
   require accounts.all_distinct(account => account.worker)
   require every account in accounts {
-    account.paid.units == payments
-      .filter(payment => payment.worker == account.worker)
-      .sum(payment => payment.wages.units)
+    in_account(account)
+      == payments.filter(payment => payment.worker == account.worker).sum(in_payment)
   }
 
-  claim accounts.sum(account => account.paid.units)
+  claim accounts.sum(in_account)
     == payments.sum(payment => if any account in accounts { account.worker == payment.worker } {
-      payment.wages.units
+      in_payment(payment)
     } else {
       0
     })
 
   if accounts.last() is some(last) {
     before = accounts[..accounts.size - 1]
-    paid_adds_up(before, payments)
+    paid_adds_up(before, payments, in_account, in_payment)
   }
 }

@@ -11,22 +11,37 @@ proof fn filter_by_slot(payments: [Payment], keep: fn(Slot) -> Bool, slot: Slot)
   if payments.size > 0 { filter_by_slot(payments[..payments.size - 1], keep, slot) }
 }
 
-spec fn wages_where(payments: [Payment], keep: fn(Slot) -> Bool) -> Int {
-  payments.sum(payment => if keep(slot_of(payment)) { payment.wages.units } else { 0 })
+// A payment's wages and its compensation are each counted in the same way.
+pub spec type Part = wages | compensation
+
+pub spec fn paise(payment: Payment, part: Part) -> Int {
+  if part is :wages { payment.wages.units } else { payment.compensation.units }
+}
+
+spec fn paid_at(payments: [Payment], part: Part, slot: Slot) -> Int {
+  claim result
+    == if part is :wages { wages_at(payments, slot) } else { compensation_at(payments, slot) }
+
+  at_slot(payments, slot).sum(payment => paise(payment, part))
+}
+
+spec fn paid_where(payments: [Payment], part: Part, keep: fn(Slot) -> Bool) -> Int {
+  payments.sum(payment => if keep(slot_of(payment)) { paise(payment, part) } else { 0 })
 }
 
 spec fn is_own(findings: [Finding], slot: Slot, crew: CrewId, worker: WorkerId) -> Bool {
   slot.0 == crew and person(findings, slot.1) == worker and not is_false(findings, crew, slot.1)
 }
 
-// The wages in one crew under those of a person's ids that aren't false there.
-pub spec fn wages_of(
+// The wages or compensation in one crew under those of a person's ids that aren't false there.
+pub spec fn paid_to(
   payments: [Payment],
+  part: Part,
   findings: [Finding],
   crew: CrewId,
   worker: WorkerId,
 ) -> Int {
-  wages_where(payments, slot => is_own(findings, slot, crew, worker))
+  paid_where(payments, part, slot => is_own(findings, slot, crew, worker))
 }
 
 // What holds for each of a person's ids and dates holds for all of them together.
@@ -37,52 +52,64 @@ pub proof fn received_in_all(
   crew: CrewId,
   worker: WorkerId,
 ) {
-  require is_received(payments, recorded, findings)
-  claim of_crew(joined_payments(payments, findings), crew)
-      .filter(payment => payment.worker == worker)
-      .sum(payment => payment.wages.units)
-    == wages_of(recorded, findings, crew, worker)
-      - wages_of(standing(findings), findings, crew, worker)
+  spec own =
+    of_crew(joined_payments(payments, findings), crew).filter(payment => payment.worker == worker)
 
-  sum_by_slots(
-    payments + standing(findings),
+  require is_received(payments, recorded, findings)
+
+  claim own.sum(payment => payment.wages.units)
+    == paid_to(recorded, :wages, findings, crew, worker)
+      - paid_to(standing(findings), :wages, findings, crew, worker)
+  claim own.sum(payment => payment.compensation.units)
+    == paid_to(recorded, :compensation, findings, crew, worker)
+      - paid_to(standing(findings), :compensation, findings, crew, worker)
+
+  received_where(payments, :wages, recorded, findings, slot => is_own(findings, slot, crew, worker))
+  received_where(
+    payments,
+    :compensation,
     recorded,
+    findings,
     slot => is_own(findings, slot, crew, worker),
   )
-  joined_wages(payments, findings, crew, worker)
+  joined_sums(payments, findings, crew, worker)
 }
 
-// A crew's recorded wages were either received, or are on its list of false payments.
+// A crew's recorded pay was either received, or is on its list of false payments.
 pub proof fn counted_once(
   payments: [Payment],
+  part: Part,
   list: [Payment],
   recorded: [Payment],
   findings: [Finding],
   crew: CrewId,
 ) {
   require is_received(payments, recorded, findings), is_false_list(list, crew, recorded, findings)
-  claim of_crew(payments, crew).sum(payment => payment.wages.units)
-      + list.sum(payment => payment.wages.units)
-    == of_crew(recorded, crew).sum(payment => payment.wages.units)
+  claim of_crew(payments, crew).sum(payment => paise(payment, part))
+      + list.sum(payment => paise(payment, part))
+    == of_crew(recorded, crew).sum(payment => paise(payment, part))
 
-  sum_by_slots(
-    payments + standing(findings),
+  received_where(
+    payments,
+    part,
     recorded,
+    findings,
     slot => slot.0 == crew and not is_false(findings, crew, slot.1),
   )
   whole = of_crew(to_false_names(recorded, findings), crew)
   drawn = of_crew(drawn_from_workers(findings), crew)
-  sum_join(list[..whole.size], list[whole.size..], payment => payment.wages.units)
-  permutation_sum(list[whole.size..], drawn, payment => payment.wages.units)
-  prove of_crew(payments, crew).sum(payment => payment.wages.units)
-    == wages_where(payments, slot => slot.0 == crew and not is_false(findings, crew, slot.1))
-  prove drawn.sum(payment => payment.wages.units) == wages_where(
+  sum_join(list[..whole.size], list[whole.size..], payment => paise(payment, part))
+  permutation_sum(list[whole.size..], drawn, payment => paise(payment, part))
+  prove of_crew(payments, crew).sum(payment => paise(payment, part))
+    == paid_where(payments, part, slot => slot.0 == crew and not is_false(findings, crew, slot.1))
+  prove drawn.sum(payment => paise(payment, part)) == paid_where(
     standing(findings),
+    part,
     slot => slot.0 == crew and not is_false(findings, crew, slot.1),
   )
-  prove of_crew(recorded, crew).sum(payment => payment.wages.units)
-    == whole.sum(payment => payment.wages.units)
-      + wages_where(recorded, slot => slot.0 == crew and not is_false(findings, crew, slot.1))
+  prove of_crew(recorded, crew).sum(payment => paise(payment, part))
+    == whole.sum(payment => paise(payment, part))
+      + paid_where(recorded, part, slot => slot.0 == crew and not is_false(findings, crew, slot.1))
 }
 
 // The wages on a crew's false list depend only on the false names and the pay not received.
@@ -113,13 +140,40 @@ pub proof fn same_false_wages(
   permutation_sum(b[whole.size..], drawn, payment => payment.wages.units)
 }
 
-// Two lists with the same wages in each of some slots have the same wages in all of those slots.
-proof fn sum_by_slots(a: [Payment], b: [Payment], keep: fn(Slot) -> Bool) {
-  require every slot: Slot {
-    if keep(slot) { wages_at(a, slot) == wages_at(b, slot) }
+// In any genuine slots, what was received and what someone else drew add up to what was recorded.
+proof fn received_where(
+  payments: [Payment],
+  part: Part,
+  recorded: [Payment],
+  findings: [Finding],
+  keep: fn(Slot) -> Bool,
+) {
+  spec drawn = standing(findings)
+
+  require is_received(payments, recorded, findings)
+  require every slot: Slot { not (keep(slot) and is_false(findings, slot.0, slot.1)) }
+
+  claim paid_where(payments, part, keep) + paid_where(drawn, part, keep)
+    == paid_where(recorded, part, keep)
+
+  prove every slot: Slot {
+    if keep(slot) {
+      paid_at(payments, part, slot) + paid_at(drawn, part, slot) == paid_at(recorded, part, slot)
+    }
+  } by {
+    cases part
   }
 
-  claim wages_where(a, keep) == wages_where(b, keep)
+  sum_by_slots(payments + drawn, recorded, part, keep)
+}
+
+// Two lists with the same pay in each of some slots have the same pay in all of those slots.
+proof fn sum_by_slots(a: [Payment], b: [Payment], part: Part, keep: fn(Slot) -> Bool) {
+  require every slot: Slot {
+    if keep(slot) { paid_at(a, part, slot) == paid_at(b, part, slot) }
+  }
+
+  claim paid_where(a, part, keep) == paid_where(b, part, keep)
   decreases a.size + b.size
 
   if a.size + b.size > 0 {
@@ -128,34 +182,41 @@ proof fn sum_by_slots(a: [Payment], b: [Payment], keep: fn(Slot) -> Bool) {
     rest_of_a = a.filter(payment => slot_of(payment) != first)
     rest_of_b = b.filter(payment => slot_of(payment) != first)
     prove every slot: Slot {
-      if keep(slot) { wages_at(rest_of_a, slot) == wages_at(rest_of_b, slot) }
+      if keep(slot) {
+        paid_at(rest_of_a, part, slot) == paid_at(rest_of_b, part, slot)
+      }
     } by {
       filter_by_slot(a, each => each != first, slot)
       filter_by_slot(b, each => each != first, slot)
     }
 
-    sum_by_slots(rest_of_a, rest_of_b, keep)
-    without_slot(a, keep, first)
-    without_slot(b, keep, first)
+    sum_by_slots(rest_of_a, rest_of_b, part, keep)
+    without_slot(a, part, keep, first)
+    without_slot(b, part, keep, first)
   }
 }
 
-proof fn without_slot(payments: [Payment], keep: fn(Slot) -> Bool, slot: Slot) {
-  claim wages_where(payments, keep)
-    == wages_where(payments.filter(payment => slot_of(payment) != slot), keep)
-      + if keep(slot) { wages_at(payments, slot) } else { 0 }
-
-  if payments.size > 0 { without_slot(payments[..payments.size - 1], keep, slot) }
-}
-
-proof fn joined_wages(payments: [Payment], findings: [Finding], crew: CrewId, worker: WorkerId) {
-  require every payment in payments { not is_false(findings, payment.crew, payment.worker) }
-  claim of_crew(joined_payments(payments, findings), crew)
-      .filter(payment => payment.worker == worker)
-      .sum(payment => payment.wages.units)
-    == wages_of(payments, findings, crew, worker)
+proof fn without_slot(payments: [Payment], part: Part, keep: fn(Slot) -> Bool, slot: Slot) {
+  claim paid_where(payments, part, keep)
+    == paid_where(payments.filter(payment => slot_of(payment) != slot), part, keep)
+      + if keep(slot) { paid_at(payments, part, slot) } else { 0 }
 
   if payments.size > 0 {
-    joined_wages(payments[..payments.size - 1], findings, crew, worker)
+    without_slot(payments[..payments.size - 1], part, keep, slot)
+  }
+}
+
+proof fn joined_sums(payments: [Payment], findings: [Finding], crew: CrewId, worker: WorkerId) {
+  spec own =
+    of_crew(joined_payments(payments, findings), crew).filter(payment => payment.worker == worker)
+
+  require every payment in payments { not is_false(findings, payment.crew, payment.worker) }
+
+  claim own.sum(payment => payment.wages.units) == paid_to(payments, :wages, findings, crew, worker)
+  claim own.sum(payment => payment.compensation.units)
+    == paid_to(payments, :compensation, findings, crew, worker)
+
+  if payments.size > 0 {
+    joined_sums(payments[..payments.size - 1], findings, crew, worker)
   }
 }

@@ -8,7 +8,7 @@ import ./false_names { is_false }
 import ./joins { Joins, is_joined_to_false_name, joined_payments, joined_refunds, person }
 import ./lateness { scheduled_terms }
 import ./money { Amount, Money, TooLarge }
-import ./payments { is_false_list, is_received, of_crew, standing, wages_of }
+import ./payments { is_false_list, is_received, of_crew, paid_to, standing }
 import ./pits
 import ./problems { Problem }
 import ./records { Case, CrewId, Finding, Mark, Payment, Refund, WorkerId }
@@ -132,8 +132,8 @@ spec fn counts_days_late(pay: CrewPay, case: Case) -> Bool {
 // above.
 spec fn wrongs_no_worker(pay: CrewPay, case: Case) -> Bool {
   every account in pay.accounts {
-    received = wages_of(case.payments, case.findings, pay.crew.id, account.worker)
-      - wages_of(standing(case.findings), case.findings, pay.crew.id, account.worker)
+    received = paid_to(case.payments, :wages, case.findings, pay.crew.id, account.worker)
+      - paid_to(standing(case.findings), :wages, case.findings, pay.crew.id, account.worker)
     given_back = made_in(case.refunds, :worker, pay.crew.id)
       .filter(refund => person(case.findings, refund.worker) == account.worker)
       .sum(refund => refund.amount.units)
@@ -155,6 +155,25 @@ spec fn counts_wages_once(pay: CrewPay, case: Case) -> Bool {
   pay.accounts.sum(account => account.paid.units)
       + pay.false_payments.sum(payment => payment.wages.units)
     == of_crew(case.payments, pay.crew.id).sum(payment => payment.wages.units)
+}
+
+// Whether every paisa of the crew's recorded compensation is shown exactly once, and each worker's
+// is what was recorded under their genuine ids, less what someone else drew.
+spec fn shows_compensation_once(pay: CrewPay, case: Case) -> Bool {
+  pay.accounts.sum(account => account.compensation_paid.units)
+        + pay.false_payments.sum(payment => payment.compensation.units)
+      == of_crew(case.payments, pay.crew.id).sum(payment => payment.compensation.units)
+    and every account in pay.accounts {
+      account.compensation_paid.units
+        == paid_to(case.payments, :compensation, case.findings, pay.crew.id, account.worker)
+          - paid_to(
+            standing(case.findings),
+            :compensation,
+            case.findings,
+            pay.crew.id,
+            account.worker,
+          )
+    }
 }
 
 // Whether each of the crew's credited days and payments is accounted for, and nobody is listed
@@ -307,6 +326,10 @@ pub fn Statement.new(case: Case) -> Statement fails Problem | TooLarge {
   }
 
   claim if succeeds {
+    every pay in result.crews { shows_compensation_once(pay, case) }
+  }
+
+  claim if succeeds {
     every worker in case.workers { result.names.get(worker.id) == worker.name }
   }
 
@@ -389,6 +412,7 @@ pub fn Statement.new(case: Case) -> Statement fails Problem | TooLarge {
     invariant every pay in crews { has_false_rows(pay, case, false_payments) }
     invariant every pay in crews { has_accounts_from(pay, case, marks, received) }
     invariant every pay in crews { counts_wages_once(pay, case) }
+    invariant every pay in crews { shows_compensation_once(pay, case) }
     invariant every pay in crews { names_everyone(pay, register.names) }
 
     crew_pits = group(pits_by_crew, crew.id)
@@ -424,6 +448,7 @@ pub fn Statement.new(case: Case) -> Statement fails Problem | TooLarge {
     prove has_genuine_accounts(pay, case, marks, received)
     proof one_row_each(pay, case)
     proof follows_the_records(pay, case, marks, by_id)
+    proof follows_the_compensation(pay, case, marks, by_id)
     proof refunders_have_rows(pay, case, marks, false_payments)
     crews.push(pay)
   }
@@ -600,13 +625,41 @@ proof fn follows_the_records(pay: CrewPay, case: Case, credited: [Mark], by_id: 
     )
   }
 
-  payments.counted_once(by_id, pay.false_payments, case.payments, case.findings, pay.crew.id)
+  payments.counted_once(
+    by_id, :wages, pay.false_payments, case.payments, case.findings, pay.crew.id,
+  )
   prove every account in pay.accounts {
     account.paid.units
-      == wages_of(case.payments, case.findings, pay.crew.id, account.worker)
-        - wages_of(standing(case.findings), case.findings, pay.crew.id, account.worker)
+      == paid_to(case.payments, :wages, case.findings, pay.crew.id, account.worker)
+        - paid_to(standing(case.findings), :wages, case.findings, pay.crew.id, account.worker)
   } by {
     payments.received_in_all(by_id, case.payments, case.findings, pay.crew.id, account.worker)
+  }
+}
+
+proof fn follows_the_compensation(pay: CrewPay, case: Case, credited: [Mark], by_id: [Payment]) {
+  spec received = joined_payments(by_id, case.findings)
+  spec crew = pay.crew.id
+
+  require is_received(by_id, case.payments, case.findings)
+  require is_false_list(pay.false_payments, crew, case.payments, case.findings)
+  require has_genuine_accounts(pay, case, credited, received)
+  require pay.accounts.sum(account => account.compensation_paid.units)
+    == of_crew(received, crew).sum(payment => payment.compensation.units)
+
+  claim shows_compensation_once(pay, case)
+
+  prove of_crew(received, crew).sum(payment => payment.compensation.units)
+    == of_crew(by_id, crew).sum(payment => payment.compensation.units)
+  payments.counted_once(
+    by_id, :compensation, pay.false_payments, case.payments, case.findings, crew,
+  )
+  prove every account in pay.accounts {
+    account.compensation_paid.units
+      == paid_to(case.payments, :compensation, case.findings, crew, account.worker)
+        - paid_to(standing(case.findings), :compensation, case.findings, crew, account.worker)
+  } by {
+    payments.received_in_all(by_id, case.payments, case.findings, crew, account.worker)
   }
 }
 
