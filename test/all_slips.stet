@@ -83,4 +83,9 @@ fn check(workers: Int, crew_size: Int, weeks: Int) {
   }
 }
 
-fn main() { check(15_000, crew_size: 15, weeks: 16) }
+// A slip mustn't cost more for there being other people in its crews, or other crews in the case.
+fn main() {
+  check(50_000, crew_size: 50_000, weeks: 2)
+  check(50_000, crew_size: 1, weeks: 2)
+  check(15_000, crew_size: 15, weeks: 16)
+}
