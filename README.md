@@ -104,7 +104,8 @@ fn settle_up(statement: Statement, id: WorkerId) {
 ```
 
 Both can fail with `TooLarge`, and `Slip` fails with `UnlistedWorker` for an id that the case
-doesn't list.
+doesn't list. A slip looks only at that person's accounts, so making everyone's takes about as
+long as the statement, or less.
 
 ## What's proved
 
@@ -235,7 +236,7 @@ is false, and no case is known that does that:
 
 Whole statements, and every line that's printed for them or their totals, are compared with a plain
 model on generated villages, whose schedules and crews' dates vary. A script runs the built program
-on 50,000 workers, with and without second ids. slow/other_project.py runs the examples above in a
-new project. That can take over a minute, so the gate leaves it out: run it by hand, from an empty
-folder.
+on 50,000 workers, with and without second ids, and another times everyone's slips against the
+statement. slow/other_project.py runs the examples above in a new project. That can take over a
+minute, so the gate leaves it out: run it by hand, from an empty folder.
 [NOTES.md](NOTES.md) has the open questions and the smaller rules.

@@ -2,6 +2,7 @@
 part joins_apart, refunds_apart
 
 import time { Date }
+import ./accounts { Account }
 import ./attendance
 import ./crew_pay { CrewPay, group, has_account, is_member, is_settled, is_shared_out }
 import ./false_names { is_false }
@@ -28,16 +29,53 @@ pub type Statement {
   // In the order of the case's crews.
   pub readonly crews: List<CrewPay>,
   pub readonly totals: Totals,
+  // Each person's accounts again, so that their slip needn't look through anyone else's.
+  by_worker: Map<WorkerId, List<CrewAccount>>,
 }
   claim every pay in @crews { names_everyone(pay, @names) }
   claim every id, _ in @names { @names.has(@joins.person(id)) }
   claim adds_up(@totals, @crews)
+  claim every pay in @crews { pay.accounts.all_distinct(account => account.worker) }
+  claim every worker: WorkerId {
+    identical(group(@by_worker, worker), own_accounts(@crews, worker))
+  }
 
 Statement is Equal
 
 // Returns the id that this person is shown under: the one that theirs is joined to, or else their
 // own.
 pub fn Statement.person(self, id: WorkerId) -> WorkerId { @joins.person(id) }
+
+pub data CrewAccount { crew: CrewId, account: Account }
+
+spec fn crew_accounts(crews: [CrewPay]) -> [CrewAccount] {
+  crews.flat_map(pay => pay.accounts.map(account => CrewAccount { crew: pay.crew.id, account }))
+}
+
+pub spec fn own_accounts(crews: [CrewPay], worker: WorkerId) -> [CrewAccount] {
+  crew_accounts(crews).filter(each => each.account.worker == worker)
+}
+
+// Takes the id that the person goes by, and returns their accounts in the order of the crews.
+internal fn Statement.accounts_of(self, worker: WorkerId) -> [CrewAccount] {
+  claim identical(result, own_accounts(@crews, worker))
+
+  group(@by_worker, worker)
+}
+
+fn accounts_by_worker(crews: [CrewPay]) -> Map<WorkerId, List<CrewAccount>> {
+  claim every worker: WorkerId {
+    identical(group(result, worker), own_accounts(crews, worker))
+  }
+
+  all = crews.flat_map(pay => pay.accounts.map(account => CrewAccount {
+    crew: pay.crew.id,
+    account,
+  }))
+
+  prove identical(all, crew_accounts(crews))
+  all.group_by(each => each.account.worker)
+}
 
 spec fn names_everyone(pay: CrewPay, names: Map<WorkerId, Text>) -> Bool {
   every account in pay.accounts { names.has(account.worker) }
@@ -454,6 +492,7 @@ pub fn Statement.new(case: Case) -> Statement fails Problem | TooLarge {
   }
 
   totals = Totals(crews)
+  by_worker = accounts_by_worker(crews)
   Statement {
     as_of: case.as_of,
     names: register.names,
@@ -462,6 +501,7 @@ pub fn Statement.new(case: Case) -> Statement fails Problem | TooLarge {
     payments: received,
     crews,
     totals,
+    by_worker,
   }
 }
 

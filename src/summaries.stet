@@ -6,7 +6,7 @@ import ./accounts { Account }
 import ./crew_pay { CrewPay, group }
 import ./money { Amount, TooLarge }
 import ./records { CrewId, WorkerId }
-import ./statement { Statement }
+import ./statement { CrewAccount, Statement, own_accounts }
 
 // Some accounts, added up. What's to pay is never set off against what's to recover.
 pub data Figures {
@@ -165,23 +165,21 @@ pub fn Slip.new(statement: Statement, worker: WorkerId) -> Slip fails UnlistedWo
   person = statement.person(worker)
   name = statement.names[person]
 
-  var rows = List<CrewRow>(), accounts = List<Account>()
-  for at, pay in statement.crews {
-    invariant are_own_rows(rows, statement.crews[..at], person)
-    invariant identical(
-      accounts,
-      statement.crews[..at]
-        .flat_map(each => each.accounts)
-        .filter(account => account.worker == person),
-    )
-    invariant have_same_sums(rows.map(row => row.figures), accounts)
+  own = statement.accounts_of(person)
+  accounts = own.map(each => each.account)
+  var rows = List<CrewRow>()
+  for at, each in own {
+    invariant rows.size == at
+    invariant every i, row in rows {
+      row.crew == own[i].crew and is_sum(row.figures, [own[i].account])
+    }
 
-    own = pay.accounts.filter(account => account.worker == person)
-    if own.is_empty() { continue }
-    rows.push(CrewRow { crew: pay.crew.id, figures: Figures(own) })
-    accounts += own
+    invariant have_same_sums(rows.map(row => row.figures), accounts[..at])
+
+    rows.push(CrewRow { crew: each.crew, figures: Figures([each.account]) })
   }
 
+  proof one_for_each_crew(statement.crews, person)
   Slip { as_of: statement.as_of, worker: person, name, rows, total: Figures(accounts) }
 }
 
@@ -214,6 +212,43 @@ spec fn have_same_sums(rows: [Figures], accounts: [Account]) -> Bool {
       == accounts.sum(account => account.arrears.units)
         + accounts.sum(account => account.compensation.units)
     and rows.sum(row => row.to_recover.units) == accounts.sum(account => account.overpaid.units)
+}
+
+// Nobody has two accounts in a crew, so a person's accounts pair off with the crews that have one.
+proof fn one_for_each_crew(crews: [CrewPay], worker: WorkerId) {
+  spec own = own_accounts(crews, worker)
+  spec own_crews = crews.filter(pay => accounts_in(pay, worker).size > 0)
+
+  require every pay in crews { pay.accounts.all_distinct(account => account.worker) }
+
+  claim own.map(each => each.account)
+    == crews.flat_map(pay => pay.accounts).filter(account => account.worker == worker)
+  claim own.size == own_crews.size and every i, each in own {
+    each.crew == own_crews[i].crew.id and accounts_in(own_crews[i], worker) == [each.account]
+  }
+
+  if crews.last() is some(last) {
+    before = crews[..crews.size - 1]
+    one_for_each_crew(before, worker)
+    at_most_one(last.accounts, last.crew.id, worker)
+    prove own
+      == own_accounts(before, worker)
+        + accounts_in(last, worker).map(account => CrewAccount { crew: last.crew.id, account })
+  }
+}
+
+proof fn at_most_one(accounts: [Account], crew: CrewId, worker: WorkerId) {
+  spec own = accounts.filter(account => account.worker == worker)
+
+  require accounts.all_distinct(account => account.worker)
+
+  claim own.size <= 1
+  claim accounts
+      .map(account => CrewAccount { crew, account })
+      .filter(each => each.account.worker == worker)
+    == own.map(account => CrewAccount { crew, account })
+
+  if accounts.size > 0 { at_most_one(accounts[..accounts.size - 1], crew, worker) }
 }
 
 // Each account is in just one worker's row.

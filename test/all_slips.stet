@@ -78,9 +78,7 @@ fn check(workers: Int, crew_size: Int, weeks: Int) {
     "crews of {crew_size} for {weeks} weeks: statement {for_statement}, slips {for_slips}"
   )
   if lines != workers * (weeks + 5) { panic("a slip has a row for each week") }
-  if for_slips > for_statement * 4 {
-    panic("the slips took over four times as long as the statement")
-  }
+  if for_slips > for_statement * 2 { panic("the slips took over twice as long as the statement") }
 }
 
 // A slip mustn't cost more for there being other people in its crews, or other crews in the case.
