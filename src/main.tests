@@ -683,6 +683,18 @@ test "an id or a soil type can't add a line to a refusal, or hide the rest of it
   })
 }
 
+test "an invisible mark in an id is shown in every table" with scenarios {
+  with_tool(() => {
+    for mark in [`\u200e`, `\u200f`, `\u061c`] {
+      source = pond_json.replace(`"W4"`, "\"W4{mark}\"")
+      expect run_on(source)
+        == CommandResult { stdout: pond_statement.replace("W4 Devi ", "W4\u{FFFD} Devi") }
+      expect run_on(source, "--by-worker").stdout
+        == run_on(pond_json, "--by-worker").stdout.replace("W4 Devi ", "W4\u{FFFD} Devi")
+    }
+  })
+}
+
 test "a case that's empty or cut short is refused at its last line" with scenarios {
   with_tool(() => {
     expect run_on("") == refused("line 1: must be JSON, but is empty")

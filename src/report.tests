@@ -113,3 +113,15 @@ test "a name, an id or a soil type of any length loses no word, and keeps other 
     == render(Statement(pond())).replace(word, word + tail).words().list()
   expect printed.lines().filter(line => not line.contains(tail)).all(line => line.size <= 200)
 }
+
+fn all_printed(source: [u8]) -> Text {
+  statement = Statement(Case.from_json(source))
+  render(statement) + render_by_worker(ByWorker(statement)) + render_slip(Slip(statement, "W3"))
+}
+
+test "an invisible mark in any cell is printed as U+FFFD, even in a row that's out of line" {
+  word = each("Asha", "Gopal", "W1", "north", "P1", "hard")
+  longer = word + "~".repeat(each(0, widest_cell))
+  expect all_printed(pond_json.replace(word, longer + each("\u{200E}", "\u{200F}", "\u{61C}")))
+    == all_printed(pond_json.replace(word, longer + "\u{FFFD}"))
+}
