@@ -111,8 +111,9 @@
   that's entered twice is a full day, and only a finding of absence cancels a recorded day.
 - A measurement with no dimension is refused. A dimension of `null` counts as left out.
 - Ids and soil types have to match exactly, including their case.
-- A name, an id or a soil type is printed in full, with � for each control character, in refusals
-  too. A row with a cell of over 100 characters isn't lined up with the rest of its table.
+- A name, an id or a soil type is printed in full, with � for each control character or direction
+  mark, such as U+200E, U+200F and U+061C, in refusals too. A row with a cell of over 100 characters
+  isn't lined up with the rest of its table.
 - A case is refused if it has an unknown or repeated field, a negative figure, a repeated or unknown
   id, a pit whose corrected soil has no rate, a crew that ends before it starts or after the date of
   the statement, or a payment before its crew's first day or after the date of the statement.

@@ -180,7 +180,10 @@ fn list(title: Str, text_columns: Row, number_columns: Row, rows: List<Row>, tot
 fn aligned(text_columns: Row, number_columns: Row, rows: List<Row>) -> Text {
   alignments = List.filled(text_columns.size, unicode.Align.left)
     + List.filled(number_columns.size, unicode.Align.right)
-  all_rows = [text_columns + number_columns] + rows
+
+  // format_table would silently leave out a direction mark, and so print some other id.
+  all_rows = [text_columns + number_columns]
+    + rows.map(row => row.map(cell => printf.replace_control_chars(cell)))
   in_line = all_rows.map(row => if is_too_wide(row) { Row() } else { row })
 
   var text = ""
