@@ -1,9 +1,7 @@
 # Notes
 
 ## Open questions for the owner
-- One of a person's joined ids may be false in a crew. Should the wages recorded under it there count
-  toward the limit on their own refunds? For now they don't, since that would accept a false name's
-  pay from a genuine worker, who might have no row in that crew to show it as owed back (rule 3).
+None.
 
 ## Rules that must always hold
 1. A crew's shares add up exactly to its earnings, before any minimum wage top-up.
@@ -82,7 +80,8 @@
   for a name in a crew exceed what the false names' list shows as drawn, where compensation does
   count. The refusal gives the first such date for that name.
 - A worker's limit counts the wages and refunds under all of their joined ids, apart from any id
-  that's false in that crew. Its refusal names `same_as`.
+  that's false in that crew, since that would accept a false name's pay from a genuine worker
+  (rule 3). Its refusal names `same_as`.
 - `--by-worker` has a row for each worker who has one in any crew, in order of id. `--worker` has a
   row for each of that person's crews, in the case's order, and shows nothing of anyone else. Neither
   shows money that someone else drew. With no rows, `None` replaces the table. Any of a person's

@@ -52,7 +52,7 @@ in metres with up to three, and dates are written as 2026-03-02. Fields in brack
 | `attendance` | `crew`, `worker`, `date`, [`presence`: `full`, which is the default, `half` or `absent`] |
 | `payments` | `crew`, `worker`, `date`, `wages`, [`compensation`]. A date before the crew's first day is refused, so enter an advance on the first day. |
 | [`refunds`] | `crew`, `worker`, `date`, `amount`, [`from`: `worker`, which is the default, or `drawer`, for whoever drew pay in that name]. Record money that comes back here, and leave the payment as it was. |
-| `findings` | A `type`, with the fields below. A later finding replaces an earlier one on the same point. |
+| `findings` | A `type`, with the fields below. A later finding replaces an earlier one on the same point, but see [Limits](#limits). |
 
 | `type` | Fields | What it does |
 |-|-|-|
@@ -67,9 +67,15 @@ in metres with up to three, and dates are written as 2026-03-02. Fields in brack
 Other findings, and drawers' refunds, go by the id that they name, even if it's joined to another. A
 person may refund under any of their ids, and `--worker` prints the same slip for each.
 
-One thing can't be recorded. If a worker has given money back, and a later meeting finds that their
-name is false in that crew, the case is refused while it has that refund. The office takes the
-refund out, and returns that money outside the case.
+## Limits
+
+- A later finding can put a refund that a worker or a drawer really made over its limit, and the
+  case is then refused. The office takes out the excess, and returns it outside the case. If a
+  worker's refund is under an id that's later found false in that crew, that's all of it.
+- To withdraw a false name, or to undo a join or turn it round, edit the earlier finding. A later
+  one can't do that.
+- A payment or a half day that's entered twice counts twice.
+- Some viewers reverse a row's figures after a name in a right-to-left script.
 
 ## Using the library
 
