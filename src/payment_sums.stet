@@ -65,6 +65,8 @@ pub proof fn received_in_all(
       - paid_to(standing(findings), :compensation, findings, crew, worker)
 
   received_where(payments, :wages, recorded, findings, slot => is_own(findings, slot, crew, worker))
+
+  // The compensation adds up for the same reason as the wages.
   received_where(
     payments,
     :compensation,
@@ -155,14 +157,6 @@ proof fn received_where(
 
   claim paid_where(payments, part, keep) + paid_where(drawn, part, keep)
     == paid_where(recorded, part, keep)
-
-  prove every slot: Slot {
-    if keep(slot) {
-      paid_at(payments, part, slot) + paid_at(drawn, part, slot) == paid_at(recorded, part, slot)
-    }
-  } by {
-    cases part
-  }
 
   sum_by_slots(payments + drawn, recorded, part, keep)
 }

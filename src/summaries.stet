@@ -231,9 +231,6 @@ proof fn one_for_each_crew(crews: [CrewPay], worker: WorkerId) {
     before = crews[..crews.size - 1]
     one_for_each_crew(before, worker)
     at_most_one(last.accounts, last.crew.id, worker)
-    prove own
-      == own_accounts(before, worker)
-        + accounts_in(last, worker).map(account => CrewAccount { crew: last.crew.id, account })
   }
 }
 
