@@ -71,8 +71,8 @@ fn check_absences(recorded: [Mark], findings: [Finding]) {
     }
 
     :attendance(mark) = finding else continue
-    is_first = unmatched.swap_remove((mark.crew, mark.worker, mark.date))
-    if is_first and mark.presence is :absent {
+    has_nothing_to_replace = unmatched.swap_remove((mark.crew, mark.worker, mark.date))
+    if has_nothing_to_replace and mark.presence is :absent {
       fail Problem.unmatched_absence(mark.crew, mark.worker, mark.date)
     }
   }
