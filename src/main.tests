@@ -1,80 +1,82 @@
 // These tests run the real main on a simulated machine.
 import server/scenarios { CommandResult, run_command }
+import ./case_text {
+  CaseText, Record, absent, false_name, line, measurement, not_received, payment, pond_text,
+  present, refund, same_person, soil, worker,
+}
 import ./samples { pond_json }
 
 const pond_statement: Str = embed "../examples/pond.txt"
 
+const chandras_slip: Str = """
+  Wages as corrected on 2026-06-27
+
+  WORKER W3 Chandra
+  Crew   Days     Wage    Paid  Refunded  Arrears  Compensation  To pay  To recover
+  north     2  1200.00  600.00      0.00   600.00         30.00  630.00        0.00
+  south     1   250.00  330.00      0.00     0.00          0.00    0.00       80.00
+  Total     3  1450.00  930.00      0.00   600.00         30.00  630.00       80.00
+
+  """
+
 fn with_tool(scene: fn()) { scenarios.run(main, autostart: false, files: [], scene) }
 
-fn run_on(source: [u8], options: Str = "") -> CommandResult {
-  run_command(options, input: source.utf8_lossy())
+fn run_on(case: CaseText, options: Str = "") -> CommandResult {
+  run_command(options, input: case.json)
 }
 
 fn refused(message: Str) -> CommandResult {
   CommandResult { exit_code: 1, stderr: "remeasure: {message}\n" }
 }
 
-// The pond, with more findings after its own.
-fn pond_and(findings: [Text]) -> List<u8> {
-  last = `"presence": "half"}`
-  pond_json.replace(last, "{last}, {findings.join(", ")}")
+// The pond, with these records added.
+fn pond_and(records: [Record]) -> CaseText { pond_text().plus(records) }
+
+// The pond with two more ids, W6 and W7. Devi is W4, but her last day is under W6.
+fn split_days() -> CaseText {
+  pond_and([worker("W6", "Devi K"), worker("W7", "Chandru")])
+    .replacing(line("south", "W4", "2026-03-04"), [line("south", "W6", "2026-03-04")])
 }
 
-fn absent(crew: Str, worker: Str, date: Str) -> Text {
-  """
-    \{"type": "attendance", "crew": "{crew}", "worker": "{worker}", "date": "{date}",
-    "presence": "absent"}
-    """
+// The pond with the same two ids. Devi's last day and 330 of her 990 are under W6.
+fn split_days_and_pay() -> CaseText {
+  pond_and([worker("W6", "Devi K"), worker("W7", "Chandru")])
+    .replacing(line("south", "W4", "2026-03-04"), [line("south", "W6", "2026-03-04")])
+    .replacing(payment("south", "W4", `"wages": 990`), [
+      payment("south", "W4", `"wages": 660`),
+      payment("south", "W6", `"wages": 330`),
+    ])
 }
 
-fn not_received(crew: Str, worker: Str, amounts: Str, date: Str = "2026-03-16") -> Text {
-  """
-    \{"type": "not_received", "crew": "{crew}", "worker": "{worker}", "date": "{date}", {amounts}}
-    """
+// The pond with 5,000 of compensation recorded for Devi, who was due none.
+fn compensated_pond() -> CaseText {
+  pond_text().replacing(payment("south", "W4", `"wages": 990`), [
+    payment("south", "W4", `"wages": 990, "compensation": 5000`),
+  ])
 }
-
-fn refund(
-  crew: Str,
-  worker: Str,
-  amount: Str,
-  date: Str = "2026-04-08",
-  from: Str? = none,
-) -> Text {
-  payer = if from is some(who) { ", \"from\": \"{who}\"" } else { "" }
-  """
-    \{"crew": "{crew}", "worker": "{worker}", "date": "{date}", "amount": {amount}{payer}}
-    """
-}
-
-fn devis_refund() -> Text { refund("south", "W4", "240") }
-
-fn with_refunds(source: [u8], refunds: [Text]) -> List<u8> {
-  source.replace(`"findings"`, `"refunds": [` + refunds.join(", ") + `], "findings"`)
-}
-
-fn run_with_refunds(refunds: [Text]) -> CommandResult { run_on(with_refunds(pond_json, refunds)) }
 
 test "the pond's statement is printed, from a file or from standard input" with scenarios {
   with_tool(() => {
     scenarios.write_file("pond.json", pond_json)
     expect run_command("pond.json") == CommandResult { stdout: pond_statement }
-    expect run_on(pond_json) == CommandResult { stdout: pond_statement }
+    expect run_on(pond_text()) == CommandResult { stdout: pond_statement }
   })
 }
 
 test "a case that's refused prints only the reason" with scenarios {
   with_tool(() => {
-    expect run_on(pond_json.replace("660", "-660"))
+    negative = payment("south", "W5", `"wages": -660`)
+    expect run_on(pond_text().replacing(payment("south", "W5", `"wages": 660`), [negative]))
       == refused(`line 51: "payments[6].wages": can't be negative`)
-    expect run_on(pond_json.replace(`"hard"}`, `"rock"}`))
+    expect run_on(pond_text().replacing(soil("P1", "hard"), [soil("P1", "rock")]))
       == refused("the schedule has no rate for pit P1's soil, rock")
-    expect run_on(pond_json.replace("0.8", "1000000000"))
+    too_deep = measurement("P2", [`"depth": 1000000000`])
+    expect run_on(pond_text().replacing(measurement("P2", [`"depth": 0.8`]), [too_deep]))
       == refused("the figures are too large to calculate exactly")
-    expect run_on(pond_json.replace(`"W5", "date": "2026-03-04"`, `"W1", "date": "2026-03-04"`))
-      == refused("""
-        these workers have more than one day on a date, so a finding must correct each:
-          worker W1 on 2026-03-04, in crew north and crew south
-        """)
+    expect run_on(pond_and([present("south", "W1", "2026-03-04", "half")])) == refused("""
+      these workers have more than one day on a date, so a finding must correct each:
+        worker W1 on 2026-03-04, in crew north and crew south
+      """)
   })
 }
 
@@ -170,62 +172,59 @@ test "pay not received is refused unless that much was recorded on its date" wit
 
 test "a payment is refused before its crew's first day, and accepted on it" with scenarios {
   with_tool(() => {
-    payment = `"W1", "date": "2026-03-16"`
+    ashas = payment("north", "W1", `"wages": 900`)
     for date in ["2025-06-16", "2026-03-01"] {
-      expect run_on(pond_json.replace(payment, payment.replace("2026-03-16", date)))
+      expect run_on(pond_text().replacing(ashas, [payment("north", "W1", `"wages": 900`, date)]))
         == refused("the payment to worker W1 on {date} is before crew north's first day")
     }
 
-    expect run_on(pond_json.replace(payment, payment.replace("03-16", "03-02")))
+    on_first_day = payment("north", "W1", `"wages": 900`, "2026-03-02")
+    expect run_on(pond_text().replacing(ashas, [on_first_day]))
       == CommandResult { stdout: pond_statement }
   })
 }
 
 test "a measurement with no dimension is refused" with scenarios {
   with_tool(() => {
-    for ending in ["}", `, "depth": null}`] {
-      expect run_on(pond_and([`{"type": "measurement", "pit": "P1"` + ending]))
+    for empty in [measurement("P1", []), measurement("P1", [`"depth": null`])] {
+      expect run_on(pond_and([empty]))
         == refused("a measurement of pit P1 gives no length, width or depth")
     }
 
-    expect run_on(pond_json.replace("0.8", `0.8, "width": null`))
+    with_null = measurement("P2", [`"depth": 0.8`, `"width": null`])
+    expect run_on(pond_text().replacing(measurement("P2", [`"depth": 0.8`]), [with_null]))
       == CommandResult { stdout: pond_statement }
   })
 }
 
-// Adds a line to a case's attendance, on the day after north's work ended.
-fn with_extra_day(source: [u8], worker: Str) -> List<u8> {
-  line = """
-    \{"crew": "north", "worker": "{worker}", "date": "2026-03-05"},
-    """
-  source.replace(`"attendance": [`, `"attendance": [` + line)
-}
-
 test "a day after the work ended can be struck out, by an absence or a false name" with scenarios {
   with_tool(() => {
-    source = pond_and([absent("north", "W1", "2026-03-05")])
-    expect run_on(with_extra_day(with_extra_day(source, "W1"), "W9"))
-      == CommandResult { stdout: pond_statement }
+    source = pond_and([
+      line("north", "W1", "2026-03-05"),
+      line("north", "W9", "2026-03-05"),
+      absent("north", "W1", "2026-03-05"),
+    ])
+    expect run_on(source) == CommandResult { stdout: pond_statement }
   })
 }
 
 test "such a day is refused if it's left in, and so is an absence with no line" with scenarios {
   with_tool(() => {
     refusal = refused("worker W1 is marked on 2026-03-05, which isn't one of crew north's days")
-    expect run_on(with_extra_day(pond_json, "W1")) == refusal
+    expect run_on(pond_and([line("north", "W1", "2026-03-05")])) == refusal
     expect run_on(pond_and([absent("north", "W1", "2026-03-05")])) == refusal
   })
 }
 
 test "an empty list of refunds changes nothing" with scenarios {
   with_tool(() => {
-    expect run_with_refunds([]) == CommandResult { stdout: pond_statement }
+    expect run_on(pond_text().plus_list("refunds")) == CommandResult { stdout: pond_statement }
   })
 }
 
 test "workers' refunds get a column in their crew, and lower what's to recover" with scenarios {
   with_tool(() => {
-    run = run_with_refunds([devis_refund(), refund("south", "W3", "50")])
+    run = run_on(pond_and([refund("south", "W4", "240"), refund("south", "W3", "50")]))
     expected = pond_statement
       .replace("Wage    Paid\nW3", "Wage    Paid  Refunded\nW3")
       .replace("250.00  330.00\n", "250.00  330.00     50.00\n")
@@ -239,8 +238,8 @@ test "workers' refunds get a column in their crew, and lower what's to recover" 
 
 test "a refund is owed back if a later meeting raises the wage" with scenarios {
   with_tool(() => {
-    source = pond_and([`{"type": "measurement", "pit": "P2", "depth": 1.2}`])
-    printed = run_on(with_refunds(source, [devis_refund()])).stdout
+    source = pond_and([measurement("P2", [`"depth": 1.2`])])
+    printed = run_on(source.plus([refund("south", "W4", "240")])).stdout
     expect printed.contains("\nW4 Devi        3  1096.61    0.00  1096.61  990.00    240.00\n")
     expect printed.contains("""
       W3 Chandra  south        100    35.54          1.78    37.32
@@ -257,7 +256,7 @@ test "a refund is owed back if a later meeting raises the wage" with scenarios {
 test "a refund of pay that was never received is owed back on top of the wage" with scenarios {
   with_tool(() => {
     source = pond_and([not_received("south", "W4", `"wages": 990`)])
-    printed = run_on(with_refunds(source, [devis_refund()])).stdout
+    printed = run_on(source.plus([refund("south", "W4", "240")])).stdout
     expect printed.contains("\nW4 Devi        3  731.08   18.92  750.00    0.00    240.00\n")
     expect printed.contains("\nW4 Devi     south              990.00         47.10  1037.10\n")
     expect printed.ends_with("""
@@ -271,7 +270,7 @@ test "a refund of pay that was never received is owed back on top of the wage" w
 
 test "all of a payment can be given back on its own date" with scenarios {
   with_tool(() => {
-    printed = run_with_refunds([refund("south", "W4", "990", "2026-03-16")]).stdout
+    printed = run_on(pond_and([refund("south", "W4", "990", "2026-03-16")])).stdout
     expect printed.contains("\nW4 Devi     south              750.00         37.50   787.50\n")
   })
 }
@@ -283,7 +282,7 @@ test "drawers' refunds are negative rows, and change nothing else" with scenario
       refund("south", "W4", "330", from: "drawer"),
       refund("north", "W9", "400", from: "drawer"),
     ]
-    printed = run_on(with_refunds(source, refunds)).stdout
+    printed = run_on(source.plus(refunds)).stdout
     (before, list) = printed.cut_text("AND NOT FROM THE WORKERS\n")
     expect before == run_on(source).stdout.cut_text("AND NOT FROM THE WORKERS\n").0
     expect before.contains("\nW4 Devi     south        100    90.00          4.50    94.50\n")
@@ -303,26 +302,28 @@ test "drawers' refunds are negative rows, and change nothing else" with scenario
 test "a refund is refused if it's too much, too early, too late or for nothing" with scenarios {
   with_tool(() => {
     too_much = "worker W4 has refunded more than the wages that crew south had paid them"
-    expect run_with_refunds([devis_refund(), refund("south", "W4", "750.01", "2026-04-09")])
-      == refused("by 2026-04-09, {too_much}")
-    expect run_with_refunds([refund("south", "W4", "240", "2026-03-15")])
+    expect run_on(pond_and([
+      refund("south", "W4", "240"),
+      refund("south", "W4", "750.01", "2026-04-09"),
+    ])) == refused("by 2026-04-09, {too_much}")
+    expect run_on(pond_and([refund("south", "W4", "240", "2026-03-15")]))
       == refused("by 2026-03-15, {too_much}")
-    expect run_with_refunds([refund("south", "W4", "240", "2026-06-28")])
+    expect run_on(pond_and([refund("south", "W4", "240", "2026-06-28")]))
       == refused("the refund for worker W4 on 2026-06-28 is after the date of the statement")
-    expect run_with_refunds([refund("south", "W4", "0")])
+    expect run_on(pond_and([refund("south", "W4", "0")]))
       == refused("the refund for worker W4 on 2026-04-08 has an amount of 0")
   })
 }
 
 test "a false name can't refund, and a drawer can't refund more than was drawn" with scenarios {
   with_tool(() => {
-    expect run_with_refunds([refund("north", "W9", "400", from: "worker")])
+    expect run_on(pond_and([refund("north", "W9", "400", from: "worker")]))
       == refused("the refund on 2026-04-08 is from worker W9, whose name is false in crew north")
 
     too_much = "by 2026-04-08, drawers have refunded more than they had drawn"
-    expect run_with_refunds([refund("north", "W9", "900.01", from: "drawer")])
+    expect run_on(pond_and([refund("north", "W9", "900.01", from: "drawer")]))
       == refused("{too_much} as worker W9 in crew north")
-    expect run_with_refunds([refund("south", "W4", "240", from: "drawer")])
+    expect run_on(pond_and([refund("south", "W4", "240", from: "drawer")]))
       == refused("{too_much} as worker W4 in crew south")
   })
 }
@@ -342,43 +343,32 @@ test "--by-worker prints each person's totals in place of the statement" with sc
       Total       14.5  6425.00  4380.00      0.00  2400.00        120.00  2520.00      355.00
 
       """
-    expect run_on(pond_json, "--by-worker") == CommandResult { stdout: expected }
+    expect run_on(pond_text(), "--by-worker") == CommandResult { stdout: expected }
 
-    source = with_refunds(pond_json, [devis_refund(), refund("south", "W3", "50")])
+    source = pond_and([refund("south", "W4", "240"), refund("south", "W3", "50")])
     expect run_on(source, "--by-worker").stdout.ends_with(
       "\nTotal       14.5  6425.00  4380.00    290.00  2400.00        120.00  2520.00       65.00\n"
     )
   })
 }
 
-const chandras_slip: Str = """
-  Wages as corrected on 2026-06-27
-
-  WORKER W3 Chandra
-  Crew   Days     Wage    Paid  Refunded  Arrears  Compensation  To pay  To recover
-  north     2  1200.00  600.00      0.00   600.00         30.00  630.00        0.00
-  south     1   250.00  330.00      0.00     0.00          0.00    0.00       80.00
-  Total     3  1450.00  930.00      0.00   600.00         30.00  630.00       80.00
-
-  """
-
 test "--worker prints one person's slip, or None if they have no row" with scenarios {
   with_tool(() => {
-    expect run_on(pond_json, "--worker W3") == CommandResult { stdout: chandras_slip }
-    expect run_on(pond_json.replace("W3", "-W3"), "--worker -W3")
+    expect run_on(pond_text(), "--worker W3") == CommandResult { stdout: chandras_slip }
+    expect run_on(pond_text().rewording("W3", "-W3"), "--worker -W3")
       == CommandResult { stdout: chandras_slip.replace("W3", "-W3") }
-    expect run_on(pond_json, "--worker W9")
+    expect run_on(pond_text(), "--worker W9")
       == CommandResult { stdout: "Wages as corrected on 2026-06-27\n\nWORKER W9 Gopal\nNone\n" }
   })
 }
 
 test "an id that the case doesn't list, or both options, exits with 2" with scenarios {
   with_tool(() => {
-    expect run_on(pond_json, "--worker W7")
+    expect run_on(pond_text(), "--worker W7")
       == CommandResult { exit_code: 2, stderr: "remeasure: the case lists no worker W7\n" }
 
     reason = "remeasure: --by-worker and --worker can't be used together (see --help)\n"
-    for source in [pond_json, ""] {
+    for source in [pond_text(), CaseText { json: "" }] {
       expect run_on(source, "--by-worker --worker W3")
         == CommandResult { exit_code: 2, stderr: reason }
     }
@@ -388,65 +378,50 @@ test "an id that the case doesn't list, or both options, exits with 2" with scen
 test "a case that's refused is refused with either option, whatever the id" with scenarios {
   with_tool(() => {
     // The arrears fit in 64 bits and so does the compensation, but not the two together.
-    too_large = pond_json
-      .replace("250", "4000000000000000")
-      .replace("0.05", "100")
-      .replace("2026-06-27", "2026-03-20")
+    too_large = pond_text()
+      .rewording(`"minimum_daily_wage": 250`, `"minimum_daily_wage": 4000000000000000`)
+      .rewording(`"compensation_percent_per_day": 0.05`, `"compensation_percent_per_day": 100`)
+      .rewording(`"as_of": "2026-06-27"`, `"as_of": "2026-03-20"`)
     for options in ["", "--by-worker", "--worker W9", "--worker W7"] {
       expect run_on(too_large, options) == refused("the figures are too large to calculate exactly")
-      expect run_on(with_refunds(pond_json, [refund("south", "W7", "1")]), options)
+      expect run_on(pond_and([refund("south", "W7", "1")]), options)
         == refused("worker W7 isn't in the list of workers")
     }
   })
 }
 
-fn same_person(worker: Str, same_as: Str) -> Text {
-  """
-    \{"type": "same_person", "worker": "{worker}", "same_as": "{same_as}"}
-    """
-}
-
-// The pond with two more ids, W6 and W7, and with Devi's last day under W6.
-fn two_cards_and(findings: [Text]) -> List<u8> {
-  source: List<u8> = if findings.is_empty() { copy pond_json } else { pond_and(findings) }
-  more = `{"id": "W6", "name": "Devi K"}, {"id": "W7", "name": "Chandru"}`
-  source
-    .replace(`"Gopal"}`, `"Gopal"}, ` + more)
-    .replace(`"W4", "date": "2026-03-04"}`, `"W6", "date": "2026-03-04"}`)
-}
-
-fn devis_finding() -> Text { same_person("W6", "W4") }
-
 test "a day under a second id counts under the first, once they're joined" with scenarios {
   with_tool(() => {
-    apart = run_on(two_cards_and([])).stdout
+    apart = run_on(split_days()).stdout
     expect apart.contains("\nW4 Devi     south  490.00\n")
     expect apart.contains("\nW6 Devi K   south        100   250.00         12.50   262.50\n")
-    expect run_on(two_cards_and([devis_finding()])) == CommandResult { stdout: pond_statement }
+    expect run_on(split_days().plus([same_person("W6", "W4")]))
+      == CommandResult { stdout: pond_statement }
   })
 }
 
 test "a later same_person finding replaces an earlier one" with scenarios {
   with_tool(() => {
-    expect run_on(two_cards_and([same_person("W6", "W7"), devis_finding()]))
+    expect run_on(split_days().plus([same_person("W6", "W7"), same_person("W6", "W4")]))
       == CommandResult { stdout: pond_statement }
   })
 }
 
 test "a join is refused if it leaves someone with two days on a date" with scenarios {
   with_tool(() => {
-    source = two_cards_and([devis_finding()])
-    expect run_on(source.replace(`"W6", "date": "2026-03-04"`, `"W6", "date": "2026-03-03"`))
-      == refused("""
-        these workers have more than one day on a date, so a finding must correct each:
-          worker W4 on 2026-03-03, in crew south and crew south (as W6)
-        """)
+    source = split_days()
+      .plus([same_person("W6", "W4")])
+      .replacing(line("south", "W6", "2026-03-04"), [line("south", "W6", "2026-03-03")])
+    expect run_on(source) == refused("""
+      these workers have more than one day on a date, so a finding must correct each:
+        worker W4 on 2026-03-03, in crew south and crew south (as W6)
+      """)
   })
 }
 
 test "a person is shown under same_as, even if their pay is under the other id" with scenarios {
   with_tool(() => {
-    printed = run_on(two_cards_and([same_person("W4", "W6")])).stdout
+    printed = run_on(split_days().plus([same_person("W4", "W6")])).stdout
     expect not printed.contains("W4")
     expect printed.contains("\nW6 Devi K   south  240.00\n")
     expect printed.contains("""
@@ -460,18 +435,14 @@ test "a person is shown under same_as, even if their pay is under the other id" 
   })
 }
 
-// Moves 330 of Devi's 990 to W6.
-fn with_split_pay(source: [u8]) -> List<u8> {
-  second = `{"crew": "south", "worker": "W6", "date": "2026-03-16", "wages": 330}`
-  source.replace("990}", "660}, {second}")
-}
-
 test "joined ids have one row in --by-worker, and either gives the same slip" with scenarios {
   with_tool(() => {
-    source = with_split_pay(two_cards_and([devis_finding(), same_person("W7", "W3")]))
-      .replace(`"south", "worker": "W3"`, `"south", "worker": "W7"`)
+    source = split_days_and_pay()
+      .plus([same_person("W6", "W4"), same_person("W7", "W3")])
+      .replacing(line("south", "W3", "2026-03-04"), [line("south", "W7", "2026-03-04")])
+      .replacing(payment("south", "W3", `"wages": 330`), [payment("south", "W7", `"wages": 330`)])
     expect run_on(source) == CommandResult { stdout: pond_statement }
-    expect run_on(source, "--by-worker") == run_on(pond_json, "--by-worker")
+    expect run_on(source, "--by-worker") == run_on(pond_text(), "--by-worker")
     for options in ["--worker W7", "--worker W3"] {
       expect run_on(source, options) == CommandResult { stdout: chandras_slip }
     }
@@ -480,11 +451,11 @@ test "joined ids have one row in --by-worker, and either gives the same slip" wi
 
 test "a refund under one id is set against the pay under both" with scenarios {
   with_tool(() => {
-    source = with_split_pay(two_cards_and([devis_finding()]))
-    printed = run_on(with_refunds(source, [refund("south", "W6", "400")])).stdout
+    source = split_days_and_pay().plus([same_person("W6", "W4")])
+    printed = run_on(source.plus([refund("south", "W6", "400")])).stdout
     expect printed.contains("\nW4 Devi        3  731.08   18.92  750.00  990.00    400.00\n")
     expect printed.contains("\nW4 Devi     south              160.00          6.40   166.40\n")
-    expect run_on(with_refunds(source, [refund("south", "W6", "990.01")])) == refused(
+    expect run_on(source.plus([refund("south", "W6", "990.01")])) == refused(
       "by 2026-04-08, worker W4 has refunded more than the wages that crew south had paid them"
     )
   })
@@ -492,9 +463,9 @@ test "a refund under one id is set against the pay under both" with scenarios {
 
 test "pay not received is listed under the id that it was drawn in" with scenarios {
   with_tool(() => {
-    findings: List<Text> = [devis_finding(), not_received("south", "W6", `"wages": 330`)]
+    findings: List<Record> = [same_person("W6", "W4"), not_received("south", "W6", `"wages": 330`)]
     for in_order in [findings, findings.reversed()] {
-      printed = run_on(with_split_pay(two_cards_and(in_order))).stdout
+      printed = run_on(split_days_and_pay().plus(in_order)).stdout
       expect printed.contains("\nW4 Devi        3  731.08   18.92  750.00  660.00\n")
       expect printed.contains("\nW4 Devi     south        100    90.00          4.50    94.50\n")
       expect printed.ends_with("""
@@ -510,29 +481,17 @@ test "pay not received is listed under the id that it was drawn in" with scenari
 
 test "a join is refused for an unknown id, the same id twice, or a chain" with scenarios {
   with_tool(() => {
-    expect run_on(two_cards_and([same_person("W6", "W8")]))
+    expect run_on(split_days().plus([same_person("W6", "W8")]))
       == refused("worker W8 isn't in the list of workers")
-    expect run_on(two_cards_and([same_person("W6", "W6")]))
+    expect run_on(split_days().plus([same_person("W6", "W6")]))
       == refused("a same_person finding gives worker W6 twice")
 
-    chain: List<Text> = [same_person("W6", "W7"), same_person("W7", "W4")]
+    chain: List<Record> = [same_person("W6", "W7"), same_person("W7", "W4")]
     for findings in [chain, chain.reversed()] {
-      expect run_on(two_cards_and(findings))
+      expect run_on(split_days().plus(findings))
         == refused("an id is joined to worker W7, which is itself joined to another id")
     }
   })
-}
-
-// A day and 330 of Devi's pay are under W6, which is joined to W4.
-fn devis_case_and(findings: List<Text>) -> List<u8> {
-  with_split_pay(two_cards_and([devis_finding()] + findings))
-}
-
-fn false_name(worker: Str, crew: Str? = none) -> Text {
-  place = if crew is some(id) { ", \"crew\": \"{id}\"" } else { "" }
-  """
-    \{"type": "false_name", "worker": "{worker}"{place}}
-    """
 }
 
 test "a genuine id's days or pay can't be joined to a false name" with scenarios {
@@ -540,17 +499,18 @@ test "a genuine id's days or pay can't be joined to a false name" with scenarios
     refusal = refused(
       "worker W6 has days or pay in crew south, but is joined to worker W4, whose name is false there"
     )
+    joined = split_days_and_pay().plus([same_person("W6", "W4")])
     for found in [false_name("W4", "south"), false_name("W4")] {
-      expect run_on(devis_case_and([found])) == refusal
-      expect run_on(two_cards_and([found, devis_finding()])) == refusal
-      expect run_on(devis_case_and([found, absent("south", "W6", "2026-03-04")])) == refusal
+      expect run_on(joined.plus([found])) == refusal
+      expect run_on(split_days().plus([found, same_person("W6", "W4")])) == refusal
+      expect run_on(joined.plus([found, absent("south", "W6", "2026-03-04")])) == refusal
     }
   })
 }
 
 test "a false name can be joined to a genuine id, which is owed its own day" with scenarios {
   with_tool(() => {
-    source = with_split_pay(two_cards_and([same_person("W4", "W6"), false_name("W4")]))
+    source = split_days_and_pay().plus([same_person("W4", "W6"), false_name("W4")])
     (before, list) = run_on(source).stdout.cut_text("AND NOT FROM THE WORKERS\n")
     expect not before.contains("W4")
     expect before.contains("\nW6 Devi K      1  352.00    0.00  352.00  330.00\n")
@@ -567,15 +527,15 @@ test "a false name can be joined to a genuine id, which is owed its own day" wit
 
 test "same_as can be false in a crew where the other id has nothing genuine" with scenarios {
   with_tool(() => {
-    payment = `{"crew": "north", "worker": "W4", "date": "2026-03-16", "wages": 100},`
-    elsewhere = run_on(
-      devis_case_and([false_name("W4", "north")])
-        .replace(`"payments": [`, `"payments": [` + payment)
-    ).stdout
+    joined = split_days_and_pay().plus([same_person("W6", "W4")])
+    elsewhere = run_on(joined.plus([
+      payment("north", "W4", `"wages": 100`),
+      false_name("W4", "north"),
+    ])).stdout
     expect elsewhere.cut_text("WHOEVER").0 == pond_statement.cut_text("WHOEVER").0
     expect elsewhere.ends_with("\nTotal                         1000.00\n")
 
-    both = run_on(devis_case_and([false_name("W4"), false_name("W6")])).stdout
+    both = run_on(joined.plus([false_name("W4"), false_name("W6")])).stdout
     expect not both.cut_text("WHOEVER").0.contains("Devi")
     expect both.ends_with("\nTotal                         1890.00\n")
   })
@@ -583,12 +543,13 @@ test "same_as can be false in a crew where the other id has nothing genuine" wit
 
 test "an absence has to name the id and crew that its line is under" with scenarios {
   with_tool(() => {
-    expect run_on(devis_case_and([absent("south", "W4", "2026-03-04")]))
+    joined = split_days_and_pay().plus([same_person("W6", "W4")])
+    expect run_on(joined.plus([absent("south", "W4", "2026-03-04")]))
       == refused("worker W4 is found absent in crew south on 2026-03-04, but has no line to strike")
     expect run_on(pond_and([absent("north", "W4", "2026-03-04")]))
       == refused("worker W4 is found absent in crew north on 2026-03-04, but has no line to strike")
 
-    printed = run_on(devis_case_and([absent("south", "W6", "2026-03-04")])).stdout
+    printed = run_on(joined.plus([absent("south", "W6", "2026-03-04")])).stdout
     expect printed.contains("\nW4 Devi        2  576.00    0.00  576.00  990.00\n")
     expect printed.contains("\nW4 Devi     south  414.00\n")
   })
@@ -600,7 +561,7 @@ test "an absence can strike an earlier finding, but a later one doesn't excuse i
     printed = run_on(pond_and([absence])).stdout
     expect printed.contains("\nW5 Eshwar      2  528.00    0.00  528.00  660.00\n")
     expect printed.contains("\nW5 Eshwar   south  132.00\n")
-    expect run_on(pond_json.replace(`"findings": [`, `"findings": [` + absence + ","))
+    expect run_on(pond_text().plus_first(absence))
       == refused("worker W5 is found absent in crew south on 2026-03-04, but has no line to strike")
   })
 }
@@ -610,8 +571,8 @@ test "a false name has to have a record of its own, in the crew that it gives" w
     expect run_on(pond_and([false_name("W4", "north")]))
       == refused("worker W4 is found false, but has no attendance or payment in crew north")
 
-    for findings in [false_name("W6"), "{false_name("W6")}, {devis_finding()}"] {
-      source = pond_and([findings]).replace(`"Gopal"}`, `"Gopal"}, {"id": "W6", "name": "Devi K"}`)
+    alone = pond_and([worker("W6", "Devi K"), false_name("W6")])
+    for source in [alone, alone.plus([same_person("W6", "W4")])] {
       expect run_on(source)
         == refused("worker W6 is found false, but has no attendance or payment in any crew")
     }
@@ -620,27 +581,22 @@ test "a false name has to have a record of its own, in the crew that it gives" w
 
 test "a double day's refusal gives the id that a finding has to name" with scenarios {
   with_tool(() => {
-    start = `"attendance": [`
-    line = `{"crew": "north", "worker": "W6", "date": "2026-03-03"},`
-    expect run_on(devis_case_and([]).replace(start, start + line)) == refused("""
+    source = split_days_and_pay()
+      .plus([same_person("W6", "W4")])
+      .plus_first(line("north", "W6", "2026-03-03"))
+    expect run_on(source) == refused("""
       these workers have more than one day on a date, so a finding must correct each:
         worker W4 on 2026-03-03, in crew north (as W6) and crew south
       """)
 
-    corrected = devis_case_and([absent("north", "W6", "2026-03-03")])
-    expect run_on(corrected.replace(start, start + line))
+    expect run_on(source.plus([absent("north", "W6", "2026-03-03")]))
       == CommandResult { stdout: pond_statement }
   })
 }
 
-// Records 5,000 of compensation for Devi, who was due none.
-fn with_compensation(source: [u8]) -> List<u8> {
-  source.replace("990}", `990, "compensation": 5000}`)
-}
-
 test "compensation that was paid gets a last column in its crew, and no more" with scenarios {
   with_tool(() => {
-    source = with_compensation(pond_json)
+    source = compensated_pond()
     expected = pond_statement
       .replace("Wage    Paid\nW3", "Wage    Paid  Compensation paid\nW3")
       .replace("250.00  330.00\n", "250.00  330.00               0.00\n")
@@ -648,10 +604,10 @@ test "compensation that was paid gets a last column in its crew, and no more" wi
       .replace("625.00  660.00\n", "625.00  660.00               0.00\n")
     expect run_on(source) == CommandResult { stdout: expected }
     for options in ["--by-worker", "--worker W4"] {
-      expect run_on(source, options) == run_on(pond_json, options)
+      expect run_on(source, options) == run_on(pond_text(), options)
     }
 
-    expect run_on(with_refunds(source, [devis_refund()])).stdout.contains("""
+    expect run_on(source.plus([refund("south", "W4", "240")])).stdout.contains("""
       Worker      Days   Share  Top-up    Wage    Paid  Refunded  Compensation paid
       W3 Chandra     1  243.69    6.31  250.00  330.00      0.00               0.00
       W4 Devi        3  731.08   18.92  750.00  990.00    240.00            5000.00
@@ -662,13 +618,14 @@ test "compensation that was paid gets a last column in its crew, and no more" wi
 test "compensation that someone else drew is on the false names' list instead" with scenarios {
   with_tool(() => {
     most = not_received("south", "W4", `"wages": 0, "compensation": 4000`)
-    printed = run_on(with_compensation(pond_and([most]))).stdout
+    printed = run_on(compensated_pond().plus([most])).stdout
     expect printed.contains(
       "\nW4 Devi        3  731.08   18.92  750.00  990.00            1000.00\n"
     )
     expect printed.ends_with("\nTotal                         4900.00\n")
 
-    all = run_on(with_compensation(pond_and([most.replace("4000", "5000")]))).stdout
+    whole = not_received("south", "W4", `"wages": 0, "compensation": 5000`)
+    all = run_on(compensated_pond().plus([whole])).stdout
     expect all.cut_text("WHOEVER").0 == pond_statement.cut_text("WHOEVER").0
     expect all.ends_with("\nTotal                         5900.00\n")
   })
@@ -676,9 +633,9 @@ test "compensation that someone else drew is on the false names' list instead" w
 
 test "an id or a soil type can't add a line to a refusal, or hide the rest of it" with scenarios {
   with_tool(() => {
-    expect run_on(pond_json.replace(`"worker": "W9"}`, `"worker": "W8\n  worker W1"}`))
+    expect run_on(pond_text().replacing(false_name("W9"), [false_name(`W8\n  worker W1`)]))
       == refused("worker W8\u{FFFD}  worker W1 isn't in the list of workers")
-    expect run_on(pond_json.replace(`"hard"}`, `"\u001b[8mrock"}`))
+    expect run_on(pond_text().replacing(soil("P1", "hard"), [soil("P1", `\u001b[8mrock`)]))
       == refused("the schedule has no rate for pit P1's soil, \u{FFFD}[8mrock")
   })
 }
@@ -686,19 +643,19 @@ test "an id or a soil type can't add a line to a refusal, or hide the rest of it
 test "an invisible mark in an id is shown in every table" with scenarios {
   with_tool(() => {
     for mark in [`\u200e`, `\u200f`, `\u061c`] {
-      source = pond_json.replace(`"W4"`, "\"W4{mark}\"")
+      source = pond_text().rewording("W4", "W4{mark}")
       expect run_on(source)
         == CommandResult { stdout: pond_statement.replace("W4 Devi ", "W4\u{FFFD} Devi") }
       expect run_on(source, "--by-worker").stdout
-        == run_on(pond_json, "--by-worker").stdout.replace("W4 Devi ", "W4\u{FFFD} Devi")
+        == run_on(pond_text(), "--by-worker").stdout.replace("W4 Devi ", "W4\u{FFFD} Devi")
     }
   })
 }
 
 test "a case that's empty or cut short is refused at its last line" with scenarios {
   with_tool(() => {
-    expect run_on("") == refused("line 1: must be JSON, but is empty")
-    expect run_on("\{\n") == refused("line 2: must be JSON, but ends too soon")
+    expect run_on(CaseText { json: "" }) == refused("line 1: must be JSON, but is empty")
+    expect run_on(CaseText { json: "\{\n" }) == refused("line 2: must be JSON, but ends too soon")
   })
 }
 
