@@ -55,6 +55,8 @@ fn compensated_pond() -> CaseText {
   ])
 }
 
+// ---- Reading a case, and printing its statement
+
 test "the pond's statement is printed, from a file or from standard input" with scenarios {
   with_tool(() => {
     scenarios.write_file("pond.json", pond_json)
@@ -62,6 +64,48 @@ test "the pond's statement is printed, from a file or from standard input" with 
     expect run_on(pond_text()) == CommandResult { stdout: pond_statement }
   })
 }
+
+test "a file that can't be read exits with 2" with scenarios {
+  with_tool(() => {
+    expect run_command("x")
+      == CommandResult { exit_code: 2, stderr: "remeasure: \"x\": no such file or folder\n" }
+  })
+}
+
+test "an unknown option exits with 2" with scenarios {
+  with_tool(() => {
+    expect run_command("--x")
+      == CommandResult { exit_code: 2, stderr: "remeasure: unknown option --x (see --help)\n" }
+  })
+}
+
+test "a case that's empty or cut short is refused at its last line" with scenarios {
+  with_tool(() => {
+    expect run_on(CaseText { json: "" }) == refused("line 1: must be JSON, but is empty")
+    expect run_on(CaseText { json: "\{\n" }) == refused("line 2: must be JSON, but ends too soon")
+  })
+}
+
+test "a damaged case is refused or recalculated, and never panics" (position: u16, new_byte: u8?) {
+  var source = copy pond_json
+  index = Int(position) % source.size
+  if new_byte is some(byte) { source[index] = byte } else { source.truncate(index) }
+  _ = remeasure.render(Statement(Case.from_json(source))) catch _ { "" }
+}
+
+test "an invisible mark in an id is shown in every table" with scenarios {
+  with_tool(() => {
+    for mark in [`\u200e`, `\u200f`, `\u061c`] {
+      source = pond_text().rewording("W4", "W4{mark}")
+      expect run_on(source)
+        == CommandResult { stdout: pond_statement.replace("W4 Devi ", "W4\u{FFFD} Devi") }
+      expect run_on(source, "--by-worker").stdout
+        == run_on(pond_text(), "--by-worker").stdout.replace("W4 Devi ", "W4\u{FFFD} Devi")
+    }
+  })
+}
+
+// ---- Refusals in general
 
 test "a case that's refused prints only the reason" with scenarios {
   with_tool(() => {
@@ -79,6 +123,158 @@ test "a case that's refused prints only the reason" with scenarios {
       """)
   })
 }
+
+test "a case that's refused is refused with either option, whatever the id" with scenarios {
+  with_tool(() => {
+    // The arrears fit in 64 bits and so does the compensation, but not the two together.
+    too_large = pond_text()
+      .rewording(`"minimum_daily_wage": 250`, `"minimum_daily_wage": 4000000000000000`)
+      .rewording(`"compensation_percent_per_day": 0.05`, `"compensation_percent_per_day": 100`)
+      .rewording(`"as_of": "2026-06-27"`, `"as_of": "2026-03-20"`)
+    for options in ["", "--by-worker", "--worker W9", "--worker W7"] {
+      expect run_on(too_large, options) == refused("the figures are too large to calculate exactly")
+      expect run_on(pond_and([refund("south", "W7", "1")]), options)
+        == refused("worker W7 isn't in the list of workers")
+    }
+  })
+}
+
+test "an id or a soil type can't add a line to a refusal, or hide the rest of it" with scenarios {
+  with_tool(() => {
+    expect run_on(pond_text().replacing(false_name("W9"), [false_name(`W8\n  worker W1`)]))
+      == refused("worker W8\u{FFFD}  worker W1 isn't in the list of workers")
+    expect run_on(pond_text().replacing(soil("P1", "hard"), [soil("P1", `\u001b[8mrock`)]))
+      == refused("the schedule has no rate for pit P1's soil, \u{FFFD}[8mrock")
+  })
+}
+
+// ---- Pits
+
+test "a measurement with no dimension is refused" with scenarios {
+  with_tool(() => {
+    for empty in [measurement("P1", []), measurement("P1", [`"depth": null`])] {
+      expect run_on(pond_and([empty]))
+        == refused("a measurement of pit P1 gives no length, width or depth")
+    }
+
+    with_null = measurement("P2", [`"depth": 0.8`, `"width": null`])
+    expect run_on(pond_text().replacing(measurement("P2", [`"depth": 0.8`]), [with_null]))
+      == CommandResult { stdout: pond_statement }
+  })
+}
+
+// ---- Attendance and false names
+
+test "a day after the work ended can be struck out, by an absence or a false name" with scenarios {
+  with_tool(() => {
+    source = pond_and([
+      line("north", "W1", "2026-03-05"),
+      line("north", "W9", "2026-03-05"),
+      absent("north", "W1", "2026-03-05"),
+    ])
+    expect run_on(source) == CommandResult { stdout: pond_statement }
+  })
+}
+
+test "such a day is refused if it's left in, and so is an absence with no line" with scenarios {
+  with_tool(() => {
+    refusal = refused("worker W1 is marked on 2026-03-05, which isn't one of crew north's days")
+    expect run_on(pond_and([line("north", "W1", "2026-03-05")])) == refusal
+    expect run_on(pond_and([absent("north", "W1", "2026-03-05")])) == refusal
+  })
+}
+
+test "an absence has to name the id and crew that its line is under" with scenarios {
+  with_tool(() => {
+    joined = split_days_and_pay().plus([same_person("W6", "W4")])
+    expect run_on(joined.plus([absent("south", "W4", "2026-03-04")]))
+      == refused("worker W4 is found absent in crew south on 2026-03-04, but has no line to strike")
+    expect run_on(pond_and([absent("north", "W4", "2026-03-04")]))
+      == refused("worker W4 is found absent in crew north on 2026-03-04, but has no line to strike")
+
+    printed = run_on(joined.plus([absent("south", "W6", "2026-03-04")])).stdout
+    expect printed.contains("\nW4 Devi        2  576.00    0.00  576.00  990.00\n")
+    expect printed.contains("\nW4 Devi     south  414.00\n")
+  })
+}
+
+test "an absence can strike an earlier finding, but a later one doesn't excuse it" with scenarios {
+  with_tool(() => {
+    absence = absent("south", "W5", "2026-03-04")
+    printed = run_on(pond_and([absence])).stdout
+    expect printed.contains("\nW5 Eshwar      2  528.00    0.00  528.00  660.00\n")
+    expect printed.contains("\nW5 Eshwar   south  132.00\n")
+    expect run_on(pond_text().plus_first(absence))
+      == refused("worker W5 is found absent in crew south on 2026-03-04, but has no line to strike")
+  })
+}
+
+test "a false name has to have a record of its own, in the crew that it gives" with scenarios {
+  with_tool(() => {
+    expect run_on(pond_and([false_name("W4", "north")]))
+      == refused("worker W4 is found false, but has no attendance or payment in crew north")
+
+    alone = pond_and([worker("W6", "Devi K"), false_name("W6")])
+    for source in [alone, alone.plus([same_person("W6", "W4")])] {
+      expect run_on(source)
+        == refused("worker W6 is found false, but has no attendance or payment in any crew")
+    }
+  })
+}
+
+test "a double day's refusal gives the id that a finding has to name" with scenarios {
+  with_tool(() => {
+    source = split_days_and_pay()
+      .plus([same_person("W6", "W4")])
+      .plus_first(line("north", "W6", "2026-03-03"))
+    expect run_on(source) == refused("""
+      these workers have more than one day on a date, so a finding must correct each:
+        worker W4 on 2026-03-03, in crew north (as W6) and crew south
+      """)
+
+    expect run_on(source.plus([absent("north", "W6", "2026-03-03")]))
+      == CommandResult { stdout: pond_statement }
+  })
+}
+
+// ---- Payments
+
+test "a payment is refused before its crew's first day, and accepted on it" with scenarios {
+  with_tool(() => {
+    ashas = payment("north", "W1", `"wages": 900`)
+    for date in ["2025-06-16", "2026-03-01"] {
+      expect run_on(pond_text().replacing(ashas, [payment("north", "W1", `"wages": 900`, date)]))
+        == refused("the payment to worker W1 on {date} is before crew north's first day")
+    }
+
+    on_first_day = payment("north", "W1", `"wages": 900`, "2026-03-02")
+    expect run_on(pond_text().replacing(ashas, [on_first_day]))
+      == CommandResult { stdout: pond_statement }
+  })
+}
+
+test "compensation that was paid gets a last column in its crew, and no more" with scenarios {
+  with_tool(() => {
+    source = compensated_pond()
+    expected = pond_statement
+      .replace("Wage    Paid\nW3", "Wage    Paid  Compensation paid\nW3")
+      .replace("250.00  330.00\n", "250.00  330.00               0.00\n")
+      .replace("750.00  990.00\n", "750.00  990.00            5000.00\n")
+      .replace("625.00  660.00\n", "625.00  660.00               0.00\n")
+    expect run_on(source) == CommandResult { stdout: expected }
+    for options in ["--by-worker", "--worker W4"] {
+      expect run_on(source, options) == run_on(pond_text(), options)
+    }
+
+    expect run_on(source.plus([refund("south", "W4", "240")])).stdout.contains("""
+      Worker      Days   Share  Top-up    Wage    Paid  Refunded  Compensation paid
+      W3 Chandra     1  243.69    6.31  250.00  330.00      0.00               0.00
+      W4 Devi        3  731.08   18.92  750.00  990.00    240.00            5000.00
+      """)
+  })
+}
+
+// ---- Pay that someone else drew
 
 test "a worker doesn't repay what someone else drew for her padded day" with scenarios {
   with_tool(() => {
@@ -146,6 +342,22 @@ test "wages that someone else drew are still owed, with compensation" with scena
   })
 }
 
+test "compensation that someone else drew is on the false names' list instead" with scenarios {
+  with_tool(() => {
+    most = not_received("south", "W4", `"wages": 0, "compensation": 4000`)
+    printed = run_on(compensated_pond().plus([most])).stdout
+    expect printed.contains(
+      "\nW4 Devi        3  731.08   18.92  750.00  990.00            1000.00\n"
+    )
+    expect printed.ends_with("\nTotal                         4900.00\n")
+
+    whole = not_received("south", "W4", `"wages": 0, "compensation": 5000`)
+    all = run_on(compensated_pond().plus([whole])).stdout
+    expect all.cut_text("WHOEVER").0 == pond_statement.cut_text("WHOEVER").0
+    expect all.ends_with("\nTotal                         5900.00\n")
+  })
+}
+
 test "pay not received adds no row once it's withdrawn, or if the name is false" with scenarios {
   with_tool(() => {
     source = pond_and([
@@ -170,51 +382,7 @@ test "pay not received is refused unless that much was recorded on its date" wit
   })
 }
 
-test "a payment is refused before its crew's first day, and accepted on it" with scenarios {
-  with_tool(() => {
-    ashas = payment("north", "W1", `"wages": 900`)
-    for date in ["2025-06-16", "2026-03-01"] {
-      expect run_on(pond_text().replacing(ashas, [payment("north", "W1", `"wages": 900`, date)]))
-        == refused("the payment to worker W1 on {date} is before crew north's first day")
-    }
-
-    on_first_day = payment("north", "W1", `"wages": 900`, "2026-03-02")
-    expect run_on(pond_text().replacing(ashas, [on_first_day]))
-      == CommandResult { stdout: pond_statement }
-  })
-}
-
-test "a measurement with no dimension is refused" with scenarios {
-  with_tool(() => {
-    for empty in [measurement("P1", []), measurement("P1", [`"depth": null`])] {
-      expect run_on(pond_and([empty]))
-        == refused("a measurement of pit P1 gives no length, width or depth")
-    }
-
-    with_null = measurement("P2", [`"depth": 0.8`, `"width": null`])
-    expect run_on(pond_text().replacing(measurement("P2", [`"depth": 0.8`]), [with_null]))
-      == CommandResult { stdout: pond_statement }
-  })
-}
-
-test "a day after the work ended can be struck out, by an absence or a false name" with scenarios {
-  with_tool(() => {
-    source = pond_and([
-      line("north", "W1", "2026-03-05"),
-      line("north", "W9", "2026-03-05"),
-      absent("north", "W1", "2026-03-05"),
-    ])
-    expect run_on(source) == CommandResult { stdout: pond_statement }
-  })
-}
-
-test "such a day is refused if it's left in, and so is an absence with no line" with scenarios {
-  with_tool(() => {
-    refusal = refused("worker W1 is marked on 2026-03-05, which isn't one of crew north's days")
-    expect run_on(pond_and([line("north", "W1", "2026-03-05")])) == refusal
-    expect run_on(pond_and([absent("north", "W1", "2026-03-05")])) == refusal
-  })
-}
+// ---- Refunds
 
 test "an empty list of refunds changes nothing" with scenarios {
   with_tool(() => {
@@ -328,67 +496,7 @@ test "a false name can't refund, and a drawer can't refund more than was drawn" 
   })
 }
 
-test "--by-worker prints each person's totals in place of the statement" with scenarios {
-  with_tool(() => {
-    expected = """
-      Wages as corrected on 2026-06-27
-
-      BY WORKER
-      Worker      Days     Wage     Paid  Refunded  Arrears  Compensation   To pay  To recover
-      W1 Asha        3  1800.00   900.00      0.00   900.00         45.00   945.00        0.00
-      W2 Bhanu       3  1800.00   900.00      0.00   900.00         45.00   945.00        0.00
-      W3 Chandra     3  1450.00   930.00      0.00   600.00         30.00   630.00       80.00
-      W4 Devi        3   750.00   990.00      0.00     0.00          0.00     0.00      240.00
-      W5 Eshwar    2.5   625.00   660.00      0.00     0.00          0.00     0.00       35.00
-      Total       14.5  6425.00  4380.00      0.00  2400.00        120.00  2520.00      355.00
-
-      """
-    expect run_on(pond_text(), "--by-worker") == CommandResult { stdout: expected }
-
-    source = pond_and([refund("south", "W4", "240"), refund("south", "W3", "50")])
-    expect run_on(source, "--by-worker").stdout.ends_with(
-      "\nTotal       14.5  6425.00  4380.00    290.00  2400.00        120.00  2520.00       65.00\n"
-    )
-  })
-}
-
-test "--worker prints one person's slip, or None if they have no row" with scenarios {
-  with_tool(() => {
-    expect run_on(pond_text(), "--worker W3") == CommandResult { stdout: chandras_slip }
-    expect run_on(pond_text().rewording("W3", "-W3"), "--worker -W3")
-      == CommandResult { stdout: chandras_slip.replace("W3", "-W3") }
-    expect run_on(pond_text(), "--worker W9")
-      == CommandResult { stdout: "Wages as corrected on 2026-06-27\n\nWORKER W9 Gopal\nNone\n" }
-  })
-}
-
-test "an id that the case doesn't list, or both options, exits with 2" with scenarios {
-  with_tool(() => {
-    expect run_on(pond_text(), "--worker W7")
-      == CommandResult { exit_code: 2, stderr: "remeasure: the case lists no worker W7\n" }
-
-    reason = "remeasure: --by-worker and --worker can't be used together (see --help)\n"
-    for source in [pond_text(), CaseText { json: "" }] {
-      expect run_on(source, "--by-worker --worker W3")
-        == CommandResult { exit_code: 2, stderr: reason }
-    }
-  })
-}
-
-test "a case that's refused is refused with either option, whatever the id" with scenarios {
-  with_tool(() => {
-    // The arrears fit in 64 bits and so does the compensation, but not the two together.
-    too_large = pond_text()
-      .rewording(`"minimum_daily_wage": 250`, `"minimum_daily_wage": 4000000000000000`)
-      .rewording(`"compensation_percent_per_day": 0.05`, `"compensation_percent_per_day": 100`)
-      .rewording(`"as_of": "2026-06-27"`, `"as_of": "2026-03-20"`)
-    for options in ["", "--by-worker", "--worker W9", "--worker W7"] {
-      expect run_on(too_large, options) == refused("the figures are too large to calculate exactly")
-      expect run_on(pond_and([refund("south", "W7", "1")]), options)
-        == refused("worker W7 isn't in the list of workers")
-    }
-  })
-}
+// ---- Joined ids
 
 test "a day under a second id counts under the first, once they're joined" with scenarios {
   with_tool(() => {
@@ -407,18 +515,6 @@ test "a later same_person finding replaces an earlier one" with scenarios {
   })
 }
 
-test "a join is refused if it leaves someone with two days on a date" with scenarios {
-  with_tool(() => {
-    source = split_days()
-      .plus([same_person("W6", "W4")])
-      .replacing(line("south", "W6", "2026-03-04"), [line("south", "W6", "2026-03-03")])
-    expect run_on(source) == refused("""
-      these workers have more than one day on a date, so a finding must correct each:
-        worker W4 on 2026-03-03, in crew south and crew south (as W6)
-      """)
-  })
-}
-
 test "a person is shown under same_as, even if their pay is under the other id" with scenarios {
   with_tool(() => {
     printed = run_on(split_days().plus([same_person("W4", "W6")])).stdout
@@ -432,20 +528,6 @@ test "a person is shown under same_as, even if their pay is under the other id" 
 
       ARREARS
       """)
-  })
-}
-
-test "joined ids have one row in --by-worker, and either gives the same slip" with scenarios {
-  with_tool(() => {
-    source = split_days_and_pay()
-      .plus([same_person("W6", "W4"), same_person("W7", "W3")])
-      .replacing(line("south", "W3", "2026-03-04"), [line("south", "W7", "2026-03-04")])
-      .replacing(payment("south", "W3", `"wages": 330`), [payment("south", "W7", `"wages": 330`)])
-    expect run_on(source) == CommandResult { stdout: pond_statement }
-    expect run_on(source, "--by-worker") == run_on(pond_text(), "--by-worker")
-    for options in ["--worker W7", "--worker W3"] {
-      expect run_on(source, options) == CommandResult { stdout: chandras_slip }
-    }
   })
 }
 
@@ -475,35 +557,6 @@ test "pay not received is listed under the id that it was drawn in" with scenari
         Total                         1230.00
 
         """)
-    }
-  })
-}
-
-test "a join is refused for an unknown id, the same id twice, or a chain" with scenarios {
-  with_tool(() => {
-    expect run_on(split_days().plus([same_person("W6", "W8")]))
-      == refused("worker W8 isn't in the list of workers")
-    expect run_on(split_days().plus([same_person("W6", "W6")]))
-      == refused("a same_person finding gives worker W6 twice")
-
-    chain: List<Record> = [same_person("W6", "W7"), same_person("W7", "W4")]
-    for findings in [chain, chain.reversed()] {
-      expect run_on(split_days().plus(findings))
-        == refused("an id is joined to worker W7, which is itself joined to another id")
-    }
-  })
-}
-
-test "a genuine id's days or pay can't be joined to a false name" with scenarios {
-  with_tool(() => {
-    refusal = refused(
-      "worker W6 has days or pay in crew south, but is joined to worker W4, whose name is false there"
-    )
-    joined = split_days_and_pay().plus([same_person("W6", "W4")])
-    for found in [false_name("W4", "south"), false_name("W4")] {
-      expect run_on(joined.plus([found])) == refusal
-      expect run_on(split_days().plus([found, same_person("W6", "W4")])) == refusal
-      expect run_on(joined.plus([found, absent("south", "W6", "2026-03-04")])) == refusal
     }
   })
 }
@@ -541,141 +594,106 @@ test "same_as can be false in a crew where the other id has nothing genuine" wit
   })
 }
 
-test "an absence has to name the id and crew that its line is under" with scenarios {
+test "a join is refused for an unknown id, the same id twice, or a chain" with scenarios {
   with_tool(() => {
-    joined = split_days_and_pay().plus([same_person("W6", "W4")])
-    expect run_on(joined.plus([absent("south", "W4", "2026-03-04")]))
-      == refused("worker W4 is found absent in crew south on 2026-03-04, but has no line to strike")
-    expect run_on(pond_and([absent("north", "W4", "2026-03-04")]))
-      == refused("worker W4 is found absent in crew north on 2026-03-04, but has no line to strike")
+    expect run_on(split_days().plus([same_person("W6", "W8")]))
+      == refused("worker W8 isn't in the list of workers")
+    expect run_on(split_days().plus([same_person("W6", "W6")]))
+      == refused("a same_person finding gives worker W6 twice")
 
-    printed = run_on(joined.plus([absent("south", "W6", "2026-03-04")])).stdout
-    expect printed.contains("\nW4 Devi        2  576.00    0.00  576.00  990.00\n")
-    expect printed.contains("\nW4 Devi     south  414.00\n")
-  })
-}
-
-test "an absence can strike an earlier finding, but a later one doesn't excuse it" with scenarios {
-  with_tool(() => {
-    absence = absent("south", "W5", "2026-03-04")
-    printed = run_on(pond_and([absence])).stdout
-    expect printed.contains("\nW5 Eshwar      2  528.00    0.00  528.00  660.00\n")
-    expect printed.contains("\nW5 Eshwar   south  132.00\n")
-    expect run_on(pond_text().plus_first(absence))
-      == refused("worker W5 is found absent in crew south on 2026-03-04, but has no line to strike")
-  })
-}
-
-test "a false name has to have a record of its own, in the crew that it gives" with scenarios {
-  with_tool(() => {
-    expect run_on(pond_and([false_name("W4", "north")]))
-      == refused("worker W4 is found false, but has no attendance or payment in crew north")
-
-    alone = pond_and([worker("W6", "Devi K"), false_name("W6")])
-    for source in [alone, alone.plus([same_person("W6", "W4")])] {
-      expect run_on(source)
-        == refused("worker W6 is found false, but has no attendance or payment in any crew")
+    chain: List<Record> = [same_person("W6", "W7"), same_person("W7", "W4")]
+    for findings in [chain, chain.reversed()] {
+      expect run_on(split_days().plus(findings))
+        == refused("an id is joined to worker W7, which is itself joined to another id")
     }
   })
 }
 
-test "a double day's refusal gives the id that a finding has to name" with scenarios {
+test "a genuine id's days or pay can't be joined to a false name" with scenarios {
   with_tool(() => {
-    source = split_days_and_pay()
+    refusal = refused(
+      "worker W6 has days or pay in crew south, but is joined to worker W4, whose name is false there"
+    )
+    joined = split_days_and_pay().plus([same_person("W6", "W4")])
+    for found in [false_name("W4", "south"), false_name("W4")] {
+      expect run_on(joined.plus([found])) == refusal
+      expect run_on(split_days().plus([found, same_person("W6", "W4")])) == refusal
+      expect run_on(joined.plus([found, absent("south", "W6", "2026-03-04")])) == refusal
+    }
+  })
+}
+
+test "a join is refused if it leaves someone with two days on a date" with scenarios {
+  with_tool(() => {
+    source = split_days()
       .plus([same_person("W6", "W4")])
-      .plus_first(line("north", "W6", "2026-03-03"))
+      .replacing(line("south", "W6", "2026-03-04"), [line("south", "W6", "2026-03-03")])
     expect run_on(source) == refused("""
       these workers have more than one day on a date, so a finding must correct each:
-        worker W4 on 2026-03-03, in crew north (as W6) and crew south
-      """)
-
-    expect run_on(source.plus([absent("north", "W6", "2026-03-03")]))
-      == CommandResult { stdout: pond_statement }
-  })
-}
-
-test "compensation that was paid gets a last column in its crew, and no more" with scenarios {
-  with_tool(() => {
-    source = compensated_pond()
-    expected = pond_statement
-      .replace("Wage    Paid\nW3", "Wage    Paid  Compensation paid\nW3")
-      .replace("250.00  330.00\n", "250.00  330.00               0.00\n")
-      .replace("750.00  990.00\n", "750.00  990.00            5000.00\n")
-      .replace("625.00  660.00\n", "625.00  660.00               0.00\n")
-    expect run_on(source) == CommandResult { stdout: expected }
-    for options in ["--by-worker", "--worker W4"] {
-      expect run_on(source, options) == run_on(pond_text(), options)
-    }
-
-    expect run_on(source.plus([refund("south", "W4", "240")])).stdout.contains("""
-      Worker      Days   Share  Top-up    Wage    Paid  Refunded  Compensation paid
-      W3 Chandra     1  243.69    6.31  250.00  330.00      0.00               0.00
-      W4 Devi        3  731.08   18.92  750.00  990.00    240.00            5000.00
+        worker W4 on 2026-03-03, in crew south and crew south (as W6)
       """)
   })
 }
 
-test "compensation that someone else drew is on the false names' list instead" with scenarios {
+// ---- Each person's totals
+
+test "--by-worker prints each person's totals in place of the statement" with scenarios {
   with_tool(() => {
-    most = not_received("south", "W4", `"wages": 0, "compensation": 4000`)
-    printed = run_on(compensated_pond().plus([most])).stdout
-    expect printed.contains(
-      "\nW4 Devi        3  731.08   18.92  750.00  990.00            1000.00\n"
+    expected = """
+      Wages as corrected on 2026-06-27
+
+      BY WORKER
+      Worker      Days     Wage     Paid  Refunded  Arrears  Compensation   To pay  To recover
+      W1 Asha        3  1800.00   900.00      0.00   900.00         45.00   945.00        0.00
+      W2 Bhanu       3  1800.00   900.00      0.00   900.00         45.00   945.00        0.00
+      W3 Chandra     3  1450.00   930.00      0.00   600.00         30.00   630.00       80.00
+      W4 Devi        3   750.00   990.00      0.00     0.00          0.00     0.00      240.00
+      W5 Eshwar    2.5   625.00   660.00      0.00     0.00          0.00     0.00       35.00
+      Total       14.5  6425.00  4380.00      0.00  2400.00        120.00  2520.00      355.00
+
+      """
+    expect run_on(pond_text(), "--by-worker") == CommandResult { stdout: expected }
+
+    source = pond_and([refund("south", "W4", "240"), refund("south", "W3", "50")])
+    expect run_on(source, "--by-worker").stdout.ends_with(
+      "\nTotal       14.5  6425.00  4380.00    290.00  2400.00        120.00  2520.00       65.00\n"
     )
-    expect printed.ends_with("\nTotal                         4900.00\n")
-
-    whole = not_received("south", "W4", `"wages": 0, "compensation": 5000`)
-    all = run_on(compensated_pond().plus([whole])).stdout
-    expect all.cut_text("WHOEVER").0 == pond_statement.cut_text("WHOEVER").0
-    expect all.ends_with("\nTotal                         5900.00\n")
   })
 }
 
-test "an id or a soil type can't add a line to a refusal, or hide the rest of it" with scenarios {
+test "--worker prints one person's slip, or None if they have no row" with scenarios {
   with_tool(() => {
-    expect run_on(pond_text().replacing(false_name("W9"), [false_name(`W8\n  worker W1`)]))
-      == refused("worker W8\u{FFFD}  worker W1 isn't in the list of workers")
-    expect run_on(pond_text().replacing(soil("P1", "hard"), [soil("P1", `\u001b[8mrock`)]))
-      == refused("the schedule has no rate for pit P1's soil, \u{FFFD}[8mrock")
+    expect run_on(pond_text(), "--worker W3") == CommandResult { stdout: chandras_slip }
+    expect run_on(pond_text().rewording("W3", "-W3"), "--worker -W3")
+      == CommandResult { stdout: chandras_slip.replace("W3", "-W3") }
+    expect run_on(pond_text(), "--worker W9")
+      == CommandResult { stdout: "Wages as corrected on 2026-06-27\n\nWORKER W9 Gopal\nNone\n" }
   })
 }
 
-test "an invisible mark in an id is shown in every table" with scenarios {
+test "joined ids have one row in --by-worker, and either gives the same slip" with scenarios {
   with_tool(() => {
-    for mark in [`\u200e`, `\u200f`, `\u061c`] {
-      source = pond_text().rewording("W4", "W4{mark}")
-      expect run_on(source)
-        == CommandResult { stdout: pond_statement.replace("W4 Devi ", "W4\u{FFFD} Devi") }
-      expect run_on(source, "--by-worker").stdout
-        == run_on(pond_text(), "--by-worker").stdout.replace("W4 Devi ", "W4\u{FFFD} Devi")
+    source = split_days_and_pay()
+      .plus([same_person("W6", "W4"), same_person("W7", "W3")])
+      .replacing(line("south", "W3", "2026-03-04"), [line("south", "W7", "2026-03-04")])
+      .replacing(payment("south", "W3", `"wages": 330`), [payment("south", "W7", `"wages": 330`)])
+    expect run_on(source) == CommandResult { stdout: pond_statement }
+    expect run_on(source, "--by-worker") == run_on(pond_text(), "--by-worker")
+    for options in ["--worker W7", "--worker W3"] {
+      expect run_on(source, options) == CommandResult { stdout: chandras_slip }
     }
   })
 }
 
-test "a case that's empty or cut short is refused at its last line" with scenarios {
+test "an id that the case doesn't list, or both options, exits with 2" with scenarios {
   with_tool(() => {
-    expect run_on(CaseText { json: "" }) == refused("line 1: must be JSON, but is empty")
-    expect run_on(CaseText { json: "\{\n" }) == refused("line 2: must be JSON, but ends too soon")
-  })
-}
+    expect run_on(pond_text(), "--worker W7")
+      == CommandResult { exit_code: 2, stderr: "remeasure: the case lists no worker W7\n" }
 
-test "a file that can't be read exits with 2" with scenarios {
-  with_tool(() => {
-    expect run_command("x")
-      == CommandResult { exit_code: 2, stderr: "remeasure: \"x\": no such file or folder\n" }
+    reason = "remeasure: --by-worker and --worker can't be used together (see --help)\n"
+    for source in [pond_text(), CaseText { json: "" }] {
+      expect run_on(source, "--by-worker --worker W3")
+        == CommandResult { exit_code: 2, stderr: reason }
+    }
   })
-}
-
-test "an unknown option exits with 2" with scenarios {
-  with_tool(() => {
-    expect run_command("--x")
-      == CommandResult { exit_code: 2, stderr: "remeasure: unknown option --x (see --help)\n" }
-  })
-}
-
-test "a damaged case is refused or recalculated, and never panics" (position: u16, new_byte: u8?) {
-  var source = copy pond_json
-  index = Int(position) % source.size
-  if new_byte is some(byte) { source[index] = byte } else { source.truncate(index) }
-  _ = remeasure.render(Statement(Case.from_json(source))) catch _ { "" }
 }
