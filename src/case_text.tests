@@ -57,8 +57,14 @@ pub fn worker(id: Str, name: Str) -> Record {
   record("workers", [field("id", id), field("name", name)])
 }
 
-pub fn line(crew: Str, worker: Str, date: Str) -> Record {
-  record("attendance", [slot(crew, worker, date)])
+pub fn crew(id: Str, first_day: Str, last_day: Str) -> Record {
+  record("crews", [field("id", id), field("first_day", first_day), field("last_day", last_day)])
+}
+
+pub fn line(crew: Str, worker: Str, date: Str, presence: Str? = none) -> Record {
+  var fields: List<Text> = [slot(crew, worker, date)]
+  if presence is some(word) { fields.push(field("presence", word)) }
+  record("attendance", fields)
 }
 
 // All of the pond's payments were made on this date.

@@ -1,7 +1,7 @@
 // These tests run the real main on a simulated machine.
 import server/scenarios { CommandResult, run_command }
 import ./case_text {
-  CaseText, Record, absent, false_name, line, measurement, not_received, payment, pond_text,
+  CaseText, Record, absent, crew, false_name, line, measurement, not_received, payment, pond_text,
   present, refund, same_person, soil, worker,
 }
 import ./samples { pond_json }
@@ -105,6 +105,34 @@ test "an invisible mark in an id is shown in every table" with scenarios {
   })
 }
 
+test "a crew with no pits is topped up, and one with nobody earns nothing" with scenarios {
+  with_tool(() => {
+    run = run_on(pond_and([
+      crew("east", "2026-03-05", "2026-03-06"),
+      crew("west", "2026-03-05", "2026-03-06"),
+      line("east", "W1", "2026-03-05"),
+      line("east", "W1", "2026-03-06", "half"),
+    ]))
+    sections = """
+      CREW east, 2026-03-05 to 2026-03-06
+      Earnings: 0.00
+      Worker   Days  Share  Top-up    Wage  Paid
+      W1 Asha   1.5   0.00  375.00  375.00  0.00
+
+      CREW west, 2026-03-05 to 2026-03-06
+      Earnings: none, as no genuine worker attended
+      """
+    last_arrears = """
+      W1 Asha     east          98   375.00         18.38   393.38
+      Total                         2775.00        138.38  2913.38
+      """
+    expected = pond_statement
+      .replace("ARREARS TO PAY", "{sections}\n\nARREARS TO PAY")
+      .replace("Total                         2400.00        120.00  2520.00", last_arrears)
+    expect run == CommandResult { stdout: expected }
+  })
+}
+
 // ---- Refusals in general
 
 test "a case that's refused prints only the reason" with scenarios {
@@ -145,6 +173,52 @@ test "an id or a soil type can't add a line to a refusal, or hide the rest of it
       == refused("worker W8\u{FFFD}  worker W1 isn't in the list of workers")
     expect run_on(pond_text().replacing(soil("P1", "hard"), [soil("P1", `\u001b[8mrock`)]))
       == refused("the schedule has no rate for pit P1's soil, \u{FFFD}[8mrock")
+  })
+}
+
+test "of several faults, the first that's checked is given, in any order of entry" with scenarios {
+  with_tool(() => {
+    faults: List<(List<Record>, Text)> = [
+      ([refund("south", "W8", "1")], "worker W8 isn't in the list of workers"),
+      (
+        [absent("north", "W4", "2026-03-04")],
+        "worker W4 is found absent in crew north on 2026-03-04, but has no line to strike",
+      ),
+      (
+        [false_name("W2", "south")],
+        "worker W2 is found false, but has no attendance or payment in crew south",
+      ),
+      (
+        [same_person("W6", "W7"), same_person("W7", "W4")],
+        "an id is joined to worker W7, which is itself joined to another id",
+      ),
+      ([soil("P2", "rock")], "the schedule has no rate for pit P2's soil, rock"),
+      (
+        [same_person("W1", "W9")],
+        "worker W1 has days or pay in crew north, but is joined to worker W9, whose name is false there",
+      ),
+      (
+        [line("north", "W5", "2026-03-02")],
+        """
+          these workers have more than one day on a date, so a finding must correct each:
+            worker W5 on 2026-03-02, in crew south and crew north
+          """,
+      ),
+      (
+        [not_received("south", "W4", `"wages": 991`)],
+        "a finding says that someone else drew more than crew south paid to worker W4 on 2026-03-16",
+      ),
+      (
+        [refund("south", "W3", "331")],
+        "by 2026-04-08, worker W3 has refunded more than the wages that crew south had paid them",
+      ),
+    ]
+    listed = pond_and([worker("W6", "Devi K"), worker("W7", "Chandru")])
+    for at, (_, reason) in faults {
+      records = faults[at..].flat_map(fault => fault.0)
+      expect run_on(listed.plus(records)) == refused(reason)
+      expect run_on(listed.plus(records.reversed())) == refused(reason)
+    }
   })
 }
 
@@ -270,6 +344,21 @@ test "compensation that was paid gets a last column in its crew, and no more" wi
       Worker      Days   Share  Top-up    Wage    Paid  Refunded  Compensation paid
       W3 Chandra     1  243.69    6.31  250.00  330.00      0.00               0.00
       W4 Devi        3  731.08   18.92  750.00  990.00    240.00            5000.00
+      """)
+  })
+}
+
+test "a leap day is a late day like any other" with scenarios {
+  with_tool(() => {
+    source = pond_text()
+      .rewording("2026-03-", "2028-02-")
+      .rewording(`"as_of": "2026-06-27"`, `"as_of": "2028-03-01"`)
+    expect run_on(source).stdout.contains("""
+      Worker      Crew   Days late  Arrears  Compensation    Total
+      W1 Asha     north         11   900.00          4.95   904.95
+      W2 Bhanu    north         11   900.00          4.95   904.95
+      W3 Chandra  north         11   600.00          3.30   603.30
+      Total                         2400.00         13.20  2413.20
       """)
   })
 }
@@ -496,6 +585,25 @@ test "a false name can't refund, and a drawer can't refund more than was drawn" 
   })
 }
 
+test "a later finding can put a drawer's refund over its limit, until it's lowered" with scenarios {
+  with_tool(() => {
+    drawers = refund("south", "W4", "330", from: "drawer")
+    first = pond_and([not_received("south", "W4", `"wages": 330`), drawers])
+    expect run_on(first) is CommandResult { exit_code: 0, stderr: "", .. }
+
+    later = first.plus([not_received("south", "W4", `"wages": 300`)])
+    expect run_on(later) == refused(
+      "by 2026-04-08, drawers have refunded more than they had drawn as worker W4 in crew south"
+    )
+
+    run = run_on(later.replacing(drawers, [refund("south", "W4", "300", from: "drawer")]))
+    expect run.stderr == "" and run.exit_code == 0
+    expect run.stdout.contains("\nW4 Devi        3  731.08   18.92  750.00  690.00\n")
+    expect run.stdout.contains("\nW4 Devi     south        100    60.00          3.00    63.00\n")
+    expect run.stdout.ends_with("\nTotal                          900.00\n")
+  })
+}
+
 // ---- Joined ids
 
 test "a day under a second id counts under the first, once they're joined" with scenarios {
@@ -505,6 +613,15 @@ test "a day under a second id counts under the first, once they're joined" with 
     expect apart.contains("\nW6 Devi K   south        100   250.00         12.50   262.50\n")
     expect run_on(split_days().plus([same_person("W6", "W4")]))
       == CommandResult { stdout: pond_statement }
+  })
+}
+
+test "an id with no records can be joined, which only gives it the other's slip" with scenarios {
+  with_tool(() => {
+    source = pond_and([worker("W6", "Devi K"), same_person("W6", "W4")])
+    expect run_on(source) == CommandResult { stdout: pond_statement }
+    devis_slip = run_on(pond_text(), "--worker W4").stdout
+    expect run_on(source, "--worker W6") == CommandResult { stdout: devis_slip }
   })
 }
 
@@ -682,6 +799,14 @@ test "joined ids have one row in --by-worker, and either gives the same slip" wi
     for options in ["--worker W7", "--worker W3"] {
       expect run_on(source, options) == CommandResult { stdout: chandras_slip }
     }
+  })
+}
+
+test "if --worker is repeated, only the last one counts" with scenarios {
+  with_tool(() => {
+    expect run_on(pond_text(), "--worker W7 --worker W3") == CommandResult { stdout: chandras_slip }
+    expect run_on(pond_text(), "--worker W3 --worker W7")
+      == CommandResult { exit_code: 2, stderr: "remeasure: the case lists no worker W7\n" }
   })
 }
 
