@@ -1,12 +1,8 @@
 import ./payments { in_false_names, received }
 import ./records { FalseName, Finding, Pit }
-import ./samples { march, pond }
+import ./samples { march, paid, pond }
 
 fn day(worker: WorkerId, date: Int) -> Mark { Mark { crew: "north", worker, date: march(date) } }
-
-fn paid(worker: WorkerId, wages: Amount) -> Payment {
-  Payment { crew: "north", worker, date: march(16), wages }
-}
 
 // The crew dug two pits, which are worth 1,100 in all. The name W9 is false.
 fn pay(marks: [Mark], payments: [Payment]) -> CrewPay {
@@ -27,18 +23,18 @@ test "the pits' value is shared by days, and a tie for an odd paisa goes to the 
 }
 
 test "a payment to a false name is kept out of every account" {
-  crew = pay([day("W1", 2)], [paid("W1", 550), paid("W9", 550)])
+  crew = pay([day("W1", 2)], [paid("W1", 16, 550), paid("W9", 16, 550)])
   expect crew.accounts is [Account { paid: 550, arrears: 550, overpaid: 0, .. }]
-  expect crew.false_payments == [paid("W9", 550)]
+  expect crew.false_payments == [paid("W9", 16, 550)]
 }
 
 test "a genuine worker who was paid but never came has to give it back" {
-  expect pay([day("W1", 2)], [paid("W2", 550)]).accounts[1]
+  expect pay([day("W1", 2)], [paid("W2", 16, 550)]).accounts[1]
     is Account { half_days: 0, wage: 0, overpaid: 550, .. }
 }
 
 test "a crew with no genuine worker earns nothing" {
-  crew = pay([], [paid("W9", 1100)])
+  crew = pay([], [paid("W9", 16, 1100)])
   expect crew.earnings == 0 and crew.accounts.is_empty() and crew.pits.size == 2
-  expect crew.false_payments == [paid("W9", 1100)]
+  expect crew.false_payments == [paid("W9", 16, 1100)]
 }

@@ -1,12 +1,8 @@
-import ./samples { march }
+import ./samples { gave_back, march, paid }
 
 // Wages are due on 19 March, and each late day earns 0.05%.
 fn terms(as_of: Int) -> Terms {
   Terms { last_day: march(4), days_to_pay: 15, percent_per_day: 0.05, as_of: march(as_of) }
-}
-
-fn paid(day: Int, wages: Amount) -> Payment {
-  Payment { crew: "A", worker: "W1", date: march(day), wages }
 }
 
 test "compensation starts on the day after wages are due" {
@@ -16,18 +12,18 @@ test "compensation starts on the day after wages are due" {
 }
 
 test "only what was unpaid earns it" {
-  expect compensation(1000, [paid(each(1, 19), each(1000, 1500))], [], terms(119)) == 0
-  expect compensation(1000, [paid(19, 600)], [], terms(119)) == 20
+  expect compensation(1000, [paid("W1", each(1, 19), each(1000, 1500))], [], terms(119)) == 0
+  expect compensation(1000, [paid("W1", 19, 600)], [], terms(119)) == 20
 }
 
 test "a late payment stops it, but doesn't wipe it out" {
-  expect compensation(1000, [paid(29, each(1000, 1500))], [], terms(119)) == 5
-  expect compensation(1000, [paid(119, 1000)], [], terms(119)) == 50
+  expect compensation(1000, [paid("W1", 29, each(1000, 1500))], [], terms(119)) == 5
+  expect compensation(1000, [paid("W1", 119, 1000)], [], terms(119)) == 50
 }
 
 test "payments can be listed in any order" {
   // 1,000 for 10 days, 400 for 10 and 100 for 80.
-  expect compensation(1000, [paid(39, 300), paid(29, 600)], [], terms(119)) == 11
+  expect compensation(1000, [paid("W1", 39, 300), paid("W1", 29, 600)], [], terms(119)) == 11
 }
 
 test "it's rounded once, and half a paisa goes to the worker" {
@@ -45,26 +41,32 @@ test "far dates and long terms are handled, and a total that doesn't fit is refu
   }) fails TooLarge {}
 }
 
-fn gave_back(day: Int, amount: Amount) -> Refund {
-  Refund { crew: "A", worker: "W1", date: march(day), amount }
-}
-
 test "a refund counts as unpaid from the day after its date, but only on late days" {
-  expect compensation(1000, [paid(10, 1000)], [gave_back(119, 200)], terms(119)) == 0
-  expect compensation(1000, [paid(10, 1000)], [gave_back(118, 200)], terms(119)) == 0.10
-  expect compensation(1000, [paid(10, 1000)], [gave_back(each(10, 19), 200)], terms(119)) == 10
+  expect compensation(1000, [paid("W1", 10, 1000)], [gave_back("W1", 119, 200)], terms(119)) == 0
+  expect compensation(1000, [paid("W1", 10, 1000)], [gave_back("W1", 118, 200)], terms(119)) == 0.10
+  expect compensation(
+    1000,
+    [paid("W1", 10, 1000)],
+    [gave_back("W1", each(10, 19), 200)],
+    terms(119),
+  ) == 10
 }
 
 test "giving back an overpayment earns nothing, and more than that earns until it's repaid" {
-  expect compensation(1000, [paid(10, 1200)], [gave_back(29, 200)], terms(119)) == 0
+  expect compensation(1000, [paid("W1", 10, 1200)], [gave_back("W1", 29, 200)], terms(119)) == 0
 
   // 100 for 10 days.
-  payments = [paid(49, 100), paid(10, 1200)]
-  expect compensation(1000, payments, [gave_back(39, 150), gave_back(29, 150)], terms(119)) == 0.50
+  payments = [paid("W1", 49, 100), paid("W1", 10, 1200)]
+  expect compensation(
+    1000,
+    payments,
+    [gave_back("W1", 39, 150), gave_back("W1", 29, 150)],
+    terms(119),
+  ) == 0.50
 }
 
 test "a shortfall beyond 64 bits is refused only if it lasts for a late day" {
   most = Money.units(Int.max_value())
-  expect compensation(1, [], [gave_back(119, most)], terms(119)) == 0.05
-  expect compensation(1, [], [gave_back(118, most)], terms(119)) fails TooLarge {}
+  expect compensation(1, [], [gave_back("W1", 119, most)], terms(119)) == 0.05
+  expect compensation(1, [], [gave_back("W1", 118, most)], terms(119)) fails TooLarge {}
 }

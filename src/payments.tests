@@ -1,19 +1,17 @@
-import ./money { Amount }
-import ./records { FalseName, WorkerId }
-import ./samples { march }
-
-fn paid(worker: WorkerId, day: Int, wages: Amount, compensation: Amount = 0) -> Payment {
-  Payment { crew: "A", worker, date: march(day), wages, compensation }
-}
+import ./records { FalseName }
+import ./samples { paid }
 
 test "payments on one date count together, and other dates and crews don't" {
-  others: List<Payment> = [paid("W1", 17, 50, 5), Payment { ..paid("W1", 16, 50, 5), crew: "B" }]
+  others: List<Payment> = [
+    paid("W1", 17, 50, 5),
+    Payment { ..paid("W1", 16, 50, 5), crew: "south" },
+  ]
   recorded = others + [paid("W1", 16, 100, 1), paid("W1", 16, 200, 2)]
   expect received(recorded, [:not_received(paid("W1", 16, 250, 3))])
     == others + [paid("W1", 16, 50)]
 
   too_much = each(paid("W1", 16, 300.01), paid("W1", 16, 0, 3.01))
-  expect received(recorded, [:not_received(too_much)]) fails Problem.more_than_paid("A", "W1", _)
+  expect received(recorded, [:not_received(too_much)]) fails :more_than_paid("north", "W1", _)
 }
 
 test "only the finding that stands has to fit the records" {
@@ -21,13 +19,13 @@ test "only the finding that stands has to fit the records" {
   findings: List<Finding> = [:not_received(paid("W1", 16, 999)), :not_received(paid("W1", 16, 30))]
   expect received(recorded, findings) == [paid("W1", 16, 70)]
   expect in_false_names(recorded, findings) == [paid("W1", 16, 30)]
-  expect received(recorded, findings.reversed()) fails Problem.more_than_paid("A", "W1", _)
+  expect received(recorded, findings.reversed()) fails :more_than_paid("north", "W1", _)
 }
 
 test "a finding has to fit even if it's for nothing, or its name is false" {
   recorded = [paid("W9", 16, 100)]
-  expect received(recorded, [:not_received(paid("W9", 17, 0))]) fails Problem.unknown_payment(
-    "A",
+  expect received(recorded, [:not_received(paid("W9", 17, 0))]) fails :unknown_payment(
+    "north",
     "W9",
     _,
   )
@@ -36,7 +34,7 @@ test "a finding has to fit even if it's for nothing, or its name is false" {
     :false_name(FalseName { worker: "W9" }),
     :not_received(paid("W9", 16, 101)),
   ]
-  expect received(recorded, findings) fails Problem.more_than_paid("A", "W9", _)
+  expect received(recorded, findings) fails :more_than_paid("north", "W9", _)
 }
 
 test "what others drew is listed after the false names, in order of id and date" {
