@@ -311,16 +311,16 @@ fn paid_that_day(case: Case, payment: Payment) -> Payment {
 }
 
 // What the meeting last said that someone else drew of this worker's pay, in order of date.
-fn drawn_by_others(case: Case, gang: Gang, who: Who) -> List<Payment> {
-  var drawn = List<Payment>()
+fn not_received_by(case: Case, gang: Gang, who: Who) -> List<Payment> {
+  var standing = List<Payment>()
   for finding in case.findings {
     if finding is :not_received(found) and found.crew == gang.id and found.worker == who.id {
-      drawn.retain(p => p.date != found.date)
-      drawn.push(found)
+      standing.retain(p => p.date != found.date)
+      standing.push(found)
     }
   }
 
-  drawn.sorted_by(p => p.date)
+  standing.sorted_by(p => p.date)
 }
 
 fn is_struck(case: Case, gang: Gang, who: Who) -> Bool {
@@ -401,13 +401,13 @@ fn earned_compensation(
   gang: Gang,
   wage: Int,
   payments: [Payment],
-  drawn: [Payment],
+  not_received: [Payment],
   refunds: [Refund],
 ) -> Int {
   var paise_days = 0
   for date in late_dates(case, gang) {
     recorded = payments.filter(p => p.date < date).sum(p => p.wages.units)
-    lost = drawn.filter(p => p.date < date).sum(p => p.wages.units)
+    lost = not_received.filter(p => p.date < date).sum(p => p.wages.units)
     given_back = refunds.filter(r => r.date < date).sum(r => r.amount.units)
     paise_days += max(0, wage - recorded + lost + given_back)
   }
@@ -415,7 +415,8 @@ fn earned_compensation(
   (paise_days * case.schedule.compensation_percent_per_day.units + 500_000) / 1_000_000
 }
 
-data Figures {
+// One person's row in one crew, in half days and paise.
+data ExpectedAccount {
   worker: WorkerId,
   halves: Int,
   share: Int,
@@ -428,24 +429,25 @@ data Figures {
   overpaid: Int,
 }
 
-fn expected_accounts(case: Case, gang: Gang) -> List<Figures> {
+fn expected_accounts(case: Case, gang: Gang) -> List<ExpectedAccount> {
   halves = Who.all.map(who => [2, 3, 4].sum(day => all_halves_on(case, gang, who, day)))
   shares = shared_out(dug(case, gang).sum(pit => worth(case, pit)), halves)
-  var accounts = List<Figures>()
+  var accounts = List<ExpectedAccount>()
   for at, who in Who.all {
     own = counted_under(case, gang, who.id)
     ids = own.map(each => each.id)
     payments = case.payments.filter(p => p.crew == gang.id and ids.has(p.worker))
     if halves[at] == 0 and payments.is_empty() { continue }
     wage = max(shares[at], (case.schedule.minimum_daily_wage.units * halves[at] + 1) / 2)
-    drawn = own.flat_map(each => drawn_by_others(case, gang, each))
-    paid = payments.sum(p => p.wages.units) - drawn.sum(p => p.wages.units)
-    compensated = payments.sum(p => p.compensation.units) - drawn.sum(p => p.compensation.units)
+    not_received = own.flat_map(each => not_received_by(case, gang, each))
+    paid = payments.sum(p => p.wages.units) - not_received.sum(p => p.wages.units)
+    compensated =
+      payments.sum(p => p.compensation.units) - not_received.sum(p => p.compensation.units)
     refunds =
       case.refunds.filter(r => r.crew == gang.id and ids.has(r.worker) and r.from is :worker)
     refunded = refunds.sum(r => r.amount.units)
-    earned = earned_compensation(case, gang, wage, payments, drawn, refunds)
-    accounts.push(Figures {
+    earned = earned_compensation(case, gang, wage, payments, not_received, refunds)
+    accounts.push(ExpectedAccount {
       worker: who.id,
       halves: halves[at],
       share: shares[at],
@@ -484,8 +486,9 @@ fn paid_to_struck_names(case: Case, gang: Gang) -> List<Payment> {
 
 fn false_payments(case: Case, gang: Gang) -> List<Payment> {
   genuine = Who.all.filter(who => not is_struck(case, gang, who))
-  drawn = genuine.flat_map(who => drawn_by_others(case, gang, who))
-  paid_to_struck_names(case, gang) + drawn.filter(p => p.wages.units + p.compensation.units > 0)
+  not_received = genuine.flat_map(who => not_received_by(case, gang, who))
+  paid_to_struck_names(case, gang)
+    + not_received.filter(p => p.wages.units + p.compensation.units > 0)
 }
 
 fn expected_from_false_names(case: Case) -> Int {
@@ -559,44 +562,44 @@ fn expected_working(case: Case, gang: Gang) -> List<Text> {
 }
 
 // A line of one of the three lists: its words, and then amounts that are totalled.
-data Entry { words: Text, amounts: List<Int> }
+data ListLine { words: Text, amounts: List<Int> }
 
 // Each total is the sum of the lines above it, so a line can't leave out what its total counts.
-fn expected_list(title: Text, heading: Text, entries: [Entry]) -> List<Text> {
-  first = entries.first() else return [title, "None"]
-  totals = List.filled_by(first.amounts.size, at => entries.sum(entry => entry.amounts[at]))
+fn expected_list(title: Text, heading: Text, rows: [ListLine]) -> List<Text> {
+  first = rows.first() else return [title, "None"]
+  totals = List.filled_by(first.amounts.size, at => rows.sum(row => row.amounts[at]))
   var lines: List<Text> = [title, heading]
-  for entry in entries + [Entry { words: "Total", amounts: totals }] {
-    lines.push("{entry.words} {entry.amounts.map(rupees).join(" ")}")
+  for row in rows + [ListLine { words: "Total", amounts: totals }] {
+    lines.push("{row.words} {row.amounts.map(rupees).join(" ")}")
   }
 
   lines
 }
 
 fn expected_lists(case: Case) -> List<Text> {
-  var owed = List<Entry>(), overpaid = List<Entry>(), stolen = List<Entry>()
+  var owed = List<ListLine>(), overpaid = List<ListLine>(), stolen = List<ListLine>()
   for gang in Gang.all {
     for each in expected_accounts(case, gang) {
       words = "{named(case, each.worker)} {gang.id}"
       amounts: List<Int> = [each.arrears, each.compensation, each.arrears + each.compensation]
       if each.arrears > 0 and each.refunded == 0 {
-        owed.push(Entry { words: "{words} {late_dates(case, gang).size}", amounts })
+        owed.push(ListLine { words: "{words} {late_dates(case, gang).size}", amounts })
       } else if each.arrears + each.compensation > 0 {
-        owed.push(Entry { words, amounts })
+        owed.push(ListLine { words, amounts })
       }
 
-      if each.overpaid > 0 { overpaid.push(Entry { words, amounts: [each.overpaid] }) }
+      if each.overpaid > 0 { overpaid.push(ListLine { words, amounts: [each.overpaid] }) }
     }
 
     for payment in false_payments(case, gang) {
-      stolen.push(Entry {
+      stolen.push(ListLine {
         words: "{named(case, payment.worker)} {gang.id} {payment.date}",
         amounts: [payment.wages.units + payment.compensation.units],
       })
     }
 
     for refund in drawer_refunds(case, gang) {
-      stolen.push(Entry {
+      stolen.push(ListLine {
         words: "{named(case, refund.worker)} {gang.id} {refund.date}",
         amounts: [-refund.amount.units],
       })
@@ -613,7 +616,7 @@ fn expected_lists(case: Case) -> List<Text> {
 }
 
 // A line of the tables for settling up, which adds up these accounts.
-fn summed_line(words: Text, accounts: [Figures]) -> Text {
+fn summed_line(words: Text, accounts: [ExpectedAccount]) -> Text {
   amounts = [
     accounts.sum(each => each.wage),
     accounts.sum(each => each.paid),
@@ -631,7 +634,7 @@ fn expected_summary(
   case: Case,
   title: Text,
   first_column: Str,
-  rows: [(Text, List<Figures>)],
+  rows: [(Text, List<ExpectedAccount>)],
 ) -> List<Text> {
   top: List<Text> = ["Wages as corrected on {case.as_of}", "", title]
   all = rows.flat_map(row => row.1)
@@ -659,7 +662,7 @@ test "each person's slip matches the model" (village: Village, who: Who) {
   case = village.case()
   if is_double_booked(case) { return }
   person = goes_by(case, who.id)
-  var rows = List<(Text, List<Figures>)>()
+  var rows = List<(Text, List<ExpectedAccount>)>()
   for gang in Gang.all {
     rows.push(("{gang.id}", expected_accounts(case, gang).filter(each => each.worker == person)))
   }
@@ -682,7 +685,7 @@ test "a statement matches the model" (village: Village) {
 
   statement = Statement(case)
   expected = Gang.all.map(gang => expected_accounts(case, gang))
-  expect expected == statement.crews.map(pay => pay.accounts.map(account => Figures {
+  expect expected == statement.crews.map(pay => pay.accounts.map(account => ExpectedAccount {
     worker: account.worker,
     halves: account.half_days,
     share: account.share.units,
