@@ -27,17 +27,7 @@ fn last_paise(line: Str) -> Int {
 // ---- Answers that match the model
 
 test "a statement matches the model" (village: Village) {
-  case = village.case()
-  if is_double_booked(case) {
-    expect Statement(case) fails Problem.double_booked(_)
-    _ = Statement(case) catch Problem.double_booked(bookings) {
-      expect bookings.map(each => (each.worker, each.date)).sorted() == double_days(case)
-      return
-    }
-
-    return
-  }
-
+  case = village.accepted_case()
   statement = Statement(case)
   expected = Gang.all.map(gang => expected_accounts(case, gang))
   expect expected == statement.crews.map(pay => pay.accounts.map(account => ExpectedAccount {
@@ -71,8 +61,7 @@ test "a statement matches the model" (village: Village) {
 }
 
 test "every printed line matches the model, apart from its spacing" (village: Village) {
-  case = village.case()
-  if is_double_booked(case) { return }
+  case = village.accepted_case()
   printed = report.render(Statement(case)).lines().filter(line => not line.is_empty())
   title: List<Text> = ["Wages as corrected on {case.as_of}"]
   expect printed.map(line => line.words().list().join(" "))
@@ -80,8 +69,7 @@ test "every printed line matches the model, apart from its spacing" (village: Vi
 }
 
 test "everyone's totals match the model" (village: Village) {
-  case = village.case()
-  if is_double_booked(case) { return }
+  case = village.accepted_case()
   accounts = Gang.all.flat_map(gang => expected_accounts(case, gang))
   rows = Who.all.map(who => (named(case, who.id), accounts.filter(each => each.worker == who.id)))
   expect single_spaced(report.render_by_worker(ByWorker(Statement(case))))
@@ -89,8 +77,7 @@ test "everyone's totals match the model" (village: Village) {
 }
 
 test "each person's slip matches the model" (village: Village, who: Who) {
-  case = village.case()
-  if is_double_booked(case) { return }
+  case = village.accepted_case()
   person = goes_by(case, who.id)
   var rows = List<(Text, List<ExpectedAccount>)>()
   for gang in Gang.all {
@@ -139,6 +126,17 @@ test "one more join is refused just if the model says so" (village: Village, a: 
   }
 }
 
+test "a village is refused for just the double days that the model finds" (village: Village) {
+  case = village.case()
+  _ = Statement(case) catch Problem.double_booked(bookings) {
+    expect is_double_booked(case)
+    expect bookings.map(each => (each.worker, each.date)).sorted() == double_days(case)
+    return
+  }
+
+  expect not is_double_booked(case)
+}
+
 test "a double day's refusal says where each line is" (village: Village, a: Who, b: Who) {
   var case = village.case()
   case.findings.push(same_person(a.id, b.id))
@@ -161,8 +159,8 @@ test "one more refund is accepted just if the model allows it" (
   from: Payer,
   part: Thirds,
 ) {
-  var case = village.case()
-  if is_double_booked(case) or case.payments.is_empty() { return }
+  var case = village.accepted_case()
+  if case.payments.is_empty() { return }
   payment = case.payments[Int(near) % case.payments.size]
   refund = Refund {
     crew: payment.crew,
@@ -180,8 +178,7 @@ test "one more refund is accepted just if the model allows it" (
 // ---- Rules that any village keeps
 
 test "the order of the records changes nobody's money" (village: Village) {
-  case = village.case()
-  if is_double_booked(case) { return }
+  case = village.accepted_case()
   reordered = Case {
     ..case,
     workers: case.workers.reversed(),
@@ -196,8 +193,7 @@ test "the order of the records changes nobody's money" (village: Village) {
 }
 
 test "what was paid against false names changes no worker's account" (village: Village) {
-  case = village.case()
-  if is_double_booked(case) { return }
+  case = village.accepted_case()
   stolen = Gang.all.flat_map(gang => paid_to_struck_names(case, gang))
   honest = Case {
     ..case,
@@ -216,8 +212,7 @@ test "what was paid against false names changes no worker's account" (village: V
 }
 
 test "a drawer's refund changes no account, and a worker's no false name's row" (village: Village) {
-  case = village.case()
-  if is_double_booked(case) { return }
+  case = village.accepted_case()
   both = Statement(case)
   workers_only = Statement(Case { ..case, refunds: case.refunds.filter(r => r.from is :worker) })
   drawers_only = Statement(Case { ..case, refunds: case.refunds.filter(r => r.from is :drawer) })
@@ -229,8 +224,7 @@ test "a drawer's refund changes no account, and a worker's no false name's row" 
 }
 
 test "joining ids changes no crew's earnings or total paid, and no false row" (village: Village) {
-  case = Case { ..village.case(), refunds: [] }
-  if is_double_booked(case) { return }
+  case = Case { ..village.accepted_case(), refunds: [] }
   apart = Statement(Case { ..case, findings: case.findings.filter(f => f is not :same_person(_)) })
   for at, pay in Statement(case).crews {
     before = apart.crews[at]
@@ -242,13 +236,12 @@ test "joining ids changes no crew's earnings or total paid, and no false row" (v
 
 test "every paisa of compensation that was paid is printed exactly once" (village: Village) {
   // With no wages and no refunds, the false names' list has only compensation.
-  var case = Case { ..village.case(), refunds: [] }
+  var case = Case { ..village.accepted_case(), refunds: [] }
   for edit payment in case.payments { payment.wages = 0 }
   for edit finding in case.findings {
     if edit finding is :not_received(found) { found.wages = 0 }
   }
 
-  if is_double_booked(case) { return }
   var printed = 0
   for section in report.render(Statement(case)).split_text("\n\n") {
     if section.cut_text("Compensation paid\n").1 is some(rows) {
@@ -262,8 +255,7 @@ test "every paisa of compensation that was paid is printed exactly once" (villag
 }
 
 test "once a statement is paid, nothing more is ever owed" (village: Village) {
-  var case = village.case()
-  if is_double_booked(case) { return }
+  var case = village.accepted_case()
   first = Statement(case)
   for pay in first.crews {
     for account in pay.accounts {
@@ -282,8 +274,7 @@ test "once a statement is paid, nothing more is ever owed" (village: Village) {
 }
 
 test "once all is paid and given back, nothing is owed either way" (village: Village) {
-  var case = village.case()
-  if is_double_booked(case) { return }
+  var case = village.accepted_case()
   date = case.as_of
   for pay in Statement(case).crews {
     crew = pay.crew.id

@@ -6,8 +6,8 @@ import ../records {
   Schedule, SoilType,
 }
 import ../samples { march, pond, same_person }
-import ./calculation { Gang, Who, false_payments, goes_by, is_struck, paid_that_day }
-import ./faults { allows, has_chain, is_double_booked, joins_to_false_names }
+import ./calculation { Gang, Who, counted_under, false_payments, goes_by, is_struck, paid_that_day }
+import ./faults { allows, double_days, has_chain, is_double_booked, joins_to_false_names }
 
 type Soil = soft | hard
 type WorkDay = Int where 2 <= it <= 4
@@ -88,6 +88,7 @@ fn case_without_records(setting: Setting) -> Case {
   Case { ..pond(), as_of, schedule, crews, attendance: [], payments: [], findings: [] }
 }
 
+// The only fault that this case can have is a double day.
 pub fn Village.case(self) -> Case {
   var case = case_without_records(@setting)
   for at, booking in @bookings {
@@ -193,6 +194,21 @@ pub fn Village.case(self) -> Case {
     }
 
     if allows(case, refund) { case.refunds.push(refund) }
+  }
+
+  case
+}
+
+// The village's case, once the meeting has struck out the lines of any double day.
+pub fn Village.accepted_case(self) -> Case {
+  var case = @case()
+  for (person, date) in double_days(case) {
+    for gang in Gang.all {
+      for who in counted_under(case, gang, person) {
+        line = Mark { crew: gang.id, worker: who.id, date, presence: :absent }
+        case.findings.push(:attendance(line))
+      }
+    }
   }
 
   case
