@@ -1,6 +1,7 @@
 // One crew's earnings, shared again among its genuine workers.
 import time { Date }
 import ./accounts { Account, is_balanced, is_compensated, is_topped_up }
+import ./groups { group }
 import ./lateness { Terms, scheduled_terms }
 import ./money { Amount }
 import ./pits { ValuedPit }
@@ -197,11 +198,6 @@ fn members(marks: [Mark], payments: [Payment]) -> List<WorkerId> {
   claim result.all_distinct(worker => worker)
 
   Set.of(marks.map(mark => mark.worker) + payments.map(payment => payment.worker)).keys().sorted()
-}
-
-// Returns one of the groups that `group_by` made, which has none for a key with no items.
-pub fn group<K: Key, T>(groups: Map<K, List<T>>, key: K) -> [T] {
-  if groups.get(key) is some(items) { items } else { [] }
 }
 
 // Each payment is in just one account.

@@ -1,8 +1,8 @@
 // Who had the money that's recorded as paid, once the meeting's findings are applied.
 part payment_sums
 
-import ./crew_pay { group }
 import ./false_names { FalseNames, is_false }
+import ./groups { group }
 import ./joins { joined_payments, person }
 import ./money { TooLarge }
 import ./problems { Problem }

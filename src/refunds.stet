@@ -1,7 +1,7 @@
 // The money that came back, and the check that it had really gone out.
 import time { Date }
-import ./crew_pay { group }
 import ./false_names { FalseNames, is_false }
+import ./groups { group }
 import ./joins { Joins, joined_payments, joined_refunds, person }
 import ./ledger { given_back_by, paid_out_by }
 import ./problems { Problem }

@@ -4,8 +4,9 @@ part joins_apart, refunds_apart
 import time { Date }
 import ./accounts { Account }
 import ./attendance
-import ./crew_pay { CrewPay, group, has_account, is_member, is_settled, is_shared_out }
+import ./crew_pay { CrewPay, has_account, is_member, is_settled, is_shared_out }
 import ./false_names { is_false }
+import ./groups { group }
 import ./joins { Joins, is_joined_to_false_name, joined_payments, joined_refunds, person }
 import ./lateness { scheduled_terms }
 import ./money { Amount, Money, TooLarge }

@@ -3,7 +3,8 @@
 import printf
 import time { Date }
 import ./accounts { Account }
-import ./crew_pay { CrewPay, group }
+import ./crew_pay { CrewPay }
+import ./groups { group }
 import ./money { Amount, TooLarge }
 import ./records { CrewId, WorkerId }
 import ./statement { CrewAccount, Statement, own_accounts }
