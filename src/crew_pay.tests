@@ -1,4 +1,4 @@
-import ./payments { in_false_names, received }
+import ./payments { paid_to_drawers, received }
 import ./records { FalseName, Finding, Pit }
 import ./samples { march, paid, pond }
 
@@ -11,7 +11,7 @@ fn pay(marks: [Mark], payments: [Payment]) -> CrewPay {
   dug = [pit, Pit { ..pit, id: "P2" }].map(each => pits.valued(each, case.schedule))
   findings: List<Finding> = [:false_name(FalseName { worker: "W9" })]
   kept = received(payments, findings)
-  stolen = in_false_names(payments, findings)
+  stolen = paid_to_drawers(payments, findings)
   CrewPay(case.crews[0], dug, marks, kept, [], stolen, case.schedule, case.as_of)
 }
 

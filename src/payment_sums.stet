@@ -99,12 +99,12 @@ pub proof fn counted_once(
     slot => slot.0 == crew and not is_false(findings, crew, slot.1),
   )
   whole = of_crew(to_false_names(recorded, findings), crew)
-  drawn = of_crew(drawn_from_workers(findings), crew)
+  not_received = of_crew(not_received_by_genuine(findings), crew)
   sum_join(list[..whole.size], list[whole.size..], payment => paise(payment, part))
-  permutation_sum(list[whole.size..], drawn, payment => paise(payment, part))
+  permutation_sum(list[whole.size..], not_received, payment => paise(payment, part))
   prove of_crew(payments, crew).sum(payment => paise(payment, part))
     == paid_where(payments, part, slot => slot.0 == crew and not is_false(findings, crew, slot.1))
-  prove drawn.sum(payment => paise(payment, part)) == paid_where(
+  prove not_received.sum(payment => paise(payment, part)) == paid_where(
     standing(findings),
     part,
     slot => slot.0 == crew and not is_false(findings, crew, slot.1),
@@ -132,14 +132,14 @@ pub proof fn same_false_wages(
   claim a.sum(payment => payment.wages.units) == b.sum(payment => payment.wages.units)
 
   prove to_false_names(recorded, findings) == to_false_names(recorded, others)
-  prove drawn_from_workers(findings) == drawn_from_workers(others)
+  prove not_received_by_genuine(findings) == not_received_by_genuine(others)
 
   whole = of_crew(to_false_names(recorded, findings), crew)
-  drawn = of_crew(drawn_from_workers(findings), crew)
+  not_received = of_crew(not_received_by_genuine(findings), crew)
   sum_join(a[..whole.size], a[whole.size..], payment => payment.wages.units)
   sum_join(b[..whole.size], b[whole.size..], payment => payment.wages.units)
-  permutation_sum(a[whole.size..], drawn, payment => payment.wages.units)
-  permutation_sum(b[whole.size..], drawn, payment => payment.wages.units)
+  permutation_sum(a[whole.size..], not_received, payment => payment.wages.units)
+  permutation_sum(b[whole.size..], not_received, payment => payment.wages.units)
 }
 
 // In any genuine slots, what was received and what someone else drew add up to what was recorded.
@@ -150,15 +150,15 @@ proof fn received_where(
   findings: [Finding],
   keep: fn(Slot) -> Bool,
 ) {
-  spec drawn = standing(findings)
+  spec not_received = standing(findings)
 
   require is_received(payments, recorded, findings)
   require every slot: Slot { not (keep(slot) and is_false(findings, slot.0, slot.1)) }
 
-  claim paid_where(payments, part, keep) + paid_where(drawn, part, keep)
+  claim paid_where(payments, part, keep) + paid_where(not_received, part, keep)
     == paid_where(recorded, part, keep)
 
-  sum_by_slots(payments + drawn, recorded, part, keep)
+  sum_by_slots(payments + not_received, recorded, part, keep)
 }
 
 // Two lists with the same pay in each of some slots have the same pay in all of those slots.

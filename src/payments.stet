@@ -1,4 +1,6 @@
-// Who had the money that's recorded as paid, once the meeting's findings are applied.
+// Who had the money that's recorded as paid, once the meeting's findings are applied. A drawer is
+// whoever drew pay in a false name or in someone else's, and the false payments are all that they
+// drew: the payments to false names, and the genuine workers' pay not received.
 part payment_sums
 
 import ./false_names { FalseNames, is_false }
@@ -57,7 +59,7 @@ pub spec fn can_amend(recorded: [Payment], findings: [Finding]) -> Bool {
 // Whether these are the genuine workers' payments, each date's less what someone else drew of it.
 pub spec fn is_received(payments: [Payment], recorded: [Payment], findings: [Finding]) -> Bool {
   opaque
-  drawn = standing(findings)
+  not_received = standing(findings)
   every payment in payments {
     not is_false(findings, payment.crew, payment.worker) and has_slot(recorded, slot_of(payment))
   }
@@ -66,9 +68,9 @@ pub spec fn is_received(payments: [Payment], recorded: [Payment], findings: [Fin
     }
     and every slot: Slot {
       if not is_false(findings, slot.0, slot.1) {
-        wages_at(payments, slot) == wages_at(recorded, slot) - wages_at(drawn, slot)
+        wages_at(payments, slot) == wages_at(recorded, slot) - wages_at(not_received, slot)
           and compensation_at(payments, slot)
-            == compensation_at(recorded, slot) - compensation_at(drawn, slot)
+            == compensation_at(recorded, slot) - compensation_at(not_received, slot)
       }
     }
 }
@@ -77,15 +79,15 @@ spec fn to_false_names(recorded: [Payment], findings: [Finding]) -> [Payment] {
   recorded.filter(payment => is_false(findings, payment.crew, payment.worker))
 }
 
-spec fn drawn_from_workers(findings: [Finding]) -> [Payment] {
+spec fn not_received_by_genuine(findings: [Finding]) -> [Payment] {
   standing(findings)
     .filter(found => not is_false(findings, found.crew, found.worker))
     .filter(found => found.wages.units + found.compensation.units > 0)
 }
 
-// All that the false names' list shows as drawn, over all crews.
-pub spec fn all_drawn(recorded: [Payment], findings: [Finding]) -> [Payment] {
-  to_false_names(recorded, findings) + drawn_from_workers(findings)
+// The false payments of all crews, in no particular order.
+pub spec fn all_false_payments(recorded: [Payment], findings: [Finding]) -> [Payment] {
+  to_false_names(recorded, findings) + not_received_by_genuine(findings)
 }
 
 pub spec fn of_crew(payments: [Payment], crew: CrewId) -> [Payment] {
@@ -104,7 +106,7 @@ pub spec fn is_false_list(
   whole = of_crew(to_false_names(recorded, findings), crew)
   list.size >= whole.size
     and list[..whole.size] == whole
-    and is_permutation(list[whole.size..], of_crew(drawn_from_workers(findings), crew))
+    and is_permutation(list[whole.size..], of_crew(not_received_by_genuine(findings), crew))
 }
 
 // Returns what the genuine workers received. Where a finding stands, the payments on its date
@@ -114,18 +116,22 @@ pub fn received(recorded: [Payment], findings: [Finding]) -> List<Payment> {
   claim if succeeds { is_received(result, recorded, findings) }
 
   false_names = FalseNames(findings)
-  drawn = drawn_by_others(findings)
+  not_received = standing_by_slot(findings)
   by_slot = recorded.group_by(payment => (payment.crew, payment.worker, payment.date))
-  var kept = recorded.filter(payment => not drawn.has((payment.crew, payment.worker, payment.date)))
+  var kept =
+    recorded.filter(payment => not not_received.has((payment.crew, payment.worker, payment.date)))
   spec all = standing(findings)
-  prove every slot: Slot { drawn.has(slot) == has_slot(all, slot) }
+  prove every slot: Slot { not_received.has(slot) == has_slot(all, slot) }
   prove every slot: Slot {
-    identical(at_slot(kept, slot), if drawn.has(slot) { [] } else { at_slot(recorded, slot) })
+    identical(
+      at_slot(kept, slot),
+      if not_received.has(slot) { [] } else { at_slot(recorded, slot) },
+    )
   } by {
-    filter_by_slot(recorded, each => not drawn.has(each), slot)
+    filter_by_slot(recorded, each => not not_received.has(each), slot)
   }
 
-  for at, found in drawn.values() {
+  for at, found in not_received.values() {
     invariant every each in all[..at] { fits(each, recorded) }
     invariant every payment in kept { has_slot(recorded, slot_of(payment)) }
     invariant every payment in recorded {
@@ -169,39 +175,41 @@ pub fn received(recorded: [Payment], findings: [Finding]) -> List<Payment> {
   genuine
 }
 
-// Returns each payment to a false name, and then what others drew in genuine workers' names, in
-// order of id and date.
-pub fn in_false_names(recorded: [Payment], findings: [Finding]) -> List<Payment> {
+// Returns the false payments: each payment to a false name, and then the genuine workers' pay not
+// received, in order of id and date.
+pub fn paid_to_drawers(recorded: [Payment], findings: [Finding]) -> List<Payment> {
   claim every crew: CrewId {
     is_false_list(of_crew(result, crew), crew, recorded, findings)
   }
 
-  claim is_permutation(result, all_drawn(recorded, findings))
+  claim is_permutation(result, all_false_payments(recorded, findings))
   claim every payment in result { recorded.has(payment) or standing(findings).has(payment) }
 
   false_names = FalseNames(findings)
   whole = recorded.filter(payment => false_names.has(payment.crew, payment.worker))
-  drawn = drawn_by_others(findings)
+  not_received = standing_by_slot(findings)
     .values()
     .filter(found => not false_names.has(found.crew, found.worker))
     .filter(found => found.wages > 0 or found.compensation > 0)
     .sorted_by(found => (found.worker, found.date))
-  whole + drawn
+  whole + not_received
 }
 
-fn drawn_by_others(findings: [Finding]) -> Map<Slot, Payment> {
+fn standing_by_slot(findings: [Finding]) -> Map<Slot, Payment> {
   claim result.values() == standing(findings)
   claim every slot, found in result { slot == slot_of(found) }
 
-  var drawn = Map<Slot, Payment>()
+  var not_received = Map<Slot, Payment>()
   for at, finding in findings {
-    invariant every slot, found in drawn { slot == slot_of(found) }
-    invariant drawn.values() == standing(findings[..at])
+    invariant every slot, found in not_received { slot == slot_of(found) }
+    invariant not_received.values() == standing(findings[..at])
 
-    if finding is :not_received(found) { drawn[(found.crew, found.worker, found.date)] = found }
+    if finding is :not_received(found) {
+      not_received[(found.crew, found.worker, found.date)] = found
+    }
   }
 
-  drawn
+  not_received
 }
 
 // Takes the payments for the finding's crew, worker and date.

@@ -18,7 +18,7 @@ test "only the finding that stands has to fit the records" {
   recorded = [paid("W1", 16, 100)]
   findings: List<Finding> = [:not_received(paid("W1", 16, 999)), :not_received(paid("W1", 16, 30))]
   expect received(recorded, findings) == [paid("W1", 16, 70)]
-  expect in_false_names(recorded, findings) == [paid("W1", 16, 30)]
+  expect paid_to_drawers(recorded, findings) == [paid("W1", 16, 30)]
   expect received(recorded, findings.reversed()) fails :more_than_paid("north", "W1", _)
 }
 
@@ -41,6 +41,6 @@ test "what others drew is listed after the false names, in order of id and date"
   drawn: List<Payment> = [paid("W2", 16, 1), paid("W1", 40, 0, 2), paid("W1", 17, 3)]
   findings =
     drawn.map(found => Finding.not_received(found)) + [:false_name(FalseName { worker: "W9" })]
-  expect in_false_names(drawn + [paid("W9", 50, 4)], findings)
+  expect paid_to_drawers(drawn + [paid("W9", 50, 4)], findings)
     == [paid("W9", 50, 4)] + drawn.reversed()
 }

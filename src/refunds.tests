@@ -1,10 +1,10 @@
 import ./money { Amount }
-import ./payments { in_false_names }
+import ./payments { paid_to_drawers }
 import ./records { FalseName }
 import ./samples { march, pond, same_person }
 
 fn checked(case: Case, refunds: List<Refund>) {
-  check(Case { ..case, refunds }, in_false_names(case.payments, case.findings))
+  check(Case { ..case, refunds }, paid_to_drawers(case.payments, case.findings))
 }
 
 // The pond's payments were on 16 March: 990 to W4 in south, and 900 to the false W9 in north.

@@ -115,7 +115,7 @@ spec fn is_sound(case: Case) -> Bool {
       not is_joined_to_false_name(case.findings, payment.crew, payment.worker)
     }
     and payments.can_amend(case.payments, case.findings)
-    and refunds.are_possible(case, payments.all_drawn(case.payments, case.findings))
+    and refunds.are_possible(case, payments.all_false_payments(case.payments, case.findings))
 }
 
 // Whether the crew has just its own pits, as the meeting found them, at the schedule's rates.
@@ -256,8 +256,8 @@ spec fn adds_up(totals: Totals, crews: [CrewPay]) -> Bool {
 
 // The next two name the code's own steps, and so say nothing of whether those are right. They say
 // what each part of a statement is made from, for the proofs in refunds_apart.stet.
-spec fn has_false_rows(pay: CrewPay, case: Case, drawn: [Payment]) -> Bool {
-  pay.false_payments == of_crew(drawn, pay.crew.id)
+spec fn has_false_rows(pay: CrewPay, case: Case, false_payments: [Payment]) -> Bool {
+  pay.false_payments == of_crew(false_payments, pay.crew.id)
     and pay.drawer_refunds == refunds.in_order(made_in(case.refunds, :drawer, pay.crew.id))
 }
 
@@ -378,7 +378,7 @@ pub fn Statement.new(case: Case) -> Statement fails Problem | TooLarge {
 
   claim if succeeds {
     every pay in result.crews {
-      has_false_rows(pay, case, payments.in_false_names(case.payments, case.findings))
+      has_false_rows(pay, case, payments.paid_to_drawers(case.payments, case.findings))
     }
   }
 
@@ -403,8 +403,12 @@ pub fn Statement.new(case: Case) -> Statement fails Problem | TooLarge {
   spec by_id = unjoined
   received = people.payments(unjoined)
   prove identical(received, joined_payments(by_id, case.findings))
-  false_payments = payments.in_false_names(case.payments, case.findings)
-  proof refunds.in_any_order(case, false_payments, payments.all_drawn(case.payments, case.findings))
+  false_payments = payments.paid_to_drawers(case.payments, case.findings)
+  proof refunds.in_any_order(
+    case,
+    false_payments,
+    payments.all_false_payments(case.payments, case.findings),
+  )
   refunds.check(case, false_payments)
   prove every refund in case.refunds {
     refund.date <= case.as_of and register.names.has(refund.worker)
@@ -586,14 +590,19 @@ proof fn members_are_genuine(
   }
 }
 
-proof fn refunders_have_rows(pay: CrewPay, case: Case, credited: [Mark], drawn: [Payment]) {
-  require refunds.are_possible(case, drawn), leaves_nobody_out(pay, case, credited)
+proof fn refunders_have_rows(
+  pay: CrewPay,
+  case: Case,
+  credited: [Mark],
+  false_payments: [Payment],
+) {
+  require refunds.are_possible(case, false_payments), leaves_nobody_out(pay, case, credited)
   claim loses_no_refund(pay, case)
 
   prove every refund in made_in(case.refunds, :worker, pay.crew.id) {
     has_account(pay, person(case.findings, refund.worker))
   } by {
-    refunds.refunders_were_paid(case, drawn, refund)
+    refunds.refunders_were_paid(case, false_payments, refund)
   }
 }
 
