@@ -36,6 +36,8 @@ pub proof fn joins_change_no_crew_total(case: Case, others: List<Finding>) {
     }
 
     // Paid adds up to the recorded wages, less those on the false names' list.
+    prove every pay in a.crews { shows_once(pay, :wages, case) }
+    prove every pay in b.crews { shows_once(pay, :wages, changed) }
     prove every i, pay in a.crews {
       b.crews[i].false_payments.sum(payment => payment.wages.units)
         == pay.false_payments.sum(payment => payment.wages.units)
@@ -49,11 +51,26 @@ pub proof fn joins_change_no_crew_total(case: Case, others: List<Finding>) {
         others,
       )
     }
+
+    prove every i, pay in a.crews {
+      b.crews[i].accounts.sum(account => account.paid.units)
+        == pay.accounts.sum(account => account.paid.units)
+    } by {
+      paid_is_what_is_left(pay, case)
+      paid_is_what_is_left(b.crews[i], changed)
+    }
   }
 }
 
 spec fn without_joins(findings: [Finding]) -> [Finding] {
   findings.filter(finding => finding is not :same_person(_))
+}
+
+proof fn paid_is_what_is_left(pay: CrewPay, case: Case) {
+  require shows_once(pay, :wages, case)
+  claim pay.accounts.sum(account => account.paid.units)
+    == of_crew(case.payments, pay.crew.id).sum(payment => payment.wages.units)
+      - pay.false_payments.sum(payment => payment.wages.units)
 }
 
 // A crew's earnings depend on whether any genuine id attended, and not on whose it is.

@@ -11,42 +11,10 @@ proof fn filter_by_slot(payments: [Payment], keep: fn(Slot) -> Bool, slot: Slot)
   if payments.size > 0 { filter_by_slot(payments[..payments.size - 1], keep, slot) }
 }
 
-// A payment's wages and its compensation are each counted in the same way.
-pub spec type Part = wages | compensation
-
-pub spec fn paise(payment: Payment, part: Part) -> Int {
-  if part is :wages { payment.wages.units } else { payment.compensation.units }
-}
-
-spec fn paid_at(payments: [Payment], part: Part, slot: Slot) -> Int {
-  claim result
-    == if part is :wages { wages_at(payments, slot) } else { compensation_at(payments, slot) }
-
-  at_slot(payments, slot).sum(payment => paise(payment, part))
-}
-
-spec fn paid_where(payments: [Payment], part: Part, keep: fn(Slot) -> Bool) -> Int {
-  payments.sum(payment => if keep(slot_of(payment)) { paise(payment, part) } else { 0 })
-}
-
-spec fn is_own(findings: [Finding], slot: Slot, crew: CrewId, worker: WorkerId) -> Bool {
-  slot.0 == crew and person(findings, slot.1) == worker and not is_false(findings, crew, slot.1)
-}
-
-// The wages or compensation in one crew under those of a person's ids that aren't false there.
-pub spec fn paid_to(
-  payments: [Payment],
-  part: Part,
-  findings: [Finding],
-  crew: CrewId,
-  worker: WorkerId,
-) -> Int {
-  paid_where(payments, part, slot => is_own(findings, slot, crew, worker))
-}
-
 // What holds for each of a person's ids and dates holds for all of them together.
 pub proof fn received_in_all(
   payments: [Payment],
+  part: Part,
   recorded: [Payment],
   findings: [Finding],
   crew: CrewId,
@@ -57,24 +25,12 @@ pub proof fn received_in_all(
 
   require is_received(payments, recorded, findings)
 
-  claim own.sum(payment => payment.wages.units)
-    == paid_to(recorded, :wages, findings, crew, worker)
-      - paid_to(standing(findings), :wages, findings, crew, worker)
-  claim own.sum(payment => payment.compensation.units)
-    == paid_to(recorded, :compensation, findings, crew, worker)
-      - paid_to(standing(findings), :compensation, findings, crew, worker)
+  claim own.sum(payment => paise(payment, part))
+    == paid_to(recorded, part, findings, crew, worker)
+      - paid_to(standing(findings), part, findings, crew, worker)
 
-  received_where(payments, :wages, recorded, findings, slot => is_own(findings, slot, crew, worker))
-
-  // The compensation adds up for the same reason as the wages.
-  received_where(
-    payments,
-    :compensation,
-    recorded,
-    findings,
-    slot => is_own(findings, slot, crew, worker),
-  )
-  joined_sums(payments, findings, crew, worker)
+  received_where(payments, part, recorded, findings, slot => is_own(findings, slot, crew, worker))
+  joined_sums(payments, part, findings, crew, worker)
 }
 
 // A crew's recorded pay was either received, or is on its list of false payments.
@@ -200,17 +156,21 @@ proof fn without_slot(payments: [Payment], part: Part, keep: fn(Slot) -> Bool, s
   }
 }
 
-proof fn joined_sums(payments: [Payment], findings: [Finding], crew: CrewId, worker: WorkerId) {
+proof fn joined_sums(
+  payments: [Payment],
+  part: Part,
+  findings: [Finding],
+  crew: CrewId,
+  worker: WorkerId,
+) {
   spec own =
     of_crew(joined_payments(payments, findings), crew).filter(payment => payment.worker == worker)
 
   require every payment in payments { not is_false(findings, payment.crew, payment.worker) }
 
-  claim own.sum(payment => payment.wages.units) == paid_to(payments, :wages, findings, crew, worker)
-  claim own.sum(payment => payment.compensation.units)
-    == paid_to(payments, :compensation, findings, crew, worker)
+  claim own.sum(payment => paise(payment, part)) == paid_to(payments, part, findings, crew, worker)
 
   if payments.size > 0 {
-    joined_sums(payments[..payments.size - 1], findings, crew, worker)
+    joined_sums(payments[..payments.size - 1], part, findings, crew, worker)
   }
 }

@@ -10,6 +10,13 @@ import ./money { TooLarge }
 import ./problems { Problem }
 import ./records { CrewId, Finding, Payment, Slot, WorkerId }
 
+// A payment's wages and its compensation are each counted in the same way.
+pub spec type Part = wages | compensation
+
+pub spec fn paise(payment: Payment, part: Part) -> Int {
+  if part is :wages { payment.wages.units } else { payment.compensation.units }
+}
+
 spec fn slot_of(payment: Payment) -> Slot { (payment.crew, payment.worker, payment.date) }
 
 // The findings of pay not received that stand, as someone would list them by hand: each is written
@@ -31,13 +38,28 @@ spec fn at_slot(payments: [Payment], slot: Slot) -> [Payment] {
   payments.filter(payment => slot_of(payment) == slot)
 }
 
-// The wages in the payments for one crew, worker and date, in paise.
-spec fn wages_at(payments: [Payment], slot: Slot) -> Int {
-  at_slot(payments, slot).sum(payment => payment.wages.units)
+// The wages or compensation in the payments for one crew, worker and date, in paise.
+spec fn paid_at(payments: [Payment], part: Part, slot: Slot) -> Int {
+  at_slot(payments, slot).sum(payment => paise(payment, part))
 }
 
-spec fn compensation_at(payments: [Payment], slot: Slot) -> Int {
-  at_slot(payments, slot).sum(payment => payment.compensation.units)
+spec fn paid_where(payments: [Payment], part: Part, keep: fn(Slot) -> Bool) -> Int {
+  payments.sum(payment => if keep(slot_of(payment)) { paise(payment, part) } else { 0 })
+}
+
+spec fn is_own(findings: [Finding], slot: Slot, crew: CrewId, worker: WorkerId) -> Bool {
+  slot.0 == crew and person(findings, slot.1) == worker and not is_false(findings, crew, slot.1)
+}
+
+// The wages or compensation in one crew under those of a person's ids that aren't false there.
+pub spec fn paid_to(
+  payments: [Payment],
+  part: Part,
+  findings: [Finding],
+  crew: CrewId,
+  worker: WorkerId,
+) -> Int {
+  paid_where(payments, part, slot => is_own(findings, slot, crew, worker))
 }
 
 spec fn has_slot(payments: [Payment], slot: Slot) -> Bool {
@@ -47,8 +69,8 @@ spec fn has_slot(payments: [Payment], slot: Slot) -> Bool {
 // Whether the finding is about a recorded payment, and gives no more than was recorded.
 spec fn fits(found: Payment, recorded: [Payment]) -> Bool {
   has_slot(recorded, slot_of(found))
-    and found.wages.units <= wages_at(recorded, slot_of(found))
-    and found.compensation.units <= compensation_at(recorded, slot_of(found))
+    and found.wages.units <= paid_at(recorded, :wages, slot_of(found))
+    and found.compensation.units <= paid_at(recorded, :compensation, slot_of(found))
 }
 
 pub spec fn can_amend(recorded: [Payment], findings: [Finding]) -> Bool {
@@ -66,11 +88,10 @@ pub spec fn is_received(payments: [Payment], recorded: [Payment], findings: [Fin
     and every payment in recorded {
       is_false(findings, payment.crew, payment.worker) or has_slot(payments, slot_of(payment))
     }
-    and every slot: Slot {
+    and every slot: Slot, part: Part {
       if not is_false(findings, slot.0, slot.1) {
-        wages_at(payments, slot) == wages_at(recorded, slot) - wages_at(not_received, slot)
-          and compensation_at(payments, slot)
-            == compensation_at(recorded, slot) - compensation_at(not_received, slot)
+        paid_at(payments, part, slot)
+          == paid_at(recorded, part, slot) - paid_at(not_received, part, slot)
       }
     }
 }
@@ -138,14 +159,9 @@ pub fn received(recorded: [Payment], findings: [Finding]) -> List<Payment> {
       has_slot(all[at..], slot_of(payment)) or has_slot(kept, slot_of(payment))
     }
 
-    invariant every slot: Slot {
-      wages_at(kept, slot) + wages_at(all[..at], slot)
-        == if has_slot(all[at..], slot) { 0 } else { wages_at(recorded, slot) }
-    }
-
-    invariant every slot: Slot {
-      compensation_at(kept, slot) + compensation_at(all[..at], slot)
-        == if has_slot(all[at..], slot) { 0 } else { compensation_at(recorded, slot) }
+    invariant every slot: Slot, part: Part {
+      paid_at(kept, part, slot) + paid_at(all[..at], part, slot)
+        == if has_slot(all[at..], slot) { 0 } else { paid_at(recorded, part, slot) }
     }
 
     same_day = group(by_slot, (found.crew, found.worker, found.date))
@@ -158,6 +174,9 @@ pub fn received(recorded: [Payment], findings: [Finding]) -> List<Payment> {
     )
     prove identical(same_day, at_slot(recorded, slot_of(found)))
     prove same_day.is_empty() == not has_slot(recorded, slot_of(found))
+    prove same_day.sum(payment => payment.wages.units) == paid_at(recorded, :wages, slot_of(found))
+    prove same_day.sum(payment => payment.compensation.units)
+      == paid_at(recorded, :compensation, slot_of(found))
     prove found == all[at]
     prove not has_slot(all[at + 1..], slot_of(found))
     kept.push(remainder(same_day, found))

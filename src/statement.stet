@@ -10,7 +10,7 @@ import ./groups { group }
 import ./joins { Joins, is_joined_to_false_name, joined_payments, joined_refunds, person }
 import ./lateness { scheduled_terms }
 import ./money { Amount, Money, TooLarge }
-import ./payments { is_false_list, is_received, of_crew, paid_to, standing }
+import ./payments { Part, is_false_list, is_received, of_crew, paid_to, paise, standing }
 import ./pits
 import ./problems { Problem }
 import ./records { Case, CrewId, Finding, Mark, Payment, Refund, WorkerId }
@@ -165,14 +165,24 @@ spec fn counts_days_late(pay: CrewPay, case: Case) -> Bool {
   pay.days_late == max(0, case.as_of.day_number() - due)
 }
 
+// What's recorded in the crew under the person's genuine ids, less what someone else drew.
+spec fn received_by(case: Case, part: Part, crew: CrewId, worker: WorkerId) -> Int {
+  paid_to(case.payments, part, case.findings, crew, worker)
+    - paid_to(standing(case.findings), part, case.findings, crew, worker)
+}
+
+// An account's Paid, or its Compensation paid.
+spec fn shown_as_paid(account: Account, part: Part) -> Int {
+  if part is :wages { account.paid.units } else { account.compensation_paid.units }
+}
+
 // Whether no worker is counted as paid, or asked for, money that wasn't paid under their own
 // genuine ids or that someone else drew, or that they've given back, and none is left with less
 // than their share or the minimum wage. This says what would hurt, and uses none of the rules
 // above.
 spec fn wrongs_no_worker(pay: CrewPay, case: Case) -> Bool {
   every account in pay.accounts {
-    received = paid_to(case.payments, :wages, case.findings, pay.crew.id, account.worker)
-      - paid_to(standing(case.findings), :wages, case.findings, pay.crew.id, account.worker)
+    received = received_by(case, :wages, pay.crew.id, account.worker)
     given_back = made_in(case.refunds, :worker, pay.crew.id)
       .filter(refund => person(case.findings, refund.worker) == account.worker)
       .sum(refund => refund.amount.units)
@@ -189,29 +199,14 @@ spec fn favours_no_false_name(pay: CrewPay, case: Case) -> Bool {
   every account in pay.accounts { not is_false(case.findings, pay.crew.id, account.worker) }
 }
 
-// Whether every paisa of the crew's recorded wages is counted exactly once.
-spec fn counts_wages_once(pay: CrewPay, case: Case) -> Bool {
-  pay.accounts.sum(account => account.paid.units)
-      + pay.false_payments.sum(payment => payment.wages.units)
-    == of_crew(case.payments, pay.crew.id).sum(payment => payment.wages.units)
-}
-
-// Whether every paisa of the crew's recorded compensation is shown exactly once, and each worker's
-// is what was recorded under their genuine ids, less what someone else drew.
-spec fn shows_compensation_once(pay: CrewPay, case: Case) -> Bool {
-  pay.accounts.sum(account => account.compensation_paid.units)
-        + pay.false_payments.sum(payment => payment.compensation.units)
-      == of_crew(case.payments, pay.crew.id).sum(payment => payment.compensation.units)
+// Whether every paisa of the crew's recorded wages or compensation is shown exactly once, and each
+// worker's is what they received.
+spec fn shows_once(pay: CrewPay, part: Part, case: Case) -> Bool {
+  pay.accounts.sum(account => shown_as_paid(account, part))
+        + pay.false_payments.sum(payment => paise(payment, part))
+      == of_crew(case.payments, pay.crew.id).sum(payment => paise(payment, part))
     and every account in pay.accounts {
-      account.compensation_paid.units
-        == paid_to(case.payments, :compensation, case.findings, pay.crew.id, account.worker)
-          - paid_to(
-            standing(case.findings),
-            :compensation,
-            case.findings,
-            pay.crew.id,
-            account.worker,
-          )
+      shown_as_paid(account, part) == received_by(case, part, pay.crew.id, account.worker)
     }
 }
 
@@ -361,11 +356,11 @@ pub fn Statement.new(case: Case) -> Statement fails Problem | TooLarge {
   }
 
   claim if succeeds {
-    every pay in result.crews { counts_wages_once(pay, case) }
+    every pay in result.crews { shows_once(pay, :wages, case) }
   }
 
   claim if succeeds {
-    every pay in result.crews { shows_compensation_once(pay, case) }
+    every pay in result.crews { shows_once(pay, :compensation, case) }
   }
 
   claim if succeeds {
@@ -454,8 +449,8 @@ pub fn Statement.new(case: Case) -> Statement fails Problem | TooLarge {
 
     invariant every pay in crews { has_false_rows(pay, case, false_payments) }
     invariant every pay in crews { has_accounts_from(pay, case, marks, received) }
-    invariant every pay in crews { counts_wages_once(pay, case) }
-    invariant every pay in crews { shows_compensation_once(pay, case) }
+    invariant every pay in crews { shows_once(pay, :wages, case) }
+    invariant every pay in crews { shows_once(pay, :compensation, case) }
     invariant every pay in crews { names_everyone(pay, register.names) }
 
     crew_pits = group(pits_by_crew, crew.id)
@@ -490,8 +485,10 @@ pub fn Statement.new(case: Case) -> Statement fails Problem | TooLarge {
 
     prove has_genuine_accounts(pay, case, marks, received)
     proof one_row_each(pay, case)
-    proof follows_the_records(pay, case, marks, by_id)
-    proof follows_the_compensation(pay, case, marks, by_id)
+    proof follows_the_records(pay, :wages, case, marks, by_id)
+    proof follows_the_records(pay, :compensation, case, marks, by_id)
+    proof no_worker_is_wronged(pay, case, marks, received)
+    proof payees_have_rows(pay, case, by_id)
     proof refunders_have_rows(pay, case, marks, false_payments)
     crews.push(pay)
   }
@@ -642,74 +639,68 @@ proof fn pays_listed_workers(case: Case, received: [Payment]) {
 }
 
 // Accounts that rest on what was received square with the recorded payments and the findings.
-proof fn follows_the_records(pay: CrewPay, case: Case, credited: [Mark], by_id: [Payment]) {
-  spec received = joined_payments(by_id, case.findings)
-
-  require is_received(by_id, case.payments, case.findings)
-  require is_false_list(pay.false_payments, pay.crew.id, case.payments, case.findings)
-  require has_genuine_accounts(pay, case, credited, received)
-  require every payment in of_crew(received, pay.crew.id) { has_account(pay, payment.worker) }
-  require pay.accounts.sum(account => account.paid.units)
-    == of_crew(received, pay.crew.id).sum(payment => payment.wages.units)
-
-  claim wrongs_no_worker(pay, case) and counts_wages_once(pay, case)
-  claim every payment in case.payments {
-    if payment.crew == pay.crew.id {
-      is_false(case.findings, payment.crew, payment.worker)
-        or has_account(pay, person(case.findings, payment.worker))
-    }
-  }
-
-  prove of_crew(received, pay.crew.id).sum(payment => payment.wages.units)
-    == of_crew(by_id, pay.crew.id).sum(payment => payment.wages.units)
-  prove every account in pay.accounts {
-    account.refunded.units
-      == made_in(case.refunds, :worker, pay.crew.id)
-        .filter(refund => person(case.findings, refund.worker) == account.worker)
-        .sum(refund => refund.amount.units)
-  } by {
-    joined_refunds_add_up(
-      made_in(case.refunds, :worker, pay.crew.id),
-      case.findings,
-      account.worker,
-    )
-  }
-
-  payments.counted_once(
-    by_id, :wages, pay.false_payments, case.payments, case.findings, pay.crew.id,
-  )
-  prove every account in pay.accounts {
-    account.paid.units
-      == paid_to(case.payments, :wages, case.findings, pay.crew.id, account.worker)
-        - paid_to(standing(case.findings), :wages, case.findings, pay.crew.id, account.worker)
-  } by {
-    payments.received_in_all(by_id, case.payments, case.findings, pay.crew.id, account.worker)
-  }
-}
-
-proof fn follows_the_compensation(pay: CrewPay, case: Case, credited: [Mark], by_id: [Payment]) {
+proof fn follows_the_records(
+  pay: CrewPay,
+  part: Part,
+  case: Case,
+  credited: [Mark],
+  by_id: [Payment],
+) {
   spec received = joined_payments(by_id, case.findings)
   spec crew = pay.crew.id
 
   require is_received(by_id, case.payments, case.findings)
   require is_false_list(pay.false_payments, crew, case.payments, case.findings)
   require has_genuine_accounts(pay, case, credited, received)
-  require pay.accounts.sum(account => account.compensation_paid.units)
-    == of_crew(received, crew).sum(payment => payment.compensation.units)
+  require pay.accounts.sum(account => shown_as_paid(account, part))
+    == of_crew(received, crew).sum(payment => paise(payment, part))
 
-  claim shows_compensation_once(pay, case)
+  claim shows_once(pay, part, case)
 
-  prove of_crew(received, crew).sum(payment => payment.compensation.units)
-    == of_crew(by_id, crew).sum(payment => payment.compensation.units)
-  payments.counted_once(
-    by_id, :compensation, pay.false_payments, case.payments, case.findings, crew,
-  )
+  prove of_crew(received, crew).sum(payment => paise(payment, part))
+    == of_crew(by_id, crew).sum(payment => paise(payment, part))
+  payments.counted_once(by_id, part, pay.false_payments, case.payments, case.findings, crew)
   prove every account in pay.accounts {
-    account.compensation_paid.units
-      == paid_to(case.payments, :compensation, case.findings, crew, account.worker)
-        - paid_to(standing(case.findings), :compensation, case.findings, crew, account.worker)
+    shown_as_paid(account, part) == received_by(case, part, crew, account.worker)
   } by {
-    payments.received_in_all(by_id, case.payments, case.findings, crew, account.worker)
+    payments.received_in_all(by_id, part, case.payments, case.findings, crew, account.worker)
+    prove shown_as_paid(account, part)
+        == of_crew(received, crew)
+          .filter(payment => payment.worker == account.worker)
+          .sum(payment => paise(payment, part)) by {
+      cases part
+    }
+  }
+}
+
+proof fn no_worker_is_wronged(pay: CrewPay, case: Case, credited: [Mark], received: [Payment]) {
+  spec given_back = made_in(case.refunds, :worker, pay.crew.id)
+
+  require has_genuine_accounts(pay, case, credited, received), shows_once(pay, :wages, case)
+
+  claim wrongs_no_worker(pay, case)
+
+  prove every account in pay.accounts {
+    account.refunded.units
+      == given_back
+        .filter(refund => person(case.findings, refund.worker) == account.worker)
+        .sum(refund => refund.amount.units)
+  } by {
+    joined_refunds_add_up(given_back, case.findings, account.worker)
+  }
+}
+
+proof fn payees_have_rows(pay: CrewPay, case: Case, by_id: [Payment]) {
+  require is_received(by_id, case.payments, case.findings)
+  require every payment in of_crew(joined_payments(by_id, case.findings), pay.crew.id) {
+    has_account(pay, payment.worker)
+  }
+
+  claim every payment in case.payments {
+    if payment.crew == pay.crew.id {
+      is_false(case.findings, payment.crew, payment.worker)
+        or has_account(pay, person(case.findings, payment.worker))
+    }
   }
 }
 
