@@ -51,26 +51,46 @@ UnlistedWorker is Shown {
   }
 }
 
+// One for each field of Figures.
+spec type Column = half_days | wage | paid | refunded | arrears | compensation | to_pay | to_recover
+
+spec fn in_figures(figures: Figures, column: Column) -> Int {
+  match column {
+    :half_days => figures.half_days
+    :wage => figures.wage.units
+    :paid => figures.paid.units
+    :refunded => figures.refunded.units
+    :arrears => figures.arrears.units
+    :compensation => figures.compensation.units
+    :to_pay => figures.to_pay.units
+    :to_recover => figures.to_recover.units
+  }
+}
+
+// What one account adds to a column.
+spec fn in_account(account: Account, column: Column) -> Int {
+  match column {
+    :half_days => account.half_days
+    :wage => account.wage.units
+    :paid => account.paid.units
+    :refunded => account.refunded.units
+    :arrears => account.arrears.units
+    :compensation => account.compensation.units
+    :to_pay => account.arrears.units + account.compensation.units
+    :to_recover => account.overpaid.units
+  }
+}
+
 spec fn is_sum(figures: Figures, accounts: [Account]) -> Bool {
-  figures.half_days == accounts.sum(account => account.half_days)
-    and figures.wage.units == accounts.sum(account => account.wage.units)
-    and figures.paid.units == accounts.sum(account => account.paid.units)
-    and figures.refunded.units == accounts.sum(account => account.refunded.units)
-    and figures.arrears.units == accounts.sum(account => account.arrears.units)
-    and figures.compensation.units == accounts.sum(account => account.compensation.units)
-    and figures.to_pay.units == figures.arrears.units + figures.compensation.units
-    and figures.to_recover.units == accounts.sum(account => account.overpaid.units)
+  every column: Column {
+    in_figures(figures, column) == accounts.sum(account => in_account(account, column))
+  }
 }
 
 spec fn is_total(total: Figures, rows: [Figures]) -> Bool {
-  total.half_days == rows.sum(row => row.half_days)
-    and total.wage.units == rows.sum(row => row.wage.units)
-    and total.paid.units == rows.sum(row => row.paid.units)
-    and total.refunded.units == rows.sum(row => row.refunded.units)
-    and total.arrears.units == rows.sum(row => row.arrears.units)
-    and total.compensation.units == rows.sum(row => row.compensation.units)
-    and total.to_pay.units == rows.sum(row => row.to_pay.units)
-    and total.to_recover.units == rows.sum(row => row.to_recover.units)
+  every column: Column {
+    in_figures(total, column) == rows.sum(row => in_figures(row, column))
+  }
 }
 
 spec fn all_accounts(statement: Statement) -> [Account] {
@@ -144,6 +164,7 @@ pub fn ByWorker.new(statement: Statement) -> ByWorker fails TooLarge {
 
   total = Figures(accounts)
   proof rows_add_up(total, rows, accounts)
+  proof has_the_statements_totals(total, statement)
   ByWorker { as_of: statement.as_of, rows, total }
 }
 
@@ -175,7 +196,10 @@ pub fn Slip.new(statement: Statement, worker: WorkerId) -> Slip fails UnlistedWo
       row.crew == own[i].crew and is_sum(row.figures, [own[i].account])
     }
 
-    invariant have_same_sums(rows.map(row => row.figures), accounts[..at])
+    invariant every column: Column {
+      rows.map(row => row.figures).sum(row => in_figures(row, column))
+        == accounts[..at].sum(account => in_account(account, column))
+    }
 
     rows.push(CrewRow { crew: each.crew, figures: Figures([each.account]) })
   }
@@ -199,20 +223,6 @@ fn Figures.new(accounts: [Account]) -> Figures {
     to_pay: money.add(arrears, compensation),
     to_recover: money.total(accounts, account => account.overpaid),
   }
-}
-
-spec fn have_same_sums(rows: [Figures], accounts: [Account]) -> Bool {
-  rows.sum(row => row.half_days) == accounts.sum(account => account.half_days)
-    and rows.sum(row => row.wage.units) == accounts.sum(account => account.wage.units)
-    and rows.sum(row => row.paid.units) == accounts.sum(account => account.paid.units)
-    and rows.sum(row => row.refunded.units) == accounts.sum(account => account.refunded.units)
-    and rows.sum(row => row.arrears.units) == accounts.sum(account => account.arrears.units)
-    and rows.sum(row => row.compensation.units)
-      == accounts.sum(account => account.compensation.units)
-    and rows.sum(row => row.to_pay.units)
-      == accounts.sum(account => account.arrears.units)
-        + accounts.sum(account => account.compensation.units)
-    and rows.sum(row => row.to_recover.units) == accounts.sum(account => account.overpaid.units)
 }
 
 // Nobody has two accounts in a crew, so a person's accounts pair off with the crews that have one.
@@ -262,27 +272,24 @@ proof fn rows_add_up(total: Figures, rows: [WorkerRow], accounts: [Account]) {
 
   claim is_total(total, rows.map(row => row.figures))
 
-  column_adds_up(rows, accounts, row => row.half_days, account => account.half_days)
-  column_adds_up(rows, accounts, row => row.wage.units, account => account.wage.units)
-  column_adds_up(rows, accounts, row => row.paid.units, account => account.paid.units)
-  column_adds_up(rows, accounts, row => row.refunded.units, account => account.refunded.units)
-  column_adds_up(rows, accounts, row => row.arrears.units, account => account.arrears.units)
-  column_adds_up(
-    rows,
-    accounts,
-    row => row.compensation.units,
-    account => account.compensation.units,
-  )
-  column_adds_up(rows, accounts, row => row.to_recover.units, account => account.overpaid.units)
-  prove rows.sum(row => row.figures.to_pay.units)
-    == rows.sum(row => row.figures.arrears.units) + rows.sum(row => row.figures.compensation.units)
+  prove every column: Column {
+    rows.map(row => row.figures).sum(row => in_figures(row, column))
+      == accounts.sum(account => in_account(account, column))
+  } by {
+    column_adds_up(
+      rows,
+      accounts,
+      row => in_figures(row, column),
+      account => in_account(account, column),
+    )
+  }
 }
 
 proof fn column_adds_up(
   rows: [WorkerRow],
   accounts: [Account],
-  in_row: fn(Figures) -> Int,
-  in_account: fn(Account) -> Int,
+  of_row: fn(Figures) -> Int,
+  of_account: fn(Account) -> Int,
 ) {
   require rows.all_distinct(row => row.worker)
   require every account in accounts {
@@ -290,18 +297,33 @@ proof fn column_adds_up(
   }
 
   require every row in rows {
-    in_row(row.figures) == accounts.filter(account => account.worker == row.worker).sum(in_account)
+    of_row(row.figures) == accounts.filter(account => account.worker == row.worker).sum(of_account)
   }
 
-  claim rows.map(row => row.figures).sum(in_row) == accounts.sum(in_account)
+  claim rows.map(row => row.figures).sum(of_row) == accounts.sum(of_account)
   decreases rows.size
 
   if rows.last() is some(last) {
     column_adds_up(
       rows[..rows.size - 1],
       accounts.filter(account => account.worker != last.worker),
-      in_row,
-      in_account,
+      of_row,
+      of_account,
     )
   }
+}
+
+proof fn has_the_statements_totals(total: Figures, statement: Statement) {
+  spec accounts = all_accounts(statement)
+
+  require is_sum(total, accounts)
+
+  claim total.arrears == statement.totals.arrears
+    and total.compensation == statement.totals.compensation
+    and total.to_recover == statement.totals.overpaid
+
+  prove in_figures(total, :arrears) == accounts.sum(account => in_account(account, :arrears))
+  prove in_figures(total, :compensation)
+    == accounts.sum(account => in_account(account, :compensation))
+  prove in_figures(total, :to_recover) == accounts.sum(account => in_account(account, :to_recover))
 }
