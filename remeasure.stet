@@ -17,6 +17,7 @@ import ./src/records
 import ./src/report
 import ./src/statement
 import ./src/summaries
+import ./src/totals
 
 // What goes in.
 pub type Case = records.Case
@@ -40,7 +41,7 @@ pub type Statement = statement.Statement
 pub type CrewPay = crew_pay.CrewPay
 pub type ValuedPit = pits.ValuedPit
 pub type Account = accounts.Account
-pub type Totals = statement.Totals
+pub type Totals = totals.Totals
 
 // Each person's totals, from a statement.
 pub type ByWorker = summaries.ByWorker

@@ -18,6 +18,7 @@ import ./report
 import ./samples { march, pond, same_person }
 import ./statement { Statement }
 import ./summaries { ByWorker, Slip }
+import ./totals { Totals }
 
 // Reads the amount at the end of a printed line.
 fn last_paise(line: Str) -> Int {
@@ -270,7 +271,7 @@ test "once a statement is paid, nothing more is ever owed" (village: Village) {
   }
 
   case.as_of = march(500)
-  expect Statement(case).totals == statement.Totals { ..first.totals, arrears: 0, compensation: 0 }
+  expect Statement(case).totals == Totals { ..first.totals, arrears: 0, compensation: 0 }
 }
 
 test "once all is paid and given back, nothing is owed either way" (village: Village) {
@@ -289,5 +290,5 @@ test "once all is paid and given back, nothing is owed either way" (village: Vil
   }
 
   case.as_of = march(500)
-  expect Statement(case).totals is statement.Totals { arrears: 0, compensation: 0, overpaid: 0, .. }
+  expect Statement(case).totals is Totals { arrears: 0, compensation: 0, overpaid: 0, .. }
 }

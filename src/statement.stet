@@ -2,6 +2,7 @@
 part joins_apart, refunds_apart
 
 import time { Date }
+import ./account_index { AccountIndex, index_entry }
 import ./accounts { Account }
 import ./attendance
 import ./crew_pay { CrewPay, has_account, is_member, is_settled, is_shared_out }
@@ -9,7 +10,7 @@ import ./false_names { is_false }
 import ./groups { group }
 import ./joins { Joins, is_joined_to_false_name, joined_payments, joined_refunds, person }
 import ./lateness { scheduled_terms }
-import ./money { Amount, Money, TooLarge }
+import ./money { TooLarge }
 import ./payments { Part, is_false_list, is_received, of_crew, paid_to, paise, standing }
 import ./pits
 import ./problems { Problem }
@@ -17,6 +18,7 @@ import ./records { Case, CrewId, Finding, Mark, Payment, Refund, WorkerId }
 import ./refunds { made_in }
 import ./register { Register, is_consistent, is_within_dates, lists_crew, lists_worker }
 import ./strikes
+import ./totals { Totals, adds_up }
 
 // Only `Statement.new` can make one, so what's printed is what was proved.
 pub type Statement {
@@ -30,16 +32,13 @@ pub type Statement {
   // In the order of the case's crews.
   pub readonly crews: List<CrewPay>,
   pub readonly totals: Totals,
-  // Each person's accounts again, so that their slip needn't look through anyone else's.
-  by_worker: Map<WorkerId, List<CrewAccount>>,
+  internal readonly index: AccountIndex,
 }
   claim every pay in @crews { names_everyone(pay, @names) }
   claim every id, _ in @names { @names.has(@joins.person(id)) }
   claim adds_up(@totals, @crews)
   claim every pay in @crews { pay.accounts.all_distinct(account => account.worker) }
-  claim every worker: WorkerId {
-    identical(group(@by_worker, worker), own_accounts(@crews, worker))
-  }
+  claim every worker: WorkerId { identical(@index.get(worker), index_entry(@crews, worker)) }
 
 Statement is Equal
 
@@ -47,58 +46,10 @@ Statement is Equal
 // own.
 pub fn Statement.person(self, id: WorkerId) -> WorkerId { @joins.person(id) }
 
-pub data CrewAccount { crew: CrewId, account: Account }
-
-spec fn crew_accounts(crews: [CrewPay]) -> [CrewAccount] {
-  crews.flat_map(pay => pay.accounts.map(account => CrewAccount { crew: pay.crew.id, account }))
-}
-
-pub spec fn own_accounts(crews: [CrewPay], worker: WorkerId) -> [CrewAccount] {
-  crew_accounts(crews).filter(each => each.account.worker == worker)
-}
-
-// Takes the id that the person goes by, and returns their accounts in the order of the crews.
-internal fn Statement.accounts_of(self, worker: WorkerId) -> [CrewAccount] {
-  claim identical(result, own_accounts(@crews, worker))
-
-  group(@by_worker, worker)
-}
-
-fn accounts_by_worker(crews: [CrewPay]) -> Map<WorkerId, List<CrewAccount>> {
-  claim every worker: WorkerId {
-    identical(group(result, worker), own_accounts(crews, worker))
-  }
-
-  all = crews.flat_map(pay => pay.accounts.map(account => CrewAccount {
-    crew: pay.crew.id,
-    account,
-  }))
-
-  prove identical(all, crew_accounts(crews))
-  all.group_by(each => each.account.worker)
-}
-
 spec fn names_everyone(pay: CrewPay, names: Map<WorkerId, Text>) -> Bool {
   every account in pay.accounts { names.has(account.worker) }
     and every payment in pay.false_payments { names.has(payment.worker) }
     and every refund in pay.drawer_refunds { names.has(refund.worker) }
-}
-
-// What's owed is never set off against what's to be recovered.
-pub data Totals {
-  arrears: Amount,
-  compensation: Amount,
-  overpaid: Amount,
-  paid_to_false_names: Amount,  // All that was drawn, even if some has come back.
-  refunded_by_drawers: Amount = 0,
-}
-
-pub fn Totals.to_pay(self) -> Amount fails TooLarge { money.add(@arrears, @compensation) }
-
-pub fn Totals.to_recover_from_drawers(self) -> Money {
-  claim result.units == @paid_to_false_names.units - @refunded_by_drawers.units
-
-  @paid_to_false_names - @refunded_by_drawers
 }
 
 // Whether the case has none of the faults that it could be refused for.
@@ -234,19 +185,6 @@ spec fn loses_no_refund(pay: CrewPay, case: Case) -> Bool {
 spec fn has_one_row_each(pay: CrewPay, case: Case) -> Bool {
   pay.accounts.all_distinct(account => person(case.findings, account.worker))
     and every account in pay.accounts { person(case.findings, account.worker) == account.worker }
-}
-
-// Whether each total is the sum of that figure over all the crews.
-spec fn adds_up(totals: Totals, crews: [CrewPay]) -> Bool {
-  accounts = crews.flat_map(pay => pay.accounts)
-  false_payments = crews.flat_map(pay => pay.false_payments)
-  totals.arrears.units == accounts.sum(account => account.arrears.units)
-    and totals.compensation.units == accounts.sum(account => account.compensation.units)
-    and totals.overpaid.units == accounts.sum(account => account.overpaid.units)
-    and totals.paid_to_false_names.units
-      == false_payments.sum(payment => payment.wages.units + payment.compensation.units)
-    and totals.refunded_by_drawers.units
-      == crews.flat_map(pay => pay.drawer_refunds).sum(refund => refund.amount.units)
 }
 
 // The next two name the code's own steps, and so say nothing of whether those are right. They say
@@ -494,7 +432,7 @@ pub fn Statement.new(case: Case) -> Statement fails Problem | TooLarge {
   }
 
   totals = Totals(crews)
-  by_worker = accounts_by_worker(crews)
+  index = AccountIndex(crews)
   Statement {
     as_of: case.as_of,
     names: register.names,
@@ -503,25 +441,7 @@ pub fn Statement.new(case: Case) -> Statement fails Problem | TooLarge {
     payments: received,
     crews,
     totals,
-    by_worker,
-  }
-}
-
-fn Totals.new(crews: [CrewPay]) -> Totals {
-  claim if succeeds { adds_up(result, crews) }
-
-  accounts = crews.flat_map(pay => pay.accounts)
-  false_payments = crews.flat_map(pay => pay.false_payments)
-  drawer_refunds = crews.flat_map(pay => pay.drawer_refunds)
-  Totals {
-    arrears: money.total(accounts, account => account.arrears),
-    compensation: money.total(accounts, account => account.compensation),
-    overpaid: money.total(accounts, account => account.overpaid),
-    paid_to_false_names: money.add(
-      money.total(false_payments, payment => payment.wages),
-      money.total(false_payments, payment => payment.compensation),
-    ),
-    refunded_by_drawers: money.total(drawer_refunds, refund => refund.amount),
+    index,
   }
 }
 

@@ -2,12 +2,13 @@
 // a sum that's too large here can't refuse a statement.
 import printf
 import time { Date }
+import ./account_index { CrewAccount, index_entry }
 import ./accounts { Account }
 import ./crew_pay { CrewPay }
 import ./groups { group }
 import ./money { Amount, TooLarge }
 import ./records { CrewId, WorkerId }
-import ./statement { CrewAccount, Statement, own_accounts }
+import ./statement { Statement }
 
 // Some accounts, added up. What's to pay is never set off against what's to recover.
 pub data Figures {
@@ -97,26 +98,23 @@ spec fn all_accounts(statement: Statement) -> [Account] {
   statement.crews.flat_map(pay => pay.accounts)
 }
 
-spec fn accounts_of(statement: Statement, worker: WorkerId) -> [Account] {
-  all_accounts(statement).filter(account => account.worker == worker)
-}
-
-spec fn accounts_in(pay: CrewPay, worker: WorkerId) -> [Account] {
-  pay.accounts.filter(account => account.worker == worker)
+spec fn accounts_of(accounts: [Account], worker: WorkerId) -> [Account] {
+  accounts.filter(account => account.worker == worker)
 }
 
 // Whether the rows are the worker's accounts in just those crews where they have one, in order.
 spec fn are_own_rows(rows: [CrewRow], crews: [CrewPay], worker: WorkerId) -> Bool {
-  own_crews = crews.filter(pay => accounts_in(pay, worker).size > 0)
+  own_crews = crews.filter(pay => accounts_of(pay.accounts, worker).size > 0)
   rows.size == own_crews.size and every i, row in rows {
-    row.crew == own_crews[i].crew.id and is_sum(row.figures, accounts_in(own_crews[i], worker))
+    row.crew == own_crews[i].crew.id
+      and is_sum(row.figures, accounts_of(own_crews[i].accounts, worker))
   }
 }
 
 pub fn ByWorker.new(statement: Statement) -> ByWorker fails TooLarge {
   claim if succeeds {
     every row in result.rows {
-      is_sum(row.figures, accounts_of(statement, row.worker))
+      is_sum(row.figures, accounts_of(all_accounts(statement), row.worker))
         and statement.names.get(row.worker) == row.name
     }
   }
@@ -153,11 +151,11 @@ pub fn ByWorker.new(statement: Statement) -> ByWorker fails TooLarge {
   for at, worker in workers {
     invariant rows.map(row => row.worker) == workers[..at]
     invariant every row in rows {
-      is_sum(row.figures, accounts_of(statement, row.worker))
+      is_sum(row.figures, accounts_of(all_accounts(statement), row.worker))
         and statement.names.get(row.worker) == row.name
     }
 
-    prove identical(group(by_worker, worker), accounts_of(statement, worker))
+    prove identical(group(by_worker, worker), accounts_of(all_accounts(statement), worker))
     figures = Figures(group(by_worker, worker))
     rows.push(WorkerRow { worker, name: statement.names[worker], figures })
   }
@@ -178,7 +176,10 @@ pub fn Slip.new(statement: Statement, worker: WorkerId) -> Slip fails UnlistedWo
   }
 
   claim if succeeds { are_own_rows(result.rows, statement.crews, result.worker) }
-  claim if succeeds { is_sum(result.total, accounts_of(statement, result.worker)) }
+  claim if succeeds {
+    is_sum(result.total, accounts_of(all_accounts(statement), result.worker))
+  }
+
   claim if succeeds { is_total(result.total, result.rows.map(row => row.figures)) }
 
   // If this is too large, the statement is refused as it's printed, and so is every slip from it.
@@ -187,7 +188,7 @@ pub fn Slip.new(statement: Statement, worker: WorkerId) -> Slip fails UnlistedWo
   person = statement.person(worker)
   name = statement.names[person]
 
-  own = statement.accounts_of(person)
+  own = statement.index.get(person)
   accounts = own.map(each => each.account)
   var rows = List<CrewRow>()
   for at, each in own {
@@ -227,15 +228,15 @@ fn Figures.new(accounts: [Account]) -> Figures {
 
 // Nobody has two accounts in a crew, so a person's accounts pair off with the crews that have one.
 proof fn one_for_each_crew(crews: [CrewPay], worker: WorkerId) {
-  spec own = own_accounts(crews, worker)
-  spec own_crews = crews.filter(pay => accounts_in(pay, worker).size > 0)
+  spec own = index_entry(crews, worker)
+  spec own_crews = crews.filter(pay => accounts_of(pay.accounts, worker).size > 0)
 
   require every pay in crews { pay.accounts.all_distinct(account => account.worker) }
 
-  claim own.map(each => each.account)
-    == crews.flat_map(pay => pay.accounts).filter(account => account.worker == worker)
+  claim own.map(each => each.account) == accounts_of(crews.flat_map(pay => pay.accounts), worker)
   claim own.size == own_crews.size and every i, each in own {
-    each.crew == own_crews[i].crew.id and accounts_in(own_crews[i], worker) == [each.account]
+    each.crew == own_crews[i].crew.id
+      and accounts_of(own_crews[i].accounts, worker) == [each.account]
   }
 
   if crews.last() is some(last) {
@@ -246,7 +247,7 @@ proof fn one_for_each_crew(crews: [CrewPay], worker: WorkerId) {
 }
 
 proof fn at_most_one(accounts: [Account], crew: CrewId, worker: WorkerId) {
-  spec own = accounts.filter(account => account.worker == worker)
+  spec own = accounts_of(accounts, worker)
 
   require accounts.all_distinct(account => account.worker)
 
@@ -266,9 +267,7 @@ proof fn rows_add_up(total: Figures, rows: [WorkerRow], accounts: [Account]) {
     any row in rows { row.worker == account.worker }
   }
 
-  require every row in rows {
-    is_sum(row.figures, accounts.filter(account => account.worker == row.worker))
-  }
+  require every row in rows { is_sum(row.figures, accounts_of(accounts, row.worker)) }
 
   claim is_total(total, rows.map(row => row.figures))
 
@@ -297,7 +296,7 @@ proof fn column_adds_up(
   }
 
   require every row in rows {
-    of_row(row.figures) == accounts.filter(account => account.worker == row.worker).sum(of_account)
+    of_row(row.figures) == accounts_of(accounts, row.worker).sum(of_account)
   }
 
   claim rows.map(row => row.figures).sum(of_row) == accounts.sum(of_account)
