@@ -1,18 +1,21 @@
-import ./payments { paid_to_drawers, received }
-import ./records { FalseName, Finding, Pit }
+import ./records { Case, FalseName, Mark, Pit, WorkerId }
 import ./samples { march, paid, pond }
+import ./statement { Statement }
 
 fn day(worker: WorkerId, date: Int) -> Mark { Mark { crew: "north", worker, date: march(date) } }
 
 // The crew dug two pits, which are worth 1,100 in all. The name W9 is false.
 fn pay(marks: [Mark], payments: [Payment]) -> CrewPay {
-  case = pond()
   pit = Pit { id: "P1", crew: "north", length: 5, width: 1, depth: 1, soil: "soft" }
-  dug = [pit, Pit { ..pit, id: "P2" }].map(each => pits.valued(each, case.schedule))
-  findings: List<Finding> = [:false_name(FalseName { worker: "W9" })]
-  kept = received(payments, findings)
-  stolen = paid_to_drawers(payments, findings)
-  CrewPay(case.crews[0], dug, marks, kept, [], stolen, case.schedule, case.as_of)
+  case = Case {
+    ..pond(),
+    pits: [pit, Pit { ..pit, id: "P2" }],
+    attendance: marks + [day("W9", 2)],
+    payments: copy payments,
+    findings: [:false_name(FalseName { worker: "W9" })],
+  }
+
+  Statement(case).crews[0]
 }
 
 test "the pits' value is shared by days, and a tie for an odd paisa goes to the first id" {

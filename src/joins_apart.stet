@@ -78,7 +78,8 @@ proof fn earns_if_attended(pay: CrewPay, case: Case, credited: [Mark], received:
   spec genuine = attendance.genuine_marks(case.attendance, case.findings)
 
   require is_permutation(credited, attendance.people_present(case.attendance, case.findings))
-  require is_shared_out(pay), leaves_nobody_out(pay, case, credited)
+  require is_shared_out(pay.earnings, pay.pits, pay.accounts),
+    leaves_nobody_out(pay, case, credited)
   require has_genuine_accounts(pay, case, credited, received)
 
   claim pay.earnings.units
@@ -92,12 +93,12 @@ proof fn earns_if_attended(pay: CrewPay, case: Case, credited: [Mark], received:
   prove (any mark in genuine { mark.crew == pay.crew.id }) == (marks.size > 0)
   prove every mark in marks { mark.presence.half_days > 0 }
   prove every account in pay.accounts {
-    account.half_days == crew_pay.half_days_of(marks, account.worker)
+    account.half_days == payroll.half_days_of(marks, account.worker)
   }
 
   if marks.size > 0 {
-    prove crew_pay.half_days_of(marks, marks[0].worker) > 0
-    prove has_account(pay, marks[0].worker)
+    prove payroll.half_days_of(marks, marks[0].worker) > 0
+    prove has_account(pay.accounts, marks[0].worker)
     prove pay.accounts.sum(account => account.half_days) > 0
   } else {
     prove pay.accounts.sum(account => account.half_days) == 0

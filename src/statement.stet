@@ -5,13 +5,14 @@ import time { Date }
 import ./account_index { AccountIndex, index_entry }
 import ./accounts { Account }
 import ./attendance
-import ./crew_pay { CrewPay, has_account, is_member, is_settled, is_shared_out }
+import ./crew_pay { CrewPay }
 import ./false_names { is_false }
 import ./groups { group }
 import ./joins { Joins, is_joined_to_false_name, joined_payments, joined_refunds, person }
 import ./lateness { scheduled_terms }
 import ./money { TooLarge }
 import ./payments { Part, is_false_list, is_received, of_crew, paid_to, paise, standing }
+import ./payroll { Payroll, has_account, is_member, is_settled, is_shared_out }
 import ./pits
 import ./problems { Problem }
 import ./records { Case, CrewId, Finding, Mark, Payment, Refund, WorkerId }
@@ -165,11 +166,13 @@ spec fn shows_once(pay: CrewPay, part: Part, case: Case) -> Bool {
 // twice.
 spec fn leaves_nobody_out(pay: CrewPay, case: Case, credited: [Mark]) -> Bool {
   pay.accounts.all_distinct(account => account.worker)
-    and every mark in credited { mark.crew != pay.crew.id or has_account(pay, mark.worker) }
+    and every mark in credited {
+      mark.crew != pay.crew.id or has_account(pay.accounts, mark.worker)
+    }
     and every payment in case.payments {
       if payment.crew == pay.crew.id {
         is_false(case.findings, payment.crew, payment.worker)
-          or has_account(pay, person(case.findings, payment.worker))
+          or has_account(pay.accounts, person(case.findings, payment.worker))
       }
     }
 }
@@ -177,7 +180,7 @@ spec fn leaves_nobody_out(pay: CrewPay, case: Case, credited: [Mark]) -> Bool {
 // Whether everyone who gave money back in the crew has a row there to show it.
 spec fn loses_no_refund(pay: CrewPay, case: Case) -> Bool {
   every refund in made_in(case.refunds, :worker, pay.crew.id) {
-    has_account(pay, person(case.findings, refund.worker))
+    has_account(pay.accounts, person(case.findings, refund.worker))
   }
 }
 
@@ -195,13 +198,12 @@ spec fn has_false_rows(pay: CrewPay, case: Case, false_payments: [Payment]) -> B
 }
 
 spec fn has_accounts_from(pay: CrewPay, case: Case, credited: [Mark], received: [Payment]) -> Bool {
-  CrewPay(
+  Payroll(
     pay.crew,
     pay.pits,
     credited.filter(mark => mark.crew == pay.crew.id),
     of_crew(received, pay.crew.id),
     own_refunds(case, pay.crew.id),
-    pay.false_payments,
     case.schedule,
     case.as_of,
   ) returns alone and alone.accounts == pay.accounts
@@ -220,7 +222,7 @@ pub fn Statement.new(case: Case) -> Statement fails Problem | TooLarge {
   }
 
   claim if succeeds {
-    every pay in result.crews { is_shared_out(pay) }
+    every pay in result.crews { is_shared_out(pay.earnings, pay.pits, pay.accounts) }
   }
 
   claim if succeeds {
@@ -369,7 +371,7 @@ pub fn Statement.new(case: Case) -> Statement fails Problem | TooLarge {
   for at, crew in case.crews {
     invariant crews.map(pay => pay.crew) == case.crews[..at]
     invariant every pay in crews { has_its_pits(pay, case) }
-    invariant every pay in crews { is_shared_out(pay) }
+    invariant every pay in crews { is_shared_out(pay.earnings, pay.pits, pay.accounts) }
     invariant every pay in crews { has_genuine_accounts(pay, case, marks, received) }
     invariant every pay in crews { favours_no_false_name(pay, case) }
     invariant every pay in crews { wrongs_no_worker(pay, case) }
@@ -406,11 +408,18 @@ pub fn Statement.new(case: Case) -> Statement fails Problem | TooLarge {
     prove every refund in crew_drawer_refunds { register.names.has(refund.worker) }
     prove identical(crew_false_payments, of_crew(false_payments, crew.id))
     prove every payment in crew_false_payments { register.names.has(payment.worker) }
-    var pay = CrewPay(
-      crew, crew_pits, crew_marks, crew_payments, crew_refunds, crew_false_payments, case.schedule,
-      case.as_of,
-    )
-    pay.drawer_refunds = refunds.in_order(crew_drawer_refunds)
+    Payroll { earnings, days_late, accounts } =
+      Payroll(crew, crew_pits, crew_marks, crew_payments, crew_refunds, case.schedule, case.as_of)
+    pay = CrewPay {
+      crew,
+      pits: copy crew_pits,
+      earnings,
+      days_late,
+      accounts,
+      false_payments: copy crew_false_payments,
+      drawer_refunds: refunds.in_order(crew_drawer_refunds),
+    }
+
     prove has_false_rows(pay, case, false_payments)
     prove has_accounts_from(pay, case, marks, received)
     proof filter_pits(valued_pits, crew.id)
@@ -517,7 +526,7 @@ proof fn refunders_have_rows(
   claim loses_no_refund(pay, case)
 
   prove every refund in made_in(case.refunds, :worker, pay.crew.id) {
-    has_account(pay, person(case.findings, refund.worker))
+    has_account(pay.accounts, person(case.findings, refund.worker))
   } by {
     refunds.refunders_were_paid(case, false_payments, refund)
   }
@@ -572,10 +581,17 @@ proof fn follows_the_records(
   require is_received(by_id, case.payments, case.findings)
   require is_false_list(pay.false_payments, crew, case.payments, case.findings)
   require has_genuine_accounts(pay, case, credited, received)
-  require pay.accounts.sum(account => shown_as_paid(account, part))
-    == of_crew(received, crew).sum(payment => paise(payment, part))
+  require pay.accounts.sum(account => account.paid.units)
+    == of_crew(received, crew).sum(payment => payment.wages.units)
+  require pay.accounts.sum(account => account.compensation_paid.units)
+    == of_crew(received, crew).sum(payment => payment.compensation.units)
 
   claim shows_once(pay, part, case)
+
+  prove pay.accounts.sum(account => shown_as_paid(account, part))
+      == of_crew(received, crew).sum(payment => paise(payment, part)) by {
+    cases part
+  }
 
   prove of_crew(received, crew).sum(payment => paise(payment, part))
     == of_crew(by_id, crew).sum(payment => paise(payment, part))
@@ -583,14 +599,28 @@ proof fn follows_the_records(
   prove every account in pay.accounts {
     shown_as_paid(account, part) == received_by(case, part, crew, account.worker)
   } by {
-    payments.received_in_all(by_id, part, case.payments, case.findings, crew, account.worker)
-    prove shown_as_paid(account, part)
-        == of_crew(received, crew)
-          .filter(payment => payment.worker == account.worker)
-          .sum(payment => paise(payment, part)) by {
-      cases part
-    }
+    shows_what_was_received(account, part, crew, case, by_id)
   }
+}
+
+proof fn shows_what_was_received(
+  account: Account,
+  part: Part,
+  crew: CrewId,
+  case: Case,
+  by_id: [Payment],
+) {
+  spec own = of_crew(joined_payments(by_id, case.findings), crew)
+    .filter(payment => payment.worker == account.worker)
+
+  require is_received(by_id, case.payments, case.findings)
+  require account.paid.units == own.sum(payment => payment.wages.units)
+  require account.compensation_paid.units == own.sum(payment => payment.compensation.units)
+
+  claim shown_as_paid(account, part) == received_by(case, part, crew, account.worker)
+
+  prove shown_as_paid(account, part) == own.sum(payment => paise(payment, part)) by { cases part }
+  payments.received_in_all(by_id, part, case.payments, case.findings, crew, account.worker)
 }
 
 proof fn no_worker_is_wronged(pay: CrewPay, case: Case, credited: [Mark], received: [Payment]) {
@@ -613,13 +643,13 @@ proof fn no_worker_is_wronged(pay: CrewPay, case: Case, credited: [Mark], receiv
 proof fn payees_have_rows(pay: CrewPay, case: Case, by_id: [Payment]) {
   require is_received(by_id, case.payments, case.findings)
   require every payment in of_crew(joined_payments(by_id, case.findings), pay.crew.id) {
-    has_account(pay, payment.worker)
+    has_account(pay.accounts, payment.worker)
   }
 
   claim every payment in case.payments {
     if payment.crew == pay.crew.id {
       is_false(case.findings, payment.crew, payment.worker)
-        or has_account(pay, person(case.findings, payment.worker))
+        or has_account(pay.accounts, person(case.findings, payment.worker))
     }
   }
 }
