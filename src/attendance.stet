@@ -7,6 +7,11 @@ import ./records { Finding, Mark, Slot, WorkerId }
 
 pub spec fn slot_of(mark: Mark) -> Slot { (mark.crew, mark.worker, mark.date) }
 
+// Whether the finding says that the worker was absent from this line's crew on its date.
+pub spec fn finds_absent(finding: Finding, line: Mark) -> Bool {
+  finding is :attendance(found) and found.presence is :absent and slot_of(found) == slot_of(line)
+}
+
 pub spec fn half_days_on(marks: [Mark], worker: WorkerId, date: Date) -> Int {
   marks
     .filter(mark => (mark.worker, mark.date) == (worker, date))
@@ -89,6 +94,22 @@ pub fn credited(recorded: [Mark], findings: [Finding]) -> List<Mark> {
 
   if not bookings.is_empty() { fail Problem.double_booked(bookings) }
   marks
+}
+
+// Returns the crew, id and date of each finding of absence.
+pub fn absences(findings: [Finding]) -> Set<Slot> {
+  claim every line: Mark {
+    result.has(slot_of(line)) == any finding in findings { finds_absent(finding, line) }
+  }
+
+  var slots = Set<Slot>()
+  for finding in findings {
+    if finding is :attendance(mark) and mark.presence is :absent {
+      slots.add((mark.crew, mark.worker, mark.date))
+    }
+  }
+
+  slots
 }
 
 fn corrected(recorded: [Mark], findings: [Finding]) -> List<Mark> {

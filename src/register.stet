@@ -1,6 +1,6 @@
 // The workers and crews of a case, and the check that its records and findings refer to them
 // properly. A mistyped id would otherwise make one person look unpaid and another overpaid.
-import ./attendance { slot_of }
+import ./attendance { finds_absent, slot_of }
 import ./false_names { FalseNames, is_false }
 import ./problems { Problem }
 import ./records { Case, Crew, CrewId, Finding, Mark, Slot, WorkerId }
@@ -25,17 +25,12 @@ spec fn is_listed(case: Case, mark: Mark) -> Bool {
   lists_worker(case, mark.worker) and lists_crew(case, mark.crew)
 }
 
-// Whether the finding says that the worker was absent from this line's crew on its date.
-spec fn strikes(finding: Finding, line: Mark) -> Bool {
-  finding is :attendance(found) and found.presence is :absent and slot_of(found) == slot_of(line)
-}
-
 // A recorded line can only be outside its crew's dates if the meeting struck it out.
 spec fn is_proper_line(case: Case, line: Mark) -> Bool {
   is_listed(case, line)
     and (is_within_dates(case, line)
       or is_false(case.findings, line.crew, line.worker)
-      or any finding in case.findings { strikes(finding, line) })
+      or any finding in case.findings { finds_absent(finding, line) })
 }
 
 spec fn is_proper_finding(case: Case, finding: Finding) -> Bool {
@@ -43,7 +38,8 @@ spec fn is_proper_finding(case: Case, finding: Finding) -> Bool {
     :measurement(_) | :soil(_) => true
     :missed_pit(pit) => lists_crew(case, pit.crew)
     :attendance(mark) => is_listed(case, mark)
-      and (is_within_dates(case, mark) or any line in case.attendance { strikes(finding, line) })
+      and (is_within_dates(case, mark)
+        or any line in case.attendance { finds_absent(finding, line) })
     :false_name(name) => lists_worker(case, name.worker)
       and if name.crew is some(crew) { lists_crew(case, crew) }
     :not_received(found) => lists_crew(case, found.crew) and lists_worker(case, found.worker)
@@ -135,7 +131,7 @@ fn Register.check_records(self, case: Case) {
   for pit in case.pits { @check_crew(pit.crew) }
 
   false_names = FalseNames(case.findings)
-  struck = absences(case.findings)
+  struck = attendance.absences(case.findings)
   for line in case.attendance {
     @check_mark(line, () => {
       false_names.has(line.crew, line.worker) or struck.has((line.crew, line.worker, line.date))
@@ -189,21 +185,6 @@ fn Register.check_mark(self, mark: Mark, may_be_outside: pure fn() -> Bool) {
   if not crew.first_day <= mark.date <= crew.last_day and not may_be_outside() {
     fail Problem.outside_crew_dates(mark.crew, mark.worker, mark.date)
   }
-}
-
-pub fn absences(findings: [Finding]) -> Set<Slot> {
-  claim every line: Mark {
-    result.has(slot_of(line)) == any finding in findings { strikes(finding, line) }
-  }
-
-  var slots = Set<Slot>()
-  for finding in findings {
-    if finding is :attendance(mark) and mark.presence is :absent {
-      slots.add((mark.crew, mark.worker, mark.date))
-    }
-  }
-
-  slots
 }
 
 // Returns the slots of the lines that are outside their crews' dates.

@@ -3,7 +3,6 @@
 import ./attendance { slot_of }
 import ./problems { Problem }
 import ./records { Case, CrewId, FalseName, Finding, Mark, Slot, WorkerId }
-import ./register
 
 // Whether a recorded line, or one of these findings, is for this crew, id and date.
 spec fn has_line(recorded: [Mark], findings: [Finding], slot: Slot) -> Bool {
@@ -54,7 +53,7 @@ pub fn check(case: Case) {
 fn check_absences(recorded: [Mark], findings: [Finding]) {
   claim succeeds == absences_match(recorded, findings)
 
-  var unmatched = register.absences(findings)
+  var unmatched = attendance.absences(findings)
   spec absent = unmatched
   for at, line in recorded {
     invariant every slot: Slot {
