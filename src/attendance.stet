@@ -1,7 +1,8 @@
 // The attendance that's credited, once the meeting's findings are applied.
 import time { Date }
-import ./false_names { FalseNames, is_false }
+import ./false_names { is_false }
 import ./joins { Joins, is_joined_to_false_name, joined_marks }
+import ./meeting { Meeting }
 import ./problems { DoubleBooking, Problem }
 import ./records { Finding, Mark, Slot, WorkerId }
 
@@ -53,7 +54,9 @@ pub spec fn can_credit(recorded: [Mark], findings: [Finding]) -> Bool {
 // Returns the marks of genuine workers who were present. Other findings go by the id that they
 // name, so ids are joined last. Fails if that would give a day to a false name, or if anyone is
 // left with more than a day on one date.
-pub fn credited(recorded: [Mark], findings: [Finding]) -> List<Mark> {
+pub fn credited(recorded: [Mark], meeting: Meeting) -> List<Mark> {
+  spec findings = meeting.findings
+
   claim succeeds == can_credit(recorded, findings)
   claim if succeeds { is_permutation(result, people_present(recorded, findings)) }
 
@@ -65,12 +68,12 @@ pub fn credited(recorded: [Mark], findings: [Finding]) -> List<Mark> {
     every worker: WorkerId, date: Date { half_days_on(result, worker, date) <= 2 }
   }
 
-  false_names = FalseNames(findings)
-  by_id = corrected(recorded, findings)
+  false_names = meeting.false_names
+  by_id = corrected(recorded, meeting.findings)
     .filter(mark => mark.presence is not :absent and not false_names.has(mark.crew, mark.worker))
   prove is_permutation(by_id, genuine_marks(recorded, findings))
-  joins.check_same_as(by_id, findings, mark => mark.crew, mark => mark.worker)
-  people = Joins(findings)
+  meeting.joins.check_same_as(by_id, false_names, mark => mark.crew, mark => mark.worker)
+  people = meeting.joins
   bookings = double_bookings(by_id, people)
   spec unjoined = by_id
   marks = people.marks(by_id)

@@ -94,31 +94,30 @@ pub fn Joins.refunds(self, take refunds: List<Refund>) -> List<Refund> {
 }
 
 // Fails if a `same_as` is itself joined to another id.
-pub fn check(findings: [Finding]) {
-  claim succeeds == has_no_chain(findings)
+pub fn Joins.check_no_chain(self) {
+  claim succeeds == every id: WorkerId { @person(@person(id)) == @person(id) }
 
-  joins = Joins(findings)
-  for _, id in joins.same_as {
-    if joins.person(id) != id { fail Problem.chained_join(id) }
+  for _, id in @same_as {
+    if @person(id) != id { fail Problem.chained_join(id) }
   }
 }
 
 // Fails if any of these days or payments is a genuine id's, and would go to a false name.
-pub fn check_same_as<T>(
+pub fn Joins.check_same_as<T>(
+  self,
   records: [T],
-  findings: [Finding],
+  false_names: FalseNames,
   crew_of: pure fn(T) -> CrewId,
   worker_of: pure fn(T) -> WorkerId,
 ) {
   claim succeeds == every record in records {
-    not is_joined_to_false_name(findings, crew_of(record), worker_of(record))
+    false_names.has(crew_of(record), worker_of(record))
+      or not false_names.has(crew_of(record), @person(worker_of(record)))
   }
 
-  joins = Joins(findings)
-  false_names = FalseNames(findings)
   for record in records {
     worker = worker_of(record)
-    same_as = joins.same_as.get(worker) else continue
+    same_as = @same_as.get(worker) else continue
     crew = crew_of(record)
     if false_names.has(crew, same_as) and not false_names.has(crew, worker) {
       fail Problem.joined_to_false_name(crew, worker, same_as)

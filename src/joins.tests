@@ -8,7 +8,8 @@ test "an id is joined by its last finding, and several can be joined to one" {
 
 test "a chain or a ring is refused, but only among the findings that stand" {
   chain: List<Finding> = [same_person("W6", "W7"), same_person("W7", "W4")]
-  expect check(each(chain, chain.reversed())) fails :chained_join("W7")
-  expect check([same_person("W6", "W7"), same_person("W7", "W6")]) fails :chained_join("W7")
-  check(chain + [same_person("W6", "W4")])
+  expect Joins(each(chain, chain.reversed())).check_no_chain() fails :chained_join("W7")
+  expect Joins([same_person("W6", "W7"), same_person("W7", "W6")])
+    .check_no_chain() fails :chained_join("W7")
+  Joins(chain + [same_person("W6", "W4")]).check_no_chain()
 }

@@ -3,9 +3,10 @@
 // drew: the payments to false names, and the genuine workers' pay not received.
 part payment_sums
 
-import ./false_names { FalseNames, is_false }
+import ./false_names { is_false }
 import ./groups { group }
 import ./joins { joined_payments, person }
+import ./meeting { Meeting }
 import ./money { TooLarge }
 import ./problems { Problem }
 import ./records { CrewId, Finding, Payment, Slot, WorkerId }
@@ -132,12 +133,14 @@ pub spec fn is_false_list(
 
 // Returns what the genuine workers received. Where a finding stands, the payments on its date
 // become one, of what's left, even if that's nothing.
-pub fn received(recorded: [Payment], findings: [Finding]) -> List<Payment> {
+pub fn received(recorded: [Payment], meeting: Meeting) -> List<Payment> {
+  spec findings = meeting.findings
+
   claim if can_amend(recorded, findings) { succeeds or fails TooLarge } else { fails }
   claim if succeeds { is_received(result, recorded, findings) }
 
-  false_names = FalseNames(findings)
-  not_received = standing_by_slot(findings)
+  false_names = meeting.false_names
+  not_received = standing_by_slot(meeting.findings)
   by_slot = recorded.group_by(payment => (payment.crew, payment.worker, payment.date))
   var kept =
     recorded.filter(payment => not not_received.has((payment.crew, payment.worker, payment.date)))
@@ -196,7 +199,9 @@ pub fn received(recorded: [Payment], findings: [Finding]) -> List<Payment> {
 
 // Returns the false payments: each payment to a false name, and then the genuine workers' pay not
 // received, in order of id and date.
-pub fn paid_to_drawers(recorded: [Payment], findings: [Finding]) -> List<Payment> {
+pub fn paid_to_drawers(recorded: [Payment], meeting: Meeting) -> List<Payment> {
+  spec findings = meeting.findings
+
   claim every crew: CrewId {
     is_false_list(of_crew(result, crew), crew, recorded, findings)
   }
@@ -204,9 +209,9 @@ pub fn paid_to_drawers(recorded: [Payment], findings: [Finding]) -> List<Payment
   claim is_permutation(result, all_false_payments(recorded, findings))
   claim every payment in result { recorded.has(payment) or standing(findings).has(payment) }
 
-  false_names = FalseNames(findings)
+  false_names = meeting.false_names
   whole = recorded.filter(payment => false_names.has(payment.crew, payment.worker))
-  not_received = standing_by_slot(findings)
+  not_received = standing_by_slot(meeting.findings)
     .values()
     .filter(found => not false_names.has(found.crew, found.worker))
     .filter(found => found.wages > 0 or found.compensation > 0)

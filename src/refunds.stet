@@ -1,9 +1,10 @@
 // The money that came back, and the check that it had really gone out.
 import time { Date }
-import ./false_names { FalseNames, is_false }
+import ./false_names { is_false }
 import ./groups { group }
-import ./joins { Joins, joined_payments, joined_refunds, person }
+import ./joins { joined_payments, joined_refunds, person }
 import ./ledger { given_back_by, paid_out_by }
+import ./meeting { Meeting }
 import ./problems { Problem }
 import ./records { Case, CrewId, Payer, Payment, Refund, Slot, WorkerId }
 
@@ -70,11 +71,12 @@ pub fn in_order(refunds: [Refund]) -> List<Refund> {
   refunds.sorted_by(refund => (refund.worker, refund.date))
 }
 
-// Takes all that the false names' list shows as drawn, and fails if a refund is impossible.
-pub fn check(case: Case, false_payments: [Payment]) {
+// Takes the false payments of all crews, and fails if a refund is impossible.
+pub fn check(case: Case, meeting: Meeting, false_payments: [Payment]) {
+  proved require meeting.is_of(case)
   claim succeeds == are_possible(case, false_payments)
 
-  false_names = FalseNames(case.findings)
+  false_names = meeting.false_names
   for refund in case.refunds {
     if refund.amount == 0 { fail Problem.empty_refund(refund.worker, refund.date) }
     if refund.date > case.as_of { fail Problem.future_refund(refund.worker, refund.date) }
@@ -85,11 +87,10 @@ pub fn check(case: Case, false_payments: [Payment]) {
 
   // A worker may have given back pay before a meeting found that someone else drew it, so their
   // limit is what was recorded, and not what they received. But a false id's pay was never theirs.
-  joins = Joins(case.findings)
-  paid = joins.payments(
+  paid = meeting.joins.payments(
     case.payments.filter(payment => not false_names.has(payment.crew, payment.worker))
   )
-  given_back = joins.refunds(case.refunds)
+  given_back = meeting.joins.refunds(case.refunds)
   prove identical(paid, paid_to_people(case))
   prove identical(given_back, joined_refunds(case.refunds, case.findings))
   if find_excess(given_back, :worker, paid) is some((crew, worker, date)) {

@@ -4,7 +4,8 @@ import ./records { FalseName }
 import ./samples { march, pond, same_person }
 
 fn checked(case: Case, refunds: List<Refund>) {
-  check(Case { ..case, refunds }, paid_to_drawers(case.payments, case.findings))
+  meeting = Meeting(case.findings)
+  check(Case { ..case, refunds }, meeting, paid_to_drawers(case.payments, meeting))
 }
 
 // The pond's payments were on 16 March: 990 to W4 in south, and 900 to the false W9 in north.

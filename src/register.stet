@@ -1,7 +1,8 @@
 // The workers and crews of a case, and the check that its records and findings refer to them
 // properly. A mistyped id would otherwise make one person look unpaid and another overpaid.
 import ./attendance { finds_absent, slot_of }
-import ./false_names { FalseNames, is_false }
+import ./false_names { is_false }
+import ./meeting { Meeting }
 import ./problems { Problem }
 import ./records { Case, Crew, CrewId, Finding, Mark, Slot, WorkerId }
 
@@ -79,7 +80,8 @@ spec fn Register.is_of(self, case: Case) -> Bool {
 }
 
 // Fails at the first thing in the case that's inconsistent.
-pub fn Register.new(case: Case) -> Register {
+pub fn Register.new(case: Case, meeting: Meeting) -> Register {
+  proved require meeting.is_of(case)
   claim succeeds == is_consistent(case)
   claim if succeeds {
     every worker in case.workers { result.names.get(worker.id) == worker.name }
@@ -115,7 +117,7 @@ pub fn Register.new(case: Case) -> Register {
     register.crews[crew.id] = crew
   }
 
-  register.check_records(case)
+  register.check_records(case, meeting)
   register.check_findings(case)
   for refund in case.refunds {
     register.check_crew(refund.crew)
@@ -125,16 +127,17 @@ pub fn Register.new(case: Case) -> Register {
   register
 }
 
-fn Register.check_records(self, case: Case) {
+fn Register.check_records(self, case: Case, meeting: Meeting) {
+  proved require meeting.is_of(case)
   claim if @is_of(case) { succeeds == has_proper_records(case) }
 
   for pit in case.pits { @check_crew(pit.crew) }
 
-  false_names = FalseNames(case.findings)
   struck = attendance.absences(case.findings)
   for line in case.attendance {
     @check_mark(line, () => {
-      false_names.has(line.crew, line.worker) or struck.has((line.crew, line.worker, line.date))
+      meeting.false_names.has(line.crew, line.worker)
+        or struck.has((line.crew, line.worker, line.date))
     })
   }
 

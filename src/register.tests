@@ -1,16 +1,18 @@
 import ./records { FalseName, Payment, Pit, Refund }
 import ./samples { march, pond, same_person }
 
-test "a consistent case has a register" { expect Register(pond()).names.get("W3") == "Chandra" }
+fn registered(case: Case) -> Register { Register(case, Meeting(case.findings)) }
+
+test "a consistent case has a register" { expect registered(pond()).names.get("W3") == "Chandra" }
 
 test "ids have to be unique" {
   case = pond()
-  expect Register(Case {
+  expect registered(Case {
     ..case,
     workers: case.workers + [case.workers[1]],
   }) fails :repeated_worker("W2")
 
-  expect Register(Case { ..case, crews: case.crews + [case.crews[0]] }) fails :repeated_crew(
+  expect registered(Case { ..case, crews: case.crews + [case.crews[0]] }) fails :repeated_crew(
     "north"
   )
 }
@@ -28,7 +30,7 @@ test "a record or a finding can't name an unknown worker" {
     else => case.findings.push(:attendance(Mark { ..case.attendance[0], worker: "w1" }))
   }
 
-  expect Register(case) fails :unknown_worker("w1")
+  expect registered(case) fails :unknown_worker("w1")
 }
 
 test "a record or a finding can't name an unknown crew" {
@@ -44,14 +46,14 @@ test "a record or a finding can't name an unknown crew" {
     else => case.findings.push(:attendance(Mark { ..case.attendance[0], crew: "east" }))
   }
 
-  expect Register(case) fails :unknown_crew("east")
+  expect registered(case) fails :unknown_crew("east")
 }
 
 test "attendance has to be within its crew's dates" {
   var case = pond()
   mark = Mark { crew: "north", worker: "W1", date: march(each(1, 5)), presence: :absent }
   if each(true, false) { case.attendance.push(mark) } else { case.findings.push(:attendance(mark)) }
-  expect Register(case) fails :outside_crew_dates("north", "W1", _)
+  expect registered(case) fails :outside_crew_dates("north", "W1", _)
 }
 
 test "a line outside its crew's dates is struck only by its own absence or false name" {
@@ -61,7 +63,7 @@ test "a line outside its crew's dates is struck only by its own absence or false
   absence = Mark { ..line, presence: :absent }
   striking =
     each(Finding.attendance(absence), :false_name(FalseName { worker: "W1", crew: "north" }))
-  _ = Register(Case { ..case, findings: [striking] })
+  _ = registered(Case { ..case, findings: [striking] })
 
   case.findings = [
     :false_name(FalseName { worker: "W1", crew: "south" }),
@@ -69,7 +71,7 @@ test "a line outside its crew's dates is struck only by its own absence or false
     :attendance(Mark { ..absence, worker: "W2" }),
     :attendance(Mark { ..absence, crew: "south" }),
   ]
-  expect Register(case) fails :outside_crew_dates("north", "W1", _)
+  expect registered(case) fails :outside_crew_dates("north", "W1", _)
 }
 
 test "no finding can put anyone at work outside the dates, even where a line is struck" {
@@ -84,7 +86,7 @@ test "no finding can put anyone at work outside the dates, even where a line is 
   case.attendance.push(line)
   case.findings.push(:attendance(Mark { ..line, presence: :absent }))
   case.findings.insert(each(0, case.findings.size), :attendance(line))
-  expect Register(case) fails :outside_crew_dates("north", _, _)
+  expect registered(case) fails :outside_crew_dates("north", _, _)
 }
 
 test "an absence outside the dates needs a line to strike, even for a false name" {
@@ -96,14 +98,16 @@ test "an absence outside the dates needs a line to strike, even for a false name
     presence: :absent,
   }))
 
-  expect Register(case) fails :outside_crew_dates("north", "W9", _)
+  expect registered(case) fails :outside_crew_dates("north", "W9", _)
 }
 
 test "work and payments can be on the date of the statement, but not after it" {
-  _ = Register(Case { ..pond(), as_of: march(16) })
-  expect Register(Case { ..pond(), as_of: march(15) }) fails :future_payment("W1", _)
-  _ = Register(Case { ..pond(), as_of: march(4), payments: [] })
-  expect Register(Case { ..pond(), as_of: march(3), payments: [] }) fails :unfinished_crew("north")
+  _ = registered(Case { ..pond(), as_of: march(16) })
+  expect registered(Case { ..pond(), as_of: march(15) }) fails :future_payment("W1", _)
+  _ = registered(Case { ..pond(), as_of: march(4), payments: [] })
+  expect registered(Case { ..pond(), as_of: march(3), payments: [] }) fails :unfinished_crew(
+    "north"
+  )
 }
 
 test "a payment can't be before its own crew's first day, even to a false name" {
@@ -112,24 +116,24 @@ test "a payment can't be before its own crew's first day, even to a false name" 
   edit payment = case.payments[each(0..7)]
   payment.date = march(1)
   if payment.crew == "south" {
-    _ = Register(case)
+    _ = registered(case)
   } else {
-    expect Register(case) fails :early_payment("north", _, _)
+    expect registered(case) fails :early_payment("north", _, _)
   }
 }
 
 test "a crew can work for one day, but can't end before it starts" {
   var case = pond()
   case.crews.push(Crew { id: "east", first_day: march(9), last_day: march(9) })
-  _ = Register(case)
+  _ = registered(case)
   case.crews[2].last_day = march(8)
-  expect Register(case) fails :ends_before_it_starts("east")
+  expect registered(case) fails :ends_before_it_starts("east")
 }
 
 test "a same_person finding needs two listed ids, even if a later one replaces it" {
   later = same_person("W1", "W2")
   unknown = Case { ..pond(), findings: [same_person("W1", "W8"), later] }
-  expect Register(unknown) fails :unknown_worker("W8")
+  expect registered(unknown) fails :unknown_worker("W8")
   twice = Case { ..pond(), findings: [same_person("W1", "W1"), later] }
-  expect Register(twice) fails :joined_to_itself("W1")
+  expect registered(twice) fails :joined_to_itself("W1")
 }

@@ -10,6 +10,7 @@ import ./false_names { is_false }
 import ./groups { group }
 import ./joins { Joins, is_joined_to_false_name, joined_payments, joined_refunds, person }
 import ./lateness { scheduled_terms }
+import ./meeting { Meeting }
 import ./money { TooLarge }
 import ./payments { Part, is_false_list, is_received, of_crew, paid_to, paise, standing }
 import ./payroll { Payroll, has_account, is_member, is_settled, is_shared_out }
@@ -248,7 +249,7 @@ pub fn Statement.new(case: Case) -> Statement fails Problem | TooLarge {
   }
 
   claim if succeeds {
-    by_id = payments.received(case.payments, case.findings)
+    by_id = payments.received(case.payments, Meeting(case.findings))
     is_received(by_id, case.payments, case.findings)
       and result.payments == joined_payments(by_id, case.findings)
   }
@@ -313,12 +314,12 @@ pub fn Statement.new(case: Case) -> Statement fails Problem | TooLarge {
 
   claim if succeeds {
     every pay in result.crews {
-      has_false_rows(pay, case, payments.paid_to_drawers(case.payments, case.findings))
+      has_false_rows(pay, case, payments.paid_to_drawers(case.payments, Meeting(case.findings)))
     }
   }
 
   claim if succeeds {
-    attendance.credited(case.attendance, case.findings) == result.attendance
+    attendance.credited(case.attendance, Meeting(case.findings)) == result.attendance
   }
 
   claim if succeeds {
@@ -327,24 +328,30 @@ pub fn Statement.new(case: Case) -> Statement fails Problem | TooLarge {
     }
   }
 
-  register = Register(case)
+  meeting = Meeting(case.findings)
+  register = Register(case, meeting)
   strikes.check(case)
-  joins.check(case.findings)
+  meeting.joins.check_no_chain()
   valued_pits = pits.corrected(case.pits, case.findings).map(pit => pits.valued(pit, case.schedule))
-  joins.check_same_as(case.payments, case.findings, paid => paid.crew, paid => paid.worker)
-  marks = attendance.credited(case.attendance, case.findings)
-  people = Joins(case.findings)
-  unjoined = payments.received(case.payments, case.findings)
+  meeting.joins.check_same_as(
+    case.payments,
+    meeting.false_names,
+    paid => paid.crew,
+    paid => paid.worker,
+  )
+  marks = attendance.credited(case.attendance, meeting)
+  people = meeting.joins
+  unjoined = payments.received(case.payments, meeting)
   spec by_id = unjoined
   received = people.payments(unjoined)
   prove identical(received, joined_payments(by_id, case.findings))
-  false_payments = payments.paid_to_drawers(case.payments, case.findings)
+  false_payments = payments.paid_to_drawers(case.payments, meeting)
   proof refunds.in_any_order(
     case,
     false_payments,
     payments.all_false_payments(case.payments, case.findings),
   )
-  refunds.check(case, false_payments)
+  refunds.check(case, meeting, false_payments)
   prove every refund in case.refunds {
     refund.date <= case.as_of and register.names.has(refund.worker)
   }
