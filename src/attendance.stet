@@ -1,7 +1,7 @@
 // The attendance that's credited, once the meeting's findings are applied.
 import time { Date }
 import ./false_names { is_false }
-import ./joins { Joins, is_joined_to_false_name, joined_marks }
+import ./joins { Joins, joined_marks }
 import ./meeting { Meeting }
 import ./problems { DoubleBooking, Problem }
 import ./records { Finding, Mark, Slot, WorkerId }
@@ -39,64 +39,38 @@ pub spec fn people_present(recorded: [Mark], findings: [Finding]) -> [Mark] {
   joined_marks(genuine_marks(recorded, findings), findings)
 }
 
-spec fn has_no_double_day(marks: [Mark]) -> Bool {
+pub spec fn has_no_double_day(marks: [Mark]) -> Bool {
   every worker: WorkerId, date: Date { half_days_on(marks, worker, date) <= 2 }
 }
 
-// Whether the days that stand have none of the faults that they could be refused for.
-pub spec fn can_credit(recorded: [Mark], findings: [Finding]) -> Bool {
-  has_no_double_day(people_present(recorded, findings))
-    and every mark in genuine_marks(recorded, findings) {
-      not is_joined_to_false_name(findings, mark.crew, mark.worker)
-    }
+// Returns the lines of genuine workers who were present, still under the ids that they name.
+pub fn genuine_lines(recorded: [Mark], meeting: Meeting) -> List<Mark> {
+  claim is_permutation(result, genuine_marks(recorded, meeting.findings))
+
+  corrected(recorded, meeting.findings).filter(
+    mark => mark.presence is not :absent and not meeting.false_names.has(mark.crew, mark.worker)
+  )
 }
 
-// Returns the marks of genuine workers who were present. Other findings go by the id that they
-// name, so ids are joined last. Fails if that would give a day to a false name, or if anyone is
-// left with more than a day on one date.
-pub fn credited(recorded: [Mark], meeting: Meeting) -> List<Mark> {
-  spec findings = meeting.findings
+// Fails if these lines would leave anyone with more than a day on one date, once ids are joined.
+pub fn check_no_double_day(lines: [Mark], meeting: Meeting) {
+  spec joined = joined_marks(lines, meeting.findings)
 
-  claim succeeds == can_credit(recorded, findings)
-  claim if succeeds { is_permutation(result, people_present(recorded, findings)) }
+  claim succeeds == has_no_double_day(joined)
 
-  claim if succeeds {
-    every mark in result { not is_false(findings, mark.crew, mark.worker) }
-  }
-
-  claim if succeeds {
-    every worker: WorkerId, date: Date { half_days_on(result, worker, date) <= 2 }
-  }
-
-  false_names = meeting.false_names
-  by_id = corrected(recorded, meeting.findings)
-    .filter(mark => mark.presence is not :absent and not false_names.has(mark.crew, mark.worker))
-  prove is_permutation(by_id, genuine_marks(recorded, findings))
-  meeting.joins.check_same_as(by_id, false_names, mark => mark.crew, mark => mark.worker)
-  people = meeting.joins
-  bookings = double_bookings(by_id, people)
-  spec unjoined = by_id
-  marks = people.marks(by_id)
-  prove marks == joined_marks(unjoined, findings)
-  proof permutation_map(unjoined, genuine_marks(recorded, findings), mark => Mark {
-    ..mark,
-    worker: joins.person(findings, mark.worker),
-  })
-
-  spec genuine = people_present(recorded, findings)
-  prove is_permutation(marks, genuine)
+  bookings = double_bookings(lines, meeting.joins)
+  prove joined == lines.map(mark => Mark { ..mark, worker: meeting.joins.person(mark.worker) })
   prove every worker: WorkerId, date: Date {
-    half_days_on(marks, worker, date) == half_days_as(unjoined, people, worker, date)
+    half_days_on(joined, worker, date) == half_days_as(lines, meeting.joins, worker, date)
   } by {
-    joined_half_days(unjoined, people, worker, date)
+    joined_half_days(lines, meeting.joins, worker, date)
   }
 
   prove if bookings.size > 0 {
-    half_days_on(genuine, bookings[0].worker, bookings[0].date) > 2
+    half_days_on(joined, bookings[0].worker, bookings[0].date) > 2
   }
 
   if not bookings.is_empty() { fail Problem.double_booked(bookings) }
-  marks
 }
 
 // Returns the crew, id and date of each finding of absence.
@@ -183,6 +157,27 @@ fn double_bookings(marks: [Mark], people: Joins) -> List<DoubleBooking> {
   }
 
   bookings
+}
+
+// The order of the lines makes no difference to who was present, or to who has a double day.
+pub proof fn in_any_order(lines: [Mark], recorded: [Mark], findings: [Finding]) {
+  spec joined = joined_marks(lines, findings)
+  spec present = people_present(recorded, findings)
+
+  require is_permutation(lines, genuine_marks(recorded, findings))
+
+  claim is_permutation(joined, present)
+  claim has_no_double_day(joined) == has_no_double_day(present)
+
+  permutation_map(lines, genuine_marks(recorded, findings), mark => Mark {
+    ..mark,
+    worker: joins.person(findings, mark.worker),
+  })
+
+  prove is_permutation(joined, present)
+  prove every worker: WorkerId, date: Date {
+    half_days_on(joined, worker, date) == half_days_on(present, worker, date)
+  }
 }
 
 proof fn joined_half_days(marks: [Mark], people: Joins, worker: WorkerId, date: Date) {

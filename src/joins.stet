@@ -102,25 +102,38 @@ pub fn Joins.check_no_chain(self) {
   }
 }
 
-// Fails if any of these days or payments is a genuine id's, and would go to a false name.
-pub fn Joins.check_same_as<T>(
+// Fails if one of these payments, or else one of these lines, is a genuine id's and would go to a
+// false name.
+pub fn Joins.check_none_to_false_name(
   self,
-  records: [T],
+  payments: [Payment],
+  lines: [Mark],
   false_names: FalseNames,
-  crew_of: pure fn(T) -> CrewId,
-  worker_of: pure fn(T) -> WorkerId,
 ) {
-  claim succeeds == every record in records {
-    false_names.has(crew_of(record), worker_of(record))
-      or not false_names.has(crew_of(record), @person(worker_of(record)))
-  }
-
-  for record in records {
-    worker = worker_of(record)
-    same_as = @same_as.get(worker) else continue
-    crew = crew_of(record)
-    if false_names.has(crew, same_as) and not false_names.has(crew, worker) {
-      fail Problem.joined_to_false_name(crew, worker, same_as)
+  claim succeeds
+    == (every payment in payments {
+      not @leads_to_false_name(payment.crew, payment.worker, false_names)
     }
+      and every line in lines {
+        not @leads_to_false_name(line.crew, line.worker, false_names)
+      })
+
+  for payment in payments { @check_same_as(payment.crew, payment.worker, false_names) }
+  for line in lines { @check_same_as(line.crew, line.worker, false_names) }
+}
+
+spec fn Joins.leads_to_false_name(
+  self,
+  crew: CrewId,
+  id: WorkerId,
+  false_names: FalseNames,
+) -> Bool {
+  not false_names.has(crew, id) and false_names.has(crew, @person(id))
+}
+
+fn Joins.check_same_as(self, crew: CrewId, worker: WorkerId, false_names: FalseNames) {
+  same_as = @same_as.get(worker) else return
+  if false_names.has(crew, same_as) and not false_names.has(crew, worker) {
+    fail Problem.joined_to_false_name(crew, worker, same_as)
   }
 }

@@ -97,6 +97,17 @@ pub spec fn is_received(payments: [Payment], recorded: [Payment], findings: [Fin
     }
 }
 
+// Whether these are such payments, each put under the id that its person goes by.
+pub spec fn is_received_by_people(
+  payments: [Payment],
+  recorded: [Payment],
+  findings: [Finding],
+) -> Bool {
+  any by_id: List<Payment> {
+    is_received(by_id, recorded, findings) and payments == joined_payments(by_id, findings)
+  }
+}
+
 spec fn to_false_names(recorded: [Payment], findings: [Finding]) -> [Payment] {
   recorded.filter(payment => is_false(findings, payment.crew, payment.worker))
 }

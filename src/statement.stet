@@ -5,6 +5,7 @@ import time { Date }
 import ./account_index { AccountIndex, index_entry }
 import ./accounts { Account }
 import ./attendance
+import ./corrections { Corrected, is_sound }
 import ./crew_pay { CrewPay }
 import ./false_names { is_false }
 import ./groups { group }
@@ -18,8 +19,7 @@ import ./pits
 import ./problems { Problem }
 import ./records { Case, CrewId, Finding, Mark, Payment, Refund, WorkerId }
 import ./refunds { made_in }
-import ./register { Register, is_consistent, is_within_dates, lists_crew, lists_worker }
-import ./strikes
+import ./register { is_consistent, is_within_dates, lists_crew, lists_worker }
 import ./totals { Totals, adds_up }
 
 // Only `Statement.new` can make one, so what's printed is what was proved.
@@ -52,23 +52,6 @@ spec fn names_everyone(pay: CrewPay, names: Map<WorkerId, Text>) -> Bool {
   every account in pay.accounts { names.has(account.worker) }
     and every payment in pay.false_payments { names.has(payment.worker) }
     and every refund in pay.drawer_refunds { names.has(refund.worker) }
-}
-
-// Whether the case has none of the faults that it could be refused for.
-spec fn is_sound(case: Case) -> Bool {
-  is_consistent(case)
-    and strikes.all_match(case)
-    and joins.has_no_chain(case.findings)
-    and pits.can_amend(case.pits, case.findings)
-    and every pit in pits.amended(case.pits, case.findings) {
-      case.schedule.soil_rates.has(pit.soil)
-    }
-    and attendance.can_credit(case.attendance, case.findings)
-    and every payment in case.payments {
-      not is_joined_to_false_name(case.findings, payment.crew, payment.worker)
-    }
-    and payments.can_amend(case.payments, case.findings)
-    and refunds.are_possible(case, payments.all_false_payments(case.payments, case.findings))
 }
 
 // Whether the crew has just its own pits, as the meeting found them, at the schedule's rates.
@@ -319,7 +302,10 @@ pub fn Statement.new(case: Case) -> Statement fails Problem | TooLarge {
   }
 
   claim if succeeds {
-    attendance.credited(case.attendance, Meeting(case.findings)) == result.attendance
+    joins.joined_marks(
+      attendance.genuine_lines(case.attendance, Meeting(case.findings)),
+      case.findings,
+    ) == result.attendance
   }
 
   claim if succeeds {
@@ -328,42 +314,26 @@ pub fn Statement.new(case: Case) -> Statement fails Problem | TooLarge {
     }
   }
 
-  meeting = Meeting(case.findings)
-  register = Register(case, meeting)
-  strikes.check(case)
-  meeting.joins.check_no_chain()
-  valued_pits = pits.corrected(case.pits, case.findings).map(pit => pits.valued(pit, case.schedule))
-  meeting.joins.check_same_as(
-    case.payments,
-    meeting.false_names,
-    paid => paid.crew,
-    paid => paid.worker,
-  )
-  marks = attendance.credited(case.attendance, meeting)
-  people = meeting.joins
-  unjoined = payments.received(case.payments, meeting)
-  spec by_id = unjoined
-  received = people.payments(unjoined)
-  prove identical(received, joined_payments(by_id, case.findings))
-  false_payments = payments.paid_to_drawers(case.payments, meeting)
-  proof refunds.in_any_order(
-    case,
+  Corrected {
+    names,
+    joins: people,
+    pits: valued_pits,
+    attendance: marks,
+    payments: received,
     false_payments,
-    payments.all_false_payments(case.payments, case.findings),
-  )
-  refunds.check(case, meeting, false_payments)
-  prove every refund in case.refunds {
-    refund.date <= case.as_of and register.names.has(refund.worker)
-  }
+  } = Corrected(case)
+
+  spec by_id = payments.received(case.payments, Meeting(case.findings))
+  prove every refund in case.refunds { refund.date <= case.as_of and names.has(refund.worker) }
 
   proof joins_listed_workers(case)
   proof credits_listed_workers(case)
   proof credits_within_dates(case)
   prove every mark in marks { is_within_dates(case, mark) }
-  prove every mark in marks { register.names.has(mark.worker) }
+  prove every mark in marks { names.has(mark.worker) }
   proof pays_listed_workers(case, by_id)
-  prove every payment in received { register.names.has(payment.worker) }
-  prove every payment in false_payments { register.names.has(payment.worker) }
+  prove every payment in received { names.has(payment.worker) }
+  prove every payment in false_payments { names.has(payment.worker) }
   prove every payment in received { payment.date <= case.as_of }
   prove valued_pits.map(valued => valued.pit) == pits.amended(case.pits, case.findings)
   prove every valued in valued_pits { pits.is_valued(valued, case.schedule) }
@@ -398,7 +368,7 @@ pub fn Statement.new(case: Case) -> Statement fails Problem | TooLarge {
     invariant every pay in crews { has_accounts_from(pay, case, marks, received) }
     invariant every pay in crews { shows_once(pay, :wages, case) }
     invariant every pay in crews { shows_once(pay, :compensation, case) }
-    invariant every pay in crews { names_everyone(pay, register.names) }
+    invariant every pay in crews { names_everyone(pay, names) }
 
     crew_pits = group(pits_by_crew, crew.id)
     crew_marks = group(marks_by_crew, crew.id)
@@ -412,9 +382,9 @@ pub fn Statement.new(case: Case) -> Statement fails Problem | TooLarge {
     prove identical(crew_refunds, own_refunds(case, crew.id))
     prove identical(crew_drawer_refunds, made_in(case.refunds, :drawer, crew.id))
     prove every refund in crew_refunds { refund.date <= case.as_of }
-    prove every refund in crew_drawer_refunds { register.names.has(refund.worker) }
+    prove every refund in crew_drawer_refunds { names.has(refund.worker) }
     prove identical(crew_false_payments, of_crew(false_payments, crew.id))
-    prove every payment in crew_false_payments { register.names.has(payment.worker) }
+    prove every payment in crew_false_payments { names.has(payment.worker) }
     Payroll { earnings, days_late, accounts } =
       Payroll(crew, crew_pits, crew_marks, crew_payments, crew_refunds, case.schedule, case.as_of)
     pay = CrewPay {
@@ -431,7 +401,7 @@ pub fn Statement.new(case: Case) -> Statement fails Problem | TooLarge {
     prove has_accounts_from(pay, case, marks, received)
     proof filter_pits(valued_pits, crew.id)
     prove has_its_pits(pay, case)
-    prove names_everyone(pay, register.names)
+    prove names_everyone(pay, names)
     prove is_false_list(pay.false_payments, crew.id, case.payments, case.findings)
     prove every account in pay.accounts { is_genuine(case, crew.id, account.worker) } by {
       members_are_genuine(case, marks, by_id, crew.id, account.worker)
@@ -451,7 +421,7 @@ pub fn Statement.new(case: Case) -> Statement fails Problem | TooLarge {
   index = AccountIndex(crews)
   Statement {
     as_of: case.as_of,
-    names: register.names,
+    names,
     joins: people,
     attendance: marks,
     payments: received,
