@@ -4,13 +4,17 @@ import ./false_names { is_false }
 import ./joins { Joins, joined_marks }
 import ./meeting { Meeting }
 import ./problems { DoubleBooking, Problem }
-import ./records { Finding, Mark, Slot, WorkerId }
+import ./records { CrewId, Finding, Mark, Slot, WorkerId }
 
 pub spec fn slot_of(mark: Mark) -> Slot { (mark.crew, mark.worker, mark.date) }
 
 // Whether the finding says that the worker was absent from this line's crew on its date.
 pub spec fn finds_absent(finding: Finding, line: Mark) -> Bool {
   finding is :attendance(found) and found.presence is :absent and slot_of(found) == slot_of(line)
+}
+
+pub spec fn marks_of(marks: [Mark], crew: CrewId) -> [Mark] {
+  marks.filter(mark => mark.crew == crew)
 }
 
 pub spec fn half_days_on(marks: [Mark], worker: WorkerId, date: Date) -> Int {

@@ -1,14 +1,20 @@
 // A case's records as the meeting found them, and all that a case is checked for on the way.
+part correction_proofs
+
 import ./attendance { genuine_marks, has_no_double_day, people_present }
+import ./false_names { is_false }
 import ./joins { Joins, is_joined_to_false_name, joined_marks, joined_payments, person }
 import ./meeting { Meeting }
 import ./money { TooLarge }
-import ./payments { all_false_payments, is_false_list, is_received_by_people, of_crew }
+import ./payments {
+  Part, all_false_payments, is_false_list, is_received, is_received_by_people, of_crew, paid_to,
+  paise, standing,
+}
 import ./pits { ValuedPit }
 import ./problems { Problem }
 import ./records { Case, CrewId, Mark, Payment, WorkerId }
 import ./refunds
-import ./register { Register, is_consistent, lists_worker }
+import ./register { Register, is_consistent, is_within_dates, lists_crew, lists_worker }
 import ./strikes
 
 pub data Corrected {
@@ -105,4 +111,10 @@ pub spec fn Corrected.follows_from(self, case: Case) -> Bool {
     and every crew: CrewId {
       is_false_list(of_crew(@false_payments, crew), crew, case.payments, case.findings)
     }
+}
+
+// What's recorded in the crew under the person's genuine ids, less what someone else drew.
+pub spec fn received_by(case: Case, part: Part, crew: CrewId, worker: WorkerId) -> Int {
+  paid_to(case.payments, part, case.findings, crew, worker)
+    - paid_to(standing(case.findings), part, case.findings, crew, worker)
 }

@@ -1,8 +1,15 @@
 // One crew's part of a statement.
 import ./accounts { Account }
+import ./attendance { marks_of }
+import ./corrections { Corrected, is_sound }
+import ./groups { group }
+import ./lateness { scheduled_terms }
 import ./money { Amount }
+import ./payments { of_crew }
+import ./payroll { Payroll }
 import ./pits { ValuedPit }
-import ./records { Crew, Payment, Refund }
+import ./records { Case, Crew, Payment, Refund }
+import ./refunds { made_by_people, made_in }
 
 pub data CrewPay {
   crew: Crew,
@@ -18,4 +25,90 @@ pub data CrewPay {
   false_payments: List<Payment>,
   // What has come back of those, in order of id, then date, then as entered.
   drawer_refunds: List<Refund>,
+}
+
+// Sorts the corrected records by crew, and works out each crew's pay from its own.
+pub fn for_every_crew(case: Case, corrected: Corrected) -> List<CrewPay> {
+  proved require is_sound(case), corrected.follows_from(case)
+  claim if succeeds { are_worked_out(result, case, corrected) }
+  claim if succeeds {
+    every pay in result { has_accounts_from(pay, case, corrected) }
+  }
+
+  proof corrections.records_are_proper(corrected, case)
+  pits = corrected.pits.group_by(valued => valued.pit.crew)
+  marks = corrected.attendance.group_by(mark => mark.crew)
+  received = corrected.payments.group_by(payment => payment.crew)
+  given_back = refunds.by_crew(case.refunds, :worker)
+  false_payments = corrected.false_payments.group_by(payment => payment.crew)
+  drawer_refunds = refunds.by_crew(case.refunds, :drawer)
+  var crews = List<CrewPay>()
+  for at, crew in case.crews {
+    invariant crews.map(pay => pay.crew) == case.crews[..at]
+    invariant every pay in crews { is_worked_out(pay, case, corrected) }
+    invariant every pay in crews { has_accounts_from(pay, case, corrected) }
+
+    own_pits = group(pits, crew.id)
+    own_marks = group(marks, crew.id)
+    own_payments = group(received, crew.id)
+    own_refunds = corrected.joins.refunds(group(given_back, crew.id))
+    proof {
+      prove identical(own_pits, corrected.pits.filter(valued => valued.pit.crew == crew.id))
+      prove identical(own_marks, marks_of(corrected.attendance, crew.id))
+      prove identical(own_payments, of_crew(corrected.payments, crew.id))
+      prove identical(own_refunds, made_by_people(case, crew.id))
+      prove identical(group(false_payments, crew.id), of_crew(corrected.false_payments, crew.id))
+      prove every refund in own_refunds { refund.date <= case.as_of }
+    }
+
+    Payroll { earnings, days_late, accounts } =
+      Payroll(crew, own_pits, own_marks, own_payments, own_refunds, case.schedule, case.as_of)
+    crews.push(CrewPay {
+      crew,
+      pits: copy own_pits,
+      earnings,
+      days_late,
+      accounts,
+      false_payments: copy group(false_payments, crew.id),
+      drawer_refunds: refunds.in_order(group(drawer_refunds, crew.id)),
+    })
+  }
+
+  crews
+}
+
+pub spec fn are_worked_out(crews: [CrewPay], case: Case, corrected: Corrected) -> Bool {
+  crews.map(pay => pay.crew) == case.crews
+    and every pay in crews { is_worked_out(pay, case, corrected) }
+}
+
+// Whether the crew has just its own records, and the payroll that follows from those.
+pub spec fn is_worked_out(pay: CrewPay, case: Case, corrected: Corrected) -> Bool {
+  crew = pay.crew.id
+  pay.pits == corrected.pits.filter(valued => valued.pit.crew == crew)
+    and pay.false_payments == of_crew(corrected.false_payments, crew)
+    and pay.drawer_refunds == refunds.in_order(made_in(case.refunds, :drawer, crew))
+    and payroll.is_right(
+      Payroll { earnings: pay.earnings, days_late: pay.days_late, accounts: pay.accounts },
+      pay.pits,
+      marks_of(corrected.attendance, crew),
+      of_crew(corrected.payments, crew),
+      made_by_people(case, crew),
+      case.schedule.minimum_daily_wage,
+      scheduled_terms(pay.crew, case.schedule, case.as_of),
+    )
+}
+
+// This names the code's own step, and so isn't a rule. It says what the accounts are made from, for
+// the proofs in refunds_apart.stet.
+pub spec fn has_accounts_from(pay: CrewPay, case: Case, corrected: Corrected) -> Bool {
+  marks = marks_of(corrected.attendance, pay.crew.id)
+  received = of_crew(corrected.payments, pay.crew.id)
+  given_back = made_by_people(case, pay.crew.id)
+  every payment in received { payment.date <= case.as_of }
+    and every refund in given_back { refund.date <= case.as_of }
+    and Payroll(
+      pay.crew, pay.pits, marks, received, given_back, case.schedule, case.as_of,
+    ) returns alone
+    and alone.accounts == pay.accounts
 }

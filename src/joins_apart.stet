@@ -1,5 +1,5 @@
 // Proofs that compare two statements, for cases that differ only in their same_person findings.
-part of statement
+part of rules
 
 // However ids are joined, each crew has the same earnings and the same sum of Paid.
 pub proof fn joins_change_no_crew_total(case: Case, others: List<Finding>) {
@@ -31,8 +31,8 @@ pub proof fn joins_change_no_crew_total(case: Case, others: List<Finding>) {
     }
 
     prove every i, pay in a.crews { b.crews[i].earnings == pay.earnings } by {
-      earns_if_attended(pay, case, a.attendance, a.payments)
-      earns_if_attended(b.crews[i], changed, b.attendance, b.payments)
+      earns_if_attended(a, pay, case)
+      earns_if_attended(b, b.crews[i], changed)
     }
 
     // Paid adds up to the recorded wages, less those on the false names' list.
@@ -74,13 +74,11 @@ proof fn paid_is_what_is_left(pay: CrewPay, case: Case) {
 }
 
 // A crew's earnings depend on whether any genuine id attended, and not on whose it is.
-proof fn earns_if_attended(pay: CrewPay, case: Case, credited: [Mark], received: [Payment]) {
+proof fn earns_if_attended(statement: Statement, pay: CrewPay, case: Case) {
   spec genuine = attendance.genuine_marks(case.attendance, case.findings)
 
-  require is_permutation(credited, attendance.people_present(case.attendance, case.findings))
-  require is_shared_out(pay.earnings, pay.pits, pay.accounts),
-    leaves_nobody_out(pay, case, credited)
-  require has_genuine_accounts(pay, case, credited, received)
+  require statement.crews.has(pay), has_the_attendance_and_payments(statement, case)
+  require pays_by_days(statement, case), has_the_right_accounts(statement, case)
 
   claim pay.earnings.units
     == if any mark in genuine { mark.crew == pay.crew.id } {
@@ -89,15 +87,13 @@ proof fn earns_if_attended(pay: CrewPay, case: Case, credited: [Mark], received:
       0
     }
 
-  spec marks = credited.filter(mark => mark.crew == pay.crew.id)
+  spec marks = marks_of(statement.attendance, pay.crew.id)
   prove (any mark in genuine { mark.crew == pay.crew.id }) == (marks.size > 0)
   prove every mark in marks { mark.presence.half_days > 0 }
-  prove every account in pay.accounts {
-    account.half_days == payroll.half_days_of(marks, account.worker)
-  }
+  prove every account in pay.accounts { account.half_days == half_days_of(marks, account.worker) }
 
   if marks.size > 0 {
-    prove payroll.half_days_of(marks, marks[0].worker) > 0
+    prove half_days_of(marks, marks[0].worker) > 0
     prove has_account(pay.accounts, marks[0].worker)
     prove pay.accounts.sum(account => account.half_days) > 0
   } else {

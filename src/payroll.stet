@@ -53,6 +53,31 @@ pub spec fn is_settled(
     and is_compensated(account, own_payments, own_refunds, terms)
 }
 
+// Whether there's one settled account for each worker who has a mark or a payment, and no other.
+pub spec fn is_right(
+  payroll: Payroll,
+  pits: [ValuedPit],
+  marks: [Mark],
+  payments: [Payment],
+  refunds: [Refund],
+  minimum_daily_wage: Amount,
+  terms: Terms,
+) -> Bool {
+  accounts = payroll.accounts
+  is_shared_out(payroll.earnings, pits, accounts)
+    and payroll.days_late == terms.days_late(terms.as_of)
+    and accounts.all_distinct(account => account.worker)
+    and every mark in marks { has_account(accounts, mark.worker) }
+    and every payment in payments { has_account(accounts, payment.worker) }
+    and every account in accounts {
+      is_member(account.worker, marks, payments)
+        and is_settled(account, marks, payments, refunds, minimum_daily_wage, terms)
+    }
+    and accounts.sum(account => account.paid.units) == payments.sum(payment => payment.wages.units)
+    and accounts.sum(account => account.compensation_paid.units)
+      == payments.sum(payment => payment.compensation.units)
+}
+
 // Takes the crew's own pits, credited marks, received payments and workers' refunds.
 pub fn Payroll.new(
   crew: Crew,
@@ -66,47 +91,15 @@ pub fn Payroll.new(
   require payments.all(payment => payment.date <= as_of)
   proved require every refund in refunds { refund.date <= as_of }
   claim if succeeds {
-    is_shared_out(result.earnings, pits, result.accounts)
-      and result.accounts.all_distinct(account => account.worker)
-  }
-
-  claim if succeeds {
-    result.days_late == scheduled_terms(crew, schedule, as_of).days_late(as_of)
-  }
-
-  claim if succeeds {
-    every account in result.accounts {
-      is_settled(
-        account,
-        marks,
-        payments,
-        refunds,
-        schedule.minimum_daily_wage,
-        scheduled_terms(crew, schedule, as_of),
-      )
-    }
-  }
-
-  claim if succeeds {
-    every mark in marks { has_account(result.accounts, mark.worker) }
-  }
-
-  claim if succeeds {
-    every payment in payments { has_account(result.accounts, payment.worker) }
-  }
-
-  claim if succeeds {
-    every account in result.accounts { is_member(account.worker, marks, payments) }
-  }
-
-  claim if succeeds {
-    result.accounts.sum(account => account.paid.units)
-      == payments.sum(payment => payment.wages.units)
-  }
-
-  claim if succeeds {
-    result.accounts.sum(account => account.compensation_paid.units)
-      == payments.sum(payment => payment.compensation.units)
+    is_right(
+      result,
+      pits,
+      marks,
+      payments,
+      refunds,
+      schedule.minimum_daily_wage,
+      scheduled_terms(crew, schedule, as_of),
+    )
   }
 
   marks_by_worker = marks.group_by(mark => mark.worker)

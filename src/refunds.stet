@@ -17,6 +17,15 @@ pub spec fn made_in(refunds: [Refund], from: Payer, crew: CrewId) -> [Refund] {
   refunds.filter(refund => refund.from == from).filter(refund => refund.crew == crew)
 }
 
+// The workers' own refunds in the crew, under the id that each person goes by.
+pub spec fn made_by_people(case: Case, crew: CrewId) -> [Refund] {
+  claim every refund in result {
+    any each in case.refunds { each.date == refund.date }
+  }
+
+  joined_refunds(made_in(case.refunds, :worker, crew), case.findings)
+}
+
 spec fn refunds_for(refunds: [Refund], from: Payer, name: Name) -> [Refund] {
   refunds
     .filter(refund => refund.from == from)
