@@ -63,15 +63,10 @@ pub fn check_no_double_day(lines: [Mark], meeting: Meeting) {
   claim succeeds == has_no_double_day(joined)
 
   bookings = double_bookings(lines, meeting.joins)
-  prove joined == lines.map(mark => Mark { ..mark, worker: meeting.joins.person(mark.worker) })
   prove every worker: WorkerId, date: Date {
     half_days_on(joined, worker, date) == half_days_as(lines, meeting.joins, worker, date)
   } by {
     joined_half_days(lines, meeting.joins, worker, date)
-  }
-
-  prove if bookings.size > 0 {
-    half_days_on(joined, bookings[0].worker, bookings[0].date) > 2
   }
 
   if not bookings.is_empty() { fail Problem.double_booked(bookings) }
@@ -173,12 +168,6 @@ pub proof fn in_any_order(lines: [Mark], recorded: [Mark], findings: [Finding]) 
   claim is_permutation(joined, present)
   claim has_no_double_day(joined) == has_no_double_day(present)
 
-  permutation_map(lines, genuine_marks(recorded, findings), mark => Mark {
-    ..mark,
-    worker: joins.person(findings, mark.worker),
-  })
-
-  prove is_permutation(joined, present)
   prove every worker: WorkerId, date: Date {
     half_days_on(joined, worker, date) == half_days_on(present, worker, date)
   }

@@ -37,7 +37,6 @@ pub proof fn records_are_proper(corrected: Corrected, case: Case) {
     lists_worker(case, refund.worker) and refund.date <= case.as_of
   }
 
-  joins_listed_workers(case)
   credits_listed_workers(case)
   credits_within_dates(case)
   credits_genuine_workers(case)
@@ -55,13 +54,6 @@ pub spec fn is_proper(payment: Payment, case: Case) -> Bool {
   lists_worker(case, payment.worker)
     and payment.date <= case.as_of
     and is_genuine(case, payment.crew, payment.worker)
-}
-
-proof fn joins_listed_workers(case: Case) {
-  require is_consistent(case)
-  claim every id: WorkerId {
-    not lists_worker(case, id) or lists_worker(case, person(case.findings, id))
-  }
 }
 
 proof fn credits_listed_workers(case: Case) {
@@ -100,7 +92,6 @@ proof fn draws_in_listed_names(case: Case) {
     lists_worker(case, payment.worker)
   }
 
-  prove every payment in case.payments { lists_worker(case, payment.worker) }
   prove every found in standing(case.findings) { lists_worker(case, found.worker) }
 }
 
@@ -108,7 +99,6 @@ proof fn pays_genuine_workers(case: Case, by_id: [Payment]) {
   require is_sound(case), is_received(by_id, case.payments, case.findings)
   claim every payment in joined_payments(by_id, case.findings) { is_proper(payment, case) }
 
-  joins_listed_workers(case)
   prove every payment in by_id {
     lists_worker(case, payment.worker) and payment.date <= case.as_of
   }

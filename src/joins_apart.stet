@@ -57,6 +57,8 @@ pub proof fn joins_change_no_crew_total(case: Case, others: List<Finding>) {
         == pay.accounts.sum(account => account.paid.units)
     } by {
       paid_is_what_is_left(pay, case)
+
+      // The same goes for the other statement.
       paid_is_what_is_left(b.crews[i], changed)
     }
   }

@@ -202,6 +202,7 @@ proof fn unpaid_by_entries(
       0
     })
 
+  // A refund counts against what was paid.
   prove refunded.sum(entry => counted_after(entry, terms, days))
     == -refunds.sum(refund => if terms.days_late(refund.date) <= days {
       refund.amount.units

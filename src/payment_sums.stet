@@ -137,6 +137,8 @@ proof fn sum_by_slots(a: [Payment], b: [Payment], part: Part, keep: fn(Slot) -> 
       }
     } by {
       filter_by_slot(a, each => each != first, slot)
+
+      // The same goes for the other list.
       filter_by_slot(b, each => each != first, slot)
     }
 

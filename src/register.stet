@@ -104,7 +104,6 @@ pub fn Register.new(case: Case, meeting: Meeting) -> Register {
   }
 
   for at, crew in case.crews {
-    invariant case.crews[..at].all_distinct(each => each.id)
     invariant every each in case.crews[..at] {
       register.crews.get(each.id) == each and each.first_day <= each.last_day <= case.as_of
     }

@@ -23,8 +23,6 @@ pub proof fn crews_fit_a_statement(crews: [CrewPay], case: Case, corrected: Corr
   }
 
   claim every id, _ in corrected.names { corrected.names.has(corrected.joins.person(id)) }
-
-  corrections.records_are_proper(corrected, case)
 }
 
 pub proof fn records_are_kept(statement: Statement, case: Case, corrected: Corrected) {
@@ -38,10 +36,6 @@ pub proof fn records_are_kept(statement: Statement, case: Case, corrected: Corre
   claim has_the_false_payments(statement, case)
 
   corrections.records_are_proper(corrected, case)
-  prove every worker: WorkerId, date: Date {
-    half_days_on(statement.attendance, worker, date)
-      == half_days_on(people_present(case.attendance, case.findings), worker, date)
-  }
 
   prove every pay in statement.crews { has_its_pits(pay, case) } by {
     filter_pits(corrected.pits, pay.crew.id)
@@ -82,6 +76,8 @@ pub proof fn money_is_traced(statement: Statement, case: Case, corrected: Correc
       and every account in pay.accounts { is_not_wronged(account, pay.crew.id, case) }
   } by {
     crew_shows_once(pay, :wages, case, corrected)
+
+    // The compensation adds up for the same reason as the wages.
     crew_shows_once(pay, :compensation, case, corrected)
     crew_wrongs_nobody(pay, case, corrected)
   }

@@ -320,9 +320,4 @@ proof fn has_the_statements_totals(total: Figures, statement: Statement) {
   claim total.arrears == statement.totals.arrears
     and total.compensation == statement.totals.compensation
     and total.to_recover == statement.totals.overpaid
-
-  prove in_figures(total, :arrears) == accounts.sum(account => in_account(account, :arrears))
-  prove in_figures(total, :compensation)
-    == accounts.sum(account => in_account(account, :compensation))
-  prove in_figures(total, :to_recover) == accounts.sum(account => in_account(account, :to_recover))
 }
