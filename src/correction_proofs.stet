@@ -32,7 +32,12 @@ pub proof fn records_are_proper(corrected: Corrected, case: Case) {
   }
 
   claim every payment in corrected.payments { is_proper(payment, case) }
-  claim every payment in corrected.false_payments { lists_worker(case, payment.worker) }
+  claim every crew: CrewId {
+    every payment in group(corrected.false_payments_by_crew, crew) {
+      lists_worker(case, payment.worker)
+    }
+  }
+
   claim every refund in case.refunds {
     lists_worker(case, refund.worker) and refund.date <= case.as_of
   }
@@ -120,7 +125,7 @@ pub proof fn payees_are_kept(corrected: Corrected, case: Case) {
 
 // A crew's recorded pay was either received, or is among its false payments.
 pub proof fn crew_is_traced(corrected: Corrected, case: Case, part: Part, crew: CrewId) {
-  spec list = of_crew(corrected.false_payments, crew)
+  spec list = group(corrected.false_payments_by_crew, crew)
   spec left = of_crew(case.payments, crew).sum(payment => paise(payment, part))
     - list.sum(payment => paise(payment, part))
 

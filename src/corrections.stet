@@ -3,6 +3,7 @@ part correction_proofs
 
 import ./attendance { genuine_marks, has_no_double_day, people_present }
 import ./false_names { is_false }
+import ./groups { group }
 import ./joins { Joins, is_joined_to_false_name, joined_marks, joined_payments, person }
 import ./meeting { Meeting }
 import ./money { TooLarge }
@@ -20,13 +21,13 @@ import ./strikes
 pub data Corrected {
   names: Map<WorkerId, Text>,
   joins: Joins,
-  pits: List<ValuedPit>,
+  pits_by_crew: Map<CrewId, List<ValuedPit>>,
   // The attendance that's credited, under the id that each person goes by.
   attendance: List<Mark>,
   // What the genuine workers received, under those same ids.
   payments: List<Payment>,
   // What drawers drew, under the ids that it was recorded in.
-  false_payments: List<Payment>,
+  false_payments_by_crew: Map<CrewId, List<Payment>>,
 }
 
 // Checks a case and applies its findings. A case with several faults is refused for the first
@@ -71,10 +72,10 @@ pub fn Corrected.new(case: Case) -> Corrected fails Problem | TooLarge {
   Corrected {
     names: register.names,
     joins: meeting.joins,
-    pits: valued_pits,
+    pits_by_crew: pits.by_crew(valued_pits),
     attendance: meeting.joins.marks(lines),
     payments: meeting.joins.payments(received),
-    false_payments,
+    false_payments_by_crew: payments.by_crew(false_payments),
   }
 }
 
@@ -103,14 +104,22 @@ pub spec fn Corrected.follows_from(self, case: Case) -> Bool {
   every worker in case.workers { @names.get(worker.id) == worker.name }
     and every id: WorkerId { @names.has(id) == lists_worker(case, id) }
     and every id: WorkerId { @joins.person(id) == person(case.findings, id) }
-    and @pits.map(valued => valued.pit) == pits.amended(case.pits, case.findings)
-    and every valued in @pits { pits.is_valued(valued, case.schedule) }
+    and every crew: CrewId { are_pits_of(group(@pits_by_crew, crew), crew, case) }
     and is_permutation(@attendance, people_present(case.attendance, case.findings))
     and is_received_by_people(@payments, case.payments, case.findings)
-    and is_permutation(@false_payments, all_false_payments(case.payments, case.findings))
     and every crew: CrewId {
-      is_false_list(of_crew(@false_payments, crew), crew, case.payments, case.findings)
+      list = group(@false_payments_by_crew, crew)
+      is_false_list(list, crew, case.payments, case.findings) and every payment in list {
+        all_false_payments(case.payments, case.findings).has(payment)
+      }
     }
+}
+
+// Whether these are just the crew's own pits, as the meeting found them, at the schedule's rates.
+pub spec fn are_pits_of(own: [ValuedPit], crew: CrewId, case: Case) -> Bool {
+  own.map(valued => valued.pit)
+      == pits.amended(case.pits, case.findings).filter(pit => pit.crew == crew)
+    and every valued in own { pits.is_valued(valued, case.schedule) }
 }
 
 // What's recorded in the crew under the person's genuine ids, less what someone else drew.

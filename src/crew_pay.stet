@@ -27,7 +27,7 @@ pub data CrewPay {
   drawer_refunds: List<Refund>,
 }
 
-// Sorts the corrected records by crew, and works out each crew's pay from its own.
+// Works out each crew's pay from its own records, in the order of the case's crews.
 pub fn for_every_crew(case: Case, corrected: Corrected) -> List<CrewPay> {
   proved require is_sound(case), corrected.follows_from(case)
   claim if succeeds { are_worked_out(result, case, corrected) }
@@ -36,11 +36,9 @@ pub fn for_every_crew(case: Case, corrected: Corrected) -> List<CrewPay> {
   }
 
   proof corrections.records_are_proper(corrected, case)
-  pits = corrected.pits.group_by(valued => valued.pit.crew)
   marks = corrected.attendance.group_by(mark => mark.crew)
   received = corrected.payments.group_by(payment => payment.crew)
   given_back = refunds.by_crew(case.refunds, :worker)
-  false_payments = corrected.false_payments.group_by(payment => payment.crew)
   drawer_refunds = refunds.by_crew(case.refunds, :drawer)
   var crews = List<CrewPay>()
   for at, crew in case.crews {
@@ -48,16 +46,14 @@ pub fn for_every_crew(case: Case, corrected: Corrected) -> List<CrewPay> {
     invariant every pay in crews { is_worked_out(pay, case, corrected) }
     invariant every pay in crews { has_accounts_from(pay, case, corrected) }
 
-    own_pits = group(pits, crew.id)
+    own_pits = group(corrected.pits_by_crew, crew.id)
     own_marks = group(marks, crew.id)
     own_payments = group(received, crew.id)
     own_refunds = corrected.joins.refunds(group(given_back, crew.id))
     proof {
-      prove identical(own_pits, corrected.pits.filter(valued => valued.pit.crew == crew.id))
       prove identical(own_marks, marks_of(corrected.attendance, crew.id))
       prove identical(own_payments, of_crew(corrected.payments, crew.id))
       prove identical(own_refunds, made_by_people(case, crew.id))
-      prove identical(group(false_payments, crew.id), of_crew(corrected.false_payments, crew.id))
       prove every refund in own_refunds { refund.date <= case.as_of }
     }
 
@@ -69,7 +65,7 @@ pub fn for_every_crew(case: Case, corrected: Corrected) -> List<CrewPay> {
       earnings,
       days_late,
       accounts,
-      false_payments: copy group(false_payments, crew.id),
+      false_payments: copy group(corrected.false_payments_by_crew, crew.id),
       drawer_refunds: refunds.in_order(group(drawer_refunds, crew.id)),
     })
   }
@@ -85,8 +81,8 @@ pub spec fn are_worked_out(crews: [CrewPay], case: Case, corrected: Corrected) -
 // Whether the crew has just its own records, and the payroll that follows from those.
 pub spec fn is_worked_out(pay: CrewPay, case: Case, corrected: Corrected) -> Bool {
   crew = pay.crew.id
-  pay.pits == corrected.pits.filter(valued => valued.pit.crew == crew)
-    and pay.false_payments == of_crew(corrected.false_payments, crew)
+  pay.pits == group(corrected.pits_by_crew, crew)
+    and pay.false_payments == group(corrected.false_payments_by_crew, crew)
     and pay.drawer_refunds == refunds.in_order(made_in(case.refunds, :drawer, crew))
     and payroll.is_right(
       Payroll { earnings: pay.earnings, days_late: pay.days_late, accounts: pay.accounts },

@@ -230,6 +230,12 @@ pub fn paid_to_drawers(recorded: [Payment], meeting: Meeting) -> List<Payment> {
   whole + not_received
 }
 
+pub fn by_crew(take payments: List<Payment>) -> Map<CrewId, List<Payment>> {
+  claim every crew: CrewId { identical(group(result, crew), of_crew(old payments, crew)) }
+
+  payments.group_by(payment => payment.crew)
+}
+
 fn standing_by_slot(findings: [Finding]) -> Map<Slot, Payment> {
   claim result.values() == standing(findings)
   claim every slot, found in result { slot == slot_of(found) }

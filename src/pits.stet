@@ -1,8 +1,9 @@
 // The pits as the meeting found them, and what each is worth.
 import ./earthwork { CubicMetres }
+import ./groups { group }
 import ./money { Amount, TooLarge }
 import ./problems { Problem }
-import ./records { Finding, Pit, PitId, Schedule }
+import ./records { CrewId, Finding, Pit, PitId, Schedule }
 
 pub data ValuedPit { pit: Pit, volume: CubicMetres, rate: Amount, value: Amount }
 
@@ -114,4 +115,21 @@ pub fn valued(pit: Pit, schedule: Schedule) -> ValuedPit {
   rate = schedule.soil_rates.get(pit.soil) else fail Problem.unknown_soil(pit.id, pit.soil)
   volume = earthwork.volume(pit.length, pit.width, pit.depth)
   ValuedPit { pit, volume, rate, value: earthwork.value(volume, rate) }
+}
+
+pub fn by_crew(take all: List<ValuedPit>) -> Map<CrewId, List<ValuedPit>> {
+  claim every crew: CrewId {
+    group(result, crew).map(each => each.pit)
+        == (old all).map(each => each.pit).filter(pit => pit.crew == crew)
+      and every each in group(result, crew) { (old all).has(each) }
+  } by {
+    filter_pits(old all, crew)
+  }
+
+  all.group_by(each => each.pit.crew)
+}
+
+proof fn filter_pits(all: [ValuedPit], crew: CrewId) {
+  claim all.filter(each => each.pit.crew == crew).map(each => each.pit)
+    == all.map(each => each.pit).filter(pit => pit.crew == crew)
 }

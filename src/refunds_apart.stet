@@ -52,13 +52,15 @@ proof fn refunds_change_no_record(case: Case, others: List<Refund>) {
   claim if Corrected(case) returns a and Corrected(Case { ..case, refunds: others }) returns b {
     identical(a.attendance, b.attendance)
       and identical(a.payments, b.payments)
-      and identical(a.false_payments, b.false_payments)
+      and identical(a.false_payments_by_crew, b.false_payments_by_crew)
   }
 
   unfold Corrected.new
 }
 
 proof fn same_pits(a: CrewPay, b: CrewPay, case: Case) {
-  require a.crew == b.crew, has_its_pits(a, case), has_its_pits(b, case)
+  require a.crew == b.crew,
+    are_pits_of(a.pits, a.crew.id, case),
+    are_pits_of(b.pits, b.crew.id, case)
   claim a.pits == b.pits
 }

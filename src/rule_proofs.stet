@@ -36,10 +36,6 @@ pub proof fn records_are_kept(statement: Statement, case: Case, corrected: Corre
   claim has_the_false_payments(statement, case)
 
   corrections.records_are_proper(corrected, case)
-
-  prove every pay in statement.crews { has_its_pits(pay, case) } by {
-    filter_pits(corrected.pits, pay.crew.id)
-  }
 }
 
 pub proof fn members_have_accounts(statement: Statement, case: Case, corrected: Corrected) {
@@ -193,9 +189,4 @@ proof fn joined_refunds_add_up(refunds: [Refund], findings: [Finding], worker: W
   if refunds.size > 0 {
     joined_refunds_add_up(refunds[..refunds.size - 1], findings, worker)
   }
-}
-
-proof fn filter_pits(all: [pits.ValuedPit], crew: CrewId) {
-  claim all.filter(valued => valued.pit.crew == crew).map(valued => valued.pit)
-    == all.map(valued => valued.pit).filter(pit => pit.crew == crew)
 }

@@ -6,7 +6,7 @@ part rule_proofs, joins_apart, refunds_apart
 import time { Date }
 import ./accounts { Account, is_balanced, is_compensated, is_topped_up }
 import ./attendance { half_days_on, marks_of, people_present }
-import ./corrections { Corrected, is_genuine, is_sound, received_by }
+import ./corrections { Corrected, are_pits_of, is_genuine, is_sound, received_by }
 import ./crew_pay { CrewPay, are_worked_out, is_worked_out }
 import ./false_names { is_false }
 import ./joins { joined_refunds, person }
@@ -164,17 +164,11 @@ pub spec fn names_everyone(pay: CrewPay, names: Map<WorkerId, Text>) -> Bool {
     and every refund in pay.drawer_refunds { names.has(refund.worker) }
 }
 
-// Each crew once, with just its own pits, as the meeting found them, at the schedule's rates.
+// Each crew once, with just its own pits.
 pub spec fn has_the_crews_and_pits(statement: Statement, case: Case) -> Bool {
   statement.crews.map(pay => pay.crew) == case.crews
     and case.crews.all_distinct(crew => crew.id)
-    and every pay in statement.crews { has_its_pits(pay, case) }
-}
-
-spec fn has_its_pits(pay: CrewPay, case: Case) -> Bool {
-  pay.pits.map(valued => valued.pit)
-      == pits.amended(case.pits, case.findings).filter(pit => pit.crew == pay.crew.id)
-    and every valued in pay.pits { pits.is_valued(valued, case.schedule) }
+    and every pay in statement.crews { are_pits_of(pay.pits, pay.crew.id, case) }
 }
 
 // The days that genuine workers attended, and the pay that they received.
