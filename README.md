@@ -1,16 +1,23 @@
 # Village Works Remeasured
 
-A library, with a small command, that corrects wages on village public works after an open meeting.
-It takes the rate schedule, the records, past payments and the meeting's findings. It values each
-crew's earth again, shares that by days attended, and tops each share up to the minimum wage. Then
-it lists the arrears with compensation for lateness, and separately the money to recover.
+This is a library, with a small command, that corrects wages on village public works after an open
+meeting. Workers who dig a pond are paid as crews, for the earth that they move, and they share the
+money by days attended. At the meeting, residents may correct a measurement, a soil type or the
+attendance list, or find that pay was drawn in a false name.
+
+You give the program the rate schedule, the records, past payments and the meeting's findings. It
+values each crew's earth again, shares that by days attended, and tops each share up to the minimum
+wage. Then it lists the arrears with compensation for lateness, and separately the money to recover.
 
 ## Running it
+
+From this folder, build the command and run it on the example, which is a pond dug by two crews:
 
     stet build
     tmp/main examples/pond.json
 
-That prints [examples/pond.txt](examples/pond.txt), which has each crew's working and then:
+It prints the statement in [examples/pond.txt](examples/pond.txt). That shows how each crew's wages
+were worked out, and then what the workers are owed:
 
     ARREARS TO PAY
     Worker      Crew   Days late  Arrears  Compensation    Total
@@ -19,14 +26,18 @@ That prints [examples/pond.txt](examples/pond.txt), which has each crew's workin
     W3 Chandra  north        100   600.00         30.00   630.00
     Total                         2400.00        120.00  2520.00
 
-followed by what to recover from overpaid workers, and what was paid against false names. With no
-file, it reads standard input. A crew's table also has the columns Refunded and Compensation paid,
-each only if one of its workers has some.
+Two lists of money to recover come last. One is from workers who were overpaid. The other, the false
+names' list, is from *drawers*, who are whoever drew pay in a false name or in someone else's.
 
 To settle up with people, either of two options prints one table in place of the statement.
-`--by-worker` has a row for each worker, summed over all crews. `--worker ID` is one person's slip:
+`--by-worker` prints a row for each worker, summed over all crews. `--worker ID` prints one person's
+slip:
 
     tmp/main --worker W3 examples/pond.json
+
+That prints:
+
+    Wages as corrected on 2026-06-27
 
     WORKER W3 Chandra
     Crew   Days     Wage    Paid  Refunded  Arrears  Compensation  To pay  To recover
@@ -34,13 +45,15 @@ To settle up with people, either of two options prints one table in place of the
     south     1   250.00  330.00      0.00     0.00          0.00    0.00       80.00
     Total     3  1450.00  930.00      0.00   600.00         30.00  630.00       80.00
 
-It exits with 1 if the case is refused, 2 for a bad option, both of those options, an id that the
-case doesn't list or a file that can't be read, and 3 if the output was lost.
+With no file, the command reads standard input. It exits with 1 if the case is refused, and with 3
+if its output was lost. It exits with 2 for a bad option, both options together, an id that the case
+doesn't list, or a file that can't be read.
 
 ## A case
 
-Start from [examples/pond.json](examples/pond.json). Money has up to two decimal places, lengths are
-in metres with up to three, and dates are written as 2026-03-02. Fields in brackets are optional.
+A case is one JSON file. Start from [examples/pond.json](examples/pond.json). Money has up to
+two decimal places, lengths are in metres with up to three, and dates are written as 2026-03-02.
+Fields in brackets are optional.
 
 | Field | What it holds |
 |-|-|
@@ -67,8 +80,42 @@ in metres with up to three, and dates are written as 2026-03-02. Fields in brack
 Other findings, and drawers' refunds, go by the id that they name, even if it's joined to another. A
 person may refund under any of their ids, and `--worker` prints the same slip for each.
 
+## When a case is refused
+
+The program never guesses where that would move someone's money. It refuses a file that has an
+unknown or repeated field or a negative figure. Then it looks for the faults below, in this order,
+and gives the first that it finds. An id is *genuine* in a crew unless the meeting found it false
+there.
+
+1. An id or a date doesn't fit:
+   - A worker or a crew is listed twice, or is named but not listed.
+   - A crew ends before it starts, or after the date of the statement.
+   - A payment is before its crew's first day, or after the date of the statement.
+   - Attendance is outside its crew's dates. That's allowed only for a recorded line that an absence
+     or a false name strikes out, and for the absence that strikes it.
+   - A `same_person` finding gives one id twice.
+2. An absence, or else a false name, has nothing to strike under the id that it names.
+3. An id ends up joined to one that's itself joined.
+4. A pit is listed twice, a finding names a pit that isn't listed yet, a measurement has no
+   dimension, or a pit's corrected soil has no rate.
+5. An id has a payment or a credited day in a crew where it's genuine, and ends up joined to one
+   that's false there.
+6. Someone is left with more than a day on one date.
+7. A `not_received` finding has no payment or gives more than was recorded, and no later one
+   replaces it.
+8. A refund is impossible:
+   - It's for nothing, it's after the date of the statement, or it's a worker's refund under an id
+     that's false in that crew.
+   - By the end of some date, a person's refunds in a crew exceed the wages recorded under their
+     genuine ids there, or drawers' refunds for a name in a crew exceed what was drawn.
+
+A case is also refused if a figure won't fit in 64 bits. That includes figures on the way, such as a
+pit's area, or the unpaid wages added up over the late days.
+
 ## Limits
 
+- A case has one schedule, so work that was done under different rates goes in separate cases. A day
+  that's booked in two separate cases isn't found.
 - A later finding can put a refund that a worker or a drawer really made over its limit, and the
   case is then refused. The office takes out the excess, and returns it outside the case. If a
   worker's refund is under an id that's later found false in that crew, that's all of it.
@@ -115,134 +162,66 @@ long as the statement, or less.
 
 ## What's proved
 
-The proofs start at a `Case` and stop at the `Statement`, `ByWorker` or `Slip` that the library
-returns. Most are claims on `Statement.new` in src/statement.stet. They hold for every answer that's
-given, but they would allow any case to be refused as `TooLarge`. That a case of ordinary size gets
-an answer is only tested.
+The brief's three rules are proved for every statement:
 
-Each rule is about one case, so a day that's also booked in another case isn't found. Below, an id
-is *genuine* in a crew unless the meeting found it false there. An *account* is one person's row in
-one crew, and a *drawer* is whoever drew pay in a false name or in someone else's.
+1. **A crew's shares add up exactly to its earnings,** before any top-up to the minimum wage.
+2. **Nobody is credited with two full days on one date,** or with anything more than one day, over
+   all of the case's crews and all of their joined ids.
+3. **Money paid against a false name is never recovered from the genuine workers.** Nor is money
+   that someone else drew in a worker's name. No worker is asked for more than they received, less
+   what they gave back.
 
-**From the records and findings**
+The other [rules that must always hold](NOTES.md) are proved too. In short:
 
-- Each crew has just its own pits, recorded or missed, with the findings applied in order. Each is
-  valued at its exact volume and its soil's rate in the schedule, to the nearest paisa.
-- The credited attendance is just the recorded list as the findings amend it, without absences and
-  false names. Each worker's days in a crew are just those that were credited there.
-- A person's days, pay and own refunds count under the `same_as` of the last `same_person` finding
-  for their id. The other findings are applied first, each to the id that it names. So an absence
-  under one of a person's ids doesn't strike a day that's recorded under another.
-- Nobody is credited with a day outside their crew's dates.
-- Nobody is credited with more than one day on a date, over all crews and all of their joined ids.
-  One person who is listed under two ids counts as two workers, until the meeting joins them or
-  finds one of them false.
-- A worker counts as having received the wages and compensation recorded under their genuine ids,
-  less what someone else drew. For each crew, id and date, the last `not_received` finding says how
-  much that was.
-- Every crew is listed once, and every pit, day, payment and refund belongs to one of them.
-- A person has exactly one account in each crew where a genuine id of theirs was credited with a day
-  or recorded as paid, and none in any other. Every worker who refunded in a crew has one there.
-- If two accepted cases differ only in `same_person` findings, each crew has the same earnings and
-  the same sum of Paid (src/joins_apart.stet).
+- The pits, days, payments and refunds that count are just the recorded ones, as the findings amend
+  them. A person has one row in each crew where a genuine id of theirs was credited or paid, and a
+  false name has none.
+- A crew earns the value of its pits, or nothing if no genuine worker attended. Each share is less
+  than a paisa from its exact fraction by days. A wage is that share or the minimum wage, whichever
+  is more.
+- Paying or recovering what the statement says leaves a worker with exactly their wage. Compensation
+  is the schedule's percentage of what was unpaid on each late day, less any that was already paid.
+- Every paisa that's recorded as paid is counted once, for a worker or on the false names' list.
+- The totals of the statement, `ByWorker` and each `Slip` are the sums of the right rows.
+- A case with any of the eight faults above is refused, and any other can only be refused as too
+  large.
+- No case makes the program's own code overflow or index out of range, even in printing.
 
-**Wages**
+[src/rules.stet](src/rules.stet) states the rules of a statement exactly, by name.
 
-- A crew earns the value of its pits, or nothing if no genuine worker attended. Its shares add up
-  exactly to that, before any top-up. Each is less than a paisa from its exact fraction by days.
-- A wage is the share or the schedule's minimum wage for the days, whichever is more.
-- What was paid, less the worker's own refunds in that crew, plus arrears, less what's still to be
-  recovered, is exactly the wage. No account has both arrears and money to recover.
-- Compensation is the schedule's daily percentage of what was unpaid on each late day, to the
-  nearest paisa, less any that was already paid. Late days are counted from the dates: they start
-  once the schedule's days to pay have passed since that crew's last day. A payment or a worker's
-  refund counts from the day after its date.
+## What the proofs don't cover
 
-**Money to recover**
+The proofs start at a `Case`, and stop at the `Statement`, `ByWorker` or `Slip` that the library
+returns. Each is about the records as they're given, so one person who is listed under two ids
+counts as two workers until the meeting joins them or finds one of them false.
 
-- Nothing that was paid to a false name, or that someone else drew, is counted as paid to a worker
-  or recovered from one.
-- No worker is asked for more than they received less what they gave back. Once their account is
-  settled, none is left with less than their share or the minimum wage.
-- A false name has no credited day and no account in a crew that it was struck from, and so no wage
-  or arrears there, however ids are joined.
-- A crew's list of false payments has each payment to a false name, as often as it was made. Then it
-  has each `not_received` finding that no later one replaces, unless it's for nothing or the name is
-  false there. It has nothing else.
-- A crew's Paid column and the wages on that list add up exactly to the wages recorded as paid in
-  it.
-- So do its Compensation paid and the compensation on that list, to the compensation recorded as
-  paid. Each worker's is what's recorded there under their genuine ids, less what someone else drew.
-- A crew's list of drawers' refunds has each one that was made there, and nothing else.
-- The statement's totals of arrears, compensation, overpayments, false payments and drawers' refunds
-  are the sums of the accounts and of those lists. What's still to recover from drawers is what they
-  drew, less what they refunded.
-- If two accepted cases differ only in drawers' refunds, every account is the same. If they differ
-  only in workers' refunds, each crew's false payments and drawers' refunds are the same, in the
-  same order (src/refunds_apart.stet).
+These things are only tested:
 
-**Each person's totals** (src/summaries.stet)
-
-- `ByWorker` has one row for each worker who has an account in any crew, in order of id, and no
-  other. Each figure is the sum of that worker's own accounts, and To pay is arrears plus
-  compensation.
-- Its total is the sum of its rows, and has the statement's arrears, compensation and overpayments.
-- A `Slip` has a row for each crew where that worker has an account, in the case's order, with just
-  that account's figures. Its total is the sum of those rows. There's no slip for an id that the
-  case doesn't list, and one for any other can only be refused with `TooLarge`. A slip for a joined
-  id has the id, name and accounts of its `same_as`.
-
-**Refusals**
-
-- Apart from `TooLarge`, a case is refused just when it has one of these:
-  - a repeated or unknown id, or a finding about a missed pit before the one that adds it
-  - a pit whose corrected soil has no rate, or a measurement with no dimension
-  - a crew that ends before it starts, or after the date of the statement
-  - a payment before its crew's first day, or after the date of the statement
-  - attendance outside its crew's dates, other than a recorded line that the meeting struck out and
-    the absence that strikes it
-  - an absence with no recorded line and no earlier attendance finding for its crew, id and date
-  - a false name with no attendance line, attendance finding or payment under that id in its crew,
-    or in any crew if it gives none
-  - someone left with more than a day on a date
-  - a `not_received` finding that has no payment or gives more than was recorded, unless a later one
-    replaces it
-  - a `same_person` finding that gives one id twice, or an id that ends up joined to one that's
-    itself joined
-  - an id that's credited with a day or recorded as paid in a crew where it's genuine, and that ends
-    up joined to one that's false there
-  - a refund that's for nothing or after the date of the statement, or a worker's refund under an id
-    that's false in that crew
-  - a person's refunds in a crew that, by the end of any date, exceed the wages recorded under their
-    genuine ids there. So finding one joined id false can put an earlier refund over the limit.
-  - drawers' refunds for a name in a crew that, by the end of any date, exceed what was drawn
-- The steps that work out a pit's value, a wage, compensation or a sum of money give `TooLarge` just
-  when a figure won't fit in 64 bits. That includes figures on the way, such as a pit's area, or the
-  unpaid wages added up over the late days.
-- No case makes the program's own code overflow or index out of range, even in printing. Only
-  the library can make or change a `Statement`, and it has the name of everyone that it lists.
-
-## What's checked at run time
-
-The proofs are about calls that return. The program stops with a panic if one of these assumptions
-is false, and no case is known that does that:
-
-- A table has one line for each of its rows (src/report.stet).
-- The position of a JSON error is within the file (src/main.stet).
-
-## What's only tested
-
-- Reading the JSON, which includes refusing an unknown field or a negative figure.
-- Printing the statement, the totals, a slip or a refusal, and the command's options and exit codes.
-- Adding compensation to arrears for the statement's Total column (`Totals.to_pay` too), and to
+- A case of ordinary size gets an answer. The proofs would allow any case to be refused as too large.
+- The JSON is read correctly, and an unknown field or a negative figure is refused.
+- The statement, the totals, slips and refusals are printed correctly, and the command's options and
+  exit codes are as above.
+- Compensation is added to arrears for the statement's Total column (and `Totals.to_pay`), and to
   wages for a row of the false names' list.
-- Which reason, id and date a refusal gives, and that it lists every day that's booked twice.
-- That the rows for pay not received and for drawers' refunds are in order of id and date.
-- Who gets an odd paisa, and that the order of the records makes no difference.
+- A refusal gives the first fault, with the right id and date, and lists every double day.
+- The rows for pay not received and for drawers' refunds are in order of id and date.
+- An odd paisa goes to the right worker, and the order of the records changes nobody's money.
 
-Whole statements, and every line that's printed for them or their totals, are compared with a plain
-model on generated villages, whose schedules and crews' dates vary. A script runs the built program
-on 50,000 workers, with and without second ids, and another times everyone's slips against the
-statement. slow/other_project.py runs the examples above in a new project. That can take over a
-minute, so the gate leaves it out: run it by hand, from an empty folder.
-[NOTES.md](NOTES.md) has the open questions and the smaller rules.
+Two assumptions are checked as the program runs, and it stops with a panic if either is false. No
+case is known to do that. One is that a table has one line for each of its rows, and the other is
+that the position of a JSON error is within the file.
+
+## Working on it
+
+Start with `Statement.new` in src/statement.stet. It calls `Corrected.new` in src/corrections.stet,
+which makes the checks above and applies the findings, and then works out each crew's pay
+(src/crew_pay.stet and src/payroll.stet). [NOTES.md](NOTES.md) has the rules that must always hold,
+and the smaller ones that this page leaves out.
+
+    stet prove --thorough
+    stet test --thorough --scripts
+
+The tests compare whole statements, and every line that's printed, with a plain model in src/model/
+on generated villages. One script runs the built program on 50,000 workers, and another times
+everyone's slips against the statement. slow/other_project.py runs this page's library examples in a
+new project. That can take over a minute, so run it by hand, from an empty folder.
