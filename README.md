@@ -176,9 +176,9 @@ The other [rules that must always hold](NOTES.md) are proved too. In short:
 - The pits, days, payments and refunds that count are just the recorded ones, as the findings amend
   them. A person has one row in each crew where a genuine id of theirs was credited or paid, and a
   false name has none.
-- A crew earns the value of its pits, or nothing if no genuine worker attended. Each share is less
-  than a paisa from its exact fraction by days. A wage is that share or the minimum wage, whichever
-  is more.
+- A crew earns the value of its pits at the schedule's rates, or nothing if no genuine worker
+  attended. Each share is less than a paisa from its exact fraction by days. A wage is that share or
+  the minimum wage, whichever is more.
 - Paying or recovering what the statement says leaves a worker with exactly their wage. Compensation
   is the schedule's percentage of what was unpaid on each late day, less any that was already paid.
 - Every paisa that's recorded as paid is counted once, for a worker or on the false names' list.
@@ -197,7 +197,8 @@ counts as two workers until the meeting joins them or finds one of them false.
 
 These things are only tested:
 
-- A case of ordinary size gets an answer. The proofs would allow any case to be refused as too large.
+- A case of ordinary size gets an answer. The proofs would allow any case to be refused as too
+  large.
 - The JSON is read correctly, and an unknown field or a negative figure is refused.
 - The statement, the totals, slips and refusals are printed correctly, and the command's options and
   exit codes are as above.
