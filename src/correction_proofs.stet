@@ -96,8 +96,6 @@ proof fn draws_in_listed_names(case: Case) {
   claim every payment in all_false_payments(case.payments, case.findings) {
     lists_worker(case, payment.worker)
   }
-
-  prove every found in standing(case.findings) { lists_worker(case, found.worker) }
 }
 
 proof fn pays_genuine_workers(case: Case, by_id: [Payment]) {

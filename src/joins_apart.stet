@@ -36,8 +36,6 @@ pub proof fn joins_change_no_crew_total(case: Case, others: List<Finding>) {
     }
 
     // Paid adds up to the recorded wages, less those on the false names' list.
-    prove every pay in a.crews { shows_once(pay, :wages, case) }
-    prove every pay in b.crews { shows_once(pay, :wages, changed) }
     prove every i, pay in a.crews {
       b.crews[i].false_payments.sum(payment => payment.wages.units)
         == pay.false_payments.sum(payment => payment.wages.units)

@@ -195,6 +195,8 @@ proof fn unpaid_by_entries(
 
   // The entries' sum splits into one for the payments and one for the refunds.
   sum_join(paid, refunded, entry => counted_after(entry, terms, days))
+
+  // A payment counts as its wages.
   prove paid.sum(entry => counted_after(entry, terms, days))
     == payments.sum(payment => if terms.days_late(payment.date) <= days {
       payment.wages.units

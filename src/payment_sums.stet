@@ -136,6 +136,7 @@ proof fn sum_by_slots(a: [Payment], b: [Payment], part: Part, keep: fn(Slot) -> 
         paid_at(rest_of_a, part, slot) == paid_at(rest_of_b, part, slot)
       }
     } by {
+      // Taking out one slot leaves a list's other slots as they were.
       filter_by_slot(a, each => each != first, slot)
 
       // The same goes for the other list.
